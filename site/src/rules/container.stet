@@ -1,0 +1,40 @@
+// A container, and the part of the voyage for which it's aboard.
+//
+// Ports are numbered from 0 in the order of the calls. Leg n runs from port n to port n + 1.
+
+pub const max_ports = 8
+
+pub type Tonnes = Decimal(1)
+
+// The upper limit is far above any real container. It catches a weight that's typed in kilograms.
+pub type Weight = Tonnes where 0.1 <= it <= 99.9, "must be from 0.1 to 99.9 tonnes"
+pub type PortIndex = Int where 0 <= it < max_ports
+pub type Code = Text where 1 <= it.size <= 14, "must be 1 to 14 characters"
+
+pub data Container {
+  key code: Code,
+  weight: Weight,
+  from: PortIndex,
+  to: PortIndex,
+  is_reefer: Bool = false,
+} where from < to
+
+pub fn Container.is_aboard(self, leg: Int) -> Bool { @from <= leg < @to }
+
+// Whether it's loaded or discharged at this port.
+pub fn Container.is_worked_at(self, port: PortIndex) -> Bool {
+  claim result == (@is_aboard(port - 1) != @is_aboard(port))
+
+  @from == port or @to == port
+}
+
+// Whether it arrives at this port and sails on.
+pub fn Container.passes(self, port: PortIndex) -> Bool {
+  claim result == (@is_aboard(port - 1) and @is_aboard(port))
+
+  @from < port < @to
+}
+
+pub fn total_weight(containers: [Container]) -> Tonnes {
+  containers.sum(container => container.weight)
+}
