@@ -1,0 +1,124 @@
+// The crane's lifts at one call. It clears the bay from the top tier down and then fills it from
+// the bottom up, a whole tier at a time, so that it never empties one side before the other.
+import ./blocking { Work, blockers, work_at }
+import ./container { Container, PortIndex }
+import ./stack { Stack, aboard, max_tiers }
+
+pub table Kind | label: Str  | is_off: Bool {
+  discharge    | "Discharge" | true
+  lift_off     | "Lift off"  | true
+  put_back     | "Put back"  | false
+  load         | "Load"      | false
+}
+
+// Stacks are counted from the port side and tiers from the bottom, both from 0.
+pub data Lift { kind: Kind, container: Container, stack: Size, tier: Size }
+
+// What a stack holds after some lifts. It's none if one of them would take a container that isn't
+// on top, or would set one down anywhere but directly on top.
+pub spec fn pile_after(start: [Container], stack: Int, lifts: [Lift]) -> [Container]? {
+  lift = lifts.last() else return some(start)
+  pile = try pile_after(start, stack, lifts[..lifts.size - 1])
+  if lift.stack != stack { return some(pile) }
+
+  if lift.kind.is_off {
+    if pile.size != lift.tier + 1 or pile[lift.tier] != lift.container { return none }
+    some(pile[..lift.tier])
+  } else {
+    if pile.size != lift.tier { return none }
+    some(pile + [lift.container])
+  }
+}
+
+pub spec fn handled(lifts: [Lift], stack: Int, kind: Kind) -> [Container] {
+  lifts.filter(lift => lift.stack == stack and lift.kind == kind).map(lift => lift.container)
+}
+
+pub fn sequence(stacks: [Stack], port: PortIndex) -> List<Lift> {
+  // Every lift is possible, and they turn the bay as it arrives into the bay as it's to sail.
+  claim every at in 0..stacks.size {
+    pile_after(aboard(stacks[at].order, port - 1), at, result)
+      == some(aboard(stacks[at].order, port)[..])
+  }
+
+  // Each blocker is lifted off once and put back once, and nothing else is.
+  claim every at in 0..stacks.size {
+    handled(result, at, :lift_off).reversed() == blockers(stacks[at].order, port)
+      and handled(result, at, :put_back) == blockers(stacks[at].order, port)
+  }
+
+  works = stacks.map(stack => work_at(stack.order, port))
+  var lifts = List<Lift>()
+  for tier in reverse 0..max_tiers {
+    invariant every at in 0..works.size { is_cleared(works[at], at, port, lifts, tier) }
+
+    clear_tier(edit lifts, works, tier, port)
+  }
+
+  for tier in 0..max_tiers {
+    invariant every at in 0..works.size { is_filled(works[at], at, port, lifts, tier) }
+
+    fill_tier(edit lifts, works, tier, port)
+  }
+
+  lifts
+}
+
+// The bay partway through a call, for showing the crane at work. `lifts` is the start of its
+// sequence.
+pub fn piles_during(stacks: [Stack], port: PortIndex, lifts: [Lift]) -> List<List<Container>> {
+  var piles = stacks.map(stack => stack.pile(port - 1))
+  for lift in lifts {
+    edit pile = piles[lift.stack]
+    if lift.kind.is_off { _ = pile.pop() } else { pile.push(lift.container) }
+  }
+
+  piles
+}
+
+fn clear_tier(edit lifts: List<Lift>, works: [Work], tier: Size, port: PortIndex) {
+  proved require every at in 0..works.size { is_cleared(works[at], at, port, lifts, tier + 1) }
+  claim every at in 0..works.size { is_cleared(works[at], at, port, lifts, tier) }
+
+  for stack, work in works {
+    invariant every at in 0..works.size {
+      is_cleared(works[at], at, port, lifts, if at < stack { tier } else { tier + 1 })
+    }
+
+    container = work.off.get(tier - work.untouched.size) else continue
+    kind: Kind = if container.passes(port) { :lift_off } else { :discharge }
+    lifts.push(Lift { kind, container, stack, tier })
+  }
+}
+
+fn fill_tier(edit lifts: List<Lift>, works: [Work], tier: Size, port: PortIndex) {
+  proved require every at in 0..works.size { is_filled(works[at], at, port, lifts, tier) }
+  claim every at in 0..works.size { is_filled(works[at], at, port, lifts, tier + 1) }
+
+  for stack, work in works {
+    invariant every at in 0..works.size {
+      is_filled(works[at], at, port, lifts, if at < stack { tier + 1 } else { tier })
+    }
+
+    container = work.on.get(tier - work.untouched.size) else continue
+    kind: Kind = if container.passes(port) { :put_back } else { :load }
+    lifts.push(Lift { kind, container, stack, tier })
+  }
+}
+
+// The lifts have taken off all that has to go from this tier and above.
+spec fn is_cleared(work: Work, stack: Int, port: PortIndex, lifts: [Lift], tier: Int) -> Bool {
+  left = min(max(tier - work.untouched.size, 0), work.off.size)
+  pile_after(work.untouched + work.off, stack, lifts) == some(work.untouched + work.off[..left])
+    and handled(lifts, stack, :lift_off).reversed()
+      == work.off[left..].filter(it => it.passes(port))
+    and handled(lifts, stack, :put_back).is_empty()
+}
+
+// They've also set down all that belongs below this tier.
+spec fn is_filled(work: Work, stack: Int, port: PortIndex, lifts: [Lift], tier: Int) -> Bool {
+  placed = min(max(tier - work.untouched.size, 0), work.on.size)
+  pile_after(work.untouched + work.off, stack, lifts) == some(work.untouched + work.on[..placed])
+    and handled(lifts, stack, :lift_off).reversed() == work.off.filter(it => it.passes(port))
+    and handled(lifts, stack, :put_back) == work.on[..placed].filter(it => it.passes(port))
+}
