@@ -1,6 +1,7 @@
 // Short ways to write the values that the rules' tests need.
 import ./container { Container, PortIndex, Tonnes, Weight }
-import ./stack { Rating }
+import ./plan { Plan, Port, Spot, Voyage }
+import ./stack { Rating, Stack }
 
 pub const roomy = Rating { limit: 999.0, tiers: 8, sockets: 8 }
 
@@ -31,4 +32,36 @@ pub fn cargo_from(prefix: Str, bookings: [Booking]) -> List<Container> {
   }
 
   cargo
+}
+
+pub fn voyage() -> Voyage {
+  ports =
+    ["A", "B", "C", "D", "E"].map(letter => Port { code: letter.repeat(3), name: "Port {letter}" })
+  Voyage { name: "Test", ports, tolerance: 20.0 }
+}
+
+pub fn plan_of(
+  orders: [List<Container>],
+  quay: List<Container> = [],
+  rating: Rating = roomy,
+) -> Plan {
+  Plan(voyage(), orders.map(order => Stack(rating, order)), quay)
+}
+
+// Such as "A B | C | quay: D".
+pub fn layout(plan: Plan) -> Text {
+  parts = plan.stacks.map(stack => codes(stack.order))
+  parts.join(" | ") + if plan.quay.is_empty() { "" } else { " | quay: {codes(plan.quay)}" }
+}
+
+// Deals the cargo out to three tight stacks, and leaves on the quay whatever they refuse.
+pub fn dealt_plan(bookings: [Booking]) -> Plan {
+  cargo = cargo_from("C", bookings[..min(bookings.size, 16)])
+  var plan =
+    plan_of([[], [], []], quay: cargo, rating: Rating { limit: 60.0, tiers: 4, sockets: 2 })
+  for waiting in reverse 0..cargo.size {
+    plan = plan.stowed(waiting, Spot { stack: waiting % 3, at: 0 }) catch _ { continue }
+  }
+
+  plan
 }

@@ -1,0 +1,177 @@
+// A voyage and the stowage of its cargo. Every change gives a new plan or fails, so a change that's
+// refused leaves nothing half done.
+import ./blocking { blocker_count, blockers, count_rehandles }
+import ./container { Container, PortIndex, max_ports }
+import ./stack { Limit, Stack }
+
+pub const max_stacks = 10
+
+pub type PortCode = Text where 1 <= it.size <= 5, "must be 1 to 5 letters"
+pub data Port { key code: PortCode, name: Text }
+
+// `tolerance` is how much heavier one side of the bay may be than the other.
+pub data Voyage { name: Text, ports: List<Port>, tolerance: Limit }
+  where 2 <= ports.size <= max_ports
+
+// A position in a stack's order.
+pub data Spot { stack: Size, at: Size }
+
+pub type Flaw = repeated_container(Text) | repeated_port(Text) | beyond_route(Text) | stack_count
+
+// `quay` has the containers that haven't been given a place yet.
+pub type Plan {
+  pub readonly voyage: Voyage,
+  pub readonly stacks: List<Stack>,
+  pub readonly quay: List<Container>,
+}
+  claim 1 <= @stacks.size <= max_stacks
+  // No container is in two places.
+  claim cargo_of(@stacks, @quay).all_distinct(container => container.code)
+  claim cargo_of(@stacks, @quay).all(container => container.to < @voyage.ports.size)
+
+spec fn cargo_of(stacks: [Stack], quay: [Container]) -> [Container] {
+  stacks.flat_map(stack => stack.order) + quay
+}
+
+pub fn Plan.new(take voyage: Voyage, take stacks: List<Stack>, take quay: List<Container>) -> Plan {
+  if not (1 <= stacks.size <= max_stacks) { fail Flaw.stack_count }
+  for at, port in voyage.ports {
+    if voyage.ports[..at].any(other => other.code == port.code) {
+      fail Flaw.repeated_port(port.code)
+    }
+  }
+
+  cargo = stacks.flat_map(stack => stack.order) + quay
+  for at, container in cargo {
+    if container.to >= voyage.ports.size { fail Flaw.beyond_route(container.code) }
+    if cargo[..at].any(other => other.code == container.code) {
+      fail Flaw.repeated_container(container.code)
+    }
+  }
+
+  Plan { voyage, stacks, quay }
+}
+
+pub fn Plan.cargo(self) -> List<Container> { @stacks.flat_map(stack => stack.order) + @quay }
+
+pub fn Plan.leg_count(self) -> PortIndex { @voyage.ports.size - 1 }
+
+pub fn Plan.container(self, code: Str) -> Container? {
+  @cargo().first_where(container => container.code == code)
+}
+
+pub fn Plan.spot_of(self, code: Str) -> Spot? {
+  for stack, candidate in @stacks {
+    if candidate.order.find_where(it => it.code == code) is some(at) { return Spot { stack, at } }
+  }
+
+  none
+}
+
+pub fn Plan.waiting_at(self, port: Int) -> List<Container> {
+  @quay.filter(container => container.from == port)
+}
+
+pub fn Plan.rehandles_at(self, port: PortIndex) -> Int {
+  claim result == @stacks.sum(stack => blocker_count(stack.order, port))
+
+  @stacks.sum(stack => blockers(stack.order, port).size)
+}
+
+pub fn Plan.rehandles(self) -> Int { @stacks.sum(stack => count_rehandles(stack.order)) }
+
+pub spec fn has_same_cargo(a: Plan, b: Plan) -> Bool {
+  is_permutation(cargo_of(a.stacks, a.quay), cargo_of(b.stacks, b.quay))
+}
+
+// The container goes to the end of the quay.
+pub fn Plan.unstowed(self, spot: Spot) -> Plan {
+  claim has_same_cargo(result, self)
+
+  var stacks = @stacks, order = @stacks[spot.stack].order
+  container = order.remove(spot.at)
+  set_order(edit stacks, spot.stack, order) catch _ {
+    panic("taking a container away only makes a stack lower and lighter")
+  }
+
+  @rearranged(stacks, @quay + [container])
+}
+
+// `waiting` is the container's position on the quay.
+pub fn Plan.stowed(self, waiting: Size, spot: Spot) -> Plan {
+  claim if succeeds { has_same_cargo(result, self) }
+
+  var stacks = @stacks, quay = @quay, order = @stacks[spot.stack].order
+  order.insert(spot.at, quay.remove(waiting))
+  set_order(edit stacks, spot.stack, order)
+  @rearranged(stacks, quay)
+}
+
+// `to` is a position in the order that's left once the container has been taken out.
+pub fn Plan.moved(self, from: Spot, to: Spot) -> Plan {
+  claim if succeeds { has_same_cargo(result, self) }
+
+  @unstowed(from).stowed(@quay.size, to)
+}
+
+pub fn Plan.swapped(self, a: Spot, b: Spot) -> Plan {
+  claim if succeeds { has_same_cargo(result, self) }
+
+  if a.stack != b.stack { return @swapped_across(a, b) }
+
+  var stacks = @stacks, order = @stacks[a.stack].order
+  order.swap(a.at, b.at)
+  set_order(edit stacks, a.stack, order)
+  @rearranged(stacks, @quay)
+}
+
+fn Plan.swapped_across(self, a: Spot, b: Spot) -> Plan {
+  proved require a.stack != b.stack
+  claim if succeeds { has_same_cargo(result, self) }
+
+  var stacks = @stacks, first = @stacks[a.stack].order, second = @stacks[b.stack].order
+  first[a.at] = @stacks[b.stack].order[b.at]
+  second[b.at] = @stacks[a.stack].order[a.at]
+  prove is_permutation(first + second, @stacks[a.stack].order + @stacks[b.stack].order)
+  set_order(edit stacks, a.stack, first)
+  set_order(edit stacks, b.stack, second)
+  @rearranged(stacks, @quay)
+}
+
+// The last claim says that the bay loses just the old order, and gains just the new one.
+fn set_order(edit stacks: List<Stack>, at: Size, order: [Container]) {
+  claim stacks.size == old stacks.size
+  claim every other in 0..stacks.size { other == at or stacks[other] == (old stacks)[other] }
+  claim if succeeds {
+    every container: Container {
+      cargo_of(stacks, (old stacks)[at].order).count_of(container)
+        == cargo_of(old stacks, order).count_of(container)
+    }
+  }
+
+  proof orders_around(stacks, at)
+  stacks[at] = Stack(stacks[at].rating, order)
+  proof orders_around(stacks, at)
+  prove stacks[..at] == (old stacks)[..at] and stacks[at + 1..] == (old stacks)[at + 1..]
+}
+
+proof fn orders_around(stacks: [Stack], at: Int) {
+  claim if 0 <= at < stacks.size {
+    stacks.flat_map(stack => stack.order)
+      == stacks[..at].flat_map(stack => stack.order)
+        + stacks[at].order
+        + stacks[at + 1..].flat_map(stack => stack.order)
+  }
+}
+
+fn Plan.rearranged(self, take stacks: List<Stack>, take quay: List<Container>) -> Plan {
+  proved require stacks.size == @stacks.size
+  proved require is_permutation(cargo_of(stacks, quay), cargo_of(@stacks, @quay))
+
+  proof permutation_distinct(
+    cargo_of(stacks, quay),
+    cargo_of(@stacks, @quay),
+    container => container.code,
+  )
+  Plan { voyage: @voyage, stacks, quay }
+}

@@ -1,0 +1,34 @@
+import ./fixtures { Booking, dealt_plan, dry, layout, plan_of, reefer, roomy }
+import ./stack { Breach, Rating }
+
+fn spot(stack: Size, at: Size) -> Spot { Spot { stack, at } }
+
+test "containers move and swap, within a stack and between stacks" {
+  plan = plan_of([[dry("A", 0, 1), dry("B", 0, 2)], [dry("C", 0, 3)]], quay: [dry("D", 1, 2)])
+  expect layout(plan.moved(spot(0, 0), spot(1, 1))) == "B | C A | quay: D"
+  expect layout(plan.moved(spot(0, 0), spot(0, 1))) == "B A | C | quay: D"
+  expect layout(plan.swapped(spot(0, 0), spot(1, 0))) == "C B | A | quay: D"
+  expect layout(plan.swapped(spot(0, 0), spot(0, 1))) == "B A | C | quay: D"
+  expect layout(plan.unstowed(spot(0, 0))) == "B | C | quay: D A"
+  expect layout(plan.stowed(0, spot(1, 0))) == "A B | D C"
+}
+
+test "a swap is refused if either stack would break a limit" {
+  rating = Rating { ..roomy, sockets: 1 }
+  plan = plan_of([[reefer("R", 0, 1)], [dry("A", 0, 1), dry("B", 0, 1)]], rating: rating)
+  expect plan.swapped(spot(0, 0), spot(1, 1)) fails Breach { .. }
+  expect plan.swapped(spot(1, 1), spot(0, 0)) fails Breach { .. }
+}
+
+test "a plan can't repeat a container, or send one past its last port" {
+  expect plan_of([[dry("A", 0, 1)]], quay: [dry("A", 1, 2)]) fails Flaw.repeated_container("A")
+  expect plan_of([[dry("A", 0, 5)]]) fails Flaw.beyond_route("A")
+}
+
+test "any container can be taken back to the quay" (bookings: List<Booking>) {
+  plan = dealt_plan(bookings)
+  for container in plan.cargo() {
+    found = plan.spot_of(container.code) else continue
+    expect plan.unstowed(found).quay.last() == container
+  }
+}
