@@ -1,0 +1,60 @@
+// The weight on each side of the bay. A middle stack is on the centerline, and counts for neither.
+import ./container { PortIndex, Tonnes, total_weight }
+import ./plan { Plan }
+
+pub type Side = port | center | starboard
+
+pub data Balance { port: Tonnes, starboard: Tonnes, tolerance: Tonnes }
+
+pub fn side_of(stack: Size, stack_count: Size) -> Side {
+  if stack < stack_count / 2 {
+    :port
+  } else if stack >= stack_count - stack_count / 2 {
+    :starboard
+  } else {
+    :center
+  }
+}
+
+pub proof fn sides_mirror_each_other(stack: Size, mirror: Size, stack_count: Size) {
+  require stack + mirror + 1 == stack_count
+  claim (side_of(stack, stack_count) == :port) == (stack < mirror)
+  claim (side_of(stack, stack_count) == :starboard) == (stack > mirror)
+}
+
+pub fn balance_on(plan: Plan, leg: PortIndex) -> Balance {
+  balance_of(plan.stacks.map(stack => total_weight(stack.pile(leg))), plan.voyage.tolerance)
+}
+
+pub fn balance_of(stack_weights: [Tonnes], tolerance: Tonnes) -> Balance {
+  var balance = Balance { port: 0.0, starboard: 0.0, tolerance }
+  for stack, weight in stack_weights {
+    match side_of(stack, stack_weights.size) {
+      :port => balance.port += weight
+      :starboard => balance.starboard += weight
+      :center => {}
+    }
+  }
+
+  balance
+}
+
+// One for each leg.
+pub fn balances(plan: Plan) -> List<Balance> {
+  List.filled_by(plan.leg_count(), leg => balance_on(plan, leg))
+}
+
+pub fn Balance.difference(self) -> Tonnes { (@starboard - @port).abs() }
+
+pub fn Balance.heavy_side(self) -> Side {
+  if @port > @starboard { :port } else if @starboard > @port { :starboard } else { :center }
+}
+
+// How far the difference is beyond the tolerance.
+pub fn Balance.excess(self) -> Tonnes { max(@difference() - @tolerance, 0.0) }
+
+pub fn Balance.is_within_tolerance(self) -> Bool {
+  claim result == (@port <= @starboard + @tolerance and @starboard <= @port + @tolerance)
+
+  @excess() == 0.0
+}
