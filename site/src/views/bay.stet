@@ -1,0 +1,46 @@
+// The bay as it's seen from astern, with the port side on the left.
+import icons { Icon }
+import ../rules/marks { Marks, find_marks }
+import ../rules/stack { Rating }
+import ../state/document
+import ../state/timeline
+import ./card { Card }
+import ./hull { Hull }
+
+pub view Bay() {
+  live marks = find_marks(document.plan)
+  live tiers = document.plan.stacks.map(stack => stack.rating.tiers).max() else 1
+
+  <div class="harbor">
+    <div class="scene" style.--stacks={document.plan.stacks.size} style.--tiers={@tiers}>
+      <div class="ship">
+        <div class="stacks">
+          for at, stack in document.plan.stacks key at {
+            <div class="column" id="stack-{at + 1}">
+              <Slots rating={stack.rating}/>
+              <ul class="pile" aria-label="Stack {at + 1}">
+                for container in timeline.piles[at].reversed() {
+                  <li>
+                    <Card container={container} marks={@marks.get(container.code) else Marks {}}/>
+                  </li>
+                }
+              </ul>
+            </div>
+          }
+        </div>
+        <Hull/>
+      </div>
+    </div>
+  </div>
+}
+
+view Slots(rating: Rating) {
+  <div class="slots" aria-hidden="true">
+    for tier in reverse 0..rating.tiers {
+      <div class="slot" class.powered={tier < rating.sockets}>
+        if tier < rating.sockets { <span class="socket"><Icon name={icons.zap}/></span> }
+        "Tier {tier + 1}"
+      </div>
+    }
+  </div>
+}

@@ -1,0 +1,42 @@
+// A container, painted in the color of the port that it's bound for.
+import icons { Icon }
+import ../rules/container { Container }
+import ../rules/marks { Marks }
+import ../state/document
+import ../state/timeline
+
+pub view Card(container: Container, marks: Marks = Marks {}) {
+  blocks_here = marks.blocks_at.has(timeline.port)
+
+  <div class="box port-{container.to}" class.blocking={blocks_here} data-code={container.code}>
+    <div class="line">
+      <span class="code">{container.code}</span>
+      if container.is_reefer {
+        <span
+          class="reefer"
+          role="img"
+          aria-label="Needs power"
+          data-tip="Refrigerated, needs power"
+        >
+          <Icon name={icons.snowflake}/>
+        </span>
+      }
+    </div>
+    <div class="line">
+      <span class="trip">
+        <small>"{document.port_code(container.from)}→"</small>
+        <b>{document.port_code(container.to)}</b>
+      </span>
+      <span class="weight">"{container.weight} t"</span>
+    </div>
+    if not marks.blocks_at.is_empty() {
+      <div class="flag">
+        "Blocks {marks.blocks_at.map(port => document.port_code(port)).join(" ")}"
+      </div>
+    } else if marks.buried_at.has(timeline.port) {
+      <div class="flag buried">
+        if container.to == timeline.port { "Buried" } else { "Loads beneath" }
+      </div>
+    }
+  </div>
+}
