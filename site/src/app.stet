@@ -1,5 +1,6 @@
 // A planner for the stacks in one bay of a container ship.
 import icons { Icon }
+import widgets/toasts
 import widgets/tooltips
 import ./state/document
 import ./views/call { Call }
@@ -11,6 +12,7 @@ view Page() {
       <hgroup><h1>"Container Stack Planner"</h1><p>{document.plan.voyage.name}</p></hgroup>
     </header>
     <main><Call/></main>
+    <toasts.ToastList/>
     <tooltips.Tooltips/>
   </div>
 }

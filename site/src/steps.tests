@@ -1,8 +1,6 @@
 // What the page tests do and read, in a planner's words.
 import test_tabs { BrowserTab, css }
 
-pub fn card(code: Str) -> Text { css(".pile [data-code='{code}']") }
-
 // The serial numbers in a stack, from the bottom up.
 pub fn pile(tab: BrowserTab, stack: Int) -> Text {
   tab.texts(css("#stack-{stack} .pile .code")).reversed().map(code => serial(code)).join(" ")
@@ -11,3 +9,16 @@ pub fn pile(tab: BrowserTab, stack: Int) -> Text {
 fn serial(code: Str) -> Text { code.cut(' ').1 else code }
 
 pub fn go_to_port(tab: BrowserTab, number: Int) { tab.click(css("#port-{number}")) }
+
+pub fn quay(tab: BrowserTab) -> List<Text> { tab.texts(css("#quay .pile .code")) }
+
+// Picks a card up, and steers it with arrow keys such as "left left down".
+pub fn carry(tab: BrowserTab, code: Str, keys: Str) {
+  tab.press_in("Move {code}", "space")
+  for key in keys.words() { tab.press(key) }
+}
+
+pub fn move_card(tab: BrowserTab, code: Str, keys: Str) {
+  carry(tab, code, keys)
+  tab.press("space")
+}

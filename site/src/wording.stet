@@ -1,5 +1,7 @@
 // The sentences in which the page explains what the rules have found.
-import ./rules/balance as balances { Balance }
+import ./rules/balance as weighing { Balance, balances }
+import ./rules/plan { Plan, Port }
+import ./rules/stack { Breach, Rating }
 
 pub fn extra_lifts(count: Int) -> Text {
   if count == 0 { "No extra lifts" } else { count.with_noun("extra lift", "extra lifts") }
@@ -10,4 +12,43 @@ pub fn balance(sides: Balance) -> Text {
 
   verdict = if sides.is_within_tolerance() { "within" } else { "over" }
   "{sides.difference()} t heavy to {sides.heavy_side().name}, {verdict} the {sides.tolerance} t allowed"
+}
+
+pub fn breach(ports: [Port], stack: Size, rating: Rating, found: Breach) -> Text {
+  name = "Stack {stack + 1}"
+  leaving = "leaving {ports[found.leg].name}"
+  match found.fault {
+    :too_tall => "{name} would be more than {rating.tiers} high {leaving}."
+    :too_heavy(weight) =>
+      "{name} would weigh {weight} t {leaving}, over its {rating.limit} t limit."
+    :unpowered(reefer) => "{name} would have no power for {reefer.code} {leaving}."
+  }
+}
+
+// What a change does to the extra lifts, and to the balance if it takes a leg across the tolerance.
+pub fn effect(before: Plan, after: Plan) -> Text {
+  added = after.rehandles() - before.rehandles()
+  var text = if added == 0 {
+    "No change in extra lifts."
+  } else {
+    "{if added < 0 { "Saves" } else { "Adds" }} {extra_lifts(added.abs())}."
+  }
+
+  upset = newly_balanced(after, before)
+  mended = newly_balanced(before, after)
+  if not upset.is_empty() { text += " Out of balance leaving {upset.join(", ")}." }
+  if not mended.is_empty() { text += " Back in balance leaving {mended.join(", ")}." }
+  text
+}
+
+fn newly_balanced(before: Plan, after: Plan) -> List<Text> {
+  var names = List<Text>()
+  earlier = balances(before)
+  for leg, later in balances(after) {
+    if later.is_within_tolerance() and not earlier[leg].is_within_tolerance() {
+      names.push(after.voyage.ports[leg].name)
+    }
+  }
+
+  names
 }

@@ -1,5 +1,5 @@
 // The point in the voyage that the board shows.
-import ../rules/container { PortIndex }
+import ../rules/container { Container, PortIndex }
 import ./document
 
 pub type Stage = arrival | departure
@@ -31,4 +31,10 @@ pub fn visit(call: PortIndex) {
   is_leaving =
     call == 0 or (@stage is :departure and @port > 0 and call < document.plan.leg_count())
   show(call, if is_leaving { :departure } else { :arrival })
+}
+
+// Stays at this port, on whichever side of the call has the container aboard.
+pub fn show_aboard(container: Container) {
+  is_arriving = container.to == @port or (@stage is :arrival and container.from < @port)
+  show(@port, if is_arriving { :arrival } else { :departure })
 }

@@ -21,8 +21,7 @@
 }
 
 .column { position: relative; margin: 0 var(--stack-gap) }
-.slots, .pile { position: absolute; inset: 0; display: flex; flex-direction: column; justify-content: flex-end; gap: var(--box-gap) }
-.pile { margin: 0; padding: 0; list-style: none }
+.slots, .column :global(.pile) { position: absolute; inset: 0; display: flex; flex-direction: column; justify-content: flex-end; gap: var(--box-gap) }
 
 .slot {
   position: relative;

@@ -1,14 +1,12 @@
 // The bay as it's seen from astern, with the port side on the left.
 import icons { Icon }
-import ../rules/marks { Marks, find_marks }
 import ../rules/stack { Rating }
 import ../state/document
-import ../state/timeline
-import ./card { Card }
 import ./hull { Hull }
+import ./pile { Pile }
+import ./quay { Quay }
 
 pub view Bay() {
-  live marks = find_marks(document.plan)
   live tiers = document.plan.stacks.map(stack => stack.rating.tiers).max() else 1
 
   <div class="harbor">
@@ -18,18 +16,13 @@ pub view Bay() {
           for at, stack in document.plan.stacks key at {
             <div class="column" id="stack-{at + 1}">
               <Slots rating={stack.rating}/>
-              <ul class="pile" aria-label="Stack {at + 1}">
-                for container in timeline.piles[at].reversed() {
-                  <li>
-                    <Card container={container} marks={@marks.get(container.code) else Marks {}}/>
-                  </li>
-                }
-              </ul>
+              <Pile column={at} label="Stack {at + 1}"/>
             </div>
           }
         </div>
         <Hull/>
       </div>
+      <Quay/>
     </div>
   </div>
 }

@@ -3,6 +3,7 @@ import widgets/tabs
 import ../state/timeline
 import ./bay { Bay }
 import ./route { Route }
+import ./verdict { DropVerdict }
 
 pub view Call() {
   <section class="panel call">
@@ -25,7 +26,7 @@ pub view Call() {
           </button>
         </div>
       </header>
-      <Bay/>
+      <div class="berth"><Bay/><DropVerdict/></div>
     </tabs.Panel>
   </section>
 }

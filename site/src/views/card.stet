@@ -12,12 +12,7 @@ pub view Card(container: Container, marks: Marks = Marks {}) {
     <div class="line">
       <span class="code">{container.code}</span>
       if container.is_reefer {
-        <span
-          class="reefer"
-          role="img"
-          aria-label="Needs power"
-          data-tip="Refrigerated, needs power"
-        >
+        <span class="reefer" role="img" aria-label="Needs power">
           <Icon name={icons.snowflake}/>
         </span>
       }

@@ -1,0 +1,63 @@
+// Joins the stacks and the quay into one board, and turns its drops into changes of the plan.
+import extra/sortable
+import widgets/toasts
+import ../rules/container { Container, PortIndex }
+import ../rules/placing { Slot, place, send_to_quay }
+import ../rules/plan { Plan }
+import ../wording
+import ./document
+import ./timeline
+
+pub type Outcome = allowed(Plan) | refused(Text)
+
+// What's loaded at this port, and also what should be aboard by now, so that a card which is put on
+// the quay stays in sight. The furthest bound come first, since they're the ones to stow first.
+pub live quay = document.plan.quay
+  .filter(it => it.from == timeline.port or it.is_aboard(timeline.leg))
+  .sorted_by(it => (-it.to, -it.weight.units))
+
+// A column lists its stack from the top down, and the quay comes after the last stack.
+pub live quay_column = document.plan.stacks.size
+live columns = timeline.piles.map(pile => pile.reversed()) + [@quay]
+
+pub live board = sortable.board(@columns, code_of, code_of, on.move: drop(value))
+
+// What would happen if the card that's held were dropped now.
+pub live preview: Outcome? = if @board.planned is some(move) and move.from != move.to {
+  outcome(move)
+} else {
+  none
+}
+
+fn code_of(container: Container) -> Text { container.code }
+
+fn outcome(move: sortable.Move<Text>) -> Outcome {
+  stack = move.to.list
+  if stack == @quay_column { return :allowed(send_to_quay(document.plan, move.id)) }
+
+  held = document.plan.container(move.id) else panic("every card is in the plan")
+  if not held.is_aboard(timeline.leg) { return :refused("{move.id} isn't aboard at this point.") }
+
+  others = timeline.piles[stack].count(it => it.code != move.id)
+  slot = Slot { leg: PortIndex(timeline.leg), stack, tier: others - move.to.index }
+  :allowed(place(document.plan, move.id, slot) catch breach {
+    return :refused(
+      wording.breach(document.ports, stack, document.plan.stacks[stack].rating, breach)
+    )
+  })
+}
+
+fn drop(move: sortable.Move<Text>) {
+  match outcome(move) {
+    :allowed(next) => document.change(next)
+    :refused(reason) => toasts.show("Not moved. {reason}", kind: :error)
+  }
+}
+
+// A card can only be placed in a bay that it's aboard, so lifting one brings up such a bay.
+task follow_the_held_card {
+  restart on @board.planned?.id
+
+  move = @board.planned else return
+  timeline.show_aboard(document.plan.container(move.id) else return)
+}

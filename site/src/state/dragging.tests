@@ -1,0 +1,69 @@
+import test_tabs { css, open_tab, wait }
+import ../steps { carry, go_to_port, move_card, pile }
+
+with test_tabs
+
+test "a card from the quay is dragged into the middle of a stack" {
+  tab = open_tab("/")
+  tab.resize(1440, 900)
+  tab.point_at("Move KTWU 7061", 30.0, 30.0)
+  tab.pointer_down()
+  column = tab.bounding_box(css("#stack-4"))
+  for x in [40.0, 30.0, 20.0] {
+    tab.point_at(css("#stack-4"), x, column.height - 155.0)
+    wait(50ms)
+  }
+
+  expect tab.is_visible("Leaving Rotterdam")
+  expect tab.is_visible("Adds 1 extra lift. Back in balance leaving Rotterdam, Le Havre.")
+  tab.pointer_up()
+  expect pile(tab, 4) == "4084 4205 7061 4426"
+  expect tab.texts(css("#port-3 .rehandles")) == ["4 extra lifts"]
+}
+
+test "moving a blocker down saves what the preview said" {
+  tab = open_tab("/")
+  carry(tab, "KTWU 6280", "down")
+  expect tab.is_visible("Saves 1 extra lift.")
+  tab.press("space")
+  expect pile(tab, 6) == "6023 6280 6154"
+  expect tab.texts(css("#port-2 .rehandles")) == ["3 extra lifts"]
+}
+
+test "a drop that breaks a limit is refused, with the reason" {
+  tab = open_tab("/")
+  move_card(tab, "ICEU 5067", "up")
+  expect tab.is_visible("Not moved. Stack 5 would have no power for ICEU 5067 leaving Hamburg.")
+  move_card(tab, "KTWU 2148", "left")
+  expect tab.is_visible(
+    "Not moved. Stack 1 would weigh 73.5 t leaving Hamburg, over its 70.0 t limit."
+  )
+  move_card(tab, "KTWU 2364", "left")
+  move_card(tab, "KTWU 2291", "left")
+  expect tab.is_visible("Not moved. Stack 1 would be more than 4 high leaving Hamburg.")
+  expect [1, 2, 5].map(stack => pile(tab, stack))
+    == ["1042 1187 1253 2364", "2075 2148 2291", "5067 5192 5218"]
+}
+
+test "Escape puts a card back" {
+  tab = open_tab("/")
+  carry(tab, "KTWU 6280", "left")
+  tab.press("escape")
+  expect pile(tab, 6) == "6023 6154 6280" and pile(tab, 5) == "5067 5192 5218"
+}
+
+test "a stack settles when its bottom card goes to the quay" {
+  tab = open_tab("/")
+  move_card(tab, "KTWU 6023", "right")
+  expect pile(tab, 6) == "6154 6280"
+  expect steps.quay(tab) == ["KTWU 7061", "KTWU 6023", "ICEU 7114", "KTWU 7246"]
+  expect tab.texts(css(".waiting")) == ["1 to stow", "3 to stow"]
+}
+
+test "changing port while a card is held moves nothing" {
+  tab = open_tab("/")
+  carry(tab, "KTWU 6154", "left")
+  go_to_port(tab, 4)
+  go_to_port(tab, 2)
+  expect pile(tab, 6) == "6023 6154 6280"
+}

@@ -1,0 +1,12 @@
+.pile { display: flex; flex-direction: column; gap: var(--box-gap); margin: 0; padding: 0; list-style: none }
+.pile :global(li) { position: relative; flex: none; display: block; margin: 0; padding: 0; border: 0; background: none; cursor: grab }
+.pile :global(li.sortable-gap) { border-radius: 3px; outline: 2px solid var(--primary); outline-offset: -2px; background: color-mix(in srgb, var(--primary) 22%, #0000) }
+
+/* The handle covers its card, so that a click or a key can pick the card up anywhere. */
+.pile :global(.sortable-handle) { position: absolute; inset: 0; z-index: 1; width: 100%; height: 100%; border-radius: 3px; background: none; color: #0000; opacity: 1 }
+.pile :global(.sortable-handle:hover) { background: #ffffff1f }
+
+/* A finger needs most of the card left free, to scroll by. */
+@media (pointer: coarse) {
+  .pile :global(.sortable-handle) { inset: auto 0 0 auto; width: 32px; min-width: 0; height: 24px; min-height: 0; background: #111827b8; color: #fff }
+}

@@ -1,0 +1,20 @@
+.quay { position: relative; flex: none; display: flex; flex-direction: column; justify-content: flex-end; width: var(--quay-width) }
+.yard { position: relative; height: calc(var(--tiers) * var(--tier-height)); margin: 0 16px 0 12px }
+.yard :global(.pile) { position: relative; height: 100%; overflow-y: auto; scrollbar-width: thin }
+
+/* This rests a short pile on the ground, and still lets a tall one scroll. */
+.yard :global(.pile)::before { content: ""; margin-top: auto }
+
+.vacant { position: absolute; inset: auto 0 0; padding: 6px; color: var(--muted-foreground); font-size: 11px; line-height: 14px; text-align: center }
+
+.wall {
+  display: flex;
+  flex-direction: column;
+  align-items: center;
+  gap: 1px;
+  height: var(--hull-height);
+  padding: 8px;
+  border-top: 5px solid light-dark(#8b8f96, #5b636e);
+  background: light-dark(#d5d3cd, #2c333d);
+  font-size: 12px;
+}
