@@ -4,3 +4,5 @@ hgroup { display: block; min-width: 0; padding: 9px 0 }
 h1 { font-size: 15px; line-height: 19px }
 hgroup p { margin: 0; overflow: hidden; font-size: 12px; line-height: 16px; text-overflow: ellipsis; white-space: nowrap }
 main { max-width: 1720px; margin: 0 auto; padding: 14px 16px }
+.tools { display: flex; gap: 2px; margin-left: auto }
+.alert { margin-bottom: 14px }

@@ -1,17 +1,61 @@
 // A planner for the stacks in one bay of a container ship.
 import icons { Icon }
+import widgets/shortcuts { Command }
 import widgets/toasts
 import widgets/tooltips
 import ./state/document
 import ./views/call { Call }
 
+type Action = undo | redo
+
+const commands: List<Command<Action>> = [
+  Command { id: Action.undo, label: "Undo", keys: "mod+z" },
+  Command { id: Action.redo, label: "Redo", keys: "mod+shift+z" },
+]
+
+fn perform(chosen: Action) {
+  match chosen {
+    :undo => document.undo_change()
+    :redo => document.redo_change()
+  }
+}
+
 view Page() {
-  <div class="app">
+  var listener = shortcuts.Listener()
+
+  <div on.keydown={if @listener.press(event, commands) is some(chosen) { perform(chosen) }}>
     <header class="masthead">
       <span class="logo"><Icon name={icons.container}/></span>
       <hgroup><h1>"Container Stack Planner"</h1><p>{document.plan.voyage.name}</p></hgroup>
+      <div class="tools">
+        <button
+          class="ghost icon"
+          aria-label="Undo"
+          data-tip="Undo"
+          disabled={not document.can_undo}
+          on.click={perform(:undo)}
+        >
+          <Icon name={icons.undo_2}/>
+        </button>
+        <button
+          class="ghost icon"
+          aria-label="Redo"
+          data-tip="Redo"
+          disabled={not document.can_redo}
+          on.click={perform(:redo)}
+        >
+          <Icon name={icons.redo_2}/>
+        </button>
+      </div>
     </header>
-    <main><Call/></main>
+    <main>
+      if document.is_unreadable {
+        <p class="alert warning" role="alert">
+          "The plan that was saved in this browser couldn't be read, so this is the sample voyage."
+        </p>
+      }
+      <Call/>
+    </main>
     <toasts.ToastList/>
     <tooltips.Tooltips/>
   </div>

@@ -1,12 +1,44 @@
-// The plan that's open.
+// The plan that's open, which is saved in the browser, and its history.
+import storage
+import extra/undo
 import ../rules/marks { find_marks }
 import ../rules/plan { Plan }
+import ../rules/plan_file { PlanFile }
 import ../rules/sample { sample_plan }
 
-pub var plan = sample_plan()
+var history = undo.History<Plan>.new(max_steps: 200)
+
+// Undo mustn't erase what was done in another tab.
+live store = storage.slot(
+  "stowage",
+  PlanFile.of(sample_plan()),
+  from_text: plan_file.parse,
+  on.outside_change: @history.clear(),
+)
+
+pub live plan: Plan =
+  @store.value.plan() else panic("the slot only takes plans that keep the rules")
+
 pub live ports = @plan.voyage.ports
 pub live marks = find_marks(@plan)
+pub live is_unreadable = @store.is_unreadable
+pub live can_undo = @history.can_undo()
+pub live can_redo = @history.can_redo()
 
 pub fn port_code(port: Int) -> Text { @ports[port].code }
 
-pub fn change(next: Plan) { @plan = next }
+pub fn change(next: Plan) {
+  if next == @plan { return }
+  @history.record(@plan)
+  @store.set(PlanFile.of(next))
+}
+
+pub fn undo_change() {
+  var restored = copy @plan
+  if @history.undo(edit restored) { @store.set(PlanFile.of(restored)) }
+}
+
+pub fn redo_change() {
+  var restored = copy @plan
+  if @history.redo(edit restored) { @store.set(PlanFile.of(restored)) }
+}

@@ -1,0 +1,17 @@
+import ./fixtures { Booking, dealt_plan }
+import ./sample { sample_plan }
+
+test "a plan reads back as it was" (bookings: List<Booking>) {
+  plan = dealt_plan(bookings)
+  expect parse(json.encode(PlanFile.of(plan)))?.plan() == plan
+}
+
+test "a file that breaks a rule isn't read" {
+  text = json.encode(PlanFile.of(sample_plan()))
+  expect parse(text) is not none
+  expect parse(text.replace(`"limit":70.0`, `"limit":40.0`)) is none
+  expect parse(text.replace(`"sockets":2`, `"sockets":1`)) is none
+  expect parse(text.replace("KTWU 7061", "KTWU 1042")) is none
+  expect parse(text.replace(`"to":4`, `"to":5`)) is none
+  expect parse(text.replace("LEH", "RTM")) is none
+}

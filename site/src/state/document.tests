@@ -1,0 +1,30 @@
+import test_tabs { open_tab }
+import ../steps { move_card, pile }
+
+with test_tabs
+
+test "a move can be undone and redone, and outlasts a reload" {
+  tab = open_tab("/")
+  expect tab.is_disabled("Undo")
+  move_card(tab, "KTWU 6280", "down")
+  tab.press("ctrl+z")
+  expect pile(tab, 6) == "6023 6154 6280"
+  tab.click("Redo")
+  tab.reload()
+  expect pile(tab, 6) == "6023 6280 6154"
+}
+
+test "two tabs share the plan, and one can't undo the other's work" {
+  (first, second) = (open_tab("/"), open_tab("/"))
+  move_card(first, "KTWU 6280", "down")
+  move_card(second, "KTWU 1253", "down")
+  expect pile(first, 1) == "1042 1253 1187" and pile(second, 6) == "6023 6280 6154"
+  expect first.is_disabled("Undo")
+}
+
+test "a damaged save is reported" {
+  tab = open_tab("/")
+  tab.store(:local, "stowage", "not a plan")
+  tab.reload()
+  expect tab.screen().contains("couldn't be read")
+}
