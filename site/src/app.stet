@@ -4,19 +4,26 @@ import widgets/shortcuts { Command }
 import widgets/toasts
 import widgets/tooltips
 import ./state/document
+import ./state/timeline
 import ./views/call { Call }
 
-type Action = undo | redo
+type Action = undo | redo | play | previous_lift | next_lift
 
 const commands: List<Command<Action>> = [
   Command { id: Action.undo, label: "Undo", keys: "mod+z" },
   Command { id: Action.redo, label: "Redo", keys: "mod+shift+z" },
+  Command { id: Action.previous_lift, label: "Previous lift", keys: "j" },
+  Command { id: Action.play, label: "Play or pause", keys: "k" },
+  Command { id: Action.next_lift, label: "Next lift", keys: "l" },
 ]
 
 fn perform(chosen: Action) {
   match chosen {
     :undo => document.undo_change()
     :redo => document.redo_change()
+    :play => timeline.play_or_pause()
+    :previous_lift => timeline.step_back()
+    :next_lift => timeline.step_forward()
   }
 }
 

@@ -1,5 +1,6 @@
 // The sentences in which the page explains what the rules have found.
 import ./rules/balance as weighing { Balance, balances }
+import ./rules/crane { Lift }
 import ./rules/plan { Plan, Port }
 import ./rules/stack { Breach, Rating }
 
@@ -51,4 +52,16 @@ fn newly_balanced(before: Plan, after: Plan) -> List<Text> {
   }
 
   names
+}
+
+pub fn lift(made: Lift) -> Text {
+  slot = "stack {made.stack + 1}, tier {made.tier + 1}"
+  "{made.kind.label} {made.container.code} {if made.kind.is_off { "from" } else { "in" }} {slot}"
+}
+
+pub fn workload(lifts: [Lift]) -> Text {
+  discharged = lifts.count(it => it.kind == :discharge)
+  blocking = lifts.count(it => it.kind == :lift_off)
+  loaded = lifts.count(it => it.kind == :load)
+  "{discharged} to discharge, {blocking} in the way, {loaded} to load"
 }

@@ -1,20 +1,37 @@
 // The point in the voyage that the board shows.
 import ../rules/container { Container, PortIndex }
+import ../rules/crane { Lift }
 import ./document
 
-pub type Stage = arrival | departure
+// `working` counts the lifts that have been made, including the one on show.
+pub type Stage = arrival | working(Size) | departure
 
 // The page opens where the first trouble is.
 var chosen_port: PortIndex = first_blocked_port()
 pub var stage: Stage = if @chosen_port == 0 { :departure } else { :arrival }
+pub var is_playing = false
+pub var is_fast = false
 
 // The route may have been shortened since the port was chosen.
 pub live port: PortIndex = min(@chosen_port, document.plan.leg_count())
 pub live port_name = document.ports[@port].name
+pub live lifts = crane.sequence(document.plan.stacks, @port)
+
+pub live lifts_done: Size = match @stage {
+  :arrival => 0
+  :working(count) => min(count, @lifts.size)
+  :departure => @lifts.size
+}
+
+pub live lift: Lift? = if @stage is :working(_) { @lifts.get(@lifts_done - 1) } else { none }
+pub live lift_time = if @is_fast { 500ms } else { 1500ms }
 
 // It's -1 before the first port, and one past the last leg after the last port.
 pub live leg: Int = if @stage is :arrival { @port - 1 } else { @port }
-pub live piles = document.plan.stacks.map(stack => stack.pile(@leg))
+pub live piles = crane.piles_during(document.plan.stacks, @port, @lifts[..@lifts_done])
+
+pub live is_at_start = @port == 0 and @stage is :arrival
+pub live is_at_end = @port == document.plan.leg_count() and @stage is :departure
 
 fn first_blocked_port() -> PortIndex {
   for call in 0..document.plan.leg_count() {
@@ -24,17 +41,62 @@ fn first_blocked_port() -> PortIndex {
   0
 }
 
-pub fn show(call: PortIndex, shown: Stage) { (@chosen_port, @stage) = (call, shown) }
+// Going anywhere by hand stops the voyage from playing.
+pub fn show(call: PortIndex, shown: Stage) {
+  (@chosen_port, @stage, @is_playing) = (call, shown, false)
+}
 
 // The bay is empty as it comes to the first port and as it leaves the last, so those are skipped.
 pub fn visit(call: PortIndex) {
-  is_leaving =
-    call == 0 or (@stage is :departure and @port > 0 and call < document.plan.leg_count())
-  show(call, if is_leaving { :departure } else { :arrival })
+  keeps_leaving = @stage is :departure and @port > 0 and call < document.plan.leg_count()
+  show(call, if call == 0 or keeps_leaving { :departure } else { :arrival })
 }
 
 // Stays at this port, on whichever side of the call has the container aboard.
 pub fn show_aboard(container: Container) {
   is_arriving = container.to == @port or (@stage is :arrival and container.from < @port)
   show(@port, if is_arriving { :arrival } else { :departure })
+}
+
+pub fn step_forward() {
+  pause()
+  advance()
+}
+
+fn advance() {
+  if @stage is not :departure {
+    @stage = if @lifts_done < @lifts.size { :working(@lifts_done + 1) } else { :departure }
+  } else if not @is_at_end {
+    (@chosen_port, @stage) = (@port + 1, :arrival)
+  }
+}
+
+pub fn step_back() {
+  if @stage is :arrival {
+    if not @is_at_start { show(@port - 1, :departure) }
+    return
+  }
+
+  count = if @stage is :departure { @lifts_done } else { @lifts_done - 1 }
+  show(@port, if count > 0 { :working(count) } else { :arrival })
+}
+
+pub fn pause() { @is_playing = false }
+
+pub fn play_or_pause() {
+  if @is_playing { return pause() }
+  if @is_at_end { show(0, :arrival) }
+  @is_playing = true
+}
+
+pub fn toggle_speed() { @is_fast = not @is_fast }
+
+task play {
+  run while @is_playing
+
+  loop {
+    advance()
+    if @is_at_end { return pause() }
+    await sleep(@lift_time)
+  }
 }
