@@ -10,6 +10,10 @@
   --sea: light-dark(#2d86b5d9, #124a6be0);
   --sky-high: light-dark(#cfe7f7, #0a1424);
   --sky-low: light-dark(#f7f4ea, #1b2c44);
+  --steel: light-dark(#d2553b, #b8503a);
+  --lattice:
+    linear-gradient(45deg, #0000 45%, var(--steel) 0 55%, #0000 0) 0 0 / 12px 12px,
+    linear-gradient(-45deg, #0000 45%, var(--steel) 0 55%, #0000 0) 0 0 / 12px 12px;
   --slot-line: light-dark(#9db0c2, #43566e);
 
   /* The crane finds a slot from these, so the bay and the quay are laid out by them too. */

@@ -76,6 +76,17 @@ pub fn piles_during(stacks: [Stack], port: PortIndex, lifts: [Lift]) -> List<Lis
   piles
 }
 
+// The blockers that these lifts have taken off and haven't yet put back.
+pub fn set_aside(lifts: [Lift]) -> List<Container> {
+  var ashore = List<Container>()
+  for lift in lifts {
+    if lift.kind is :lift_off { ashore.push(lift.container) }
+    if lift.kind is :put_back { ashore.retain(container => container != lift.container) }
+  }
+
+  ashore
+}
+
 fn clear_tier(edit lifts: List<Lift>, works: [Work], tier: Size, port: PortIndex) {
   proved require every at in 0..works.size { is_cleared(works[at], at, port, lifts, tier + 1) }
   claim every at in 0..works.size { is_cleared(works[at], at, port, lifts, tier) }

@@ -29,6 +29,7 @@ pub live lift_time = if @is_fast { 500ms } else { 1500ms }
 // It's -1 before the first port, and one past the last leg after the last port.
 pub live leg: Int = if @stage is :arrival { @port - 1 } else { @port }
 pub live piles = crane.piles_during(document.plan.stacks, @port, @lifts[..@lifts_done])
+pub live set_aside = crane.set_aside(@lifts[..@lifts_done])
 
 pub live is_at_start = @port == 0 and @stage is :arrival
 pub live is_at_end = @port == document.plan.leg_count() and @stage is :departure

@@ -16,6 +16,7 @@ test "stepping through a call takes the blockers off and puts them back" {
   tab.click("Lift 12")
   expect tab.texts(css(".call hgroup p")) == ["Put back KTWU 2291 in stack 2, tier 2"]
   expect pile(tab, 2) == "2075 2291" and tab.texts(css(".load b"))[1] == "43.5"
+  expect tab.texts(css(".set-aside li")) == ["KTWU 2364", "KTWU 4205", "KTWU 6280"]
   tab.click("Previous lift")
   expect pile(tab, 2) == "2075"
 }
@@ -54,4 +55,13 @@ test "a call can get shorter while its last lift is on show" {
   tab.click("Lift 20")
   tab.click("Redo")
   expect tab.is_visible("Rotterdam, lift 18 of 18")
+}
+
+test "the crane reaches for the slot that the container was in" {
+  tab = open_tab("/")
+  tab.resize(1440, 900)
+  card = tab.bounding_box(css("[data-code='KTWU 2364']"))
+  tab.click("Next lift")
+  target = tab.bounding_box(css(".awaiting .box"))
+  expect (card.x - target.x).abs() < 1.0 and (card.y - target.y).abs() < 1.0
 }

@@ -2,6 +2,8 @@
 import icons { Icon }
 import ../rules/stack { Rating }
 import ../state/document
+import ../state/timeline
+import ./gantry { Gantry }
 import ./hull { Hull }
 import ./pile { Pile }
 import ./quay { Quay }
@@ -10,7 +12,12 @@ pub view Bay() {
   live tiers = document.plan.stacks.map(stack => stack.rating.tiers).max() else 1
 
   <div class="harbor">
-    <div class="scene" style.--stacks={document.plan.stacks.size} style.--tiers={@tiers}>
+    <div
+      class="scene"
+      style.--stacks={document.plan.stacks.size}
+      style.--tiers={@tiers}
+      style.--lift-time="{timeline.lift_time.ms()}ms"
+    >
       <div class="ship">
         <div class="stacks">
           for at, stack in document.plan.stacks key at {
@@ -21,6 +28,7 @@ pub view Bay() {
           }
         </div>
         <Hull/>
+        <Gantry/>
       </div>
       <Quay/>
     </div>

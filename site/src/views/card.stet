@@ -5,7 +5,8 @@ import ../rules/marks { Marks }
 import ../state/document
 import ../state/timeline
 
-pub view Card(container: Container, marks: Marks = Marks {}) {
+pub view Card(container: Container) {
+  marks = document.marks.get(container.code) else Marks {}
   blocks_here = marks.blocks_at.has(timeline.port)
 
   <div class="box port-{container.to}" class.blocking={blocks_here} data-code={container.code}>

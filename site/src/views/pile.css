@@ -10,3 +10,13 @@
 @media (pointer: coarse) {
   .pile :global(.sortable-handle) { inset: auto 0 0 auto; width: 32px; min-width: 0; height: 24px; min-height: 0; background: #111827b8; color: #fff }
 }
+
+/* A card that's being loaded shows only once the crane has set it down. */
+@media (prefers-reduced-motion: no-preference) {
+  .landing { animation: land var(--lift-time) }
+}
+
+@keyframes land {
+  0%, 54% { opacity: 0 }
+  55%, 100% { opacity: 1 }
+}

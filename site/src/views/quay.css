@@ -18,3 +18,8 @@
   background: light-dark(#d5d3cd, #2c333d);
   font-size: 12px;
 }
+
+/* This is the crane's leg. */
+.quay::before { content: ""; position: absolute; inset: 0 -3px var(--hull-height) auto; width: 18px; border-inline: 3px solid var(--steel); background: var(--lattice) }
+
+.set-aside { display: grid; gap: 2px; margin: 2px 0 0; padding: 0; overflow-y: auto; font-size: 11px; line-height: 16px; list-style: none }

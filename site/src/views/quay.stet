@@ -20,6 +20,12 @@ pub view Quay() {
         if dragging.quay.is_empty() { "Nothing to stow" } else { "{dragging.quay.size} to stow" }
       </span>
       if elsewhere > 0 { <span>"{elsewhere} at other ports"</span> }
+      if not timeline.set_aside.is_empty() {
+        <b>"To go back aboard"</b>
+        <ul class="set-aside">
+          for container in timeline.set_aside { <li class="hazard">{container.code}</li> }
+        </ul>
+      }
     </div>
   </div>
 }
