@@ -28,13 +28,7 @@ pub fn balance_on(plan: Plan, leg: PortIndex) -> Balance {
 
 pub fn balance_of(stack_weights: [Tonnes], tolerance: Tonnes) -> Balance {
   var balance = Balance { port: 0.0, starboard: 0.0, tolerance }
-  for stack, weight in stack_weights {
-    match side_of(stack, stack_weights.size) {
-      :port => balance.port += weight
-      :starboard => balance.starboard += weight
-      :center => {}
-    }
-  }
+  for stack, weight in stack_weights { balance.add(side_of(stack, stack_weights.size), weight) }
 
   balance
 }
@@ -42,6 +36,14 @@ pub fn balance_of(stack_weights: [Tonnes], tolerance: Tonnes) -> Balance {
 // One for each leg.
 pub fn balances(plan: Plan) -> List<Balance> {
   List.filled_by(plan.leg_count(), leg => balance_on(plan, leg))
+}
+
+pub fn Balance.add(edit self, side: Side, weight: Tonnes) {
+  match side {
+    :port => @port += weight
+    :starboard => @starboard += weight
+    :center => {}
+  }
 }
 
 pub fn Balance.difference(self) -> Tonnes { (@starboard - @port).abs() }

@@ -2,7 +2,7 @@
 import ./blocking { count_rehandles }
 import ./container { Container, PortIndex }
 import ./plan { Plan, Spot, has_same_cargo }
-import ./stack { Breach, aboard }
+import ./stack { Breach, aboard, inserted }
 
 // Where a container is to stand on one leg. The tier is counted as if it had already been taken
 // out.
@@ -41,5 +41,5 @@ fn positions_for(order: [Container], container: Container, slot: Slot) -> List<S
     if aboard(order[..at], slot.leg).size == slot.tier { positions.push(at) }
   }
 
-  positions.sorted_by(at => count_rehandles(order[..at] + [container] + order[at..]))
+  positions.sorted_by(at => count_rehandles(inserted(order, at, container)))
 }

@@ -60,6 +60,8 @@ pub fn Plan.container(self, code: Str) -> Container? {
   @cargo().first_where(container => container.code == code)
 }
 
+pub fn Plan.at(self, spot: Spot) -> Container { @stacks[spot.stack].order[spot.at] }
+
 pub fn Plan.spot_of(self, code: Str) -> Spot? {
   for stack, candidate in @stacks {
     if candidate.order.find_where(it => it.code == code) is some(at) { return Spot { stack, at } }
@@ -109,13 +111,13 @@ pub fn Plan.stowed(self, waiting: Size, spot: Spot) -> Plan {
 
 // `to` is a position in the order that's left once the container has been taken out.
 pub fn Plan.moved(self, from: Spot, to: Spot) -> Plan {
-  claim if succeeds { has_same_cargo(result, self) }
+  claim if succeeds { has_same_cargo(result, self) and result.quay == @quay }
 
   @unstowed(from).stowed(@quay.size, to)
 }
 
 pub fn Plan.swapped(self, a: Spot, b: Spot) -> Plan {
-  claim if succeeds { has_same_cargo(result, self) }
+  claim if succeeds { has_same_cargo(result, self) and result.quay == @quay }
 
   if a.stack != b.stack { return @swapped_across(a, b) }
 
@@ -127,7 +129,7 @@ pub fn Plan.swapped(self, a: Spot, b: Spot) -> Plan {
 
 fn Plan.swapped_across(self, a: Spot, b: Spot) -> Plan {
   proved require a.stack != b.stack
-  claim if succeeds { has_same_cargo(result, self) }
+  claim if succeeds { has_same_cargo(result, self) and result.quay == @quay }
 
   var stacks = @stacks, first = @stacks[a.stack].order, second = @stacks[b.stack].order
   first[a.at] = @stacks[b.stack].order[b.at]

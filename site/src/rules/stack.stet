@@ -30,6 +30,10 @@ pub fn aboard(order: [Container], leg: Int) -> List<Container> {
   order.filter(container => container.is_aboard(leg))
 }
 
+pub fn inserted(order: [Container], at: Size, container: Container) -> List<Container> {
+  order[..at] + [container] + order[at..]
+}
+
 // Fails with the first leg on which the order would break a limit.
 pub fn Stack.new(rating: Rating, take order: List<Container>) -> Stack {
   claim succeeds == every leg in 0..max_ports { can_carry(rating, aboard(order, leg)) }

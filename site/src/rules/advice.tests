@@ -1,0 +1,53 @@
+import ./fixtures { Booking, dealt_plan, dry, layout, plan_of, reefer, roomy }
+import ./stack { Rating }
+
+fn suggestions(plan: Plan) -> List<Suggestion> {
+  shortlist(worth_trying(plan).filter_map(it => best_for(plan, try plan.spot_of(it.code))), 3)
+}
+
+test "a blocker is swapped with what it covers, and that's offered once" {
+  found = suggestions(plan_of([[dry("A", 0, 1), dry("B", 0, 2)]]))
+  expect found.map(it => "{layout(it.plan)} saves {it.saved}") == ["B A saves 1"]
+}
+
+test "a lift isn't saved by unplugging a reefer" {
+  rating = Rating { ..roomy, sockets: 1 }
+  expect suggestions(plan_of([[reefer("R", 0, 1), dry("B", 0, 2)]], rating: rating)).is_empty()
+}
+
+test "a lift isn't saved by putting the ship out of balance" {
+  plan = plan_of([[], [dry("A", 0, 1), dry("B", 0, 2, weight: 20.1)], []])
+  expect judge(plan, :move(Spot { stack: 1, at: 1 }, Spot { stack: 0, at: 0 })) is none
+  expect judge(plan, :move(Spot { stack: 1, at: 0 }, Spot { stack: 0, at: 0 })) is not none
+}
+
+test "a change that only mends the balance is offered too" {
+  found = suggestions(plan_of([[dry("A", 0, 1, weight: 15.0), dry("B", 0, 1)], []]))
+  expect found[0].saved == 0 and found[0].eased == 5.0
+}
+
+// This tries every swap and move in full, with no estimates and no shortcuts.
+fn best_by_brute_force(plan: Plan) -> (Int, Int)? {
+  var scores = List<(Int, Int)>()
+  for from in plan.cargo().filter_map(it => plan.spot_of(it.code)) {
+    for stack, target in plan.stacks {
+      for at in 0..=target.order.size {
+        to = Spot { stack, at }
+        var changes = List<Change>()
+        if at < target.order.size { changes.push(:swap(from, to)) }
+        if at < target.order.size or stack != from.stack { changes.push(:move(from, to)) }
+        scores.append(
+          changes.filter_map(it => judge(plan, it)).map(it => (it.saved, it.eased.units))
+        )
+      }
+    }
+  }
+
+  scores.max()
+}
+
+test "the first suggestion is the best single change that there is" (bookings: List<Booking>) {
+  plan = dealt_plan(bookings)
+  expect suggestions(plan).first().map(it => (it.saved, it.eased.units))
+    == best_by_brute_force(plan)
+}
