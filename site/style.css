@@ -39,6 +39,7 @@ body { background: light-dark(#eef2f6, #0b1119) }
 .port-7 { --paint: #7d5a1e }
 
 .panel { padding: 14px 16px; border: 1px solid var(--border); border-radius: 10px; background: var(--card) }
+.painted { padding: 1px 7px; border-radius: 3px; background: var(--paint); color: #fff; font-size: 12px; white-space: nowrap }
 .hazard { padding: 0 6px; border-radius: 4px; background: var(--hazard); color: #111827; font-weight: 600 }
 
 .buoy {

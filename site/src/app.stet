@@ -5,7 +5,7 @@ import widgets/toasts
 import widgets/tooltips
 import ./state/document
 import ./state/timeline
-import ./views/call { Call }
+import ./views/board { Board }
 
 type Action = undo | redo | play | previous_lift | next_lift
 
@@ -61,7 +61,7 @@ view Page() {
           "The plan that was saved in this browser couldn't be read, so this is the sample voyage."
         </p>
       }
-      <Call/>
+      <Board/>
     </main>
     <toasts.ToastList/>
     <tooltips.Tooltips/>

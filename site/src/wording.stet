@@ -1,7 +1,8 @@
 // The sentences in which the page explains what the rules have found.
+import ./rules/advice { Suggestion }
 import ./rules/balance as weighing { Balance, balances }
 import ./rules/crane { Lift }
-import ./rules/plan { Plan, Port }
+import ./rules/plan { Plan, Port, Spot }
 import ./rules/stack { Breach, Rating }
 
 pub fn extra_lifts(count: Int) -> Text {
@@ -64,4 +65,24 @@ pub fn workload(lifts: [Lift]) -> Text {
   blocking = lifts.count(it => it.kind == :lift_off)
   loaded = lifts.count(it => it.kind == :load)
   "{discharged} to discharge, {blocking} in the way, {loaded} to load"
+}
+
+pub fn gain(suggestion: Suggestion) -> Text {
+  if suggestion.saved == 0 { return "Improves the balance" }
+  "Saves {extra_lifts(suggestion.saved)}{if suggestion.eased > 0.0 { ", better balance" } else { "" }}"
+}
+
+pub fn destination(plan: Plan, from: Spot, to: Spot) -> Text {
+  if from.stack != to.stack { return "to stack {to.stack + 1}" }
+  "{if to.at < from.at { "below" } else { "above" }} {plan.at(to).code}"
+}
+
+pub fn no_suggestions(plan: Plan) -> Str {
+  if plan.stacks.all(stack => stack.order.is_empty()) {
+    "Once some containers are stowed, swaps that save lifts will show here."
+  } else if plan.rehandles() == 0 and balances(plan).all(leg => leg.is_within_tolerance()) {
+    "Nothing is in the way at any port, and the ship is in balance."
+  } else {
+    "No single swap or move helps, within the stacks' limits and the balance."
+  }
 }

@@ -44,11 +44,11 @@ fn judge(plan: Plan, change: Change) -> Suggestion? {
   Suggestion { change, plan: after, saved, eased }
 }
 
-// The best swap or move for the container in this spot.
-pub fn best_for(plan: Plan, spot: Spot) -> Suggestion? {
+// The best swap or move for one stowed container.
+pub fn best_for(plan: Plan, code: Str) -> Suggestion? {
   claim if result is some(suggestion) { is_sound(suggestion, plan) }
 
-  for change in proposals(plan, spot) {
+  for change in proposals(plan, try plan.spot_of(code)) {
     if judge(plan, change) is some(suggestion) { return suggestion }
   }
 

@@ -2,7 +2,7 @@ import ./fixtures { Booking, dealt_plan, dry, layout, plan_of, reefer, roomy }
 import ./stack { Rating }
 
 fn suggestions(plan: Plan) -> List<Suggestion> {
-  shortlist(worth_trying(plan).filter_map(it => best_for(plan, try plan.spot_of(it.code))), 3)
+  shortlist(worth_trying(plan).filter_map(it => best_for(plan, it.code)), 3)
 }
 
 test "a blocker is swapped with what it covers, and that's offered once" {

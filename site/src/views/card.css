@@ -54,3 +54,6 @@
   background: repeating-linear-gradient(-45deg, #111827 0 4px, #0000 4px 8px) right / 18px 100% no-repeat var(--hazard);
   color: #111827;
 }
+
+/* While a suggestion is pointed at, all the other cards fade. */
+:global(.scene):has(.highlighted) .box:not(.highlighted) { opacity: .35; transition: opacity .15s }

@@ -2,6 +2,7 @@
 import icons { Icon }
 import ../rules/container { Container }
 import ../rules/marks { Marks }
+import ../state/adviser
 import ../state/document
 import ../state/timeline
 
@@ -9,7 +10,12 @@ pub view Card(container: Container) {
   marks = document.marks.get(container.code) else Marks {}
   blocks_here = marks.blocks_at.has(timeline.port)
 
-  <div class="box port-{container.to}" class.blocking={blocks_here} data-code={container.code}>
+  <div
+    class="box port-{container.to}"
+    class.blocking={blocks_here}
+    class.highlighted={adviser.highlighted.has(container.code)}
+    data-code={container.code}
+  >
     <div class="line">
       <span class="code">{container.code}</span>
       if container.is_reefer {

@@ -1,0 +1,26 @@
+// The main screen: the bay, with the plan's checks and suggestions beside it.
+import icons { Icon }
+import ./call { Call }
+import ./suggestions { Suggestions }
+import ./summary { Summary }
+
+pub view Board() {
+  <div class="board">
+    <Call/>
+    <aside><Summary/><Suggestions/><Legend/></aside>
+  </div>
+}
+
+view Legend() {
+  <ul class="legend" aria-label="How to read the board">
+    <li><Icon name={icons.hand}/>"Drag a card, or click it and use the arrow keys."</li>
+    <li><Icon name={icons.palette}/>"A card has the color of its destination."</li>
+    <li><span class="sample"></span>"Yellow is in the way at this port."</li>
+    <li>
+      <Icon name={icons.snowflake}/>
+      "Refrigerated, so it needs a slot with"
+      <Icon name={icons.zap}/>
+      "power."
+    </li>
+  </ul>
+}

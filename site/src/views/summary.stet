@@ -1,0 +1,63 @@
+// How the plan stands over the whole voyage.
+import icons { Icon }
+import ../rules/summary { fullest_stack, lopsided_legs }
+import ../state/document
+import ../state/timeline
+
+pub view Summary() {
+  live rehandles = document.plan.rehandles()
+  live stowed = document.plan.stacks.sum(stack => stack.order.size)
+
+  <section class="panel summary" aria-label="The whole voyage">
+    <div class="score">
+      <strong class.clear={@rehandles == 0}>"{@rehandles}"</strong>
+      <div>
+        <b>
+          if @rehandles == 1 { "extra lift this voyage" } else { "extra lifts this voyage" }
+        </b>
+        <small>"Each is a box lifted off and put back."</small>
+      </div>
+    </div>
+    <ul class="checks">
+      <WeightCheck/>
+      <BalanceCheck/>
+      <Check is_met={document.plan.quay.is_empty()}>
+        "{@stowed} of {@stowed + document.plan.quay.size} containers are stowed."
+      </Check>
+    </ul>
+  </section>
+}
+
+view WeightCheck() {
+  <Check is_met>
+    if fullest_stack(document.plan) is some(peak) {
+      "Stack {peak.stack + 1} comes nearest its limit, with {peak.spare} t to spare."
+    } else {
+      "The bay is empty."
+    }
+  </Check>
+}
+
+view BalanceCheck() {
+  live legs = lopsided_legs(document.plan)
+
+  <Check is_met={@legs.is_empty()}>
+    if @legs.is_empty() { "In balance on every leg" } else { "Out of balance leaving " }
+    for at, leg in @legs key leg {
+      if at > 0 { ", " }
+      <button class="link" on.click={timeline.show(leg, :departure)}>
+        {document.ports[leg].name}
+      </button>
+    }
+    "."
+  </Check>
+}
+
+view Check(is_met: Bool, children: view()) {
+  <li class.unmet={not is_met}>
+    <span class="sign">
+      <Icon name={if is_met { icons.circle_check } else { icons.triangle_alert }}/>
+    </span>
+    <span>children()</span>
+  </li>
+}
