@@ -86,3 +86,12 @@ pub fn no_suggestions(plan: Plan) -> Str {
     "No single swap or move helps, within the stacks' limits and the balance."
   }
 }
+
+pub fn containers(count: Int) -> Text { count.with_noun("container", "containers") }
+
+pub fn stowed(before: Plan, after: Plan) -> Text {
+  placed = before.quay.size - after.quay.size
+  stuck = "No stack has the height, weight or power to spare for {containers(after.quay.size)}."
+  if placed == 0 { return stuck }
+  "Stowed {containers(placed)}. {if after.quay.is_empty() { effect(before, after) } else { stuck }}"
+}

@@ -2,9 +2,11 @@
 import widgets/toasts
 import ../rules/advice { Suggestion, best_for, shortlist, worth_trying }
 import ../rules/plan { Plan }
+import ../rules/stowing { stow_all }
 import ../wording
 import ./document
 import ./timeline
+import ../rules/container
 
 const most_suggestions = 3
 const slice_time = 12ms
@@ -52,10 +54,8 @@ fn rest_if_due(slice_start: MonotonicTime) -> MonotonicTime {
 
 pub fn point_at(position: Size?) { @pointed_at = position }
 
-// The board turns to a leg on which the change can be seen.
 pub fn apply(suggestion: Suggestion) {
-  moved = suggestion.spots().map(spot => document.plan.at(spot))
-  if not moved.any(it => it.is_aboard(timeline.leg)) { timeline.show(moved[0].from, :departure) }
+  bring_into_view(suggestion.spots().map(spot => document.plan.at(spot)))
   @pointed_at = none
   document.change(suggestion.plan)
 }
@@ -79,4 +79,21 @@ pub action improve() {
 
   document.change(best)
   toasts.show(wording.effect(start, best), kind: :success)
+}
+
+pub fn stow_the_rest() {
+  before = copy document.plan
+  after = stow_all(before)
+  document.change(after)
+  toasts.show(
+    wording.stowed(before, after),
+    kind: if after.quay.is_empty() { :success } else { :warning },
+  )
+  bring_into_view(before.quay.filter(container => not after.quay.has(container)))
+}
+
+// Turns the board to a leg on which one of these is aboard, unless it's on one already.
+fn bring_into_view(moved: [container.Container]) {
+  first = moved.first() else return
+  if not moved.any(it => it.is_aboard(timeline.leg)) { timeline.show(first.from, :departure) }
 }

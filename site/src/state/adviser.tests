@@ -12,7 +12,7 @@ test "the summary covers the whole voyage" {
   expect tab.texts(css(".checks li")) == [
     "Stack 1 comes nearest its limit, with 17.5 t to spare.",
     "Out of balance leaving Rotterdam, Le Havre.",
-    "31 of 34 containers are stowed.",
+    "31 of 34 containers are stowed. Stow the rest for me",
   ]
 
   tab.click(css(".checks button", text: "Le Havre"))
@@ -45,4 +45,11 @@ test "swapping until nothing helps is one step to undo" {
   expect tab.is_visible("No single swap or move helps, within the stacks' limits and the balance.")
   tab.click("Undo")
   expect score(tab) == 9 and tab.is_disabled("Undo")
+}
+
+test "the quay is stowed by one press" {
+  tab = open_tab("/")
+  tab.click("Stow the rest for me")
+  expect tab.is_visible("34 of 34 containers are stowed.") and tab.is_visible("Leaving Rotterdam")
+  expect tab.count(css(".column [data-code='ICEU 7114']")) == 1
 }

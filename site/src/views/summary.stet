@@ -1,6 +1,7 @@
 // How the plan stands over the whole voyage.
 import icons { Icon }
 import ../rules/summary { fullest_stack, lopsided_legs }
+import ../state/adviser
 import ../state/document
 import ../state/timeline
 
@@ -23,6 +24,10 @@ pub view Summary() {
       <BalanceCheck/>
       <Check is_met={document.plan.quay.is_empty()}>
         "{@stowed} of {@stowed + document.plan.quay.size} containers are stowed."
+        if not document.plan.quay.is_empty() {
+          " "
+          <button class="link" on.click={adviser.stow_the_rest()}>"Stow the rest for me"</button>
+        }
       </Check>
     </ul>
   </section>
