@@ -4,6 +4,7 @@ import ./rules/balance as weighing { Balance, balances }
 import ./rules/crane { Lift }
 import ./rules/plan { Plan, Port, Spot }
 import ./rules/stack { Breach, Rating }
+import ./rules/summary { is_ideal }
 
 pub fn extra_lifts(count: Int) -> Text {
   if count == 0 { "No extra lifts" } else { count.with_noun("extra lift", "extra lifts") }
@@ -80,7 +81,7 @@ pub fn destination(plan: Plan, from: Spot, to: Spot) -> Text {
 pub fn no_suggestions(plan: Plan) -> Str {
   if plan.stacks.all(stack => stack.order.is_empty()) {
     "Once some containers are stowed, swaps that save lifts will show here."
-  } else if plan.rehandles() == 0 and balances(plan).all(leg => leg.is_within_tolerance()) {
+  } else if is_ideal(plan) {
     "Nothing is in the way at any port, and the ship is in balance."
   } else {
     "No single swap or move helps, within the stacks' limits and the balance."

@@ -8,19 +8,24 @@ import ./search { Change, proposals }
 // `plan` is the plan with the change made. `eased` is the excess imbalance that it removes.
 pub data Suggestion { change: Change, plan: Plan, saved: Int, eased: Tonnes }
 
-// It saves just the lifts that it says, and doesn't pay for them with cargo or with balance.
-spec fn is_sound(suggestion: Suggestion, before: Plan) -> Bool {
-  after = suggestion.plan
-  suggestion.saved == before.rehandles() - after.rehandles()
-    and suggestion.saved >= 0
-    and (suggestion.saved > 0
-      or any leg in 0..max_ports { excess(after, leg) < excess(before, leg) })
+// A better plan mustn't be paid for with lifts, with cargo left behind, or with balance.
+pub spec fn is_no_worse(after: Plan, before: Plan) -> Bool {
+  after.rehandles() <= before.rehandles()
     and has_same_cargo(after, before)
     and after.quay == before.quay
     and every leg in 0..max_ports { excess(after, leg) <= excess(before, leg) }
 }
 
-fn excess(plan: Plan, leg: PortIndex) -> Tonnes { balance_on(plan, leg).excess() }
+// It saves just the lifts that it says, and it's some help.
+spec fn is_sound(suggestion: Suggestion, before: Plan) -> Bool {
+  after = suggestion.plan
+  is_no_worse(after, before)
+    and suggestion.saved == before.rehandles() - after.rehandles()
+    and (suggestion.saved > 0
+      or any leg in 0..max_ports { excess(after, leg) < excess(before, leg) })
+}
+
+pub fn excess(plan: Plan, leg: PortIndex) -> Tonnes { balance_on(plan, leg).excess() }
 
 fn judge(plan: Plan, change: Change) -> Suggestion? {
   claim if result is some(suggestion) { is_sound(suggestion, plan) }

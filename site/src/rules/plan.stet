@@ -90,13 +90,15 @@ pub spec fn has_same_cargo(a: Plan, b: Plan) -> Bool {
 pub fn Plan.unstowed(self, spot: Spot) -> Plan {
   claim has_same_cargo(result, self)
 
-  var stacks = @stacks, order = @stacks[spot.stack].order
+  var stacks = copy @stacks, order = @stacks[spot.stack].order
   container = order.remove(spot.at)
   set_order(edit stacks, spot.stack, order) catch _ {
     panic("taking a container away only makes a stack lower and lighter")
   }
 
-  @rearranged(stacks, @quay + [container])
+  var quay = copy @quay
+  quay.push(container)
+  @rearranged(stacks, quay)
 }
 
 // `waiting` is the container's position on the quay.
@@ -175,5 +177,5 @@ fn Plan.rearranged(self, take stacks: List<Stack>, take quay: List<Container>) -
     cargo_of(@stacks, @quay),
     container => container.code,
   )
-  Plan { voyage: @voyage, stacks, quay }
+  Plan { voyage: copy @voyage, stacks, quay }
 }

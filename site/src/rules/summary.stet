@@ -29,3 +29,5 @@ pub fn lopsided_legs(plan: Plan) -> List<PortIndex> {
 
   legs
 }
+
+pub fn is_ideal(plan: Plan) -> Bool { plan.rehandles() == 0 and lopsided_legs(plan).is_empty() }

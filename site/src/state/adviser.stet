@@ -2,13 +2,15 @@
 import widgets/toasts
 import ../rules/advice { Suggestion, best_for, shortlist, worth_trying }
 import ../rules/plan { Plan }
+import ../rules/reshuffle { reshuffled }
 import ../rules/stowing { stow_all }
 import ../wording
 import ./document
 import ./timeline
-import ../rules/container
+import ../rules/container { Container }
 
 const most_suggestions = 3
+const reshuffle_attempts = 200
 const slice_time = 12ms
 
 data Findings { plan: Plan, suggestions: List<Suggestion> }
@@ -60,25 +62,48 @@ pub fn apply(suggestion: Suggestion) {
   document.change(suggestion.plan)
 }
 
-// Takes every improvement until none is left, as one step to undo.
+// Makes as many changes as it takes, as one step to undo.
 pub action improve() {
   skip if running
 
   start = copy document.plan
+  swapped = await swap_until_stuck(start)
+  shuffled = await reshuffle_repeatedly(swapped)
+  best = await swap_until_stuck(shuffled)
+
+  if document.plan != start {
+    toasts.show("The plan changed during the search, so the result was dropped.")
+  } else if best == start {
+    toasts.show("No better plan was found.")
+  } else {
+    document.change(best)
+    toasts.show(wording.effect(start, best), kind: :success)
+  }
+}
+
+fn swap_until_stuck(start: Plan) -> Plan {
   var best = copy start, is_improving = true, slice_start = Clock.monotonic()
   while is_improving {
     is_improving = false
     for container in worth_trying(best) {
       if best_for(best, container.code) is some(found) { (best, is_improving) = (found.plan, true) }
       slice_start = await rest_if_due(slice_start)
-      if document.plan != start {
-        return toasts.show("The plan was changed, so the search stopped.")
-      }
     }
   }
 
-  document.change(best)
-  toasts.show(wording.effect(start, best), kind: :success)
+  best
+}
+
+// The planner's own layout is kept unless another one really saves a lift.
+fn reshuffle_repeatedly(start: Plan) -> Plan {
+  var current = copy start, slice_start = Clock.monotonic()
+  for _ in 0..reshuffle_attempts {
+    if current.rehandles() == 0 { break }
+    if reshuffled(current, Random.below(1 << 30)) is some(next) { current = next }
+    slice_start = await rest_if_due(slice_start)
+  }
+
+  if current.rehandles() < start.rehandles() { current } else { start }
 }
 
 pub fn stow_the_rest() {
@@ -93,7 +118,7 @@ pub fn stow_the_rest() {
 }
 
 // Turns the board to a leg on which one of these is aboard, unless it's on one already.
-fn bring_into_view(moved: [container.Container]) {
+fn bring_into_view(moved: [Container]) {
   first = moved.first() else return
   if not moved.any(it => it.is_aboard(timeline.leg)) { timeline.show(first.from, :departure) }
 }

@@ -38,11 +38,11 @@ test "pointing at a suggestion picks out its containers" {
   expect not picked.is_empty() and picked.all(code => named.has(code))
 }
 
-test "swapping until nothing helps is one step to undo" {
+test "a search clears the sample, and is one step to undo" {
   tab = open_tab("/")
-  tab.click("Swap until nothing helps")
-  expect score(tab) == 2 and tab.is_visible("In balance on every leg.")
-  expect tab.is_visible("No single swap or move helps, within the stacks' limits and the balance.")
+  tab.click("Search for a better plan")
+  expect score(tab) == 0 and tab.is_visible("In balance on every leg.")
+  expect tab.is_visible("Nothing is in the way at any port, and the ship is in balance.")
   tab.click("Undo")
   expect score(tab) == 9 and tab.is_disabled("Undo")
 }

@@ -2,6 +2,7 @@
 import icons { Icon }
 import ../rules/advice { Suggestion }
 import ../rules/container { Container }
+import ../rules/summary { is_ideal }
 import ../state/adviser
 import ../state/document
 import ../wording
@@ -16,11 +17,13 @@ pub view Suggestions() {
         <ul>
           for at, suggestion in found key at { <Offer position={at} suggestion={suggestion}/> }
         </ul>
-        <button class="improve" disabled={adviser.improve.running} on.click={adviser.improve()}>
-          <Icon name={icons.sparkles}/>
-          if adviser.improve.running { "Searching…" } else { "Swap until nothing helps" }
-        </button>
       }
+    }
+    if not is_ideal(document.plan) {
+      <button class="improve" disabled={adviser.improve.running} on.click={adviser.improve()}>
+        <Icon name={icons.sparkles}/>
+        if adviser.improve.running { "Searching…" } else { "Search for a better plan" }
+      </button>
     }
   </section>
 }

@@ -1,0 +1,54 @@
+// Single swaps can get stuck short of a good plan. A reshuffle gets past that, by emptying a few
+// stacks and stowing their cargo again in another order.
+import random
+import ./advice { excess, is_no_worse }
+import ./container { max_ports }
+import ./plan { Plan, Spot, has_same_cargo }
+import ./stowing { stow_in_turn }
+
+const stacks_emptied = 3
+
+// One attempt, which the seed decides. A plan that's only as good is returned too, since the next
+// attempt may get further from there.
+pub fn reshuffled(plan: Plan, seed: Size) -> Plan? {
+  claim if result is some(after) { is_no_worse(after, plan) }
+
+  after = restowed(plan, seed)
+  if after.quay != plan.quay or after.rehandles() > plan.rehandles() { return none }
+  for leg in 0..max_ports {
+    if excess(after, leg) > excess(plan, leg) { return none }
+  }
+
+  after
+}
+
+fn restowed(plan: Plan, seed: Size) -> Plan {
+  claim has_same_cargo(result, plan)
+
+  var dice = random.new(u64(seed)), stacks = List.filled_by(plan.stacks.size, stack => Size(stack))
+  dice.shuffle(edit stacks)
+  stacks.truncate(stacks_emptied)
+
+  cleared = emptied(plan, stacks)
+  var queue = cleared.quay[plan.quay.size..].list()
+  dice.shuffle(edit queue)
+  queue.sort_by(it => (not it.is_reefer, it.from - it.to))
+  stow_in_turn(cleared, queue)
+}
+
+fn emptied(plan: Plan, stacks: [Size]) -> Plan {
+  claim has_same_cargo(result, plan)
+
+  var cleared = copy plan
+  for stack in stacks {
+    invariant has_same_cargo(cleared, plan)
+
+    while not cleared.stacks[stack].order.is_empty() {
+      invariant has_same_cargo(cleared, plan)
+
+      cleared = cleared.unstowed(Spot { stack, at: 0 })
+    }
+  }
+
+  cleared
+}
