@@ -26,7 +26,9 @@
   --quay-width: 144px;
 }
 
-body { background: light-dark(#eef2f6, #0b1119) }
+@media screen {
+  body { background: light-dark(#eef2f6, #0b1119) }
+}
 
 /* Each port has a paint, which white text can be read on. Yellow is kept for containers that block. */
 .port-0 { --paint: #566274 }

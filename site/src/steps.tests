@@ -1,5 +1,15 @@
 // What the page tests do and read, in a planner's words.
-import test_tabs { BrowserTab, css }
+import json
+import test_tabs { BrowserTab, css, open_tab }
+import ./rules/plan { Plan }
+import ./rules/plan_file { PlanFile }
+
+pub fn open_plan(plan: Plan) -> BrowserTab {
+  tab = open_tab("/")
+  tab.store(:local, "stowage", json.encode(PlanFile.of(plan)))
+  tab.reload()
+  tab
+}
 
 // The serial numbers in a stack, from the bottom up.
 pub fn pile(tab: BrowserTab, stack: Int) -> Text {

@@ -1,0 +1,56 @@
+import test_tabs { css, open_tab }
+import ../rules/fixtures { dry, plan_of }
+import ../steps { open_plan }
+
+with test_tabs
+
+test "a sheet lists every lift of its call, in order" {
+  tab = open_tab("/")
+  tab.click("Crane sheets")
+  expect tab.count(css(".sheet")) == 5
+  expect tab.is_visible("Not stowed yet, so not in this sequence: KTWU 7061, ICEU 7114, KTWU 7246.")
+
+  tab.type("Calls to print", "Le Havre")
+  expect tab.texts(css(".workload")) == ["17 lifts: 8 to discharge, 3 in the way, 3 to load."]
+  cells = tab.texts(css(".sheet td:not(:last-child)"))
+  expect cells.chunks(7).map(row => row.join(" ")) == [
+    "1 Discharge KTWU 2409 2 4 8.5 LEH",
+    "2 Discharge KTWU 3598 3 4 12.5 LEH",
+    "3 Lift off KTWU 1253 1 3 12.0 BIO",
+    "4 Discharge KTWU 2364 2 3 14.0 LEH",
+    "5 Discharge KTWU 4426 4 3 15.0 LEH",
+    "6 Lift off KTWU 5343 5 3 16.5 LIS",
+    "7 Discharge KTWU 1187 1 2 18.5 LEH",
+    "8 Lift off KTWU 4205 4 2 20.0 LIS",
+    "9 Discharge KTWU 5192 5 2 19.5 LEH",
+    "10 Discharge KTWU 6280 6 2 10.5 LEH",
+    "11 Discharge ICEU 4084 4 1 25.0 LEH",
+    "12 Put back KTWU 4205 4 1 20.0 LIS",
+    "13 Put back KTWU 1253 1 2 12.0 BIO",
+    "14 Load KTWU 4550 4 2 13.0 BIO",
+    "15 Put back KTWU 5343 5 2 16.5 LIS",
+    "16 Load KTWU 6335 6 2 18.0 LIS",
+    "17 Load KTWU 1316 1 3 9.0 BIO",
+  ]
+  expect tab.is_visible("On sailing: 39.0 t heavy to port, over the 30.0 t allowed.")
+}
+
+test "a printout has the sheets and none of the controls" {
+  tab = open_tab("/")
+  tab.click("Crane sheets")
+  expect tab.is_visible("Print") and tab.is_visible("Bay plan")
+  tab.set_printing(true)
+  expect tab.is_visible("Crane sequence at Lisbon")
+  expect not tab.is_visible("Print") and not tab.is_visible("Bay plan")
+}
+
+test "the longest possible call is listed in full" {
+  orders = List.filled_by(
+    max_stacks,
+    stack => List.filled_by(2 * max_tiers, at => dry("S{stack} {at}", at % 2, at % 2 + 1)),
+  )
+  tab = open_plan(plan_of(orders))
+  tab.click("Crane sheets")
+  expect tab.count(css("#sheet-2 td b")) == 160
+  expect tab.has_text(css("#sheet-4"), "The crane has nothing to do here.")
+}
