@@ -7,6 +7,7 @@ import ./state/document
 import ./state/screen
 import ./state/timeline
 import ./views/board { Board }
+import ./views/cargo { Cargo }
 import ./views/masthead { Masthead }
 import ./views/sheets { Sheets }
 
@@ -49,6 +50,7 @@ view Page() {
       <tabs.Panel id="screens" class="screen">
         match screen.current {
           :board => <Board/>
+          :cargo => <Cargo/>
           :sheets => <Sheets/>
         }
       </tabs.Panel>

@@ -2,7 +2,7 @@
 import ./rules/advice { Suggestion }
 import ./rules/balance as weighing { Balance, balances }
 import ./rules/crane { Lift }
-import ./rules/plan { Plan, Port, Spot }
+import ./rules/plan { Flaw, Plan, Port, Spot, max_stacks }
 import ./rules/stack { Breach, Rating }
 import ./rules/summary { is_ideal }
 
@@ -25,6 +25,15 @@ pub fn breach(ports: [Port], stack: Size, rating: Rating, found: Breach) -> Text
     :too_heavy(weight) =>
       "{name} would weigh {weight} t {leaving}, over its {rating.limit} t limit."
     :unpowered(reefer) => "{name} would have no power for {reefer.code} {leaving}."
+  }
+}
+
+pub fn flaw(found: Flaw) -> Text {
+  match found {
+    :repeated_container(code) => "There's already a container {code}."
+    :repeated_port(code) => "Two calls have the code {code}. Give a second visit a code of its own."
+    :beyond_route(code) => "{code} is bound for a port that isn't on the route."
+    :stack_count => "A bay has 1 to {max_stacks} stacks."
   }
 }
 

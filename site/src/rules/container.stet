@@ -9,7 +9,7 @@ pub type Tonnes = Decimal(1)
 // The upper limit is far above any real container. It catches a weight that's typed in kilograms.
 pub type Weight = Tonnes where 0.1 <= it <= 99.9, "must be from 0.1 to 99.9 tonnes"
 pub type PortIndex = Int where 0 <= it < max_ports
-pub type Code = Text where 1 <= it.size <= 14, "must be 1 to 14 characters"
+pub type Code = Text where 1 <= it.char_count() <= 14, "must be 1 to 14 characters"
 
 pub data Container {
   key code: Code,

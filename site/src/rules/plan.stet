@@ -6,7 +6,7 @@ import ./stack { Limit, Stack }
 
 pub const max_stacks = 10
 
-pub type PortCode = Text where 1 <= it.size <= 5, "must be 1 to 5 letters"
+pub type PortCode = Text where 1 <= it.char_count() <= 5, "must be 1 to 5 letters"
 pub data Port { key code: PortCode, name: Text }
 
 // `tolerance` is how much heavier one side of the bay may be than the other.

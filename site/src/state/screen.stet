@@ -3,6 +3,7 @@ import ./timeline
 
 pub table Screen | label: Str {
   board          | "Bay plan"
+  cargo          | "Cargo"
   sheets         | "Crane sheets"
 }
 

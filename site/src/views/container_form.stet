@@ -1,0 +1,77 @@
+// The dialog that adds a container or corrects one.
+import unicode
+import widgets/dialog
+import widgets/toasts
+import ../rules/container { Code, Container, PortIndex, Weight }
+import ../rules/manifest
+import ../state/document
+import ../wording
+
+// `original` is none for a new container.
+pub view ContainerForm(original: Container?, on.close) {
+  var code: Text = original?.code else ""
+  var weight: Weight? = original?.weight
+  var from: PortIndex = original?.from else 0
+  var to: PortIndex = original?.to else document.plan.leg_count()
+  var is_reefer = original?.is_reefer else false
+  var problem: Text? = none
+
+  fn refuse(reason: Str) { @problem = reason }
+
+  fn save() {
+    number = Code.of(unicode.upper(unicode.trim(@code)))
+      else return refuse("Give the container a number of up to 14 characters.")
+    tonnes = @weight else return refuse("Give the container a weight.")
+    if @from >= @to {
+      return refuse("The destination has to come after the loading port.")
+    }
+
+    container = Container {
+      code: number,
+      weight: tonnes,
+      from: @from,
+      to: @to,
+      is_reefer: @is_reefer,
+    }
+
+    correction = manifest.corrected(document.plan, original?.code else "", container) catch flaw {
+      return refuse(wording.flaw(flaw))
+    }
+
+    document.change(correction.plan)
+    if correction.evicted is some((stack, breach)) {
+      reason = wording.breach(document.ports, stack, document.plan.stacks[stack].rating, breach)
+      toasts.show("{number} went back to the quay. {reason}", kind: :warning, duration: 10s)
+    } else if original is none {
+      toasts.show("{number} is on the quay at {document.ports[@from].name}.", kind: :success)
+    }
+
+    on.close()
+  }
+
+  <dialog.AlertDialog aria-labelledby="container-title" on.close={on.close()}>
+    <form on.submit={save()}>
+      <h2 id="container-title">
+        if original is some(it) { "Edit {it.code}" } else { "New container" }
+      </h2>
+      <div class="pair">
+        <label>"Number" <input value={edit @code} maxlength="14" autocomplete="off"/></label>
+        <label>"Gross weight in tonnes" <input inputmode="decimal" value={edit @weight}/></label>
+        <label>"Loading port" <PortSelect port={edit @from}/></label>
+        <label>"Destination" <PortSelect port={edit @to}/></label>
+      </div>
+      <label><input type="checkbox" checked={edit @is_reefer}/>"Refrigerated, needs power"</label>
+      if @problem is some(reason) { <p class="alert danger" role="alert">{reason}</p> }
+      <footer>
+        <button type="button" on.click={on.close()}>"Cancel"</button>
+        <button class="primary">"Save"</button>
+      </footer>
+    </form>
+  </dialog.AlertDialog>
+}
+
+view PortSelect(edit port: PortIndex) {
+  <select value={edit @port}>
+    for at, choice in document.ports { <option value="{at}">{choice.name}</option> }
+  </select>
+}
