@@ -46,6 +46,8 @@ pub fn Stack.new(rating: Rating, take order: List<Container>) -> Stack {
   Stack { rating, order }
 }
 
+pub fn Stack.empty(rating: Rating) -> Stack { Stack { rating, order: [] } }
+
 fn find_fault(rating: Rating, pile: [Container]) -> Fault? {
   claim (result is none) == can_carry(rating, pile)
 

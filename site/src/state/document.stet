@@ -1,10 +1,12 @@
 // The plan that's open, which is saved in the browser, and its history.
 import storage
 import extra/undo
+import widgets/toasts
 import ../rules/marks { find_marks }
 import ../rules/plan { Plan }
 import ../rules/plan_file { PlanFile }
 import ../rules/sample { sample_plan }
+import ../wording
 
 var history = undo.History<Plan>.new(max_steps: 200)
 
@@ -31,6 +33,18 @@ pub fn change(next: Plan) {
   if next == @plan { return }
   @history.record(@plan)
   @store.set(PlanFile.of(next))
+}
+
+// A change to the ship or its route, which may have put some cargo ashore.
+pub fn refit(next: Plan) {
+  evicted = next.quay.size - @plan.quay.size
+  change(next)
+  if evicted > 0 {
+    toasts.show(
+      "{wording.containers(evicted)} no longer fitted, and went back to the quay.",
+      kind: :warning,
+    )
+  }
 }
 
 pub fn undo_change() {

@@ -1,11 +1,11 @@
 // The dialog that adds a container or corrects one.
 import unicode
-import widgets/dialog
 import widgets/toasts
 import ../rules/container { Code, Container, PortIndex, Weight }
 import ../rules/manifest
 import ../state/document
 import ../wording
+import ./form_dialog { FormDialog }
 
 // `original` is none for a new container.
 pub view ContainerForm(original: Container?, on.close) {
@@ -49,25 +49,17 @@ pub view ContainerForm(original: Container?, on.close) {
     on.close()
   }
 
-  <dialog.AlertDialog aria-labelledby="container-title" on.close={on.close()}>
-    <form on.submit={save()}>
-      <h2 id="container-title">
-        if original is some(it) { "Edit {it.code}" } else { "New container" }
-      </h2>
-      <div class="pair">
-        <label>"Number" <input value={edit @code} maxlength="14" autocomplete="off"/></label>
-        <label>"Gross weight in tonnes" <input inputmode="decimal" value={edit @weight}/></label>
-        <label>"Loading port" <PortSelect port={edit @from}/></label>
-        <label>"Destination" <PortSelect port={edit @to}/></label>
-      </div>
-      <label><input type="checkbox" checked={edit @is_reefer}/>"Refrigerated, needs power"</label>
-      if @problem is some(reason) { <p class="alert danger" role="alert">{reason}</p> }
-      <footer>
-        <button type="button" on.click={on.close()}>"Cancel"</button>
-        <button class="primary">"Save"</button>
-      </footer>
-    </form>
-  </dialog.AlertDialog>
+  title: Text = if original is some(it) { "Edit {it.code}" } else { "New container" }
+
+  <FormDialog title={title} problem={@problem} on.save={save()} on.close={on.close()}>
+    <div class="pair">
+      <label>"Number" <input value={edit @code} maxlength="14" autocomplete="off"/></label>
+      <label>"Gross weight in tonnes" <input inputmode="decimal" value={edit @weight}/></label>
+      <label>"Loading port" <PortSelect port={edit @from}/></label>
+      <label>"Destination" <PortSelect port={edit @to}/></label>
+    </div>
+    <label><input type="checkbox" checked={edit @is_reefer}/>"Refrigerated, needs power"</label>
+  </FormDialog>
 }
 
 view PortSelect(edit port: PortIndex) {

@@ -3,6 +3,7 @@ import icons { Icon }
 import widgets/tabs
 import ../state/document
 import ../state/screen { Screen }
+import ./setup { Setup }
 
 pub view Masthead() {
   <header class="masthead">
@@ -19,6 +20,7 @@ pub view Masthead() {
       view label(item) { {item.label} }
     </tabs.Tabs>
     <div class="tools">
+      <Setup/>
       <button
         class="ghost icon"
         aria-label="Undo"

@@ -1,0 +1,1 @@
+.form-dialog { width: min(34rem, 100vw - 1rem) }

@@ -1,0 +1,44 @@
+import test_tabs { css, open_tab }
+import ../steps { pile }
+
+with test_tabs
+
+test "a lower limit sends what's over it back to the quay" {
+  tab = open_tab("/")
+  tab.click("Stacks")
+  tab.type("Stack 1 weight limit", "41")
+  tab.type("Stack 1 powered tiers", "3")
+  tab.type("Allowed difference between the sides, t", "10")
+  tab.click("Save")
+  expect pile(tab, 1) == "1042 1187" and tab.count(css("#stack-1 .powered")) == 3
+  expect tab.texts(css(".load"))[0] == "40.5 of 41.0 t"
+  expect tab.is_visible("11.5 t heavy to port, over the 10.0 t allowed")
+  expect tab.is_visible("1 container no longer fitted, and went back to the quay.")
+}
+
+test "limits that are blank or make no sense aren't saved" {
+  tab = open_tab("/")
+  tab.click("Stacks")
+  tab.type("Stack 2 tiers", "")
+  tab.click("Save")
+  expect tab.is_visible("Fill in all three numbers for stack 2.")
+  tab.type("Stack 2 tiers", "5")
+  tab.type("Stack 2 powered tiers", "6")
+  tab.click("Save")
+  expect tab.is_visible("Stack 2 can't have more powered tiers than tiers.")
+  tab.type("Stack 2 powered tiers", "2")
+  tab.type("Stack 2 weight limit", "-5")
+  tab.click("Save")
+  tab.click("Cancel")
+  expect tab.is_disabled("Undo")
+}
+
+test "a seventh stack puts the fourth on the centerline, until it's undone" {
+  tab = open_tab("/")
+  tab.click("Stacks")
+  tab.click("Add a stack")
+  tab.click("Save")
+  expect tab.texts(css(".side-weight b")) == ["210.0 t", "108.5 t"]
+  tab.click("Undo")
+  expect tab.count(css(".column")) == 6
+}
