@@ -1,6 +1,7 @@
 // The sentences in which the page explains what the rules have found.
 import ./rules/advice { Suggestion }
 import ./rules/balance as weighing { Balance, balances }
+import ./rules/container { Container }
 import ./rules/crane { Lift }
 import ./rules/plan { Flaw, Plan, Port, Spot, max_stacks }
 import ./rules/stack { Breach, Rating }
@@ -35,6 +36,11 @@ pub fn flaw(found: Flaw) -> Text {
     :beyond_route(code) => "{code} is bound for a port that isn't on the route."
     :stack_count => "A bay has 1 to {max_stacks} stacks."
   }
+}
+
+pub fn stranded(ports: [Port], container: Container) -> Text {
+  trip = "from {ports[container.from].name} to {ports[container.to].name}"
+  "{container.code} goes {trip}, so the route needs both, in that order."
 }
 
 // What a change does to the extra lifts, and to the balance if it takes a leg across the tolerance.

@@ -1,0 +1,124 @@
+// The dialog that names the voyage and puts its ports in order.
+import icons { Icon }
+import unicode
+import extra/sortable { Sortable }
+import ../rules/container { max_ports }
+import ../rules/plan { Port, PortCode }
+import ../rules/refit { Call }
+import ../state/document
+import ../wording
+import ./form_dialog { FormDialog }
+
+data Entry { key id: Int, code: Text = "", name: Text = "", was: Text? = none }
+
+fn Entry.call(self) -> Call? {
+  name = unicode.trim(@name)
+  if name.is_empty() { return none }
+  Call { port: Port { code: try PortCode.of(unicode.upper(unicode.trim(@code))), name }, was: @was }
+}
+
+fn Entry.label(self) -> Text {
+  if @name.is_blank() { "the new port" } else { @name }
+}
+
+fn entries_for(ports: [Port]) -> List<Entry> {
+  List.filled_by(ports.size, id => Entry {
+    id,
+    code: ports[id].code,
+    name: ports[id].name,
+    was: ports[id].code,
+  })
+}
+
+pub view RouteForm(on.close) {
+  var name = document.plan.voyage.name
+  var entries = entries_for(document.ports)
+  var next_id = max_ports
+  var problem: Text? = none
+
+  fn refuse(reason: Str) { @problem = reason }
+
+  fn add_port() {
+    @entries.push(Entry { id: @next_id })
+    Window.focus("port-name-{@next_id}")
+    @next_id += 1
+  }
+
+  fn save() {
+    calls = @entries.filter_map(entry => entry.call())
+    if calls.size < @entries.size {
+      return refuse("Give every port a name, and a code of up to 5 letters.")
+    }
+
+    rerouted = refit.with_route(document.plan, unicode.trim(@name), calls) catch error {
+      return refuse(match error {
+        refit.Stranded(found) => wording.stranded(document.ports, found.container)
+        plan.Flaw(found) => wording.flaw(found)
+      })
+    }
+
+    document.refit(rerouted)
+    on.close()
+  }
+
+  <FormDialog title="Route" problem={@problem} on.save={save()} on.close={on.close()}>
+    <label>"Ship and bay" <input value={edit @name}/></label>
+    <p class="muted">
+      "The ports in the order of their calls, each with the code that cards show."
+    </p>
+    <Sortable
+      items={@entries}
+      id={entry => entry.id}
+      name={entry => entry.label()}
+      label="Ports of call"
+      by_handle_only
+      on.move={value.apply(edit @entries, entry => entry.id)}
+    >
+      view row(entry) {
+        at = @entries.find_where(other => other.id == entry.id) else return
+        <PortFields
+          number={at + 1}
+          entry={edit @entries[at]}
+          is_needed={@entries.size <= 2}
+          on.remove={_ = @entries.remove(at)}
+        />
+      }
+    </Sortable>
+    <div class="row">
+      <button
+        type="button"
+        class="small"
+        disabled={@entries.size == max_ports}
+        on.click={add_port()}
+      >
+        <Icon name={icons.plus}/>"Add a port"
+      </button>
+    </div>
+  </FormDialog>
+}
+
+view PortFields(number: Int, edit entry: Entry, is_needed: Bool, on.remove) {
+  <div class="port-fields">
+    <input
+      aria-label="Name of port {number}"
+      placeholder="Name"
+      id="port-name-{@entry.id}"
+      value={edit @entry.name}
+    />
+    <input
+      aria-label="Code of port {number}"
+      placeholder="Code"
+      maxlength="5"
+      value={edit @entry.code}
+    />
+    <button
+      type="button"
+      class="ghost icon"
+      aria-label="Remove port {number}"
+      disabled={is_needed}
+      on.click={on.remove()}
+    >
+      <Icon name={icons.trash_2}/>
+    </button>
+  </div>
+}

@@ -1,0 +1,54 @@
+import test_tabs { BrowserTab, css, open_tab }
+import ../steps { go_to_port, move_card }
+
+with test_tabs
+
+fn open_route() -> BrowserTab {
+  tab = open_tab("/")
+  tab.click("Route")
+  tab
+}
+
+test "cargo keeps its ports when a call is renamed, and another is put before it" {
+  tab = open_route()
+  tab.type("Code of port 5", "lx")
+  tab.click("Add a port")
+  expect tab.is_focused("Name of port 6")
+  tab.click("Save")
+  expect tab.is_visible("Give every port a name, and a code of up to 5 letters.")
+  tab.type("Name of port 6", "Vigo")
+  tab.type("Code of port 6", "VGO")
+  move_card(tab, "Vigo", "up")
+  tab.click("Save")
+  expect tab.texts(css(".route .buoy")) == ["HAM", "RTM", "LEH", "BIO", "VGO", "LX"]
+  expect tab.texts(css("[data-code='KTWU 1042'] .trip")) == ["HAM→LX"]
+
+  go_to_port(tab, 6)
+  tab.click("Undo")
+  expect tab.is_visible("Arriving at Lisbon")
+}
+
+test "a port that has cargo can't be dropped" {
+  tab = open_route()
+  tab.click("Remove port 5")
+  tab.click("Save")
+  expect tab.is_visible(
+    "KTWU 1042 goes from Hamburg to Lisbon, so the route needs both, in that order."
+  )
+}
+
+test "a destination can't come before its loading port" {
+  tab = open_route()
+  move_card(tab, "Lisbon", "up")
+  tab.click("Save")
+  expect tab.is_visible(
+    "KTWU 3663 goes from Bilbao to Lisbon, so the route needs both, in that order."
+  )
+}
+
+test "two calls can't share a code" {
+  tab = open_route()
+  tab.type("Code of port 2", "ham")
+  tab.click("Save")
+  expect tab.is_visible("Two calls have the code HAM. Give a second visit a code of its own.")
+}
