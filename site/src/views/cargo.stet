@@ -1,11 +1,14 @@
 // The list of all the voyage's containers.
 import fields
 import icons { Icon }
+import uploads
 import extra/data_table { DataTable, column }
 import widgets/toasts
+import ../rules/cargo_csv
 import ../rules/container { Container, Tonnes }
 import ../rules/manifest
 import ../state/document
+import ../state/transfer
 import ./container_form { ContainerForm }
 
 data Row {
@@ -40,6 +43,7 @@ pub view Cargo() {
   live table = data_table.table(@rows, row => row.code, @columns, default_sort: "code")
 
   <section class="panel cargo">
+    <Spreadsheets/>
     <DataTable table={@table} label="Cargo" empty="There's no cargo yet. Add a container to begin.">
       view buttons() {
         <button class="primary" on.click={@open_form = :adding}>
@@ -64,6 +68,25 @@ pub view Cargo() {
       />
     }
   </section>
+}
+
+view Spreadsheets() {
+  <header>
+    <hgroup>
+      <h2>"Cargo list"</h2>
+      <p>
+        "A CSV file needs the columns “{cargo_csv.columns.join(", ")}”, with ports by their codes."
+      </p>
+    </hgroup>
+    <uploads.FileButton
+      accept=".csv,text/csv"
+      multiple={false}
+      on.files={for file in value { transfer.import_cargo(file) }}
+    >
+      <Icon name={icons.upload}/>"Import CSV"
+    </uploads.FileButton>
+    <button on.click={transfer.export_cargo()}><Icon name={icons.download}/>"Export CSV"</button>
+  </header>
 }
 
 view RowActions(code: Str, on.correct: Container) {

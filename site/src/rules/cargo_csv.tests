@@ -1,0 +1,27 @@
+import ./fixtures { Booking, cargo_from, dry, voyage }
+
+test "a list reads back as it was written" (bookings: List<Booking>) {
+  cargo = cargo_from(each("C", "=C"), bookings)
+  expect parse(voyage().ports, write(voyage().ports, cargo)) == cargo
+}
+
+test "a European spreadsheet is read, and its weights are rounded up" {
+  text = "To;From;Container;Tonnes;Reefer\nccc;aaa; x 1 ;12,41;\n;;;;\n"
+  expect parse(voyage().ports, text) == [dry("X 1", 0, 2, weight: 12.5)]
+}
+
+test "a bad row is reported by its line" {
+  row = each(
+    ",5,AAA,BBB,no",
+    "B,24000,AAA,BBB,no",
+    "B,5,ZZZ,BBB,no",
+    "B,5,BBB,BBB,no",
+    "B,5,AAA,BBB,cold",
+  )
+  text = "container,tonnes,from,to,reefer\nA,5,AAA,BBB,no\n{row}\n"
+  expect parse(voyage().ports, text) fails BadLine { line: 3, .. }
+}
+
+test "a list with no reefer column isn't taken to be all dry" {
+  expect parse(voyage().ports, "container,tonnes,from,to\nA,5,AAA,BBB\n") fails BadLine { .. }
+}

@@ -1,0 +1,37 @@
+// Brings files in and sends them out.
+import browser
+import csv
+import widgets/toasts
+import ../rules/cargo_csv { BadLine }
+import ../rules/manifest
+import ../wording
+import ./document
+
+pub fn export_cargo() {
+  Files.download(File([cargo_csv.write(document.ports, document.plan.cargo())], "cargo.csv"))
+}
+
+// Adds all of a file's containers, or none of them.
+pub action import_cargo(file: File) {
+  queue if running
+
+  text = await Files.read_text(file) else return refuse_import("That isn't a UTF-8 text file.")
+  cargo = cargo_csv.parse(document.ports, text) catch error {
+    return refuse_import(match error {
+      BadLine(bad) => "On line {bad.line}, {bad.reason}."
+      csv.ParseError(bad) => "Line {bad.line} can't be read as CSV."
+    })
+  }
+
+  if cargo.is_empty() { return refuse_import("That file lists no containers.") }
+  loaded = manifest.added(document.plan, cargo) catch flaw {
+    return refuse_import(wording.flaw(flaw))
+  }
+
+  document.change(loaded)
+  toasts.show("Added {wording.containers(cargo.size)} to the quay.", kind: :success)
+}
+
+fn refuse_import(reason: Str) {
+  toasts.show("Nothing was imported. {reason}", kind: :error, duration: 15s)
+}
