@@ -2,7 +2,7 @@
 import ./container { Container }
 import ./placing { send_to_quay }
 import ./plan { Plan }
-import ./stack { Breach }
+import ./stack { Breach, Stack }
 
 // `evicted` has the stack that could no longer take the container, and why.
 pub data Correction { plan: Plan, evicted: (Size, Breach)? = none }
@@ -29,4 +29,14 @@ pub fn corrected(plan: Plan, code: Str, container: Container) -> Correction {
   }
 
   Correction { plan: stowed }
+}
+
+pub fn cleared(plan: Plan) -> Plan { with_empty_bay(plan, []) }
+
+pub fn all_ashore(plan: Plan) -> Plan { with_empty_bay(plan, plan.cargo()) }
+
+fn with_empty_bay(plan: Plan, quay: [Container]) -> Plan {
+  Plan(plan.voyage, plan.stacks.map(stack => Stack.empty(stack.rating)), quay) catch _ {
+    panic("this cargo was already in the plan")
+  }
 }

@@ -1,11 +1,30 @@
 // Brings files in and sends them out.
 import browser
 import csv
+import json
 import widgets/toasts
 import ../rules/cargo_csv { BadLine }
 import ../rules/manifest
+import ../rules/plan_file { PlanFile }
 import ../wording
 import ./document
+import ./timeline
+
+pub fn save_plan() {
+  Files.download(File([json.encode(PlanFile.of(document.plan))], "stowage-plan.json"))
+}
+
+pub action open_plan(file: File) {
+  queue if running
+
+  text = await Files.read_text(file)
+  opened = plan_file.parse(text else "")?.plan()
+    else return toasts.show("That file isn't a plan, or it breaks the stowage rules.", kind: :error)
+
+  document.change(opened)
+  timeline.visit(0)
+  toasts.show("Opened the plan. Undo brings back the one that you had.", kind: :success)
+}
 
 pub fn export_cargo() {
   Files.download(File([cargo_csv.write(document.ports, document.plan.cargo())], "cargo.csv"))

@@ -1,5 +1,5 @@
 import test_tabs { BrowserTab, css, open_tab }
-import ../steps { quay }
+import ../steps { move_card, pile, quay }
 
 with test_tabs
 
@@ -21,4 +21,20 @@ test "a cargo list is imported once, and not a second time" {
   expect tab.downloads()[0].text().contains("ICEU 7114,21.0,RTM,BIO,yes")
   tab.click("Bay plan")
   expect quay(tab) == ["NEW 1", "KTWU 7061", "ICEU 7114", "KTWU 7246"]
+}
+
+test "a saved plan opens in another browser, unless it has been made unsafe" {
+  tab = open_tab("/")
+  move_card(tab, "KTWU 6280", "down")
+  tab.click("Plan")
+  tab.click("Save to a file")
+  saved = tab.downloads()[0].text()
+
+  other = open_tab("/", browser: "office")
+  other.click("Plan")
+  choose_file(other, ".choices", saved.replace(`"limit":70.0`, `"limit":7.0`))
+  expect other.is_visible("That file isn't a plan, or it breaks the stowage rules.")
+  other.click("Plan")
+  choose_file(other, ".choices", saved)
+  expect pile(other, 6) == "6023 6280 6154"
 }

@@ -3,6 +3,7 @@ import icons { Icon }
 import widgets/tabs
 import ../state/document
 import ../state/screen { Screen }
+import ./plan_menu { PlanMenu }
 import ./setup { Setup }
 
 pub view Masthead() {
@@ -21,6 +22,7 @@ pub view Masthead() {
     </tabs.Tabs>
     <div class="tools">
       <Setup/>
+      <PlanMenu/>
       <button
         class="ghost icon"
         aria-label="Undo"

@@ -3,11 +3,11 @@ import icons { Icon }
 import ../rules/summary { fullest_stack, lopsided_legs }
 import ../state/adviser
 import ../state/document
+import ../state/screen
 import ../state/timeline
 
 pub view Summary() {
   live rehandles = document.plan.rehandles()
-  live stowed = document.plan.stacks.sum(stack => stack.order.size)
 
   <section class="panel summary" aria-label="The whole voyage">
     <div class="score">
@@ -22,13 +22,7 @@ pub view Summary() {
     <ul class="checks">
       <WeightCheck/>
       <BalanceCheck/>
-      <Check is_met={document.plan.quay.is_empty()}>
-        "{@stowed} of {@stowed + document.plan.quay.size} containers are stowed."
-        if not document.plan.quay.is_empty() {
-          " "
-          <button class="link" on.click={adviser.stow_the_rest()}>"Stow the rest for me"</button>
-        }
-      </Check>
+      <CargoCheck/>
     </ul>
   </section>
 }
@@ -55,6 +49,23 @@ view BalanceCheck() {
       </button>
     }
     "."
+  </Check>
+}
+
+view CargoCheck() {
+  live total = document.plan.cargo().size
+  live waiting = document.plan.quay.size
+
+  <Check is_met={@total > 0 and @waiting == 0}>
+    if @total == 0 {
+      <button class="link" on.click={screen.open(:cargo)}>"Add some cargo"</button>
+    } else {
+      "{@total - @waiting} of {@total} containers are stowed."
+    }
+    if @waiting > 0 {
+      " "
+      <button class="link" on.click={adviser.stow_the_rest()}>"Stow the rest for me"</button>
+    }
   </Check>
 }
 

@@ -1,0 +1,2 @@
+.choices { display: grid; margin: -8px }
+.choices :global(button) { justify-content: start; color: var(--foreground) }
