@@ -23,7 +23,6 @@
   --headroom: 112px;
   --hull-height: 160px;
   --berth-gap: 20px;
-  --quay-width: 144px;
 }
 
 @media screen {

@@ -1,5 +1,6 @@
 import test_tabs { css, open_tab }
-import ./steps { go_to_port, pile }
+import ./rules/fixtures { dry, plan_of }
+import ./steps { go_to_port, open_plan, pile }
 
 with test_tabs
 
@@ -42,4 +43,31 @@ test "the ends of the route show the bay with cargo in it" {
   expect tab.is_visible("Leaving Hamburg")
   go_to_port(tab, 5)
   expect tab.is_visible("Arriving at Lisbon") and pile(tab, 5) == "5343 5479"
+}
+
+test "a card that blocks at three ports names the next, and counts the others" {
+  tab = open_plan(plan_of([[dry("A", 0, 3), dry("B", 1, 2), dry("Top", 0, 4)]]))
+  tab.click("Departure")
+  expect tab.texts(css(".flag")) == ["Blocks BBB +2", "Loads beneath"]
+  go_to_port(tab, 3)
+  expect tab.texts(css(".flag")) == ["Blocks CCC +2"]
+}
+
+test "long port codes don't push the weight off a card" {
+  tab = open_tab("/")
+  tab.click("Route")
+  tab.type("Code of port 1", "DEHAM")
+  tab.type("Code of port 2", "NLRTM")
+  tab.click("Save")
+  tab.resize(390, 800)
+  expect not tab.overflows_horizontally(css("[data-code='KTWU 2148']"))
+}
+
+test "every screen fits a phone" {
+  tab = open_tab("/")
+  tab.resize(390, 800)
+  for name in ["Cargo", "Crane sheets", "Bay plan"] {
+    tab.click(name)
+    expect not tab.overflows_horizontally(css("html"))
+  }
 }

@@ -4,7 +4,7 @@
   position: relative;
   display: flex;
   gap: var(--berth-gap);
-  min-width: calc(var(--stacks) * 122px + var(--quay-width) + 2 * var(--berth-gap));
+  min-width: var(--scene-width);
   padding-left: var(--berth-gap);
   overflow: hidden;
   justify-content: flex-end;

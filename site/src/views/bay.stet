@@ -12,12 +12,7 @@ pub view Bay() {
   live tiers = document.plan.stacks.map(stack => stack.rating.tiers).max() else 1
 
   <div class="harbor">
-    <div
-      class="scene"
-      style.--stacks={document.plan.stacks.size}
-      style.--tiers={@tiers}
-      style.--lift-time="{timeline.lift_time.ms()}ms"
-    >
+    <div class="scene" style.--tiers={@tiers} style.--lift-time="{timeline.lift_time.ms()}ms">
       <div class="ship">
         <div class="stacks">
           for at, stack in document.plan.stacks key at {

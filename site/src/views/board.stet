@@ -1,11 +1,18 @@
 // The main screen: the bay, with the plan's checks and suggestions beside it.
 import icons { Icon }
+import ../state/document
 import ./call { Call }
 import ./suggestions { Suggestions }
 import ./summary { Summary }
 
 pub view Board() {
-  <div class="board">
+  live code_length = document.ports.map(port => port.code.char_count()).max() else 0
+
+  <div
+    class="board"
+    style.--stacks={document.plan.stacks.size}
+    style.--code-length={max(@code_length, 3)}
+  >
     <Call/>
     <aside><Summary/><Suggestions/><Legend/></aside>
   </div>

@@ -32,13 +32,20 @@ pub view Card(container: Container) {
       <span class="weight">"{container.weight} t"</span>
     </div>
     if not marks.blocks_at.is_empty() {
-      <div class="flag">
-        "Blocks {marks.blocks_at.map(port => document.port_code(port)).join(" ")}"
-      </div>
+      <div class="flag">"Blocks {blocked_ports(marks)}"</div>
     } else if marks.buried_at.has(timeline.port) {
       <div class="flag buried">
         if container.to == timeline.port { "Buried" } else { "Loads beneath" }
       </div>
     }
   </div>
+}
+
+// A card has room for two codes.
+fn blocked_ports(marks: Marks) -> Text {
+  ports = marks.blocks_at
+  if ports.size <= 2 { return ports.map(port => document.port_code(port)).join(" ") }
+
+  next = ports.first_where(port => port >= timeline.port) else ports[0]
+  "{document.port_code(next)} +{ports.size - 1}"
 }

@@ -13,6 +13,12 @@ hgroup p { margin: 0; overflow: hidden; font-size: 12px; line-height: 16px; text
   .screens { order: 1; width: 100%; margin: 0 }
 }
 
+@media (max-width: 480px) {
+  .logo { display: none }
+  .tools { gap: 0 }
+  h1 { font-size: 13px }
+}
+
 @media print {
   .masthead { display: none }
 }

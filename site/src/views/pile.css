@@ -8,7 +8,14 @@
 
 /* A finger needs most of the card left free, to scroll by. */
 @media (pointer: coarse) {
-  .pile :global(.sortable-handle) { inset: auto 0 0 auto; width: 32px; min-width: 0; height: 24px; min-height: 0; background: #111827b8; color: #fff }
+  .pile :global(.sortable-handle) {
+    inset: auto 0 0 auto;
+    width: 28px;
+    min-width: 0;
+    height: 17px;
+    min-height: 0;
+    background: radial-gradient(#fff 1px, #0000 1.6px) 1px 2px / 6.5px 6.5px space #111827;
+  }
 }
 
 /* A card that's being loaded shows only once the crane has set it down. */

@@ -1,5 +1,5 @@
 .route :global([role=tablist]) { display: flex; gap: 0; padding: 0; overflow-x: auto }
-.route :global([role=tab]) { flex: 1 0 8.5rem; display: flex; align-items: start; height: auto; margin: 0; padding: 10px 0 8px; border-radius: 0 }
+.route :global([role=tab]) { flex: 1 0 7.5rem; display: flex; align-items: start; height: auto; margin: 0; padding: 10px 0 8px; border-radius: 0 }
 .route :global([role=tab][aria-selected=true]) { background: color-mix(in srgb, var(--primary) 8%, #0000) }
 .stop { position: relative; display: grid; justify-items: center; gap: 2px; width: 100% }
 

@@ -1,7 +1,7 @@
 .sheets { max-width: 920px; margin: 0 auto }
 .toolbar { display: flex; justify-content: flex-end; gap: 8px }
 .toolbar select { width: auto }
-.sheet { --background: var(--card); margin-top: 14px }
+.sheet { --row-background: var(--card); margin-top: 14px }
 small { display: block; margin-top: 8px }
 header { display: flex; flex-wrap: wrap; align-items: center; gap: 4px 10px }
 h2 { margin: 0 auto 0 0; font-size: 17px }
@@ -11,7 +11,7 @@ p { margin: 8px 0 }
 
 @media print {
   .toolbar { display: none }
-  .sheet { margin: 0; padding: 0; border: 0 }
+  .sheet { margin: 0; padding: 0 14px; border: 0 }
   .sheet + .sheet { break-before: page }
   .hazard { outline: 1px solid; print-color-adjust: exact }
 }

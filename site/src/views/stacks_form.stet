@@ -46,7 +46,7 @@ pub view StacksForm(on.close) {
   <FormDialog title="Stacks" problem={@problem} on.save={save()} on.close={on.close()}>
     <p class="muted">"Stack 1 is on the port side. Power reaches a stack's lowest tiers."</p>
     <div class="ratings">
-      <span></span><b>"Weight limit, t"</b><b>"Tiers"</b><b>"Powered tiers"</b>
+      <span></span><b>"Limit in tonnes"</b><b>"Tiers"</b><b>"Powered tiers"</b>
       for at in 0..@entries.size {
         <RatingFields name="Stack {at + 1}" entry={edit @entries[at]}/>
       }
