@@ -71,3 +71,10 @@ test "every screen fits a phone" {
     expect not tab.overflows_horizontally(css("html"))
   }
 }
+
+test "nothing panics under random use" {
+  set_time_limit(180s)
+  tab = open_tab("/")
+  tab.click(each("Bay plan", "Cargo", "Crane sheets", "Route", "Stacks"))
+  tab.run_random_steps(60)
+}

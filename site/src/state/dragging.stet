@@ -35,6 +35,9 @@ fn outcome(move: sortable.Move<Text>) -> Outcome {
   stack = move.to.list
   if stack == @quay_column { return :allowed(send_to_quay(document.plan, move.id)) }
 
+  // The keys can step the voyage on while a card is held.
+  if timeline.stage is :working(_) { return :refused("The crane is partway through this call.") }
+
   held = document.plan.container(move.id) else panic("every card is in the plan")
   if not held.is_aboard(timeline.leg) { return :refused("{move.id} isn't aboard at this point.") }
 

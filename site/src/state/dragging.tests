@@ -54,7 +54,9 @@ test "Escape puts a card back" {
 
 test "a stack settles when its bottom card goes to the quay" {
   tab = open_tab("/")
-  move_card(tab, "KTWU 6023", "right")
+  carry(tab, "KTWU 6023", "right")
+  expect tab.is_visible("It won't sail until it's given a place again.")
+  tab.press("space")
   expect pile(tab, 6) == "6154 6280"
   expect steps.quay(tab) == ["KTWU 7061", "KTWU 6023", "ICEU 7114", "KTWU 7246"]
   expect tab.texts(css(".waiting")) == ["1 to stow", "3 to stow"]
@@ -66,4 +68,13 @@ test "changing port while a card is held moves nothing" {
   go_to_port(tab, 4)
   go_to_port(tab, 2)
   expect pile(tab, 6) == "6023 6154 6280"
+}
+
+test "a held card can't be dropped into a call that's half done" {
+  tab = open_tab("/")
+  carry(tab, "KTWU 5218", "right up")
+  tab.press("l")
+  tab.press("space")
+  expect tab.is_visible("Not moved. The crane is partway through this call.")
+  expect tab.is_disabled("Undo")
 }

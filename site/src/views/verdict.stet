@@ -8,6 +8,9 @@ pub view DropVerdict() {
   <div class="drop-verdict" role="status">
     match dragging.preview {
       some(:refused(reason)) => <p class="refused"><Icon name={icons.ban}/>{reason}</p>
+      some(:allowed(next)) if next.quay.size > document.plan.quay.size => {
+        <p>"It won't sail until it's given a place again."</p>
+      }
       some(:allowed(next)) => {
         added = next.rehandles() - document.plan.rehandles()
         <p class.better={added < 0} class.worse={added > 0}>
