@@ -67,8 +67,22 @@ pub fn sequence(stacks: [Stack], port: PortIndex) -> List<Lift> {
 // The bay partway through a call, for showing the crane at work. `lifts` is the start of its
 // sequence.
 pub fn piles_during(stacks: [Stack], port: PortIndex, lifts: [Lift]) -> List<List<Container>> {
+  claim result.size == stacks.size
+  claim every at in 0..stacks.size {
+    if pile_after(aboard(stacks[at].order, port - 1), at, lifts) is some(real) {
+      result[at] == real
+    }
+  }
+
   var piles = stacks.map(stack => stack.pile(port - 1))
-  for lift in lifts {
+  for done, lift in lifts {
+    invariant piles.size == stacks.size
+    invariant every at in 0..stacks.size {
+      if pile_after(aboard(stacks[at].order, port - 1), at, lifts[..done]) is some(real) {
+        piles[at] == real
+      }
+    }
+
     edit pile = piles[lift.stack]
     if lift.kind.is_off { _ = pile.pop() } else { pile.push(lift.container) }
   }

@@ -80,7 +80,12 @@ pub fn Plan.rehandles_at(self, port: PortIndex) -> Int {
   @stacks.sum(stack => blockers(stack.order, port).size)
 }
 
-pub fn Plan.rehandles(self) -> Int { @stacks.sum(stack => count_rehandles(stack.order)) }
+pub fn Plan.rehandles(self) -> Int {
+  claim result
+    == @stacks.sum(stack => range_list(0, max_ports).sum(port => blocker_count(stack.order, port)))
+
+  @stacks.sum(stack => count_rehandles(stack.order))
+}
 
 pub spec fn has_same_cargo(a: Plan, b: Plan) -> Bool {
   is_permutation(cargo_of(a.stacks, a.quay), cargo_of(b.stacks, b.quay))
