@@ -25,8 +25,12 @@
   --berth-gap: 20px;
 }
 
+@media (min-width: 1500px) and (min-height: 900px) {
+  :root { --tier-height: 76px; --headroom: 128px }
+}
+
 @media screen {
-  body { background: light-dark(#eef2f6, #0b1119) }
+  :root, body { background: light-dark(#eef2f6, #0b1119) }
 }
 
 /* Each port has a paint, which white text can be read on. Yellow is kept for containers that block. */

@@ -41,7 +41,7 @@
   position: absolute;
   bottom: 4px;
   right: -7px;
-  z-index: 1;
+  z-index: 2;
   display: grid;
   place-items: center;
   width: 14px;
