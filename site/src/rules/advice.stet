@@ -37,8 +37,6 @@ fn judge(plan: Plan, change: Change) -> Suggestion? {
 
   var eased: Tonnes = 0.0
   for leg in 0..max_ports {
-    invariant eased == 0.0 or any done in 0..leg { excess(after, done) < excess(plan, done) }
-
     gain = excess(plan, leg) - excess(after, leg)
     if gain < 0.0 { return none }
     eased += gain

@@ -32,9 +32,6 @@ pub fn work_at(order: [Container], port: PortIndex) -> Work {
 
   // Below that depth, the stack is the same on arrival and on departure.
   proof filter_same(order[..depth], it => it.is_aboard(port - 1), it => it.is_aboard(port))
-  prove order[..depth] + order[depth..] == order
-  proof filter_join(order[..depth], order[depth..], it => it.is_aboard(port - 1))
-  proof filter_join(order[..depth], order[depth..], it => it.is_aboard(port))
 
   Work {
     untouched: aboard(order[..depth], port),

@@ -76,7 +76,6 @@ pub fn piles_during(stacks: [Stack], port: PortIndex, lifts: [Lift]) -> List<Lis
 
   var piles = stacks.map(stack => stack.pile(port - 1))
   for done, lift in lifts {
-    invariant piles.size == stacks.size
     invariant every at in 0..stacks.size {
       if pile_after(aboard(stacks[at].order, port - 1), at, lifts[..done]) is some(real) {
         piles[at] == real

@@ -177,6 +177,7 @@ fn Plan.rearranged(self, take stacks: List<Stack>, take quay: List<Container>) -
   proved require stacks.size == @stacks.size
   proved require is_permutation(cargo_of(stacks, quay), cargo_of(@stacks, @quay))
 
+  // The same cargo in another order still has no code twice.
   proof permutation_distinct(
     cargo_of(stacks, quay),
     cargo_of(@stacks, @quay),

@@ -41,11 +41,7 @@ fn emptied(plan: Plan, stacks: [Size]) -> Plan {
 
   var cleared = copy plan
   for stack in stacks {
-    invariant has_same_cargo(cleared, plan)
-
     while not cleared.stacks[stack].order.is_empty() {
-      invariant has_same_cargo(cleared, plan)
-
       cleared = cleared.unstowed(Spot { stack, at: 0 })
     }
   }

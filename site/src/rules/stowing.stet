@@ -23,8 +23,6 @@ pub fn stow_in_turn(plan: Plan, queue: [Container]) -> Plan {
 
   var stowed = copy plan
   for container in queue {
-    invariant has_same_cargo(stowed, plan)
-
     if stow_one(stowed, container) is some(next) { stowed = next }
   }
 
