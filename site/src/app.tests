@@ -37,6 +37,18 @@ test "the gauges weigh the leg that's on show" {
   expect [1, 2, 3, 4, 5].map(port => tab.count(css("#port-{port} .lopsided"))) == [0, 1, 1, 0, 0]
 }
 
+test "the bars and the needle are drawn to scale" {
+  tab = open_tab("/")
+  tab.resize(1440, 900)
+  filled = tab.bounding_boxes(css(".fill"))[0].width / tab.bounding_boxes(css(".bar"))[0].width
+  expect (filled - 52.5 / 70.0).abs() < 0.01
+
+  // The tube spans twice the tolerance on each side, and the bay is 23.5 t heavy to port.
+  (tube, needle) = (tab.bounding_box(css(".tube")), tab.bounding_box(css(".needle")))
+  along = (needle.x + needle.width / 2.0 - tube.x) / tube.width
+  expect (along - (0.5 - 23.5 / 120.0)).abs() < 0.01
+}
+
 test "the ends of the route show the bay with cargo in it" {
   tab = open_tab("/")
   go_to_port(tab, 1)

@@ -1,4 +1,4 @@
-import test_tabs { css, open_tab, wait }
+import test_tabs { css, open_blank_tab, open_tab, wait }
 import ../steps { carry, go_to_port, move_card, pile }
 
 with test_tabs
@@ -77,4 +77,29 @@ test "a held card can't be dropped into a call that's half done" {
   tab.press("space")
   expect tab.is_visible("Not moved. The crane is partway through this call.")
   expect tab.is_disabled("Undo")
+}
+
+test "a click picks a card up for the arrow keys, as the legend says" {
+  tab = open_tab("/")
+  tab.click("Move KTWU 6280")
+  tab.press("down")
+  tab.press("enter")
+  expect pile(tab, 6) == "6023 6280 6154"
+}
+
+test "a finger moves a card, unless its touch is canceled" {
+  is_canceled = each(false, true)
+  tab = open_blank_tab()
+  tab.add_touch_screen()
+  tab.resize(390, 900)
+  tab.visit("/")
+  tab.finger_down("Move KTWU 1253", 10.0, 8.0)
+  wait(600ms)
+  for y in [380.0, 400.0, 410.0] {
+    tab.finger_move(css("#stack-1"), 90.0, y)
+    wait(50ms)
+  }
+
+  if is_canceled { tab.cancel_touch() } else { tab.finger_up() }
+  expect pile(tab, 1) == if is_canceled { "1042 1187 1253" } else { "1253 1042 1187" }
 }

@@ -32,6 +32,7 @@ test "a sheet lists every lift of its call, in order" {
     "16 Load KTWU 6335 6 2 18.0 LIS",
     "17 Load KTWU 1316 1 3 9.0 BIO",
   ]
+  expect tab.texts(css(".sheet tbody tr:nth-child(11) td:last-child")) == ["Unplug"]
   expect tab.is_visible("On sailing: 39.0 t heavy to port, over the 30.0 t allowed.")
 }
 
