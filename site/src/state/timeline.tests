@@ -65,3 +65,11 @@ test "the crane reaches for the slot that the container was in" {
   target = tab.bounding_box(css(".awaiting .box"))
   expect (card.x - target.x).abs() < 1.0 and (card.y - target.y).abs() < 1.0
 }
+
+test "stepping back from an arrival goes to the departure before it" {
+  tab = open_tab("/")
+  tab.press("j")
+  expect tab.is_visible("Leaving Hamburg") and tab.is_visible("21 aboard, bound for Rotterdam")
+  tab.press("j")
+  expect tab.is_visible("Hamburg, lift 21 of 21")
+}

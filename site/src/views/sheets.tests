@@ -1,5 +1,5 @@
 import test_tabs { css, open_tab }
-import ../rules/fixtures { dry, plan_of }
+import ../rules/fixtures { dry, plan_of, reefer }
 import ../steps { open_plan }
 
 with test_tabs
@@ -54,4 +54,11 @@ test "the longest possible call is listed in full" {
   tab.click("Crane sheets")
   expect tab.count(css("#sheet-2 td b")) == 160
   expect tab.has_text(css("#sheet-4"), "The crane has nothing to do here.")
+}
+
+test "a reefer that's in the way is unplugged and plugged in again" {
+  tab = open_plan(plan_of([[dry("A", 0, 1), reefer("R", 0, 2)]]))
+  tab.click("Crane sheets")
+  notes = tab.texts(css("#sheet-2 td:last-child")).filter(text => not text.is_empty())
+  expect notes == ["Unplug, keep by the crane", "Plug in"]
 }
