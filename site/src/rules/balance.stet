@@ -1,6 +1,7 @@
 // The weight on each side of the bay. A middle stack is on the centerline, and counts for neither.
 import ./container { PortIndex, Tonnes, total_weight }
 import ./plan { Plan }
+import ./stack { Stack }
 
 pub type Side = port | center | starboard
 
@@ -22,13 +23,40 @@ pub proof fn sides_mirror_each_other(stack: Size, mirror: Size, stack_count: Siz
   claim (side_of(stack, stack_count) == :starboard) == (stack > mirror)
 }
 
+// What these stacks have loaded by the start of a leg, and haven't yet discharged.
+spec fn weight_aboard(stacks: [Stack], leg: Int) -> Tonnes {
+  stacks.sum(stack => stack.order.filter(it => it.from <= leg < it.to).sum(it => it.weight))
+}
+
+pub spec fn port_weight(plan: Plan, leg: Int) -> Tonnes {
+  weight_aboard(plan.stacks[..plan.stacks.size / 2], leg)
+}
+
+pub spec fn starboard_weight(plan: Plan, leg: Int) -> Tonnes {
+  weight_aboard(plan.stacks[(plan.stacks.size + 1) / 2..], leg)
+}
+
 pub fn balance_on(plan: Plan, leg: PortIndex) -> Balance {
+  claim result.port == port_weight(plan, leg)
+  claim result.starboard == starboard_weight(plan, leg)
+  claim result.tolerance == plan.voyage.tolerance
+
   balance_of(plan.stacks.map(stack => total_weight(stack.pile(leg))), plan.voyage.tolerance)
 }
 
 pub fn balance_of(stack_weights: [Tonnes], tolerance: Tonnes) -> Balance {
+  claim result.port == stack_weights[..stack_weights.size / 2].sum()
+  claim result.starboard == stack_weights[(stack_weights.size + 1) / 2..].sum()
+  claim result.tolerance == tolerance
+
   var balance = Balance { port: 0.0, starboard: 0.0, tolerance }
-  for stack, weight in stack_weights { balance.add(side_of(stack, stack_weights.size), weight) }
+  for stack, weight in stack_weights {
+    invariant balance.port == stack_weights[..min(stack, stack_weights.size / 2)].sum()
+    invariant balance.starboard
+      == stack_weights[min(stack, (stack_weights.size + 1) / 2)..stack].sum()
+
+    balance.add(side_of(stack, stack_weights.size), weight)
+  }
 
   balance
 }
@@ -53,7 +81,11 @@ pub fn Balance.heavy_side(self) -> Side {
 }
 
 // How far the difference is beyond the tolerance.
-pub fn Balance.excess(self) -> Tonnes { max(@difference() - @tolerance, 0.0) }
+pub fn Balance.excess(self) -> Tonnes {
+  claim result == max(max(@port - @starboard, @starboard - @port) - @tolerance, 0.0)
+
+  max(@difference() - @tolerance, 0.0)
+}
 
 pub fn Balance.is_within_tolerance(self) -> Bool {
   claim result == (@port <= @starboard + @tolerance and @starboard <= @port + @tolerance)

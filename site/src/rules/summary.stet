@@ -1,5 +1,5 @@
 // The checks that look at every leg at once.
-import ./balance { balance_on }
+import ./balance { balance_on, port_weight, starboard_weight }
 import ./container { PortIndex, Tonnes, total_weight }
 import ./plan { Plan }
 import ./stack { Stack }
@@ -22,6 +22,11 @@ pub fn fullest_stack(plan: Plan) -> Headroom? {
 }
 
 pub fn lopsided_legs(plan: Plan) -> List<PortIndex> {
+  claim every leg in 0..plan.leg_count() {
+    result.has(leg)
+      == ((port_weight(plan, leg) - starboard_weight(plan, leg)).abs() > plan.voyage.tolerance)
+  }
+
   var legs = List<PortIndex>()
   for leg in 0..plan.leg_count() {
     if not balance_on(plan, leg).is_within_tolerance() { legs.push(leg) }
