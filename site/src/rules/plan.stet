@@ -25,15 +25,30 @@ pub type Plan {
   pub readonly quay: List<Container>,
 }
   claim 1 <= @stacks.size <= max_stacks
+  claim @voyage.ports.all_distinct(port => port.code)
   // No container is in two places.
   claim cargo_of(@stacks, @quay).all_distinct(container => container.code)
   claim cargo_of(@stacks, @quay).all(container => container.to < @voyage.ports.size)
 
-spec fn cargo_of(stacks: [Stack], quay: [Container]) -> [Container] {
+pub spec fn cargo_of(stacks: [Stack], quay: [Container]) -> [Container] {
   stacks.flat_map(stack => stack.order) + quay
 }
 
+// Each container has a code of its own, and is bound for a port on the route.
+pub spec fn is_bookable(cargo: [Container], voyage: Voyage) -> Bool {
+  cargo.all_distinct(container => container.code)
+    and cargo.all(container => container.to < voyage.ports.size)
+}
+
 pub fn Plan.new(take voyage: Voyage, take stacks: List<Stack>, take quay: List<Container>) -> Plan {
+  claim succeeds
+    == (1 <= stacks.size <= max_stacks
+      and voyage.ports.all_distinct(port => port.code)
+      and is_bookable(cargo_of(stacks, quay), voyage))
+  claim if succeeds {
+    result.voyage == voyage and result.stacks == stacks and result.quay == quay
+  }
+
   if not (1 <= stacks.size <= max_stacks) { fail Flaw.stack_count }
   for at, port in voyage.ports {
     if voyage.ports[..at].any(other => other.code == port.code) {

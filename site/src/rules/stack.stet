@@ -16,9 +16,15 @@ pub data Breach { leg: Size, fault: Fault }
 // `order` has every container that the stack ever carries, lowest first. On any leg, those that are
 // aboard stand on each other in that order. No tier is stored, so there's no way to write a gap.
 pub type Stack { pub readonly rating: Rating, pub readonly order: List<Container> }
-  claim every leg in 0..max_ports { can_carry(@rating, aboard(@order, leg)) }
+  claim fits(@rating, @order)
 
-spec fn can_carry(rating: Rating, pile: [Container]) -> Bool {
+pub spec fn fits(rating: Rating, order: [Container]) -> Bool {
+  every leg in 0..max_ports {
+    can_carry(rating, order.filter(container => container.is_aboard(leg)))
+  }
+}
+
+pub spec fn can_carry(rating: Rating, pile: [Container]) -> Bool {
   pile.size <= rating.tiers
     and pile.sum(container => container.weight) <= rating.limit
     and every tier in 0..pile.size {
@@ -36,7 +42,7 @@ pub fn inserted(order: [Container], at: Size, container: Container) -> List<Cont
 
 // Fails with the first leg on which the order would break a limit.
 pub fn Stack.new(rating: Rating, take order: List<Container>) -> Stack {
-  claim succeeds == every leg in 0..max_ports { can_carry(rating, aboard(order, leg)) }
+  claim succeeds == fits(rating, order)
   claim if succeeds { result.rating == rating and result.order == order }
 
   for leg in 0..max_ports {
