@@ -2,16 +2,17 @@
 import ./balance { balance_on }
 import ./container { Container, PortIndex, Tonnes, max_ports }
 import ./marks { find_marks }
-import ./plan { Plan, Spot, has_same_cargo }
+import ./plan { Plan, Spot, is_rearrangement }
 import ./search { Change, proposals }
 
 // `plan` is the plan with the change made. `eased` is the excess imbalance that it removes.
 pub data Suggestion { change: Change, plan: Plan, saved: Int, eased: Tonnes }
 
-// A better plan mustn't be paid for with lifts, with cargo left behind, or with balance.
+// A better plan mustn't be paid for with lifts, with cargo left behind, with a looser limit or with
+// balance.
 pub spec fn is_no_worse(after: Plan, before: Plan) -> Bool {
   after.rehandles() <= before.rehandles()
-    and has_same_cargo(after, before)
+    and is_rearrangement(after, before)
     and after.quay == before.quay
     and every leg in 0..max_ports { excess(after, leg) <= excess(before, leg) }
 }

@@ -1,7 +1,7 @@
 // Turns a drop on the board, which shows one leg, into a place in a stack's order for the voyage.
 import ./blocking { count_rehandles }
 import ./container { Container, PortIndex }
-import ./plan { Plan, Spot, has_same_cargo }
+import ./plan { Plan, Spot, is_rearrangement }
 import ./stack { Breach, aboard, inserted }
 
 // Where a container is to stand on one leg. The tier is counted as if it had already been taken
@@ -9,7 +9,7 @@ import ./stack { Breach, aboard, inserted }
 pub data Slot { leg: PortIndex, stack: Size, tier: Size }
 
 pub fn send_to_quay(plan: Plan, code: Str) -> Plan {
-  claim has_same_cargo(result, plan)
+  claim is_rearrangement(result, plan)
 
   if plan.spot_of(code) is some(spot) { plan.unstowed(spot) } else { plan }
 }
@@ -17,7 +17,7 @@ pub fn send_to_quay(plan: Plan, code: Str) -> Plan {
 // A slot doesn't say whether the container goes above or below those that are only aboard on other
 // legs. Of the orders that keep the stack's limits, this picks one with the fewest rehandles.
 pub fn place(plan: Plan, code: Str, slot: Slot) -> Plan {
-  claim if succeeds { has_same_cargo(result, plan) }
+  claim if succeeds { is_rearrangement(result, plan) }
 
   lifted = send_to_quay(plan, code)
   waiting = lifted.quay.find_where(it => it.code == code) else panic("no container has this code")

@@ -106,9 +106,21 @@ pub spec fn has_same_cargo(a: Plan, b: Plan) -> Bool {
   is_permutation(cargo_of(a.stacks, a.quay), cargo_of(b.stacks, b.quay))
 }
 
+// What the planner entered: the route, the allowed difference and each stack's rating.
+pub spec fn has_same_limits(a: Plan, b: Plan) -> Bool {
+  a.voyage == b.voyage
+    and a.stacks.size == b.stacks.size
+    and every at in 0..a.stacks.size { a.stacks[at].rating == b.stacks[at].rating }
+}
+
+// Nothing differs but where the containers are.
+pub spec fn is_rearrangement(a: Plan, b: Plan) -> Bool {
+  has_same_cargo(a, b) and has_same_limits(a, b)
+}
+
 // The container goes to the end of the quay.
 pub fn Plan.unstowed(self, spot: Spot) -> Plan {
-  claim has_same_cargo(result, self)
+  claim is_rearrangement(result, self)
 
   var stacks = copy @stacks, order = @stacks[spot.stack].order
   container = order.remove(spot.at)
@@ -123,7 +135,7 @@ pub fn Plan.unstowed(self, spot: Spot) -> Plan {
 
 // `waiting` is the container's position on the quay.
 pub fn Plan.stowed(self, waiting: Size, spot: Spot) -> Plan {
-  claim if succeeds { has_same_cargo(result, self) }
+  claim if succeeds { is_rearrangement(result, self) }
 
   var stacks = @stacks, quay = @quay, order = @stacks[spot.stack].order
   order.insert(spot.at, quay.remove(waiting))
@@ -133,13 +145,13 @@ pub fn Plan.stowed(self, waiting: Size, spot: Spot) -> Plan {
 
 // `to` is a position in the order that's left once the container has been taken out.
 pub fn Plan.moved(self, from: Spot, to: Spot) -> Plan {
-  claim if succeeds { has_same_cargo(result, self) and result.quay == @quay }
+  claim if succeeds { is_rearrangement(result, self) and result.quay == @quay }
 
   @unstowed(from).stowed(@quay.size, to)
 }
 
 pub fn Plan.swapped(self, a: Spot, b: Spot) -> Plan {
-  claim if succeeds { has_same_cargo(result, self) and result.quay == @quay }
+  claim if succeeds { is_rearrangement(result, self) and result.quay == @quay }
 
   if a.stack != b.stack { return @swapped_across(a, b) }
 
@@ -151,7 +163,7 @@ pub fn Plan.swapped(self, a: Spot, b: Spot) -> Plan {
 
 fn Plan.swapped_across(self, a: Spot, b: Spot) -> Plan {
   proved require a.stack != b.stack
-  claim if succeeds { has_same_cargo(result, self) and result.quay == @quay }
+  claim if succeeds { is_rearrangement(result, self) and result.quay == @quay }
 
   var stacks = @stacks, first = @stacks[a.stack].order, second = @stacks[b.stack].order
   first[a.at] = @stacks[b.stack].order[b.at]
@@ -166,6 +178,7 @@ fn Plan.swapped_across(self, a: Spot, b: Spot) -> Plan {
 fn set_order(edit stacks: List<Stack>, at: Size, order: [Container]) {
   claim stacks.size == old stacks.size
   claim every other in 0..stacks.size { other == at or stacks[other] == (old stacks)[other] }
+  claim if succeeds { stacks[at].rating == (old stacks)[at].rating }
   claim if succeeds {
     every container: Container {
       cargo_of(stacks, (old stacks)[at].order).count_of(container)

@@ -3,7 +3,7 @@
 import random
 import ./advice { excess, is_no_worse }
 import ./container { max_ports }
-import ./plan { Plan, Spot, has_same_cargo }
+import ./plan { Plan, Spot, is_rearrangement }
 import ./stowing { stow_in_turn }
 
 const stacks_emptied = 3
@@ -23,7 +23,7 @@ pub fn reshuffled(plan: Plan, seed: Size) -> Plan? {
 }
 
 fn restowed(plan: Plan, seed: Size) -> Plan {
-  claim has_same_cargo(result, plan)
+  claim is_rearrangement(result, plan)
 
   var dice = random.new(u64(seed)), stacks = List.filled_by(plan.stacks.size, stack => Size(stack))
   dice.shuffle(edit stacks)
@@ -37,7 +37,7 @@ fn restowed(plan: Plan, seed: Size) -> Plan {
 }
 
 fn emptied(plan: Plan, stacks: [Size]) -> Plan {
-  claim has_same_cargo(result, plan)
+  claim is_rearrangement(result, plan)
 
   var cleared = copy plan
   for stack in stacks {

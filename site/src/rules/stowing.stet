@@ -2,14 +2,14 @@
 import ./balance { Balance, balances, side_of }
 import ./blocking { count_rehandles }
 import ./container { Container }
-import ./plan { Plan, Spot, has_same_cargo }
+import ./plan { Plan, Spot, is_rearrangement }
 import ./search { has_room }
 import ./stack { inserted }
 
 // Reefers go first, since they have the fewest places to choose from. The rest go in the order that
 // they'd be stacked: the earliest aboard, the furthest bound and the heaviest at the bottom.
 pub fn stow_all(plan: Plan) -> Plan {
-  claim has_same_cargo(result, plan)
+  claim is_rearrangement(result, plan)
 
   stow_in_turn(
     plan,
@@ -19,7 +19,7 @@ pub fn stow_all(plan: Plan) -> Plan {
 
 // One that fits nowhere stays on the quay.
 pub fn stow_in_turn(plan: Plan, queue: [Container]) -> Plan {
-  claim has_same_cargo(result, plan)
+  claim is_rearrangement(result, plan)
 
   var stowed = copy plan
   for container in queue {
@@ -30,7 +30,7 @@ pub fn stow_in_turn(plan: Plan, queue: [Container]) -> Plan {
 }
 
 fn stow_one(plan: Plan, container: Container) -> Plan? {
-  claim if result is some(next) { has_same_cargo(next, plan) }
+  claim if result is some(next) { is_rearrangement(next, plan) }
 
   waiting = try plan.quay.find(container)
   for spot in ranked_spots(plan, container) {
