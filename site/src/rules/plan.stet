@@ -2,7 +2,7 @@
 // refused leaves nothing half done.
 import ./blocking { blocker_count, blockers, count_rehandles }
 import ./container { Container, PortIndex, max_ports }
-import ./stack { Limit, Stack }
+import ./stack { Limit, Stack, fits, fits_without }
 
 pub const max_stacks = 10
 
@@ -118,13 +118,51 @@ pub spec fn is_rearrangement(a: Plan, b: Plan) -> Bool {
   has_same_cargo(a, b) and has_same_limits(a, b)
 }
 
-// The container goes to the end of the quay.
+// There's a container at this spot.
+pub spec fn Plan.has(self, spot: Spot) -> Bool {
+  spot.stack < @stacks.size and spot.at < @stacks[spot.stack].order.size
+}
+
+// These three say what an edit at `spot` makes of the order of stack number `stack`.
+pub spec fn less(order: [Container], stack: Int, spot: Spot) -> [Container] {
+  if stack == spot.stack and spot.at < order.size { order.without(spot.at) } else { order }
+}
+
+pub spec fn plus(order: [Container], stack: Int, spot: Spot, container: Container) -> [Container] {
+  if stack != spot.stack or spot.at > order.size { return order }
+  order[..spot.at] + [container] + order[spot.at..]
+}
+
+spec fn replaced(order: [Container], stack: Int, spot: Spot, container: Container) -> [Container] {
+  if stack != spot.stack or spot.at >= order.size { return order }
+  order.with_item_at(spot.at, container)
+}
+
+pub spec fn Plan.order_if_moved(self, stack: Int, from: Spot, to: Spot) -> [Container] {
+  require 0 <= stack < @stacks.size and @has(from)
+
+  plus(less(@stacks[stack].order, stack, from), stack, to, @at(from))
+}
+
+pub spec fn Plan.order_if_swapped(self, stack: Int, a: Spot, b: Spot) -> [Container] {
+  require 0 <= stack < @stacks.size and @has(a) and @has(b)
+
+  replaced(replaced(@stacks[stack].order, stack, a, @at(b)), stack, b, @at(a))
+}
+
 pub fn Plan.unstowed(self, spot: Spot) -> Plan {
   claim is_rearrangement(result, self)
+  claim @has(spot) and result.quay == @quay + [@at(spot)]
+  claim every at, stack in @stacks { result.stacks[at].order == less(stack.order, at, spot) }
 
   var stacks = copy @stacks, order = @stacks[spot.stack].order
   container = order.remove(spot.at)
   set_order(edit stacks, spot.stack, order) catch _ {
+    // This is never reached, so any container can be taken back to the quay.
+    prove false by {
+      fits_without(@stacks[spot.stack].rating, @stacks[spot.stack].order, spot.at)
+    }
+
     panic("taking a container away only makes a stack lower and lighter")
   }
 
@@ -135,7 +173,19 @@ pub fn Plan.unstowed(self, spot: Spot) -> Plan {
 
 // `waiting` is the container's position on the quay.
 pub fn Plan.stowed(self, waiting: Size, spot: Spot) -> Plan {
-  claim if succeeds { is_rearrangement(result, self) }
+  claim succeeds == fits(
+    @stacks[spot.stack].rating,
+    plus(@stacks[spot.stack].order, spot.stack, spot, @quay[waiting]),
+  )
+  claim if succeeds {
+    is_rearrangement(result, self) and result.quay == @quay.without(waiting)
+  }
+
+  claim if succeeds {
+    every at, stack in @stacks {
+      result.stacks[at].order == plus(stack.order, at, spot, @quay[waiting])
+    }
+  }
 
   var stacks = @stacks, quay = @quay, order = @stacks[spot.stack].order
   order.insert(spot.at, quay.remove(waiting))
@@ -146,12 +196,22 @@ pub fn Plan.stowed(self, waiting: Size, spot: Spot) -> Plan {
 // `to` is a position in the order that's left once the container has been taken out.
 pub fn Plan.moved(self, from: Spot, to: Spot) -> Plan {
   claim if succeeds { is_rearrangement(result, self) and result.quay == @quay }
+  claim if succeeds {
+    every at, stack in result.stacks { stack.order == @order_if_moved(at, from, to) }
+  }
+
+  claim succeeds == every at, stack in @stacks { fits(stack.rating, @order_if_moved(at, from, to)) }
 
   @unstowed(from).stowed(@quay.size, to)
 }
 
 pub fn Plan.swapped(self, a: Spot, b: Spot) -> Plan {
   claim if succeeds { is_rearrangement(result, self) and result.quay == @quay }
+  claim if succeeds {
+    every at, stack in result.stacks { stack.order == @order_if_swapped(at, a, b) }
+  }
+
+  claim succeeds == every at, stack in @stacks { fits(stack.rating, @order_if_swapped(at, a, b)) }
 
   if a.stack != b.stack { return @swapped_across(a, b) }
 
@@ -164,6 +224,11 @@ pub fn Plan.swapped(self, a: Spot, b: Spot) -> Plan {
 fn Plan.swapped_across(self, a: Spot, b: Spot) -> Plan {
   proved require a.stack != b.stack
   claim if succeeds { is_rearrangement(result, self) and result.quay == @quay }
+  claim if succeeds {
+    every at, stack in result.stacks { stack.order == @order_if_swapped(at, a, b) }
+  }
+
+  claim succeeds == every at, stack in @stacks { fits(stack.rating, @order_if_swapped(at, a, b)) }
 
   var stacks = @stacks, first = @stacks[a.stack].order, second = @stacks[b.stack].order
   first[a.at] = @stacks[b.stack].order[b.at]
@@ -178,7 +243,11 @@ fn Plan.swapped_across(self, a: Spot, b: Spot) -> Plan {
 fn set_order(edit stacks: List<Stack>, at: Size, order: [Container]) {
   claim stacks.size == old stacks.size
   claim every other in 0..stacks.size { other == at or stacks[other] == (old stacks)[other] }
-  claim if succeeds { stacks[at].rating == (old stacks)[at].rating }
+  claim succeeds == fits((old stacks)[at].rating, order)
+  claim if succeeds {
+    stacks[at].rating == (old stacks)[at].rating and stacks[at].order == order
+  }
+
   claim if succeeds {
     every container: Container {
       cargo_of(stacks, (old stacks)[at].order).count_of(container)
