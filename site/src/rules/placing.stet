@@ -1,8 +1,8 @@
 // Turns a drop on the board, which shows one leg, into a place in a stack's order for the voyage.
 import ./blocking { count_rehandles }
-import ./container { Container, PortIndex }
-import ./plan { Plan, Spot, is_rearrangement }
-import ./stack { Breach, aboard, inserted }
+import ./container { Container, PortIndex, all_but, all_but_one }
+import ./plan { Plan, Spot, cargo_of, code_is_only_at, is_rearrangement }
+import ./stack { Breach, aboard, fits, inserted }
 
 // Where a container is to stand on one leg. The tier is counted as if it had already been taken
 // out.
@@ -10,8 +10,23 @@ pub data Slot { leg: PortIndex, stack: Size, tier: Size }
 
 pub fn send_to_quay(plan: Plan, code: Str) -> Plan {
   claim is_rearrangement(result, plan)
+  claim every at, stack in plan.stacks { result.stacks[at].order == all_but(stack.order, code) }
+  claim all_but(result.quay, code) == all_but(plan.quay, code)
 
-  if plan.spot_of(code) is some(spot) { plan.unstowed(spot) } else { plan }
+  spot = plan.spot_of(code) else return plan
+  lifted = plan.unstowed(spot)
+  prove every at, stack in plan.stacks {
+    lifted.stacks[at].order == all_but(stack.order, code)
+  } by {
+    code_is_only_at(plan, spot, at)
+  }
+
+  lifted
+}
+
+// A container that goes into the order here stands in the slot's tier.
+spec fn is_slot(order: [Container], at: Int, slot: Slot) -> Bool {
+  0 <= at <= order.size and order[..at].count(it => it.is_aboard(slot.leg)) == slot.tier
 }
 
 // A slot doesn't say whether the container goes above or below those that are only aboard on other
@@ -19,12 +34,47 @@ pub fn send_to_quay(plan: Plan, code: Str) -> Plan {
 pub fn place(plan: Plan, code: Str, slot: Slot) -> Plan {
   claim if succeeds { is_rearrangement(result, plan) }
 
+  // No other container moves.
+  claim if succeeds {
+    result.quay == all_but(plan.quay, code) and every at, stack in plan.stacks {
+      at == slot.stack or result.stacks[at].order == all_but(stack.order, code)
+    }
+  }
+
+  // It lands in the slot, unless every way of putting it there would break a limit.
+  claim every held in cargo_of(plan.stacks, plan.quay) {
+    if held.code == code {
+      others = all_but(plan.stacks[slot.stack].order, code)
+      if succeeds {
+        any at in 0..=others.size {
+          is_slot(others, at, slot)
+            and result.stacks[slot.stack].order == others[..at] + [held] + others[at..]
+        }
+      } else {
+        every at in 0..=others.size {
+          if is_slot(others, at, slot) {
+            not fits(plan.stacks[slot.stack].rating, others[..at] + [held] + others[at..])
+          }
+        }
+      }
+    }
+  }
+
   lifted = send_to_quay(plan, code)
   waiting = lifted.quay.find_where(it => it.code == code) else panic("no container has this code")
   order = lifted.stacks[slot.stack].order
+  proof all_but_one(lifted.quay, waiting)
 
   var first_breach: Breach? = none
-  for at in positions_for(order, lifted.quay[waiting], slot) {
+  positions = positions_for(order, lifted.quay[waiting], slot)
+  for tried, at in positions {
+    invariant every refused in positions[..tried] {
+      not fits(
+        plan.stacks[slot.stack].rating,
+        order[..refused] + [lifted.quay[waiting]] + order[refused..],
+      )
+    }
+
     return lifted.stowed(waiting, Spot { stack: slot.stack, at }) catch breach {
       if first_breach is none { first_breach = breach }
       continue
@@ -36,8 +86,14 @@ pub fn place(plan: Plan, code: Str, slot: Slot) -> Plan {
 
 // The positions in the order that put the container in the slot, best first.
 fn positions_for(order: [Container], container: Container, slot: Slot) -> List<Size> {
+  claim every at: Size { result.has(at) == is_slot(order, at, slot) }
+
   var positions = List<Size>()
   for at in reverse 0..order.size + 1 {
+    invariant every other: Size {
+      positions.has(other) == (other >= at and is_slot(order, other, slot))
+    }
+
     if aboard(order[..at], slot.leg).size == slot.tier { positions.push(at) }
   }
 

@@ -1,7 +1,7 @@
 // A voyage and the stowage of its cargo. Every change gives a new plan or fails, so a change that's
 // refused leaves nothing half done.
 import ./blocking { blocker_count, blockers, count_rehandles }
-import ./container { Container, PortIndex, max_ports }
+import ./container { Container, PortIndex, all_but, all_but_one, max_ports }
 import ./stack { Limit, Stack, fits, fits_without }
 
 pub const max_stacks = 10
@@ -78,6 +78,12 @@ pub fn Plan.container(self, code: Str) -> Container? {
 pub fn Plan.at(self, spot: Spot) -> Container { @stacks[spot.stack].order[spot.at] }
 
 pub fn Plan.spot_of(self, code: Str) -> Spot? {
+  claim if result is some(spot) {
+    @has(spot) and @at(spot).code == code
+  } else {
+    every stack in @stacks { stack.order.all(it => it.code != code) }
+  }
+
   for stack, candidate in @stacks {
     if candidate.order.find_where(it => it.code == code) is some(at) { return Spot { stack, at } }
   }
@@ -259,6 +265,20 @@ fn set_order(edit stacks: List<Stack>, at: Size, order: [Container]) {
   stacks[at] = Stack(stacks[at].rating, order)
   proof orders_around(stacks, at)
   prove stacks[..at] == (old stacks)[..at] and stacks[at + 1..] == (old stacks)[at + 1..]
+}
+
+// No other container has its code, so to take out that code is to take out just that spot.
+pub proof fn code_is_only_at(plan: Plan, spot: Spot, stack: Int) {
+  require plan.has(spot) and 0 <= stack < plan.stacks.size
+  claim all_but(plan.stacks[stack].order, plan.at(spot).code)
+    == less(plan.stacks[stack].order, stack, spot)
+
+  orders_around(plan.stacks, spot.stack)
+  if stack == spot.stack {
+    all_but_one(plan.stacks[stack].order, spot.at)
+  } else {
+    filter_all(plan.stacks[stack].order, it => it.code != plan.at(spot).code)
+  }
 }
 
 proof fn orders_around(stacks: [Stack], at: Int) {
