@@ -17,19 +17,32 @@ pub spec fn is_no_worse(after: Plan, before: Plan) -> Bool {
     and every leg in 0..max_ports { excess(after, leg) <= excess(before, leg) }
 }
 
-// It saves just the lifts that it says, and it's some help.
-spec fn is_sound(suggestion: Suggestion, before: Plan) -> Bool {
+// The stacks differ by this change, and by nothing else.
+spec fn is_made(change: Change, after: Plan, before: Plan) -> Bool {
+  after.stacks.size == before.stacks.size and every at, stack in after.stacks {
+    match change {
+      :swap(a, b) =>
+        before.has(a) and before.has(b) and stack.order == before.order_if_swapped(at, a, b)
+      :move(from, to) => before.has(from) and stack.order == before.order_if_moved(at, from, to)
+    }
+  }
+}
+
+// It makes just the change and saves just the lifts that it says, and it's some help.
+pub spec fn is_sound(suggestion: Suggestion, before: Plan) -> Bool {
   after = suggestion.plan
-  is_no_worse(after, before)
+  is_made(suggestion.change, after, before)
+    and is_no_worse(after, before)
     and suggestion.saved == before.rehandles() - after.rehandles()
-    and (suggestion.saved > 0
-      or any leg in 0..max_ports { excess(after, leg) < excess(before, leg) })
+    and (suggestion.eased > 0.0)
+      == any leg in 0..max_ports { excess(after, leg) < excess(before, leg) }
+    and (suggestion.saved > 0 or suggestion.eased > 0.0)
 }
 
 pub fn excess(plan: Plan, leg: PortIndex) -> Tonnes { balance_on(plan, leg).excess() }
 
 fn judge(plan: Plan, change: Change) -> Suggestion? {
-  claim if result is some(suggestion) { is_sound(suggestion, plan) }
+  claim if result is some(suggestion) { suggestion.change == change and is_sound(suggestion, plan) }
 
   after = match change {
     :swap(a, b) => plan.swapped(a, b) catch _ { return none }
@@ -69,12 +82,53 @@ pub fn worth_trying(plan: Plan) -> List<Container> {
   stowed.filter(container => marks.has(container.code))
 }
 
-// The best few, no two of which move the same container.
+spec fn moves(change: Change, spot: Spot) -> Bool {
+  match change {
+    :swap(a, b) => spot == a or spot == b
+    :move(from, _) => spot == from
+  }
+}
+
+// No two of them move the same container.
+spec fn are_separate(suggestions: [Suggestion]) -> Bool {
+  every later in 0..suggestions.size {
+    every earlier in 0..later {
+      every spot: Spot {
+        not (moves(suggestions[later].change, spot) and moves(suggestions[earlier].change, spot))
+      }
+    }
+  }
+}
+
+// The best few.
 pub fn shortlist(take found: List<Suggestion>, limit: Size) -> List<Suggestion> {
+  claim result.size <= limit
+  claim every offered in result { (old found).has(offered) }
+  claim are_separate(result)
+
+  // If anything was found, something is offered, and nothing that was found saves more.
+  claim if limit > 0 {
+    every other in old found { result.size > 0 and result[0].saved >= other.saved }
+  }
+
   found.sort_by(it => (-it.saved, -it.eased.units, it.change is :move(_, _)))
+  spec ranked = found
 
   var chosen = List<Suggestion>(), taken = List<Spot>()
-  for suggestion in take found {
+  for seen, suggestion in take found {
+    invariant every earlier in chosen {
+      every spot: Spot {
+        if moves(earlier.change, spot) { taken.has(spot) }
+      }
+    }
+
+    invariant are_separate(chosen)
+    invariant if seen == 0 {
+      chosen.is_empty() and taken.is_empty()
+    } else if limit > 0 {
+      chosen.first() == ranked[0]
+    }
+
     spots = suggestion.spots()
     if chosen.size == limit or spots.any(spot => taken.has(spot)) { continue }
     taken.append(spots)
@@ -86,6 +140,8 @@ pub fn shortlist(take found: List<Suggestion>, limit: Size) -> List<Suggestion> 
 
 // Where the containers that it moves are, before the change.
 pub fn Suggestion.spots(self) -> List<Spot> {
+  claim every spot: Spot { result.has(spot) == moves(@change, spot) }
+
   match @change {
     :swap(a, b) => [a, b]
     :move(from, _) => [from]
