@@ -1,19 +1,16 @@
 // Keeps the suggestions up to date. A large bay takes a while to search, so that's done in slices.
 import widgets/toasts
-import ../rules/advice { Suggestion, best_for, shortlist, worth_trying }
-import ../rules/plan { Plan }
-import ../rules/reshuffle { reshuffled }
+import ../rules/advice { Suggestion, worth_trying }
+import ../rules/container { Container }
+import ../rules/progress { Findings, Progress }
 import ../rules/stowing { stow_all }
 import ../wording
 import ./document
 import ./timeline
-import ../rules/container { Container }
 
 const most_suggestions = 3
 const reshuffle_attempts = 200
 const slice_time = 12ms
-
-data Findings { plan: Plan, suggestions: List<Suggestion> }
 
 var findings: Findings? = none
 var pointed_at: Size? = none
@@ -37,14 +34,14 @@ pub live highlighted: List<Text> = if @pointed_at is some(at)
 task search {
   restart on document.plan
 
-  searched = copy document.plan
-  var found = List<Suggestion>(), slice_start = Clock.monotonic()
-  for container in worth_trying(searched) {
-    if best_for(searched, container.code) is some(suggestion) { found.push(suggestion) }
+  var found = Findings(document.plan), slice_start = Clock.monotonic()
+  for container in worth_trying(found.plan) {
+    found.consider(container.code)
     slice_start = await rest_if_due(slice_start)
   }
 
-  @findings = Findings { plan: searched, suggestions: shortlist(found, most_suggestions) }
+  found.keep_best(most_suggestions)
+  @findings = found
 }
 
 // Lets the page draw if this slice is used up, and returns when the current slice began.
@@ -66,44 +63,43 @@ pub fn apply(suggestion: Suggestion) {
 pub action improve() {
   skip if running
 
-  start = copy document.plan
-  swapped = await swap_until_stuck(start)
+  swapped = await swap_until_stuck(Progress(document.plan))
   shuffled = await reshuffle_repeatedly(swapped)
-  best = await swap_until_stuck(shuffled)
+  ended = await swap_until_stuck(shuffled)
 
-  if document.plan != start {
+  if document.plan != ended.start {
     toasts.show("The plan changed during the search, so the result was dropped.")
-  } else if best == start {
+  } else if ended.best == ended.start {
     toasts.show("No better plan was found.")
   } else {
-    document.change(best)
-    toasts.show(wording.effect(start, best), kind: :success)
+    document.change(ended.best)
+    toasts.show(wording.effect(ended.start, ended.best), kind: :success)
   }
 }
 
-fn swap_until_stuck(start: Plan) -> Plan {
-  var best = copy start, is_improving = true, slice_start = Clock.monotonic()
+fn swap_until_stuck(start: Progress) -> Progress {
+  var current = copy start, is_improving = true, slice_start = Clock.monotonic()
   while is_improving {
     is_improving = false
-    for container in worth_trying(best) {
-      if best_for(best, container.code) is some(found) { (best, is_improving) = (found.plan, true) }
+    for container in worth_trying(current.best) {
+      if current.try_swap(container.code) { is_improving = true }
       slice_start = await rest_if_due(slice_start)
     }
   }
 
-  best
+  current
 }
 
 // The planner's own layout is kept unless another one really saves a lift.
-fn reshuffle_repeatedly(start: Plan) -> Plan {
+fn reshuffle_repeatedly(start: Progress) -> Progress {
   var current = copy start, slice_start = Clock.monotonic()
   for _ in 0..reshuffle_attempts {
-    if current.rehandles() == 0 { break }
-    if reshuffled(current, Random.below(1 << 30)) is some(next) { current = next }
+    if current.best.rehandles() == 0 { break }
+    current.try_reshuffle(Random.below(1 << 30))
     slice_start = await rest_if_due(slice_start)
   }
 
-  if current.rehandles() < start.rehandles() { current } else { start }
+  if current.best.rehandles() < start.best.rehandles() { current } else { start }
 }
 
 pub fn stow_the_rest() {
