@@ -11,6 +11,10 @@ pub fn open_plan(plan: Plan) -> BrowserTab {
   tab
 }
 
+pub fn saved_plan(tab: BrowserTab) -> Plan {
+  plan_file.parse(tab.stored(:local, "stowage") else "")?.plan() else panic("no plan is saved")
+}
+
 // The serial numbers in a stack, from the bottom up.
 pub fn pile(tab: BrowserTab, stack: Int) -> Text {
   tab.texts(css("#stack-{stack} .pile .code")).reversed().map(code => serial(code)).join(" ")

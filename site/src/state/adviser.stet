@@ -12,6 +12,11 @@ const most_suggestions = 3
 const reshuffle_attempts = 200
 const slice_time = 12ms
 
+// A slice also ends after this many steps, since the clock may be coarse, or in a test stand still.
+const slice_steps = 100
+
+data TimeSlice { start: MonotonicTime, steps: Int = 0 }
+
 var findings: Findings? = none
 var pointed_at: Size? = none
 
@@ -34,21 +39,27 @@ pub live highlighted: List<Text> = if @pointed_at is some(at)
 task search {
   restart on document.plan
 
-  var found = Findings(document.plan), slice_start = Clock.monotonic()
+  var found = Findings(document.plan), slice = TimeSlice()
   for container in worth_trying(found.plan) {
     found.consider(container.code)
-    slice_start = await rest_if_due(slice_start)
+    slice = await rest_if_due(slice)
   }
 
   found.keep_best(most_suggestions)
   @findings = found
 }
 
-// Lets the page draw if this slice is used up, and returns when the current slice began.
-fn rest_if_due(slice_start: MonotonicTime) -> MonotonicTime {
-  if Clock.monotonic() - slice_start < slice_time { return slice_start }
+fn TimeSlice.new() -> TimeSlice { TimeSlice { start: Clock.monotonic() } }
+
+// Counts a step, and lets the page draw if that used up the slice. Returns the slice to go on in.
+fn rest_if_due(slice: TimeSlice) -> TimeSlice {
+  steps = slice.steps + 1
+  if steps < slice_steps and Clock.monotonic() - slice.start < slice_time {
+    return TimeSlice { ..slice, steps }
+  }
+
   await sleep(1ms)
-  Clock.monotonic()
+  TimeSlice()
 }
 
 pub fn point_at(position: Size?) { @pointed_at = position }
@@ -78,12 +89,12 @@ pub action improve() {
 }
 
 fn swap_until_stuck(start: Progress) -> Progress {
-  var current = copy start, is_improving = true, slice_start = Clock.monotonic()
+  var current = copy start, is_improving = true, slice = TimeSlice()
   while is_improving {
     is_improving = false
     for container in worth_trying(current.best) {
       if current.try_swap(container.code) { is_improving = true }
-      slice_start = await rest_if_due(slice_start)
+      slice = await rest_if_due(slice)
     }
   }
 
@@ -92,11 +103,11 @@ fn swap_until_stuck(start: Progress) -> Progress {
 
 // The planner's own layout is kept unless another one really saves a lift.
 fn reshuffle_repeatedly(start: Progress) -> Progress {
-  var current = copy start, slice_start = Clock.monotonic()
+  var current = copy start, slice = TimeSlice()
   for _ in 0..reshuffle_attempts {
     if current.best.rehandles() == 0 { break }
     current.try_reshuffle(Random.below(1 << 30))
-    slice_start = await rest_if_due(slice_start)
+    slice = await rest_if_due(slice)
   }
 
   if current.best.rehandles() < start.best.rehandles() { current } else { start }

@@ -1,4 +1,10 @@
-import test_tabs { BrowserTab, css, open_tab }
+import json
+import test_tabs { BrowserTab, css, open_tab, wait }
+import ../rules/fixtures { dry, layout, plan_of, reefer, roomy }
+import ../rules/plan { Plan }
+import ../rules/plan_file { PlanFile }
+import ../rules/stack { Rating }
+import ../steps { move_card, open_plan, saved_plan }
 
 with test_tabs
 
@@ -52,4 +58,77 @@ test "the quay is stowed by one press" {
   tab.click("Stow the rest for me")
   expect tab.is_visible("34 of 34 containers are stowed.") and tab.is_visible("Leaving Rotterdam")
   expect tab.count(css(".column [data-code='ICEU 7114']")) == 1
+}
+
+// Swapping A and B saves a lift. They both have to stay above the reefer, so a search never gets
+// down to none, and makes all of its attempts.
+fn stubborn_plan(limit: stack.Limit = 999.0) -> Plan {
+  plan_of([[reefer("R", 0, 1), dry("A", 0, 2), dry("B", 0, 3), dry("C", 0, 1)]], rating: Rating {
+    ..roomy,
+    limit,
+    sockets: 1,
+  })
+}
+
+fn start_search() -> BrowserTab {
+  tab = open_plan(stubborn_plan())
+  tab.click("Search for a better plan")
+  expect tab.is_disabled("Searching…")
+  tab
+}
+
+test "a search that takes several slices ends with its result, and a second finds nothing" {
+  tab = start_search()
+  wait(1s)
+  expect tab.is_visible("Saves 1 extra lift.") and layout(saved_plan(tab)) == "R B A C"
+
+  tab.click("Search for a better plan")
+  wait(1s)
+  expect tab.is_visible("No better plan was found.") and layout(saved_plan(tab)) == "R B A C"
+}
+
+test "a search doesn't overwrite a move that's made while it runs" {
+  tab = start_search()
+  move_card(tab, "C", "right")
+  expect tab.is_disabled("Searching…")
+  wait(1s)
+  expect tab.is_visible("The plan changed during the search, so the result was dropped.")
+  expect layout(saved_plan(tab)) == "R A B | quay: C"
+}
+
+test "a search doesn't bring back a limit that another tab lowers while it runs" {
+  tab = start_search()
+  tighter = stubborn_plan(limit: 40.0)
+  tab.store(:local, "stowage", json.encode(PlanFile.of(tighter)))
+  wait(1s)
+  expect tab.is_visible("The plan changed during the search, so the result was dropped.")
+  expect saved_plan(tab) == tighter
+}
+
+// More containers are worth trying than one slice takes. Each stack's top one blocks at 3 ports.
+fn crowded_plan() -> Plan {
+  plan_of(List.filled_by(10, stack => List.filled_by(14, at => {
+    code = "S{stack} {at}"
+    if at == 13 { dry(code, 0, 4) } else { dry(code, at % 4, at % 4 + 1) }
+  })))
+}
+
+test "suggestions for an older plan aren't offered while the new one is searched" {
+  tab = open_plan(crowded_plan())
+  wait(1s)
+  expect score(tab) == 30
+  tab.click("Apply suggestion 1")
+  expect tab.is_visible("Looking for swaps…") and tab.count(css(".gain")) == 0
+  wait(1s)
+  tab.click("Apply suggestion 1")
+  expect score(tab) == 24
+
+  // This changes the plan in the middle of its search.
+  tab.click("Undo")
+  tab.click("Undo")
+  expect tab.is_visible("Looking for swaps…")
+  wait(1s)
+  expect tab.count(css(".gain")) == 3
+  tab.click("Apply suggestion 1")
+  expect score(tab) == 27
 }
