@@ -27,6 +27,8 @@ pub fn work_at(order: [Container], port: PortIndex) -> Work {
   claim result.untouched + result.on == aboard(order, port)
   claim result.off.filter(container => container.passes(port)) == blockers(order, port)
   claim result.on.filter(container => container.passes(port)) == blockers(order, port)
+  claim result.off.all(container => container.is_aboard(port - 1))
+  claim result.on.all(container => container.is_aboard(port))
 
   depth = lowest_worked(order, port)
 

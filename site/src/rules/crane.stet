@@ -34,6 +34,15 @@ pub spec fn handled(lifts: [Lift], stack: Int, kind: Kind) -> [Container] {
   lifts.filter(lift => lift.stack == stack and lift.kind == kind).map(lift => lift.container)
 }
 
+// A lift's name follows from the container's trip.
+spec fn is_named_truly(lift: Lift, port: Int) -> Bool {
+  match lift.kind {
+    :discharge => lift.container.to == port
+    :load => lift.container.from == port
+    :lift_off | :put_back => lift.container.from < port < lift.container.to
+  }
+}
+
 pub fn sequence(stacks: [Stack], port: PortIndex) -> List<Lift> {
   // Every lift is possible, and they turn the bay as it arrives into the bay as it's to sail.
   claim every at in 0..stacks.size {
@@ -47,16 +56,21 @@ pub fn sequence(stacks: [Stack], port: PortIndex) -> List<Lift> {
       and handled(result, at, :put_back) == blockers(stacks[at].order, port)
   }
 
+  // No rehandle hides under another name, or in a stack that the claims above don't look at.
+  claim every lift in result { is_named_truly(lift, port) and lift.stack < stacks.size }
+
   works = stacks.map(stack => work_at(stack.order, port))
   var lifts = List<Lift>()
   for tier in reverse 0..max_tiers {
     invariant every at in 0..works.size { is_cleared(works[at], at, port, lifts, tier) }
+    invariant are_accounted_for(lifts, works.size, port)
 
     clear_tier(edit lifts, works, tier, port)
   }
 
   for tier in 0..max_tiers {
     invariant every at in 0..works.size { is_filled(works[at], at, port, lifts, tier) }
+    invariant are_accounted_for(lifts, works.size, port)
 
     fill_tier(edit lifts, works, tier, port)
   }
@@ -102,7 +116,10 @@ pub fn set_aside(lifts: [Lift]) -> List<Container> {
 
 fn clear_tier(edit lifts: List<Lift>, works: [Work], tier: Size, port: PortIndex) {
   proved require every at in 0..works.size { is_cleared(works[at], at, port, lifts, tier + 1) }
+  proved require every work in works { work.off.all(it => it.is_aboard(port - 1)) }
+  proved require are_accounted_for(lifts, works.size, port)
   claim every at in 0..works.size { is_cleared(works[at], at, port, lifts, tier) }
+  claim are_accounted_for(lifts, works.size, port)
 
   for stack, work in works {
     invariant every at in 0..works.size {
@@ -117,7 +134,10 @@ fn clear_tier(edit lifts: List<Lift>, works: [Work], tier: Size, port: PortIndex
 
 fn fill_tier(edit lifts: List<Lift>, works: [Work], tier: Size, port: PortIndex) {
   proved require every at in 0..works.size { is_filled(works[at], at, port, lifts, tier) }
+  proved require every work in works { work.on.all(it => it.is_aboard(port)) }
+  proved require are_accounted_for(lifts, works.size, port)
   claim every at in 0..works.size { is_filled(works[at], at, port, lifts, tier + 1) }
+  claim are_accounted_for(lifts, works.size, port)
 
   for stack, work in works {
     invariant every at in 0..works.size {
@@ -128,6 +148,10 @@ fn fill_tier(edit lifts: List<Lift>, works: [Work], tier: Size, port: PortIndex)
     kind: Kind = if container.passes(port) { :put_back } else { :load }
     lifts.push(Lift { kind, container, stack, tier })
   }
+}
+
+spec fn are_accounted_for(lifts: [Lift], stack_count: Int, port: Int) -> Bool {
+  every lift in lifts { is_named_truly(lift, port) and lift.stack < stack_count }
 }
 
 // The lifts have taken off all that has to go from this tier and above.
