@@ -2,7 +2,7 @@
 // the bottom up, a whole tier at a time, so that it never empties one side before the other.
 import ./blocking { Work, blockers, work_at }
 import ./container { Container, PortIndex }
-import ./stack { Stack, aboard, max_tiers }
+import ./stack { Stack, aboard, can_carry, carries_less, max_tiers }
 
 pub table Kind | label: Str  | is_off: Bool {
   discharge    | "Discharge" | true
@@ -43,6 +43,15 @@ spec fn is_named_truly(lift: Lift, port: Int) -> Bool {
   }
 }
 
+// Nothing is set down until all that has to come off is off.
+spec fn clears_first(lifts: [Lift]) -> Bool {
+  every later in 0..lifts.size {
+    every earlier in 0..later {
+      if lifts[later].kind.is_off { lifts[earlier].kind.is_off }
+    }
+  }
+}
+
 pub fn sequence(stacks: [Stack], port: PortIndex) -> List<Lift> {
   // Every lift is possible, and they turn the bay as it arrives into the bay as it's to sail.
   claim every at in 0..stacks.size {
@@ -59,11 +68,14 @@ pub fn sequence(stacks: [Stack], port: PortIndex) -> List<Lift> {
   // No rehandle hides under another name, or in a stack that the claims above don't look at.
   claim every lift in result { is_named_truly(lift, port) and lift.stack < stacks.size }
 
+  claim clears_first(result)
+
   works = stacks.map(stack => work_at(stack.order, port))
   var lifts = List<Lift>()
   for tier in reverse 0..max_tiers {
     invariant every at in 0..works.size { is_cleared(works[at], at, port, lifts, tier) }
     invariant are_accounted_for(lifts, works.size, port)
+    invariant lifts.all(lift => lift.kind.is_off)
 
     clear_tier(edit lifts, works, tier, port)
   }
@@ -71,11 +83,50 @@ pub fn sequence(stacks: [Stack], port: PortIndex) -> List<Lift> {
   for tier in 0..max_tiers {
     invariant every at in 0..works.size { is_filled(works[at], at, port, lifts, tier) }
     invariant are_accounted_for(lifts, works.size, port)
+    invariant clears_first(lifts)
 
     fill_tier(edit lifts, works, tier, port)
   }
 
   lifts
+}
+
+// After any number of a call's lifts, each stack keeps its limits of weight, height and power.
+pub proof fn limits_hold_between_lifts(stacks: [Stack], port: PortIndex, at: Size, done: Size) {
+  require at < stacks.size and done <= sequence(stacks, port).size
+  claim pile_after(aboard(stacks[at].order, port - 1), at, sequence(stacks, port)[..done])
+      is some(pile)
+    and can_carry(stacks[at].rating, pile)
+
+  (arriving, sailing) = (aboard(stacks[at].order, port - 1), aboard(stacks[at].order, port))
+  lifts = sequence(stacks, port)
+  is_lower_part(arriving, at, lifts, done)
+  if pile_after(arriving, at, lifts[..done]) is some(part) {
+    whole = if part.is_prefix_of(arriving) { arriving } else { sailing }
+    prove can_carry(stacks[at].rating, whole)
+    carries_less(stacks[at].rating, part, whole[part.size..], [])
+  }
+}
+
+// Partway through, a stack is the lower part of how it began or of how it ends.
+proof fn is_lower_part(start: [Container], stack: Int, lifts: [Lift], done: Int) {
+  require 0 <= done <= lifts.size and clears_first(lifts)
+  claim if pile_after(start, stack, lifts) is some(end) {
+    pile_after(start, stack, lifts[..done]) is some(pile)
+      and (pile.is_prefix_of(start) or pile.is_prefix_of(end))
+  }
+
+  if done < lifts.size {
+    is_lower_part(start, stack, lifts[..lifts.size - 1], done)
+    if lifts[lifts.size - 1].kind.is_off { only_lowers(start, stack, lifts[..done]) }
+  }
+}
+
+proof fn only_lowers(start: [Container], stack: Int, lifts: [Lift]) {
+  require lifts.all(lift => lift.kind.is_off)
+  claim if pile_after(start, stack, lifts) is some(pile) { pile.is_prefix_of(start) }
+
+  if lifts.size > 0 { only_lowers(start, stack, lifts[..lifts.size - 1]) }
 }
 
 // The bay partway through a call, for showing the crane at work. `lifts` is the start of its
@@ -118,6 +169,8 @@ fn clear_tier(edit lifts: List<Lift>, works: [Work], tier: Size, port: PortIndex
   proved require every at in 0..works.size { is_cleared(works[at], at, port, lifts, tier + 1) }
   proved require every work in works { work.off.all(it => it.is_aboard(port - 1)) }
   proved require are_accounted_for(lifts, works.size, port)
+  proved require lifts.all(lift => lift.kind.is_off)
+  claim lifts.all(lift => lift.kind.is_off)
   claim every at in 0..works.size { is_cleared(works[at], at, port, lifts, tier) }
   claim are_accounted_for(lifts, works.size, port)
 
@@ -136,6 +189,8 @@ fn fill_tier(edit lifts: List<Lift>, works: [Work], tier: Size, port: PortIndex)
   proved require every at in 0..works.size { is_filled(works[at], at, port, lifts, tier) }
   proved require every work in works { work.on.all(it => it.is_aboard(port)) }
   proved require are_accounted_for(lifts, works.size, port)
+  proved require clears_first(lifts)
+  claim clears_first(lifts)
   claim every at in 0..works.size { is_filled(works[at], at, port, lifts, tier + 1) }
   claim are_accounted_for(lifts, works.size, port)
 

@@ -24,7 +24,6 @@ fn stack_of(prefix: Str, bookings: [Booking]) -> Stack {
   Stack(roomy, cargo_from(prefix, bookings[..min(bookings.size, max_tiers)]))
 }
 
-// It follows that the weight and power limits hold between lifts too.
 test "a stack is always the lower part of how it arrives or how it sails" (
   left: List<Booking>,
   right: List<Booking>,
