@@ -10,6 +10,13 @@ pub spec fn is_blocking(order: [Container], at: Int, port: Int) -> Bool {
     and any below in 0..at { order[below].from == port or order[below].to == port }
 }
 
+// It's due off at this port, or due on, and has a blocker above it.
+pub spec fn is_buried(order: [Container], at: Int, port: Int) -> Bool {
+  0 <= at < order.size
+    and (order[at].from == port or order[at].to == port)
+    and any above in at + 1..order.size { is_blocking(order, above, port) }
+}
+
 pub spec fn blocker_count(order: [Container], port: Int) -> Int {
   range_list(0, order.size).count(at => is_blocking(order, at, port))
 }
@@ -48,12 +55,6 @@ pub fn blockers(order: [Container], port: PortIndex) -> List<Container> {
   claim result.size == blocker_count(order, port)
 
   order[lowest_worked(order, port)..].filter(container => container.passes(port))
-}
-
-// The containers that are due off at a port, or due on, and have a blocker above them.
-pub fn buried(order: [Container], port: PortIndex) -> List<Container> {
-  highest_cover = order.find_last_where(container => container.passes(port)) else 0
-  order[..highest_cover].filter(container => container.is_worked_at(port))
 }
 
 // Over the whole voyage. The search for swaps calls this a great deal, so it builds no lists.

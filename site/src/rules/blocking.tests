@@ -3,7 +3,6 @@ import ./fixtures { codes, dry }
 test "a container that covers two others is rehandled once" {
   order = [dry("A", 0, 1), dry("B", 0, 1), dry("C", 0, 2)]
   expect codes(blockers(order, 1)) == "C"
-  expect codes(buried(order, 1)) == "A B"
   expect count_rehandles(order) == 1
 }
 
@@ -29,6 +28,5 @@ test "a discharge and a load beneath the same container cost one rehandle" {
 test "nothing blocks when the first off is on top" {
   order = [dry("A", 0, 3), dry("B", 1, 2), dry("C", 2, 3)]
   expect count_rehandles(order) == 0
-  expect buried(order, 2).is_empty()
   expect count_rehandles([]) == 0
 }

@@ -267,6 +267,21 @@ fn set_order(edit stacks: List<Stack>, at: Size, order: [Container]) {
   prove stacks[..at] == (old stacks)[..at] and stacks[at + 1..] == (old stacks)[at + 1..]
 }
 
+// No other container, in a stack or on the quay, has the code of this one.
+pub proof fn codes_differ(plan: Plan, stack: Int, at: Int) {
+  require 0 <= stack < plan.stacks.size and 0 <= at < plan.stacks[stack].order.size
+
+  spec code = plan.stacks[stack].order[at].code
+  claim plan.quay.all(container => container.code != code)
+  claim every other, candidate in plan.stacks {
+    every position, container in candidate.order {
+      if container.code == code { other == stack and position == at }
+    }
+  }
+
+  orders_around(plan.stacks, stack)
+}
+
 // No other container has its code, so to take out that code is to take out just that spot.
 pub proof fn code_is_only_at(plan: Plan, spot: Spot, stack: Int) {
   require plan.has(spot) and 0 <= stack < plan.stacks.size
