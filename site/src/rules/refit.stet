@@ -1,12 +1,33 @@
 // Changes the bay or the route under a plan that already has cargo. What no longer fits goes back
 // to the quay.
 import ./container { Container, PortIndex }
-import ./plan { Plan, Port, Voyage }
-import ./stack { Limit, Rating, Stack }
+import ./plan { Plan, Port, Voyage, cargo_of, has_same_cargo, is_bookable, max_stacks }
+import ./stack { Limit, Rating, Stack, fits, fits_without }
+
+spec fn has_ratings(stacks: [Stack], ratings: [Rating]) -> Bool {
+  stacks.size == ratings.size and every at, stack in stacks { stack.rating == ratings[at] }
+}
 
 // Stacks are added and removed on the starboard side.
 pub fn with_ratings(plan: Plan, ratings: [Rating], tolerance: Limit) -> Plan {
+  claim succeeds == (1 <= ratings.size <= max_stacks)
+  claim if succeeds {
+    has_ratings(result.stacks, ratings) and result.voyage == (Voyage { ..plan.voyage, tolerance })
+  }
+
+  claim if succeeds { has_same_cargo(result, plan) }
+
+  // A stack that keeps its new limits is left as it was.
+  claim if succeeds {
+    every at in 0..min(ratings.size, plan.stacks.size) {
+      if fits(ratings[at], plan.stacks[at].order) {
+        result.stacks[at].order == plan.stacks[at].order
+      }
+    }
+  }
+
   orders = plan.stacks.map(stack => stack.order)
+  proof flat_map_same(orders, order => order, plan.stacks, stack => stack.order)
   restacked(Voyage { ..plan.voyage, tolerance }, ratings, orders, plan.quay)
 }
 
@@ -33,27 +54,80 @@ fn rerouted(container: Container, positions: [Int?]) -> Container {
   fail Stranded { container }
 }
 
-// Builds each stack again from the bottom, and leaves out any container that would break a limit.
+// There may be more ratings than orders, or fewer.
 fn restacked(
   voyage: Voyage,
   ratings: [Rating],
   orders: [List<Container>],
   take quay: List<Container>,
 ) -> Plan {
-  var stacks = ratings.map(rating => Stack.empty(rating))
-  for at, order in orders {
-    for container in order {
-      if stacks.get(at) is some(stack) and topped(stack, container) is some(taller) {
-        stacks[at] = taller
-      } else {
-        quay.push(container)
-      }
+  spec cargo = orders.flat_map(order => order) + old quay
+  claim succeeds
+    == (1 <= ratings.size <= max_stacks
+      and voyage.ports.all_distinct(port => port.code)
+      and is_bookable(cargo, voyage))
+  claim if succeeds {
+    result.voyage == voyage and has_ratings(result.stacks, ratings)
+  }
+
+  claim if succeeds { is_permutation(cargo_of(result.stacks, result.quay), cargo) }
+  claim if succeeds {
+    every at in 0..min(ratings.size, orders.size) {
+      if fits(ratings[at], orders[at]) { result.stacks[at].order == orders[at] }
     }
   }
 
+  var stacks = List<Stack>()
+  for at, rating in ratings {
+    invariant has_ratings(stacks, ratings[..at])
+    invariant is_permutation(
+      cargo_of(stacks, quay),
+      orders[..min(at, orders.size)].flat_map(order => order) + old quay,
+    )
+    invariant every done in 0..min(at, orders.size) {
+      if fits(ratings[done], orders[done]) { stacks[done].order == orders[done] }
+    }
+
+    stacks.push(
+      if at < orders.size { refilled(rating, orders[at], edit quay) } else { Stack.empty(rating) }
+    )
+  }
+
+  quay.append(orders[min(ratings.size, orders.size)..].flat_map(order => order))
+  prove is_permutation(cargo_of(stacks, quay), cargo)
+  proof permutation_distinct(cargo_of(stacks, quay), cargo, container => container.code)
   Plan(voyage, stacks, quay)
+}
+
+// Builds a stack again from the bottom. Any container that would break a limit goes to the quay.
+fn refilled(rating: Rating, order: [Container], edit quay: List<Container>) -> Stack {
+  claim result.rating == rating
+  claim is_permutation(result.order + quay, order + old quay)
+  claim if fits(rating, order) { result.order == order }
+
+  var stack = Stack.empty(rating)
+  for at, container in order {
+    invariant stack.rating == rating
+    invariant is_permutation(stack.order + quay, order[..at] + old quay)
+    invariant if fits(rating, order) { stack.order == order[..at] }
+
+    proof lower_part_fits(rating, order, at + 1)
+    if topped(stack, container) is some(taller) { stack = taller } else { quay.push(container) }
+  }
+
+  stack
 }
 
 fn topped(stack: Stack, container: Container) -> Stack? {
   Stack(stack.rating, stack.order + [container]) catch _ { return none }
+}
+
+proof fn lower_part_fits(rating: Rating, order: [Container], size: Int) {
+  require 0 <= size <= order.size
+  claim if fits(rating, order) { fits(rating, order[..size]) }
+
+  if size < order.size and fits(rating, order) {
+    fits_without(rating, order, order.size - 1)
+    lower_part_fits(rating, order[..order.size - 1], size)
+  }
 }
