@@ -1,6 +1,6 @@
 // Changes the bay or the route under a plan that already has cargo. What no longer fits goes back
 // to the quay.
-import ./container { Container, PortIndex }
+import ./container { Container, PortIndex, Tonnes }
 import ./plan { Plan, Port, Voyage, cargo_of, has_same_cargo, is_bookable, max_stacks }
 import ./stack { Limit, Rating, Stack, fits, fits_without }
 
@@ -37,12 +37,66 @@ pub data Call { port: Port, was: Text? }
 // The new route doesn't call at both of this container's ports, or calls in the wrong order.
 pub data Stranded { container: Container }
 
+// A container, with its ports named by the codes that they had on the old route.
+spec data Trip { code: Text, weight: Tonnes, is_reefer: Bool, from: Text?, to: Text? }
+
+spec fn trip(container: Container, old_codes: [Text?]) -> Trip {
+  Trip {
+    code: container.code,
+    weight: container.weight,
+    is_reefer: container.is_reefer,
+    from: if container.from < old_codes.size { old_codes[container.from] } else { none },
+    to: if container.to < old_codes.size { old_codes[container.to] } else { none },
+  }
+}
+
 pub fn with_route(plan: Plan, name: Str, calls: [Call]) -> Plan {
+  spec codes_before = plan.voyage.ports.map(port => some(Text(port.code)))
+  spec codes_after = calls.map(call => call.was)
+  claim if succeeds {
+    result.voyage.name == name
+      and result.voyage.ports == calls.map(call => call.port)
+      and result.voyage.tolerance == plan.voyage.tolerance
+      and has_ratings(result.stacks, plan.stacks.map(stack => stack.rating))
+  }
+
+  // Every container is still there, and still goes between the same two ports.
+  claim if succeeds {
+    is_permutation(
+      cargo_of(result.stacks, result.quay).map(it => trip(it, codes_after)),
+      cargo_of(plan.stacks, plan.quay).map(it => trip(it, codes_before)),
+    )
+  }
+
   positions = plan.voyage.ports.map(port => calls.find_where(call => call.was == port.code))
   orders = plan.stacks.map(stack => stack.order.map(container => rerouted(container, positions)))
   quay = plan.quay.map(container => rerouted(container, positions))
   voyage = Voyage { ..plan.voyage, name, ports: calls.map(call => call.port) }
-  restacked(voyage, plan.stacks.map(stack => stack.rating), orders, quay)
+  prove quay.map(it => trip(it, codes_after)) == plan.quay.map(it => trip(it, codes_before))
+  proof same_trips(orders, codes_after, plan.stacks, codes_before)
+
+  spec cargo = orders.flat_map(order => order) + quay
+  refitted = restacked(voyage, plan.stacks.map(stack => stack.rating), orders, quay)
+  proof permutation_map(
+    cargo_of(refitted.stacks, refitted.quay),
+    cargo,
+    it => trip(it, codes_after),
+  )
+  refitted
+}
+
+proof fn same_trips(orders: [List<Container>], after: [Text?], stacks: [Stack], before: [Text?]) {
+  require orders.size == stacks.size
+  require every at, stack in stacks {
+    orders[at].map(it => trip(it, after)) == stack.order.map(it => trip(it, before))
+  }
+
+  claim orders.flat_map(order => order).map(it => trip(it, after))
+    == stacks.flat_map(stack => stack.order).map(it => trip(it, before))
+
+  if stacks.size > 0 {
+    same_trips(orders[..orders.size - 1], after, stacks[..stacks.size - 1], before)
+  }
 }
 
 // `positions` says where each of the old route's ports is on the new one.

@@ -1,4 +1,4 @@
-import ./fixtures { Booking, dealt_plan, dry, layout, plan_of, reefer, roomy }
+import ./fixtures { Booking, FewPorts, dealt_plan, dry, layout, plan_of, reefer, roomy }
 
 test "a tighter stack keeps what it can, from the bottom up" {
   plan = plan_of([[reefer("R", 0, 3), dry("A", 0, 2), dry("B", 0, 1)], [dry("C", 0, 1)]])
@@ -12,4 +12,35 @@ test "no cargo is lost in a refit" (bookings: List<Booking>, first: Rating, seco
   plan = dealt_plan(bookings)
   refitted = with_ratings(plan, [first, second], 0.0)
   expect refitted.cargo().sorted_by(it => it.code) == plan.cargo().sorted_by(it => it.code)
+}
+
+fn calls_at(plan: Plan, ports: [Int]) -> List<Call> {
+  ports.map(at => Call { port: plan.voyage.ports[at], was: plan.voyage.ports[at].code })
+}
+
+test "saving the route as it is changes nothing" (bookings: List<Booking>) {
+  plan = dealt_plan(bookings)
+  expect with_route(plan, plan.voyage.name, calls_at(plan, [0, 1, 2, 3, 4])) == plan
+}
+
+test "a route is refused only if it strands a container" (
+  bookings: List<Booking>,
+  moved: FewPorts,
+  position: FewPorts?,
+) {
+  plan = dealt_plan(bookings)
+  var route: List<Int> = [0, 1, 2, 3, 4]
+  _ = route.remove(moved)
+  if position is some(at) { route.insert(at, moved) }
+
+  if plan.cargo().all(it => route.find(it.from) is some(at) and route[at..].has(it.to)) {
+    expect with_route(plan, "", calls_at(plan, route)) succeeds
+  } else {
+    expect with_route(plan, "", calls_at(plan, route)) fails Stranded { .. }
+  }
+}
+
+test "containers that a new order of calls puts aboard together still keep the limit" {
+  plan = plan_of([[dry("A", 0, 1), dry("B", 2, 3)]], rating: Rating { ..roomy, limit: 15.0 })
+  expect layout(with_route(plan, "", calls_at(plan, [0, 2, 1, 3]))) == "A | quay: B"
 }
