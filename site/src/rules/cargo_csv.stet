@@ -53,7 +53,8 @@ fn parse_row(ports: [Port], cells: [Text], line: Int) -> Container {
   Container { code, weight, from, to, is_reefer }
 }
 
-type ExactTonnes = Decimal(3)
+// A spreadsheet's formula can leave many places. These are the most that any weight has room for.
+type ExactTonnes = Decimal(16)
 
 // A finer weight is rounded up, so that no stack seems lighter than it is.
 fn parse_weight(cell: Str) -> Weight? {

@@ -10,6 +10,18 @@ test "a European spreadsheet is read, and its weights are rounded up" {
   expect parse(voyage().ports, text) == [dry("X 1", 0, 2, weight: 12.5)]
 }
 
+test parse_weight {
+  "12.4000"            => 12.4
+  "12.4001"            => 12.5
+  "12.47379018"        => 12.5
+  "12.399999999999999" => 12.4
+  "0.0001"             => 0.1
+  "99.9"               => 99.9
+  "99.9001"            => none
+  "0"                  => none
+  "-0.05"              => none
+}
+
 test "a bad row is reported by its line" {
   row = each(
     ",5,AAA,BBB,no",
