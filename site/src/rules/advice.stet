@@ -44,6 +44,15 @@ pub fn excess(plan: Plan, leg: PortIndex) -> Tonnes { balance_on(plan, leg).exce
 fn judge(plan: Plan, change: Change) -> Suggestion? {
   claim if result is some(suggestion) { suggestion.change == change and is_sound(suggestion, plan) }
 
+  // A change that would save a lift, and do no harm, is never turned down.
+  claim every better: Plan {
+    if is_made(change, better, plan)
+        and is_no_worse(better, plan)
+        and better.rehandles() < plan.rehandles() {
+      result is not none
+    }
+  }
+
   after = match change {
     :swap(a, b) => plan.swapped(a, b) catch _ { return none }
     :move(from, to) => plan.moved(from, to) catch _ { return none }

@@ -6,10 +6,19 @@ import ./plan { Plan, Spot, is_rearrangement }
 import ./search { has_room }
 import ./stack { inserted }
 
+// What was stowed keeps its stack and its order.
+spec fn only_adds(after: Plan, before: Plan, added: [Container]) -> Bool {
+  after.stacks.size == before.stacks.size and every at, stack in before.stacks {
+    after.stacks[at].order.filter(it => not added.has(it))
+      == stack.order.filter(it => not added.has(it))
+  }
+}
+
 // Reefers go first, since they have the fewest places to choose from. The rest go in the order that
 // they'd be stacked: the earliest aboard, the furthest bound and the heaviest at the bottom.
 pub fn stow_all(plan: Plan) -> Plan {
   claim is_rearrangement(result, plan)
+  claim only_adds(result, plan, plan.quay)
 
   stow_in_turn(
     plan,
@@ -20,9 +29,12 @@ pub fn stow_all(plan: Plan) -> Plan {
 // One that fits nowhere stays on the quay.
 pub fn stow_in_turn(plan: Plan, queue: [Container]) -> Plan {
   claim is_rearrangement(result, plan)
+  claim only_adds(result, plan, plan.quay)
 
   var stowed = copy plan
   for container in queue {
+    invariant only_adds(stowed, plan, plan.quay) and stowed.quay.all(it => plan.quay.has(it))
+
     if stow_one(stowed, container) is some(next) { stowed = next }
   }
 

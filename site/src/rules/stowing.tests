@@ -23,3 +23,18 @@ test "what was already stowed keeps its stack and its order" (bookings: List<Boo
     expect stack.order.filter(it => not plan.quay.has(it)) == plan.stacks[at].order
   }
 }
+
+test "what's left on the quay fits nowhere, as the page says" (bookings: List<Booking>) {
+  plan = stow_all(dealt_plan(bookings))
+  var places = 0
+  for waiting in 0..plan.quay.size {
+    for stack, candidate in plan.stacks {
+      for at in 0..=candidate.order.size {
+        _ = plan.stowed(waiting, Spot { stack, at }) catch _ { continue }
+        places += 1
+      }
+    }
+  }
+
+  expect places == 0
+}
