@@ -6,9 +6,14 @@ import ./rules/plan_file { PlanFile }
 
 pub fn open_plan(plan: Plan) -> BrowserTab {
   tab = open_tab("/")
-  tab.store(:local, "stowage", json.encode(PlanFile.of(plan)))
+  save_elsewhere(tab, plan)
   tab.reload()
   tab
+}
+
+// The page hears of it as it would of another tab's change.
+pub fn save_elsewhere(tab: BrowserTab, plan: Plan) {
+  tab.store(:local, "stowage", json.encode(PlanFile.of(plan)))
 }
 
 pub fn saved_plan(tab: BrowserTab) -> Plan {

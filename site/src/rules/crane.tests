@@ -50,3 +50,16 @@ test "the crane lifts off as many containers as are counted" (bookings: List<Boo
   expect lifts.count(lift => lift.kind == :load) == stack.order.size
   expect lifts.count(lift => lift.kind == :discharge) == stack.order.size
 }
+
+test "cargo that sails on is always either aboard or set aside" (
+  bookings: List<Booking>,
+  port: FewPorts,
+) {
+  stack = stack_of("C", bookings)
+  lifts = sequence([stack], port)
+  for done in 0..=lifts.size {
+    staying = piles_during([stack], port, lifts[..done])[0].filter(it => it.passes(port))
+    expect staying + set_aside(lifts[..done]).reversed()
+      == stack.order.filter(it => it.passes(port))
+  }
+}

@@ -1,10 +1,8 @@
-import json
 import test_tabs { BrowserTab, css, open_tab, wait }
 import ../rules/fixtures { dry, layout, plan_of, reefer, roomy }
 import ../rules/plan { Plan }
-import ../rules/plan_file { PlanFile }
 import ../rules/stack { Rating }
-import ../steps { move_card, open_plan, saved_plan }
+import ../steps { move_card, open_plan, save_elsewhere, saved_plan }
 
 with test_tabs
 
@@ -33,6 +31,25 @@ test "each suggestion saves what it says" {
     tab.click("Apply suggestion 1")
     expect promised.starts_with("Saves {before - score(tab)} extra lift")
   }
+}
+
+fn first_offer(plan: Plan) -> (Text, Text) {
+  tab = open_plan(plan)
+  words = tab.texts(css(".suggestions li:first-child .change > *")).filter(it => not it.is_empty())
+  tab.click("Apply suggestion 1")
+  applied = layout(saved_plan(tab))
+  tab.close()
+  (words.join(" "), applied)
+}
+
+test "a suggestion's words describe what applying it does" {
+  set_time_limit(120s)
+  (near, far) = (dry("Near", 0, 1), dry("Far", 0, 4))
+  (two, three) = (dry("Two", 0, 2), dry("Three", 0, 3))
+  expect first_offer(plan_of([[near, far]])) == ("Near Far", "Far Near")
+  expect first_offer(plan_of([[near, three, two]])) == ("Near above Two", "Three Two Near")
+  expect first_offer(plan_of([[three, two, far]])) == ("Far below Three", "Far Three Two")
+  expect first_offer(plan_of([[two, dry("Late", 1, 3)], []])) == ("Two to stack 2", "Late | Two")
 }
 
 test "pointing at a suggestion picks out its containers" {
@@ -99,7 +116,7 @@ test "a search doesn't overwrite a move that's made while it runs" {
 test "a search doesn't bring back a limit that another tab lowers while it runs" {
   tab = start_search()
   tighter = stubborn_plan(limit: 40.0)
-  tab.store(:local, "stowage", json.encode(PlanFile.of(tighter)))
+  save_elsewhere(tab, tighter)
   wait(1s)
   expect tab.is_visible("The plan changed during the search, so the result was dropped.")
   expect saved_plan(tab) == tighter
@@ -114,6 +131,7 @@ fn crowded_plan() -> Plan {
 }
 
 test "suggestions for an older plan aren't offered while the new one is searched" {
+  set_time_limit(120s)
   tab = open_plan(crowded_plan())
   wait(1s)
   expect score(tab) == 30

@@ -1,5 +1,6 @@
 import test_tabs { css, open_blank_tab, open_tab, wait }
-import ../steps { carry, go_to_port, move_card, pile }
+import ../rules/fixtures { dry, layout, plan_of }
+import ../steps { carry, go_to_port, move_card, open_plan, pile, save_elsewhere, saved_plan }
 
 with test_tabs
 
@@ -102,4 +103,29 @@ test "a finger moves a card, unless its touch is canceled" {
 
   if is_canceled { tab.cancel_touch() } else { tab.finger_up() }
   expect pile(tab, 1) == if is_canceled { "1042 1187 1253" } else { "1253 1042 1187" }
+}
+
+test "a drop that upsets the balance is warned of, and allowed" {
+  tab = open_plan(plan_of([[dry("A", 0, 2, weight: 10.1)], [dry("B", 0, 1)]]))
+  carry(tab, "B", "left")
+  expect tab.is_visible("No change in extra lifts. Out of balance leaving Port A.")
+  tab.press("space")
+  expect layout(saved_plan(tab)) == "A B | "
+}
+
+test "a held card doesn't undo what another tab does meanwhile" {
+  set_time_limit(120s)
+  (a, b, held) = (dry("A", 0, 1), dry("B", 0, 1), dry("Held", 0, 1))
+  tab = open_plan(plan_of([[held], [a, b]]))
+  carry(tab, "Held", "right down down")
+
+  (changed, expected) = each(
+    (plan_of([[held], []]), " | Held"),
+    (plan_of([[], [a, b]]), " | A B"),
+    (plan_of([[dry("Held", 1, 2)], [a, b]]), "Held | A B"),
+    (plan_of([[held]]), " | quay: Held"),
+  )
+  save_elsewhere(tab, changed)
+  tab.press("space")
+  expect layout(saved_plan(tab)) == expected
 }
