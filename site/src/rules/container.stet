@@ -43,11 +43,6 @@ pub spec fn all_but(containers: [Container], code: Str) -> [Container] {
 pub proof fn all_but_one(containers: [Container], at: Int) {
   require 0 <= at < containers.size and containers.all_distinct(container => container.code)
   claim all_but(containers, containers[at].code) == containers.without(at)
-
-  prove containers == containers[..at] + [containers[at]] + containers[at + 1..]
-
-  filter_all(containers[..at], it => it.code != containers[at].code)
-  filter_all(containers[at + 1..], it => it.code != containers[at].code)
 }
 
 pub fn total_weight(containers: [Container]) -> Tonnes {

@@ -25,8 +25,6 @@ pub fn find_marks(plan: Plan) -> Map<Text, Marks> {
 
   var marks = Map<Text, Marks>()
   for number, stack in plan.stacks {
-    invariant is_marked_up_to(marks, plan, number, 0)
-
     for at, container in stack.order {
       invariant is_marked_up_to(marks, plan, number, at)
 

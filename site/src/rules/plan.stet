@@ -1,7 +1,7 @@
 // A voyage and the stowage of its cargo. Every change gives a new plan or fails, so a change that's
 // refused leaves nothing half done.
 import ./blocking { blocker_count, blockers, count_rehandles }
-import ./container { Container, PortIndex, all_but, all_but_one, max_ports }
+import ./container { Container, PortIndex, all_but, max_ports }
 import ./stack { Limit, Stack, fits, fits_without }
 
 pub const max_stacks = 10
@@ -239,7 +239,6 @@ fn Plan.swapped_across(self, a: Spot, b: Spot) -> Plan {
   var stacks = @stacks, first = @stacks[a.stack].order, second = @stacks[b.stack].order
   first[a.at] = @stacks[b.stack].order[b.at]
   second[b.at] = @stacks[a.stack].order[a.at]
-  prove is_permutation(first + second, @stacks[a.stack].order + @stacks[b.stack].order)
   set_order(edit stacks, a.stack, first)
   set_order(edit stacks, b.stack, second)
   @rearranged(stacks, @quay)
@@ -289,9 +288,7 @@ pub proof fn code_is_only_at(plan: Plan, spot: Spot, stack: Int) {
     == less(plan.stacks[stack].order, stack, spot)
 
   orders_around(plan.stacks, spot.stack)
-  if stack == spot.stack {
-    all_but_one(plan.stacks[stack].order, spot.at)
-  } else {
+  if stack != spot.stack {
     filter_all(plan.stacks[stack].order, it => it.code != plan.at(spot).code)
   }
 }

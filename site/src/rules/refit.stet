@@ -2,7 +2,7 @@
 // to the quay.
 import ./container { Container, PortIndex, Tonnes }
 import ./plan { Plan, Port, Voyage, cargo_of, has_same_cargo, is_bookable, max_stacks }
-import ./stack { Limit, Rating, Stack, fits, fits_without }
+import ./stack { Limit, Rating, Stack, fits }
 
 spec fn has_ratings(stacks: [Stack], ratings: [Rating]) -> Bool {
   stacks.size == ratings.size and every at, stack in stacks { stack.rating == ratings[at] }
@@ -75,14 +75,7 @@ pub fn with_route(plan: Plan, name: Str, calls: [Call]) -> Plan {
   prove quay.map(it => trip(it, codes_after)) == plan.quay.map(it => trip(it, codes_before))
   proof same_trips(orders, codes_after, plan.stacks, codes_before)
 
-  spec cargo = orders.flat_map(order => order) + quay
-  refitted = restacked(voyage, plan.stacks.map(stack => stack.rating), orders, quay)
-  proof permutation_map(
-    cargo_of(refitted.stacks, refitted.quay),
-    cargo,
-    it => trip(it, codes_after),
-  )
-  refitted
+  restacked(voyage, plan.stacks.map(stack => stack.rating), orders, quay)
 }
 
 proof fn same_trips(orders: [List<Container>], after: [Text?], stacks: [Stack], before: [Text?]) {
@@ -161,8 +154,9 @@ fn refilled(rating: Rating, order: [Container], edit quay: List<Container>) -> S
 
   var stack = Stack.empty(rating)
   for at, container in order {
-    invariant stack.rating == rating
     invariant is_permutation(stack.order + quay, order[..at] + old quay)
+
+    // If the whole order fits then so does each lower part of it, and nothing is left out.
     invariant if fits(rating, order) { stack.order == order[..at] }
 
     proof lower_part_fits(rating, order, at + 1)
@@ -181,7 +175,6 @@ proof fn lower_part_fits(rating: Rating, order: [Container], size: Int) {
   claim if fits(rating, order) { fits(rating, order[..size]) }
 
   if size < order.size and fits(rating, order) {
-    fits_without(rating, order, order.size - 1)
     lower_part_fits(rating, order[..order.size - 1], size)
   }
 }

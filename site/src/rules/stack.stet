@@ -36,18 +36,6 @@ pub spec fn can_carry(rating: Rating, pile: [Container]) -> Bool {
 pub proof fn fits_without(rating: Rating, order: [Container], at: Int) {
   require 0 <= at < order.size and fits(rating, order)
   claim fits(rating, order.without(at))
-
-  prove every leg in 0..max_ports {
-    can_carry(rating, order.without(at).filter(it => it.is_aboard(leg)))
-  } by {
-    prove order == order[..at] + [order[at]] + order[at + 1..]
-    carries_less(
-      rating,
-      order[..at].filter(it => it.is_aboard(leg)),
-      [order[at]].filter(it => it.is_aboard(leg)),
-      order[at + 1..].filter(it => it.is_aboard(leg)),
-    )
-  }
 }
 
 pub proof fn carries_less(
