@@ -1,5 +1,5 @@
 // The swaps and moves that the page suggests. The search proposes them, and `judge` decides.
-import ./balance { balance_on }
+import ./balance { balance_on, port_weight, starboard_weight }
 import ./container { Container, PortIndex, Tonnes, max_ports }
 import ./marks { find_marks }
 import ./plan { Plan, Spot, is_rearrangement }
@@ -39,7 +39,12 @@ pub spec fn is_sound(suggestion: Suggestion, before: Plan) -> Bool {
     and (suggestion.saved > 0 or suggestion.eased > 0.0)
 }
 
-pub fn excess(plan: Plan, leg: PortIndex) -> Tonnes { balance_on(plan, leg).excess() }
+pub fn excess(plan: Plan, leg: PortIndex) -> Tonnes {
+  spec difference = (port_weight(plan, leg) - starboard_weight(plan, leg)).abs()
+  claim result == max(difference - plan.voyage.tolerance, 0.0)
+
+  balance_on(plan, leg).excess()
+}
 
 fn judge(plan: Plan, change: Change) -> Suggestion? {
   claim if result is some(suggestion) { suggestion.change == change and is_sound(suggestion, plan) }

@@ -19,7 +19,12 @@ pub data Container {
   is_reefer: Bool = false,
 } where from < to
 
-pub fn Container.is_aboard(self, leg: Int) -> Bool { @from <= leg < @to }
+pub fn Container.is_aboard(self, leg: Int) -> Bool {
+  // It's on each leg that lies between its two ports.
+  claim result == (@from <= leg and leg + 1 <= @to)
+
+  @from <= leg < @to
+}
 
 // Whether it's loaded or discharged at this port.
 pub fn Container.is_worked_at(self, port: PortIndex) -> Bool {

@@ -49,6 +49,8 @@ pub proof fn carries_less(
 }
 
 pub fn aboard(order: [Container], leg: Int) -> List<Container> {
+  claim result == order.filter(container => container.is_aboard(leg))
+
   order.filter(container => container.is_aboard(leg))
 }
 

@@ -22,7 +22,7 @@ pub fn fullest_stack(plan: Plan) -> Headroom? {
 }
 
 pub fn lopsided_legs(plan: Plan) -> List<PortIndex> {
-  claim every leg in 0..plan.leg_count() {
+  claim every leg in 0..plan.voyage.ports.size - 1 {
     result.has(leg)
       == ((port_weight(plan, leg) - starboard_weight(plan, leg)).abs() > plan.voyage.tolerance)
   }
