@@ -23,9 +23,13 @@ pub proof fn sides_mirror_each_other(stack: Size, mirror: Size, stack_count: Siz
   claim (side_of(stack, stack_count) == :starboard) == (stack > mirror)
 }
 
-// What these stacks have loaded by the start of a leg, and haven't yet discharged.
+// What a stack has loaded by the start of a leg, and hasn't yet discharged.
+spec fn stack_weight(stack: Stack, leg: Int) -> Tonnes {
+  stack.order.filter(it => it.from <= leg < it.to).sum(it => it.weight)
+}
+
 spec fn weight_aboard(stacks: [Stack], leg: Int) -> Tonnes {
-  stacks.sum(stack => stack.order.filter(it => it.from <= leg < it.to).sum(it => it.weight))
+  stacks.sum(stack => stack_weight(stack, leg))
 }
 
 pub spec fn port_weight(plan: Plan, leg: Int) -> Tonnes {
@@ -41,7 +45,28 @@ pub fn balance_on(plan: Plan, leg: PortIndex) -> Balance {
   claim result.starboard == starboard_weight(plan, leg)
   claim result.tolerance == plan.voyage.tolerance
 
-  balance_of(plan.stacks.map(stack => total_weight(stack.pile(leg))), plan.voyage.tolerance)
+  weights = plan.stacks.map(stack => total_weight(stack.pile(leg)))
+
+  // Without these steps, the proof takes a long search.
+  prove every at, stack in plan.stacks { weights[at] == stack_weight(stack, leg) }
+  proof weights_add_up(weights[..weights.size / 2], plan.stacks[..weights.size / 2], leg)
+  proof weights_add_up(
+    weights[(weights.size + 1) / 2..],
+    plan.stacks[(weights.size + 1) / 2..],
+    leg,
+  )
+
+  balance_of(weights, plan.voyage.tolerance)
+}
+
+proof fn weights_add_up(weights: [Tonnes], stacks: [Stack], leg: Int) {
+  require weights.size == stacks.size
+  require every at, stack in stacks { weights[at] == stack_weight(stack, leg) }
+  claim weights.sum() == weight_aboard(stacks, leg)
+
+  if stacks.size > 0 {
+    weights_add_up(weights[..weights.size - 1], stacks[..stacks.size - 1], leg)
+  }
 }
 
 pub fn balance_of(stack_weights: [Tonnes], tolerance: Tonnes) -> Balance {

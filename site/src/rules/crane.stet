@@ -2,7 +2,7 @@
 // the bottom up, a whole tier at a time, so that it never empties one side before the other.
 import ./blocking { Work, blockers, work_at }
 import ./container { Container, PortIndex }
-import ./stack { Stack, aboard, can_carry, carries_less, max_tiers }
+import ./stack { Stack, aboard, always_carries, can_carry, carries_less, max_tiers }
 
 pub table Kind | label: Str  | is_off: Bool {
   discharge    | "Discharge" | true
@@ -103,7 +103,8 @@ pub proof fn limits_hold_between_lifts(stacks: [Stack], port: PortIndex, at: Siz
   is_lower_part(arriving, at, lifts, done)
   if pile_after(arriving, at, lifts[..done]) is some(part) {
     whole = if part.is_prefix_of(arriving) { arriving } else { sailing }
-    prove can_carry(stacks[at].rating, whole)
+    always_carries(stacks[at], port - 1)
+    always_carries(stacks[at], port)
     carries_less(stacks[at].rating, part, whole[part.size..], [])
   }
 }

@@ -32,6 +32,16 @@ pub spec fn can_carry(rating: Rating, pile: [Container]) -> Bool {
     }
 }
 
+// Leg -1 is the way to the first port, on which the stack is empty.
+pub proof fn always_carries(stack: Stack, leg: Int) {
+  require -1 <= leg < max_ports
+  claim can_carry(stack.rating, stack.order.filter(container => container.is_aboard(leg)))
+
+  if leg < 0 {
+    filter_none(stack.order, container => container.is_aboard(leg))
+  }
+}
+
 // Taking a container away only makes a stack lower and lighter.
 pub proof fn fits_without(rating: Rating, order: [Container], at: Int) {
   require 0 <= at < order.size and fits(rating, order)
@@ -49,7 +59,7 @@ pub proof fn carries_less(
 }
 
 pub fn aboard(order: [Container], leg: Int) -> List<Container> {
-  claim result == order.filter(container => container.is_aboard(leg))
+  claim result == order.filter(container => container.from <= leg < container.to)
 
   order.filter(container => container.is_aboard(leg))
 }
