@@ -25,7 +25,7 @@ Any change can be undone, until the page is reloaded or another tab changes the 
 - A stack's powered positions are its lowest tiers, as many as you enter.
 - Balance is the weight on the port side against the weight to starboard, without a middle stack. It isn't a stability calculation. Going over the allowed difference is a warning, and not a refusal. The crane works a tier at a time, but its sequence may pass that difference during a call.
 - A drop that would break a limit on any leg is refused. If a corrected container or a tighter limit would break one, what no longer fits goes back to the quay. Cargo on the quay is in no weight, count or sequence.
-- Weights are in tenths of a tonne. A finer one in a CSV file is rounded up.
+- Weights are in tenths of a tonne. A finer one in a CSV file, of up to 16 places, is rounded up.
 
 ## What's proved
 
@@ -33,20 +33,38 @@ The claims are in site/src/rules.
 
 | Rule | File |
 |-|-|
-| On every leg, no stack is over its weight limit or its height, and every refrigerated container is in a powered position. An order of containers is refused only if it would break one of those. | stack.stet |
+| On every leg, and after each lift of a call, no stack is over its weight limit or its height, and every refrigerated container that's aboard is in a powered position. An order of containers is refused only if it would break one of those. | stack.stet, crane.stet |
+| Those limits are the entered ones. No drop, swap, suggestion, stowing, search or edit of the cargo changes a stack's limits, the route or the allowed difference. | plan.stet, placing.stet, stowing.stet, progress.stet, manifest.stet |
 | No container floats or is lifted from beneath another. In a crane sequence, each lift takes the top container of a stack or sets one directly on top, and the lifts turn the bay as it arrives into the bay as it sails. | crane.stet |
-| Each blocking container is exactly one rehandle at that port, however many it covers, in the port's count and in the voyage's. The sequence has one "Lift off" and one "Put back" for it, and none for any other container. | blocking.stet, plan.stet, crane.stet |
-| No container is in two places, and moving, swapping, stowing and searching never lose, add or alter one. | plan.stet, placing.stet, stowing.stet, reshuffle.stet |
-| A suggestion saves just the lifts that it's credited with, or else improves the balance. Neither it nor any step of the search adds a lift, leaves cargo ashore, or takes a leg further past the allowed difference. That's so because every proposal is checked, and dropped if it fails. | advice.stet, reshuffle.stet |
+| Each blocking container is exactly one rehandle at that port, however many it covers, in the port's count and in the voyage's. The sequence has one "Lift off" and one "Put back" for it, and none for any other container. "Discharge" is only for cargo that's bound for the port, and "Load" only for cargo from it. | blocking.stet, plan.stet, crane.stet |
+| A stowed container's marks list just the ports where it blocks, and those where it's buried. One on the quay has none. | marks.stet |
+| No container is in two places, and moving, swapping, stowing and searching never lose, add or alter one. Stowing automatically leaves what's already stowed in its stack and its order. | plan.stet, placing.stet, stowing.stet, progress.stet |
+| A move or a swap makes just that change. A container that's put in a slot lands there, and the others keep their stacks and their order. Each is refused only if it would break a limit. | plan.stet, placing.stet |
+| Each side's weight is that of the containers aboard in its half of the bay. A leg is listed as out of balance just when the sides differ by more than is allowed. | balance.stet, summary.stet |
+| A suggestion's plan is the swap or move that it names, and nothing more. It saves just the lifts that it's credited with, or else improves the balance. Neither it nor the longer search as a whole adds a lift, leaves cargo ashore, or takes a leg further past the allowed difference. That's so because every proposal is checked, and dropped if it fails. That check never drops a swap or move that saves a lift and does no harm. | advice.stet, reshuffle.stet, progress.stet |
+| Of the suggestions that were found, the first that's kept saves the most, and no two that are kept move the same container. | advice.stet |
+| A plan is accepted, as it's given, just when it has 1 to 10 stacks that keep their limits, no container's or port's code twice, and no cargo for beyond its last port. The record that's saved for a plan opens as that same plan. | plan.stet, plan_file.stet |
+| Adding, correcting or removing a container loses and alters no other. A corrected one keeps its place if its stack can still take it. | manifest.stet |
+| Editing the stacks sets the limits that were given, loses no container, and leaves alone each stack that still fits. Editing the route keeps the limits, and keeps every container between the same two ports. | refit.stet |
+
+### Where the proofs stop
+
+- They're about the rules' functions. No claim covers site/src/state, site/src/views or wording.stet, which pass those functions what was typed or dragged, and show their answers.
+- They're about calls that return. It isn't proved that a search ends, or that nothing panics. A rule that's asked about a container or a slot that isn't there may panic, which leaves the plan as it was.
+
+## What's checked as it runs
+
+A plan from a file or from the browser's storage goes through the checks above, and is refused if it fails one. The ranges of weights, limits and codes are checked as they're typed or read.
 
 ## What's only tested
 
-- All that the page draws and prints, its controls, undo, saving and files.
-- Adding up each side's weight, which the last rule above relies on.
-- That a card lands in the slot where it's dropped.
-- That the weight and power limits also hold between the lifts of a call.
-- That editing the cargo, the route or the stacks loses no other container.
-- That anything is suggested at all. On small bays, the first suggestion is compared with a trial of every swap and move. The longer search may miss the best plan, and stowing automatically may leave on the quay a container that a different layout would take.
+- All that the page draws and prints, including a card's marks, a suggestion's words and the reason for a refusal, and its controls and undo.
+- Turning the place where a card is dropped into a slot, and choosing the order with the fewest lifts for that slot.
+- Writing and reading JSON and CSV, and the browser's storage.
+- That a search's result is dropped if the plan changes while it runs, here or in another tab, and that suggestions for an older plan aren't offered.
+- That a new route is accepted unless it strands a container or repeats a code, and just which containers a new route or a tighter limit sends to the quay.
+- Which stack comes nearest its limit, and which containers are waiting to go back aboard during a call.
+- That anything is suggested, improved or stowed at all. On small bays, the first suggestion is compared with a trial of every swap and move, and what's left on the quay is tried in every place. The longer search may miss the best plan, and stowing automatically may leave on the quay a container that a different layout would take.
 
 ## The code
 
