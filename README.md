@@ -42,7 +42,7 @@ The claims are in site/src/rules.
 | A move or a swap makes just that change. A container that's put in a slot lands there, and the others keep their stacks and their order. Each is refused only if it would break a limit. | plan.stet, placing.stet |
 | Each side's weight is that of the containers aboard in its half of the bay. A leg is listed as out of balance just when the sides differ by more than is allowed. | balance.stet, summary.stet |
 | A suggestion's plan is the swap or move that it names, and nothing more. It saves just the lifts that it's credited with, or else improves the balance. Neither it nor the longer search as a whole adds a lift, leaves cargo ashore, or takes a leg further past the allowed difference. That's so because every proposal is checked, and dropped if it fails. That check never drops a swap or move that saves a lift and does no harm. | advice.stet, reshuffle.stet, progress.stet |
-| Of the suggestions that were found, the first that's kept saves the most, and no two that are kept move the same container. | advice.stet |
+| Of the suggestions that were found, the first that's kept saves the most, and no two that are kept move the same container. | advice.stet, progress.stet |
 | A plan is accepted, as it's given, just when it has 1 to 10 stacks that keep their limits, no container's or port's code twice, and no cargo for beyond its last port. The record that's saved for a plan opens as that same plan. | plan.stet, plan_file.stet |
 | Adding, correcting or removing a container loses and alters no other. A corrected one keeps its place if its stack can still take it. | manifest.stet |
 | Editing the stacks sets the limits that were given, loses no container, and leaves alone each stack that still fits. Editing the route keeps the limits, and keeps every container between the same two ports. | refit.stet |

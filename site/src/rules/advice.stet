@@ -104,7 +104,7 @@ spec fn moves(change: Change, spot: Spot) -> Bool {
 }
 
 // No two of them move the same container.
-spec fn are_separate(suggestions: [Suggestion]) -> Bool {
+pub spec fn are_separate(suggestions: [Suggestion]) -> Bool {
   every later in 0..suggestions.size {
     every earlier in 0..later {
       every spot: Spot {

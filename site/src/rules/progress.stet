@@ -1,6 +1,6 @@
 // What a search has found so far. The page searches in slices, and however it joins them, it can
 // only take the steps that are here.
-import ./advice { Suggestion, best_for, is_no_worse, is_sound, shortlist }
+import ./advice { Suggestion, are_separate, best_for, is_no_worse, is_sound, shortlist }
 import ./plan { Plan }
 import ./reshuffle { reshuffled }
 
@@ -22,6 +22,12 @@ pub fn Findings.consider(edit self, code: Str) {
 
 pub fn Findings.keep_best(edit self, limit: Size) {
   claim @plan == old @plan
+  claim @suggestions.size <= limit and are_separate(@suggestions)
+  claim if limit > 0 {
+    every other in old @suggestions {
+      @suggestions.size > 0 and @suggestions[0].saved >= other.saved
+    }
+  }
 
   @suggestions = shortlist(@suggestions, limit)
 }
