@@ -15,3 +15,8 @@ test "a file that breaks a rule isn't read" {
   expect parse(text.replace(`"to":4`, `"to":5`)) is none
   expect parse(text.replace("LEH", "RTM")) is none
 }
+
+test "a file that misspells the need for power doesn't open with its reefers dry" {
+  text = json.encode(PlanFile.of(sample_plan()))
+  expect parse(text.replace(`"is_reefer":true`, `"is_refer":true`)) is none
+}
