@@ -20,3 +20,13 @@ test "a file that misspells the need for power doesn't open with its reefers dry
   text = json.encode(PlanFile.of(sample_plan()))
   expect parse(text.replace(`"is_reefer":true`, `"is_refer":true`)) is none
 }
+
+test "no field of a file is ever guessed" (bookings: List<Booking>) {
+  parts = json.encode(PlanFile.of(dealt_plan(bookings))).split_text(`":`).list()
+  for at in 1..parts.size {
+    (up_to_name, from_value) = (parts[..at].join(`":`), parts[at..].join(`":`))
+    expect parse(up_to_name + `":` + from_value) is not none
+    expect parse(up_to_name + `_misspelled":` + from_value) is none
+    expect parse(up_to_name + `":null,"was":` + from_value) is none
+  }
+}
