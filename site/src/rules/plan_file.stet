@@ -39,7 +39,15 @@ pub fn PlanFile.plan(self) -> Plan? {
 
 pub proof fn reads_back(plan: Plan) { claim PlanFile.of(plan).plan() == plan }
 
+// A Container is dry by default, and a saved type has to keep its defaults. A file only reads as
+// these types if it says of every container whether it needs power.
+data PowerNeed { is_reefer: Bool }
+data StackNeeds { order: List<PowerNeed> }
+data FileNeeds { stacks: List<StackNeeds>, quay: List<PowerNeed> }
+FileNeeds is Json
+
 pub fn parse(text: Str) -> PlanFile? {
+  if json.try_decode<FileNeeds>(text) is none { return none }
   file = try json.try_decode<PlanFile>(text)
   if file.plan() is none { none } else { file }
 }
