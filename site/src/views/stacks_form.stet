@@ -43,7 +43,15 @@ pub view StacksForm(on.close) {
     on.close()
   }
 
-  <FormDialog title="Stacks" problem={@problem} on.save={save()} on.close={on.close()}>
+  source = (document.plan.stacks.map(stack => stack.rating), document.plan.voyage.tolerance)
+
+  <FormDialog
+    title="Stacks"
+    source={source}
+    problem={@problem}
+    on.save={save()}
+    on.close={on.close()}
+  >
     <p class="muted">"Stack 1 is on the port side. Power reaches a stack's lowest tiers."</p>
     <div class="ratings">
       <span></span><b>"Limit in tonnes"</b><b>"Tiers"</b><b>"Powered tiers"</b>
