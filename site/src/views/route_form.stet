@@ -63,7 +63,13 @@ pub view RouteForm(on.close) {
 
   source = (document.plan.voyage.name, document.ports)
 
-  <FormDialog title="Route" source={source} problem={@problem} on.save={save()} on.close={on.close()}>
+  <FormDialog
+    title="Route"
+    source={source}
+    problem={@problem}
+    on.save={save()}
+    on.close={on.close()}
+  >
     <label>"Ship and bay" <input value={edit @name}/></label>
     <p class="muted">
       "The ports in the order of their calls, each with the code that cards show."

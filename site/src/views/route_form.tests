@@ -52,3 +52,27 @@ test "two calls can't share a code" {
   tab.click("Save")
   expect tab.is_visible("Two calls have the code HAM. Give a second visit a code of its own.")
 }
+
+fn type_port(tab: BrowserTab, number: Int, name: Str, code: Str) {
+  tab.type("Name of port {number}", name)
+  tab.type("Code of port {number}", code)
+}
+
+test "typing a port over another, which is still on the route, doesn't take its cargo" {
+  tab = open_route()
+  tab.click("Add a port")
+  type_port(tab, 5, "Vigo", "VGO")
+  type_port(tab, 6, "Lisbon", "LIS")
+  tab.click("Save")
+  expect tab.texts(css("[data-code='KTWU 1042'] .trip")) == ["HAM→LIS"]
+}
+
+test "a port that's removed and added again keeps its cargo" {
+  tab = open_route()
+  tab.click("Remove port 5")
+  tab.click("Add a port")
+  type_port(tab, 5, "Lisboa", "LIS")
+  tab.click("Save")
+  expect tab.texts(css("#port-5 .name")) == ["Lisboa"]
+  expect tab.texts(css("[data-code='KTWU 1042'] .trip")) == ["HAM→LIS"]
+}
