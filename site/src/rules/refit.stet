@@ -50,6 +50,12 @@ spec fn trip(container: Container, old_codes: [Text?]) -> Trip {
   }
 }
 
+spec fn keeps_code(port: Port, calls: [Call]) -> Bool {
+  if calls.first_where(call => call.was == port.code) is some(successor) {
+    successor.port.code == port.code or calls.all(call => call.port.code != port.code)
+  }
+}
+
 pub fn with_route(plan: Plan, name: Str, calls: [Call]) -> Plan {
   spec codes_before = plan.voyage.ports.map(port => some(Text(port.code)))
   spec codes_after = calls.map(call => call.was)
@@ -66,6 +72,14 @@ pub fn with_route(plan: Plan, name: Str, calls: [Call]) -> Plan {
       cargo_of(result.stacks, result.quay).map(it => trip(it, codes_after)),
       cargo_of(plan.stacks, plan.quay).map(it => trip(it, codes_before)),
     )
+  }
+
+  // No cargo passes to another code while its own is still on the route.
+  claim if succeeds {
+    every container in cargo_of(plan.stacks, plan.quay) {
+      keeps_code(plan.voyage.ports[container.from], calls)
+        and keeps_code(plan.voyage.ports[container.to], calls)
+    }
   }
 
   positions = plan.voyage.ports.map(port => calls.find_where(call => call.was == port.code))

@@ -44,3 +44,37 @@ test "containers that a new order of calls puts aboard together still keep the l
   plan = plan_of([[dry("A", 0, 1), dry("B", 2, 3)]], rating: Rating { ..roomy, limit: 15.0 })
   expect layout(with_route(plan, "", calls_at(plan, [0, 2, 1, 3]))) == "A | quay: B"
 }
+
+type Letter = Int where 0 <= it <= 6
+
+fn trip_of(plan: Plan, code: Str) -> List<Text> {
+  container = plan.container(code) else panic("no container is lost")
+  [plan.voyage.ports[container.from].code, plan.voyage.ports[container.to].code]
+}
+
+test "however the rows are retyped, cargo keeps a code that's still on the route" (
+  bookings: List<Booking>,
+  retyped: [(FewPorts, Letter); 2],
+) {
+  plan = dealt_plan(bookings)
+  var calls = calls_at(plan, [0, 1, 2, 3, 4])
+  for (row, letter) in retyped {
+    calls[row].port.code = "ABCDEFG"[letter..letter + 1].repeat(3)
+  }
+
+  after = with_route(plan, "", calls) catch _ { copy plan }
+  for container in plan.cargo() {
+    for end, code in trip_of(plan, container.code) {
+      is_on_route = after.voyage.ports.any(port => port.code == code)
+      expect (trip_of(after, container.code)[end] == code) == is_on_route
+    }
+  }
+}
+
+test "any ports can be removed and added again" (bookings: List<Booking>, again: List<FewPorts>) {
+  plan = dealt_plan(bookings)
+  var calls = calls_at(plan, [0, 1, 2, 3, 4])
+  for row in again { calls[row].was = none }
+
+  expect with_route(plan, plan.voyage.name, calls) == plan
+}
