@@ -43,6 +43,10 @@ pub fn stranded(ports: [Port], container: Container) -> Text {
   "{container.code} goes {trip}, so the route needs both, in that order."
 }
 
+pub fn ambiguous(code: Str) -> Text {
+  "{code} has cargo, so its code can't go to another row. Drag the ports to change their order."
+}
+
 // What a change does to the extra lifts, and to the balance if it takes a leg across the tolerance.
 pub fn effect(before: Plan, after: Plan) -> Text {
   added = after.rehandles() - before.rehandles()

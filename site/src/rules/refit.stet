@@ -31,8 +31,15 @@ pub fn with_ratings(plan: Plan, ratings: [Rating], tolerance: Limit) -> Plan {
   restacked(Voyage { ..plan.voyage, tolerance }, ratings, orders, plan.quay)
 }
 
-// `was` is the code that the port had on the old route, if it was on it.
+// `was` is the code that the call had on the old route, unless it has just been added.
 pub data Call { port: Port, was: Text? }
+
+// A port that's removed and added again is known by its code.
+fn Call.old_code(self) -> Text { @was else @port.code }
+
+// A call that has cargo was given a new code, and another call took its old one. The cargo could be
+// meant for either.
+pub data Ambiguous { code: Text }
 
 // The new route doesn't call at both of this container's ports, or calls in the wrong order.
 pub data Stranded { container: Container }
@@ -56,9 +63,15 @@ spec fn keeps_code(port: Port, calls: [Call]) -> Bool {
   }
 }
 
+spec fn keeps_codes(cargo: [Container], ports: [Port], calls: [Call]) -> Bool {
+  every at, port in ports {
+    if cargo.any(it => it.from == at or it.to == at) { keeps_code(port, calls) }
+  }
+}
+
 pub fn with_route(plan: Plan, name: Str, calls: [Call]) -> Plan {
   spec codes_before = plan.voyage.ports.map(port => some(Text(port.code)))
-  spec codes_after = calls.map(call => call.was)
+  spec codes_after = calls.map(call => some(call.was else Text(call.port.code)))
   claim if succeeds {
     result.voyage.name == name
       and result.voyage.ports == calls.map(call => call.port)
@@ -76,13 +89,12 @@ pub fn with_route(plan: Plan, name: Str, calls: [Call]) -> Plan {
 
   // No cargo passes to another code while its own is still on the route.
   claim if succeeds {
-    every container in cargo_of(plan.stacks, plan.quay) {
-      keeps_code(plan.voyage.ports[container.from], calls)
-        and keeps_code(plan.voyage.ports[container.to], calls)
-    }
+    keeps_codes(cargo_of(plan.stacks, plan.quay), plan.voyage.ports, calls)
   }
 
-  positions = plan.voyage.ports.map(port => calls.find_where(call => call.was == port.code))
+  if ambiguous_code(plan, calls) is some(code) { fail Ambiguous { code } }
+
+  positions = plan.voyage.ports.map(port => calls.find_where(call => call.old_code() == port.code))
   orders = plan.stacks.map(stack => stack.order.map(container => rerouted(container, positions)))
   quay = plan.quay.map(container => rerouted(container, positions))
   voyage = Voyage { ..plan.voyage, name, ports: calls.map(call => call.port) }
@@ -90,6 +102,27 @@ pub fn with_route(plan: Plan, name: Str, calls: [Call]) -> Plan {
   proof same_trips(orders, codes_after, plan.stacks, codes_before)
 
   restacked(voyage, plan.stacks.map(stack => stack.rating), orders, quay)
+}
+
+fn ambiguous_code(plan: Plan, calls: [Call]) -> Text? {
+  claim if result is none {
+    keeps_codes(cargo_of(plan.stacks, plan.quay), plan.voyage.ports, calls)
+  }
+
+  cargo = plan.cargo()
+  for at, port in plan.voyage.ports {
+    has_cargo = cargo.any(it => it.from == at or it.to == at)
+    if has_cargo and is_ambiguous(port, calls) { return port.code }
+  }
+
+  none
+}
+
+fn is_ambiguous(port: Port, calls: [Call]) -> Bool {
+  claim result or keeps_code(port, calls)
+
+  calls.any(call => call.was == port.code and call.port.code != port.code)
+    and calls.any(call => call.port.code == port.code)
 }
 
 proof fn same_trips(orders: [List<Container>], after: [Text?], stacks: [Stack], before: [Text?]) {

@@ -78,3 +78,10 @@ test "any ports can be removed and added again" (bookings: List<Booking>, again:
 
   expect with_route(plan, plan.voyage.name, calls) == plan
 }
+
+test "ports that have no cargo can trade their codes" {
+  plan = plan_of([[dry("A", 0, 4)]])
+  var calls = calls_at(plan, [0, 1, 2, 3, 4])
+  (calls[1].port, calls[2].port) = (plan.voyage.ports[2], plan.voyage.ports[1])
+  expect with_route(plan, "", calls) succeeds
+}

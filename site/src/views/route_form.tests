@@ -64,6 +64,7 @@ test "typing a port over another, which is still on the route, doesn't take its 
   type_port(tab, 5, "Vigo", "VGO")
   type_port(tab, 6, "Lisbon", "LIS")
   tab.click("Save")
+  expect tab.has_text(css(".form-dialog .alert"), "LIS has cargo")
   expect tab.texts(css("[data-code='KTWU 1042'] .trip")) == ["HAM→LIS"]
 }
 
