@@ -30,3 +30,15 @@ test "a container lands in the slot that it was dropped in" (bookings: List<Book
     }
   }
 }
+
+// Early is never aboard with the others, so nothing shows that it comes after them in the order.
+test "a reefer can go in an empty powered slot, though later cargo was stowed first" {
+  order = [dry("P", 1, 2), dry("Q", 1, 2), dry("Early", 0, 1)]
+  plan = plan_of([order], quay: [reefer("R", 0, 2)], rating: Rating { ..roomy, sockets: 2 })
+  expect place(plan, "R", Slot { leg: 0, stack: 0, tier: 1 }) succeeds
+}
+
+test "cargo that was stowed first isn't loaded beneath a container for no reason" {
+  plan = plan_of([[dry("Late", 2, 3), dry("Early", 0, 1)]], quay: [dry("Long", 0, 3)])
+  expect place(plan, "Long", Slot { leg: 0, stack: 0, tier: 1 }).rehandles_at(2) == 0
+}
