@@ -1,5 +1,5 @@
-import ./fixtures { Booking, dealt_plan, dry, layout, plan_of, reefer, roomy }
-import ./stack { Rating }
+import ./fixtures { Booking, cargo_from, dealt_plan, dry, layout, plan_of, reefer, roomy }
+import ./stack { Rating, Stack }
 
 test "a dropped container goes above or below unseen cargo, whichever costs less" {
   slot = Slot { leg: 0, stack: 0, tier: 0 }
@@ -41,4 +41,50 @@ test "a reefer can go in an empty powered slot, though later cargo was stowed fi
 test "cargo that was stowed first isn't loaded beneath a container for no reason" {
   plan = plan_of([[dry("Late", 2, 3), dry("Early", 0, 1)]], quay: [dry("Long", 0, 3)])
   expect place(plan, "Long", Slot { leg: 0, stack: 0, tier: 1 }).rehandles_at(2) == 0
+}
+
+// Every order that puts these containers in the same piles on every leg.
+fn lookalikes(order: [Container]) -> List<List<Container>> {
+  var orders: List<List<Container>> = [[]]
+  for done, container in order {
+    orders = orders
+      .flat_map(it => List.filled_by(done + 1, at => inserted(it, at, container)))
+      .filter(it => [0, 1, 2, 3].all(leg => aboard(it, leg) == aboard(order[..done + 1], leg)))
+  }
+
+  orders
+}
+
+fn fewest_lifts_by_trial(stack: Stack, held: Container, slot: Slot) -> Int? {
+  var counts = List<Int>()
+  for order in lookalikes(stack.order) {
+    for at in 0..=order.size {
+      tried = Stack(stack.rating, inserted(order, at, held)) catch _ { continue }
+      if tried.pile(slot.leg)[slot.tier] == held { counts.push(count_rehandles(tried.order)) }
+    }
+  }
+
+  counts.min()
+}
+
+fn lifts_if_placed(plan: Plan, code: Str, slot: Slot) -> Int? {
+  placed = place(plan, code, slot) catch _ { return none }
+  placed.rehandles()
+}
+
+test "a drop does as well as it could in any bay that looks the same" (bookings: [Booking; 7]) {
+  cargo = cargo_from("C", bookings)
+  var plan = plan_of([[]], quay: cargo, rating: Rating { limit: 80.0, tiers: 4, sockets: 2 })
+  for held in cargo {
+    for leg in held.from..held.to {
+      for tier in 0..=plan.stacks[0].pile(leg).size {
+        slot = Slot { leg, stack: 0, tier }
+        expect lifts_if_placed(plan, held.code, slot)
+          == fewest_lifts_by_trial(plan.stacks[0], held, slot)
+      }
+    }
+
+    waiting = plan.quay.find(held) else panic("it hasn't been stowed yet")
+    plan = plan.stowed(waiting, Spot { stack: 0, at: 0 }) catch _ { continue }
+  }
 }
