@@ -103,7 +103,7 @@ pub fn no_suggestions(plan: Plan) -> Str {
   } else if is_ideal(plan) {
     "Nothing is in the way at any port, and the ship is in balance."
   } else {
-    "No single swap or move helps, within the stacks' limits and the balance."
+    "No single swap or move was found that helps, within the stacks' limits and the balance."
   }
 }
 

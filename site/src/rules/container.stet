@@ -40,6 +40,13 @@ pub fn Container.passes(self, port: PortIndex) -> Bool {
   @from < port < @to
 }
 
+// Whether the two are ever aboard together.
+pub fn Container.meets(self, other: Container) -> Bool {
+  claim result == any leg in 0..max_ports { @is_aboard(leg) and other.is_aboard(leg) }
+
+  @from < other.to and other.from < @to
+}
+
 // The others, in the order that they had.
 pub spec fn all_but(containers: [Container], code: Str) -> [Container] {
   containers.filter(container => container.code != code)

@@ -2,7 +2,7 @@
 // refused leaves nothing half done.
 import ./blocking { blocker_count, blockers, count_rehandles }
 import ./container { Container, PortIndex, all_but, max_ports }
-import ./stack { Limit, Stack, fits, fits_without }
+import ./stack { Limit, Stack, fits, fits_without, looks_same }
 
 pub const max_stacks = 10
 
@@ -241,6 +241,22 @@ fn Plan.swapped_across(self, a: Spot, b: Spot) -> Plan {
   second[b.at] = @stacks[a.stack].order[a.at]
   set_order(edit stacks, a.stack, first)
   set_order(edit stacks, b.stack, second)
+  @rearranged(stacks, @quay)
+}
+
+pub fn Plan.reordered(self, stack: Size, order: [Container]) -> Plan {
+  require stack < @stacks.size
+  proved require looks_same(order, @stacks[stack].order)
+  claim is_rearrangement(result, self) and result.quay == @quay
+  claim result.stacks[stack].order == order
+  claim every at in 0..@stacks.size { at == stack or result.stacks[at] == @stacks[at] }
+
+  var stacks = copy @stacks
+  set_order(edit stacks, stack, order) catch _ {
+    prove false  // This is never reached.
+    panic("the piles are the same, so they keep the same limits")
+  }
+
   @rearranged(stacks, @quay)
 }
 

@@ -32,6 +32,14 @@ pub spec fn can_carry(rating: Rating, pile: [Container]) -> Bool {
     }
 }
 
+// They have the same containers, and put them in the same pile on every leg.
+pub spec fn looks_same(a: [Container], b: [Container]) -> Bool {
+  is_permutation(a, b) and every leg in 0..max_ports {
+    a.filter(container => container.is_aboard(leg))
+      == b.filter(container => container.is_aboard(leg))
+  }
+}
+
 // Leg -1 is the way to the first port, on which the stack is empty.
 pub proof fn always_carries(stack: Stack, leg: Int) {
   require -1 <= leg < max_ports

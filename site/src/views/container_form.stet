@@ -54,7 +54,13 @@ pub view ContainerForm(original: Container?, on.close) {
   // The fields hold the ports' positions, so they depend on the route too.
   source = (document.plan.container(original?.code else ""), document.ports)
 
-  <FormDialog title={title} source={source} problem={@problem} on.save={save()} on.close={on.close()}>
+  <FormDialog
+    title={title}
+    source={source}
+    problem={@problem}
+    on.save={save()}
+    on.close={on.close()}
+  >
     <div class="pair">
       <label>"Number" <input value={edit @code} maxlength="14" autocomplete="off"/></label>
       <label>"Gross weight in tonnes" <input inputmode="decimal" value={edit @weight}/></label>
