@@ -51,3 +51,8 @@ test "the first suggestion is the best single change that there is" (bookings: L
   expect suggestions(plan).first().map(it => (it.saved, it.eased.units))
     == best_by_brute_force(plan)
 }
+
+test "a container isn't swapped with one in its stack that it's never aboard with" {
+  plan = plan_of([[dry("Last", 3, 4), dry("Two", 0, 2), dry("One", 0, 1), dry("Far", 0, 3)]])
+  expect suggestions(plan)[0].change == :move(Spot { stack: 0, at: 3 }, Spot { stack: 0, at: 1 })
+}
