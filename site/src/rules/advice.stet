@@ -28,10 +28,24 @@ spec fn is_made(change: Change, after: Plan, before: Plan) -> Bool {
   }
 }
 
+// A change within a stack is described by two containers, so they have to be seen together.
+spec fn can_be_seen(change: Change, plan: Plan) -> Bool {
+  (a, b) = match change {
+    :swap(from, to) | :move(from, to) => (from, to)
+  }
+
+  if a.stack == b.stack {
+    plan.has(a)
+      and plan.has(b)
+      and any leg in 0..max_ports { plan.at(a).is_aboard(leg) and plan.at(b).is_aboard(leg) }
+  }
+}
+
 // It makes just the change and saves just the lifts that it says, and it's some help.
 pub spec fn is_sound(suggestion: Suggestion, before: Plan) -> Bool {
   after = suggestion.plan
   is_made(suggestion.change, after, before)
+    and can_be_seen(suggestion.change, before)
     and is_no_worse(after, before)
     and suggestion.saved == before.rehandles() - after.rehandles()
     and (suggestion.eased > 0.0)
