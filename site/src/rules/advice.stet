@@ -63,14 +63,17 @@ pub fn excess(plan: Plan, leg: PortIndex) -> Tonnes {
 fn judge(plan: Plan, change: Change) -> Suggestion? {
   claim if result is some(suggestion) { suggestion.change == change and is_sound(suggestion, plan) }
 
-  // A change that would save a lift, and do no harm, is never turned down.
+  // A change that can be seen, would save a lift and would do no harm is never turned down.
   claim every better: Plan {
     if is_made(change, better, plan)
+        and can_be_seen(change, plan)
         and is_no_worse(better, plan)
         and better.rehandles() < plan.rehandles() {
       result is not none
     }
   }
+
+  if names_strangers(plan, change) { return none }
 
   after = match change {
     :swap(a, b) => plan.swapped(a, b) catch _ { return none }
@@ -87,6 +90,14 @@ fn judge(plan: Plan, change: Change) -> Suggestion? {
   saved = plan.rehandles() - after.rehandles()
   if saved < 0 or (saved == 0 and eased == 0.0) { return none }
   Suggestion { change, plan: after, saved, eased }
+}
+
+fn names_strangers(plan: Plan, change: Change) -> Bool {
+  claim result != can_be_seen(change, plan)
+
+  match change {
+    :swap(a, b) | :move(a, b) => a.stack == b.stack and not plan.at(a).meets(plan.at(b))
+  }
 }
 
 // The best swap or move for one stowed container.
