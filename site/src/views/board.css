@@ -1,6 +1,6 @@
-/* The aside goes below when the bay needs the whole width. Longer port codes need wider cards. */
+/* The aside goes below when the bay needs the whole width. Longer codes and numbers need wider cards. */
 .board {
-  --stack-width: calc(72px + var(--code-length) * 16px);
+  --stack-width: max(72px + var(--code-length) * 16px, 44px + var(--number-length) * 7.3px);
   --quay-width: calc(var(--stack-width) + 28px);
   --scene-width: calc(max(var(--stacks), 3) * var(--stack-width) + var(--quay-width) + 2 * var(--berth-gap));
   display: flex;

@@ -7,11 +7,13 @@ import ./summary { Summary }
 
 pub view Board() {
   live code_length = document.ports.map(port => port.code.char_count()).max() else 0
+  live number_length = document.plan.cargo().map(it => it.code.char_count()).max() else 0
 
   <div
     class="board"
     style.--stacks={document.plan.stacks.size}
     style.--code-length={max(@code_length, 3)}
+    style.--number-length={@number_length}
   >
     <Call/>
     <aside><Summary/><Suggestions/><Legend/></aside>

@@ -8,6 +8,8 @@
   overflow: hidden;
   border-radius: 3px;
   color: #fff;
+  /* The board sizes its stacks by counting characters, so they all have to be equally wide. */
+  font-family: ui-monospace, monospace;
   font-size: 12px;
   line-height: 18px;
   white-space: nowrap;
