@@ -28,3 +28,12 @@ test "a damaged save is reported" {
   tab.reload()
   expect tab.screen().contains("couldn't be read")
 }
+
+// A test can't kill the browser, so this takes away what that would lose.
+test "a move outlasts the loss of the browser's latest local saves" {
+  tab = open_tab("/")
+  move_card(tab, "KTWU 6280", "down")
+  tab.store(:local, "stowage", none, is_heard: false)
+  tab.reload()
+  expect pile(tab, 6) == "6023 6280 6154"
+}
