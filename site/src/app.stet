@@ -45,7 +45,7 @@ view Page() {
     <main>
       if document.is_unreadable {
         <p class="alert warning" role="alert">
-          "The plan that was saved in this browser couldn't be read, so this is the sample voyage."
+          "The plan that was saved in this browser couldn't be read, so this is an older one or the sample."
         </p>
       }
       <tabs.Panel id="screens" class="screen">

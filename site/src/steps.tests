@@ -13,11 +13,11 @@ pub fn open_plan(plan: Plan) -> BrowserTab {
 
 // The page hears of it as it would of another tab's change.
 pub fn save_elsewhere(tab: BrowserTab, plan: Plan) {
-  tab.store(:local, "stowage", json.encode(PlanFile.of(plan)))
+  tab.store(:unsent, "plan", json.encode(PlanFile.of(plan)))
 }
 
 pub fn saved_plan(tab: BrowserTab) -> Plan {
-  plan_file.parse(tab.stored(:local, "stowage") else "")?.plan() else panic("no plan is saved")
+  plan_file.parse(tab.stored(:unsent, "plan") else "")?.plan() else panic("no plan is saved")
 }
 
 // The serial numbers in a stack, from the bottom up.

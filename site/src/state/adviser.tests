@@ -61,6 +61,15 @@ test "pointing at a suggestion picks out its containers" {
   expect not picked.is_empty() and picked.all(code => named.has(code))
 }
 
+test "the board doesn't stay faded for a suggestion that has gone" {
+  tab = open_plan(plan_of([[dry("Far", 0, 2), dry("Near", 0, 1)]]))
+  move_card(tab, "Near", "down")
+  tab.focus("Apply suggestion 1")
+  tab.press("ctrl+z")
+  move_card(tab, "Near", "down")
+  expect tab.count(css(".highlighted")) == 0
+}
+
 test "a search clears the sample, and is one step to undo" {
   tab = open_tab("/")
   tab.click("Search for a better plan")

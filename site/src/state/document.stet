@@ -10,11 +10,15 @@ import ../wording
 
 var history = undo.History<Plan>.new(max_steps: 200)
 
-// Undo mustn't erase what was done in another tab.
+// Earlier versions of the page kept the plan here. It stands in until the first change.
+live old_store = storage.slot("stowage", PlanFile.of(sample_plan()), from_text: plan_file.parse)
+
+// This area outlasts a crash. Undo mustn't erase what was done in another tab.
 live store = storage.slot(
-  "stowage",
-  PlanFile.of(sample_plan()),
+  "plan",
+  @old_store.value,
   from_text: plan_file.parse,
+  area: :unsent,
   on.outside_change: @history.clear(),
 )
 
@@ -23,7 +27,7 @@ pub live plan: Plan =
 
 pub live ports = @plan.voyage.ports
 pub live marks = find_marks(@plan)
-pub live is_unreadable = @store.is_unreadable
+pub live is_unreadable = @store.is_unreadable or (@store.found is none and @old_store.is_unreadable)
 pub live can_undo = @history.can_undo()
 pub live can_redo = @history.can_redo()
 

@@ -1,4 +1,6 @@
-import test_tabs { open_tab }
+import json
+import test_tabs { TabStorageArea, open_tab }
+import ../rules/fixtures { dry, plan_of }
 import ../steps { move_card, pile }
 
 with test_tabs
@@ -24,9 +26,23 @@ test "two tabs share the plan, and one can't undo the other's work" {
 
 test "a damaged save is reported" {
   tab = open_tab("/")
-  tab.store(:local, "stowage", "not a plan")
+  (area, key) = each((TabStorageArea.local, "stowage"), (TabStorageArea.unsent, "plan"))
+  tab.store(area, key, "not a plan")
   tab.reload()
   expect tab.screen().contains("couldn't be read")
+  move_card(tab, "KTWU 6280", "down")
+  expect not tab.screen().contains("couldn't be read")
+}
+
+test "a plan that an earlier version saved is opened, and can be changed" {
+  tab = open_tab("/")
+  older = plan_of([[dry("A", 0, 1), dry("B", 0, 1)]])
+  tab.store(:local, "stowage", json.encode(PlanFile.of(older)))
+  tab.reload()
+  expect pile(tab, 1) == "A B"
+  move_card(tab, "B", "down")
+  tab.reload()
+  expect pile(tab, 1) == "B A"
 }
 
 // A test can't kill the browser, so this takes away what that would lose.
