@@ -70,6 +70,27 @@ test "the board doesn't stay faded for a suggestion that has gone" {
   expect tab.count(css(".highlighted")) == 0
 }
 
+type Ending = applied | changed_elsewhere | screen_left
+
+test "however a suggestion goes, nothing is picked out when it comes back" {
+  set_time_limit(180s)
+  (is_by_mouse, ending) = (each(false, true), each(Ending.all))
+  blocked = plan_of([[dry("Near", 0, 1), dry("Far", 0, 2)]])
+  tab = open_plan(blocked)
+  if is_by_mouse { tab.hover("Apply suggestion 1") } else { tab.focus("Apply suggestion 1") }
+  expect tab.count(css(".highlighted")) == 2
+
+  match ending {
+    :applied => tab.press_in("Apply suggestion 1", "enter")
+    :changed_elsewhere => save_elsewhere(tab, plan_of([[]]))
+    :screen_left => tab.press_in("Cargo", "enter")
+  }
+
+  tab.click("Bay plan")
+  save_elsewhere(tab, blocked)
+  expect tab.is_visible("Apply suggestion 1") and tab.count(css(".highlighted")) == 0
+}
+
 test "a search clears the sample, and is one step to undo" {
   tab = open_tab("/")
   tab.click("Search for a better plan")
