@@ -66,7 +66,6 @@ pub fn point_at(position: Size?) { @pointed_at = position }
 
 pub fn apply(suggestion: Suggestion) {
   bring_into_view(suggestion.spots().map(spot => document.plan.at(spot)))
-  @pointed_at = none
   document.change(suggestion.plan)
 }
 

@@ -8,6 +8,13 @@ import ../state/document
 import ../wording
 
 pub view Suggestions() {
+  // A row that's removed never hears the pointer or the focus leave it.
+  task forget_pointer {
+    restart on document.plan
+
+    adviser.point_at(none)
+  }
+
   <section class="panel suggestions" tabindex="-1">
     <h2>"Suggested swaps"</h2>
     match adviser.suggestions {
