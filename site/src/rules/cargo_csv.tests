@@ -37,3 +37,16 @@ test "a bad row is reported by its line" {
 test "a list with no reefer column isn't taken to be all dry" {
   expect parse(voyage().ports, "container,tonnes,from,to\nA,5,AAA,BBB\n") fails BadLine { .. }
 }
+
+test "an export keeps a spreadsheet from changing a number or a letter" {
+  cargo = [dry("0012345", 0, 1), dry("400638133393", 0, 1), dry("MÆRSK 1", 0, 1)]
+  text = write(voyage().ports, cargo)
+  expect text.lines().map(line => Text(line.cut(',').0))
+    == ["\u{feff}container", "'0012345", "'400638133393", "MÆRSK 1"]
+  expect parse(voyage().ports, text) == cargo
+}
+
+test "a list whose lines end as an old Mac's do is read" {
+  text = "container,tonnes,from,to,reefer\rA,10,AAA,BBB,no\r"
+  expect parse(voyage().ports, text) == [dry("A", 0, 1)]
+}
