@@ -9,18 +9,21 @@ pub const columns: List<Text> = ["container", "tonnes", "from", "to", "reefer"]
 pub data BadLine { line: Int, reason: Text }
 
 pub fn write(ports: [Port], cargo: [Container]) -> Text {
-  var writer = csv.Writer.for_people(',')
+  var writer = csv.Writer.for_people(',', [:words, :general, :words, :words])
   writer.write_row(columns)
   for it in cargo {
     reefer: Text = if it.is_reefer { "yes" } else { "no" }
     writer.write_row([it.code, "{it.weight}", ports[it.from].code, ports[it.to].code, reefer])
   }
 
-  writer.take_text()
+  // Without this mark, Excel doesn't read the file as UTF-8.
+  "\u{feff}{writer.take_text()}"
 }
 
 pub fn parse(ports: [Port], text: Str) -> List<Container> {
-  var reader = csv.named_reader(text, csv.guess_separator(text)), cargo = List<Container>()
+  separator = csv.guess_separator(text)
+  repaired = csv.repair(text, separator)
+  var reader = csv.named_reader(repaired, separator), cargo = List<Container>()
   reader.rename_columns(name => name.trim().lower_ascii())
   while reader.next() {
     line = reader.line

@@ -41,8 +41,9 @@ test "a list with no reefer column isn't taken to be all dry" {
 test "an export keeps a spreadsheet from changing a number or a letter" {
   cargo = [dry("0012345", 0, 1), dry("400638133393", 0, 1), dry("MÆRSK 1", 0, 1)]
   text = write(voyage().ports, cargo)
-  expect text.lines().map(line => Text(line.cut(',').0))
-    == ["\u{feff}container", "'0012345", "'400638133393", "MÆRSK 1"]
+  expect text.starts_with("\u{feff}")
+  expect csv.rows(text, ',').map(row => row[0])
+    == ["container", "'0012345", "'400638133393", "MÆRSK 1"]
   expect parse(voyage().ports, text) == cargo
 }
 
