@@ -6,6 +6,16 @@ A web page for stowing one bay of a container ship. It shows which containers ha
     stet test
     stet prove
 
+## Questions for the owner
+
+The brief is silent on these. The first should be settled before a crane sheet is used on a ship.
+
+1. **Does the allowed difference apply during a call?** It's only checked for each leg. The crane works each tier from the port side, so the sample gets 75.5 t out of balance at Hamburg, with 30 t allowed. The hull's gauge shows that, but the printed sheet doesn't. The crane could alternate sides, or the sheet could warn.
+2. **May blockers go back in another order, or into another stack?** They go back as they were, so four containers that are stacked upside down cost 6 extra lifts, where 3 would do.
+3. **Is power always in a stack's lowest tiers?** A socket at tier 2 alone can't be entered. Each tier could have its own switch.
+4. **Are KTWU 1042 and KTWU1042 one container?** They count as two, so a box that's typed both ways can be stowed twice. Spaces and hyphens could be ignored.
+5. **Should balance be stricter?** A drop or *Stow the rest for me* may put a leg out of balance, and a drop's preview says nothing if it worsens a leg that's already out. Either could warn more, or refuse.
+
 ## Using it
 
 It opens on a sample voyage that's badly stowed.
@@ -16,16 +26,17 @@ It opens on a sample voyage that's badly stowed.
 - **Cargo** is where containers are added, corrected and imported from CSV. **Route** and **Stacks** set up to 8 ports, and up to 10 stacks of 8 tiers. **Plan** saves, opens and clears a plan.
 - **Crane sheets** prints the sequence of lifts for each call.
 
-Any change can be undone, until the page is reloaded or another tab changes the plan.
+The last 200 changes can be undone, until the page is reloaded or another tab changes the plan. A dialog can't be saved once another tab has changed what it shows.
 
 ## How it reads the brief
 
-- A container keeps one stack for its whole trip, and a stack has one order for the whole voyage. Blockers go back into the same stack in the same order, so one can block again at a later port. The page doesn't plan restows into another stack.
+- A container keeps one stack for its whole trip, and two in a stack keep their order for as long as they're both aboard. Blockers go back into the same stack in the same order, so one can block again at a later port. The page doesn't plan restows into another stack.
 - A container blocks at a port if it sails on, and one below it is discharged there **or is loaded there**. Lifting it off and putting it back is one rehandle, which the page calls an extra lift. That takes two lines on a crane sheet.
 - A stack's powered positions are its lowest tiers, as many as you enter.
 - Balance is the weight on the port side against the weight to starboard, without a middle stack. It isn't a stability calculation. Going over the allowed difference is a warning, and not a refusal. The crane works a tier at a time, but its sequence may pass that difference during a call.
 - A drop that would break a limit on any leg is refused. If a corrected container or a tighter limit would break one, what no longer fits goes back to the quay. Cargo on the quay is in no weight, count or sequence.
-- Weights are in tenths of a tonne. A finer one in a CSV file, of up to 16 places, is rounded up.
+- Cargo stays with a call that's renamed, dragged, or removed and added again with its code. A route is refused if a call with cargo gets a new code while another call takes its old one.
+- Weights are in tenths of a tonne. A finer one in a CSV file, of up to 16 places, is rounded up. With more, the import is refused.
 
 ## What's proved
 
@@ -39,32 +50,34 @@ The claims are in site/src/rules.
 | Each blocking container is exactly one rehandle at that port, however many it covers, in the port's count and in the voyage's. The sequence has one "Lift off" and one "Put back" for it, and none for any other container. "Discharge" is only for cargo that's bound for the port, and "Load" only for cargo from it. | blocking.stet, plan.stet, crane.stet |
 | A stowed container's marks list just the ports where it blocks, and those where it's buried. One on the quay has none. | marks.stet |
 | No container is in two places, and moving, swapping, stowing and searching never lose, add or alter one. Stowing automatically leaves what's already stowed in its stack and its order. | plan.stet, placing.stet, stowing.stet, progress.stet |
-| A move or a swap makes just that change. A container that's put in a slot lands there, and the others keep their stacks and their order. Each is refused only if it would break a limit. | plan.stet, placing.stet |
+| A move or a swap makes just that change. A container that's put in a slot lands there, and the others keep their stacks, and their order on every leg. A move or a swap is refused only if it would break a limit, and a slot only if every place for it in the stack's stored order would. | plan.stet, placing.stet, parting.stet |
 | Each side's weight is that of the containers aboard in its half of the bay. A leg is listed as out of balance just when the sides differ by more than is allowed. | balance.stet, summary.stet |
-| A suggestion's plan is the swap or move that it names, and nothing more. It saves just the lifts that it's credited with, or else improves the balance. Neither it nor the longer search as a whole adds a lift, leaves cargo ashore, or takes a leg further past the allowed difference. That's so because every proposal is checked, and dropped if it fails. That check never drops a swap or move that saves a lift and does no harm. | advice.stet, reshuffle.stet, progress.stet |
+| A suggestion's plan is the swap or move that it names, and nothing more. One within a stack names two containers that are aboard together. It saves just the lifts that it's credited with, or else improves the balance. Neither it nor the longer search as a whole adds a lift, leaves cargo ashore, or takes a leg further past the allowed difference. That's so because every proposal is checked, and dropped if it fails. That check never drops such a swap or move if it saves a lift and does no harm. | advice.stet, reshuffle.stet, progress.stet |
 | Of the suggestions that were found, the first that's kept saves the most, and no two that are kept move the same container. | advice.stet, progress.stet |
 | A plan is accepted, as it's given, just when it has 1 to 10 stacks that keep their limits, no container's or port's code twice, and no cargo for beyond its last port. The record that's saved for a plan opens as that same plan. | plan.stet, plan_file.stet |
 | Adding, correcting or removing a container loses and alters no other. A corrected one keeps its place if its stack can still take it. | manifest.stet |
-| Editing the stacks sets the limits that were given, loses no container, and leaves alone each stack that still fits. Editing the route keeps the limits, and keeps every container between the same two ports. | refit.stet |
+| Editing the stacks sets the limits that were given, loses no container, and leaves alone each stack that still fits. Editing the route keeps the limits, and keeps every container between the same two calls. A call that has cargo doesn't lose its code to another. | refit.stet |
 
 ### Where the proofs stop
 
 - They're about the rules' functions. No claim covers site/src/state, site/src/views or wording.stet, which pass those functions what was typed or dragged, and show their answers.
+- A stack's stored order also ranks containers that are never aboard together, which nothing shows. The claims about refusals and about savings only cover the places in that order.
 - They're about calls that return. It isn't proved that a search ends, or that nothing panics. A rule that's asked about a container or a slot that isn't there may panic, which leaves the plan as it was.
 
 ## What's checked as it runs
 
-A plan from a file or from the browser's storage goes through the checks above, and is refused if it fails one. The ranges of weights, limits and codes are checked as they're typed or read.
+A plan from a file or from the browser's storage goes through the checks above, and is refused if it fails one or lacks a field. If the browser's copy is refused, the next change moves it to a key that ends in `.unread`, which the page has no way to open. The ranges of weights, limits and codes are checked as they're typed or read.
 
 ## What's only tested
 
 - All that the page draws and prints, including a card's marks, a suggestion's words and the reason for a refusal, and its controls and undo.
-- Turning the place where a card is dropped into a slot, and choosing the order with the fewest lifts for that slot.
+- Turning the place where a card is dropped into a slot.
+- That a drop is accepted if any order that looks the same would take it, and has the fewest lifts of them. On small stacks, it's compared with a trial of every such order.
 - Writing and reading JSON and CSV, and the browser's storage.
-- That a search's result is dropped if the plan changes while it runs, here or in another tab, and that suggestions for an older plan aren't offered.
-- That a new route is accepted unless it strands a container or repeats a code, and just which containers a new route or a tighter limit sends to the quay.
+- That a search's result is dropped if the plan changes while it runs, here or in another tab, that suggestions for an older plan aren't offered, and that a dialog doesn't undo another tab's edit.
+- That a new route is accepted unless it strands a container, repeats a code or hands one over, and just which containers a new route or a tighter limit sends to the quay.
 - Which stack comes nearest its limit, and which containers are waiting to go back aboard during a call.
-- That anything is suggested, improved or stowed at all. On small bays, the first suggestion is compared with a trial of every swap and move, and what's left on the quay is tried in every place. The longer search may miss the best plan, and stowing automatically may leave on the quay a container that a different layout would take.
+- That anything is suggested, improved or stowed at all. On small bays, the first suggestion is compared with a trial of every swap and move, and what's left on the quay is tried in every place. Suggestions only try the places in a stack's stored order, so a drop can sometimes save a lift that none offers. The longer search may miss the best plan, and stowing automatically may leave on the quay a container that a different layout would take.
 
 ## The code
 

@@ -1,5 +1,5 @@
 // The crane's lifts at one call. It clears the bay from the top tier down and then fills it from
-// the bottom up, a whole tier at a time, so that it never empties one side before the other.
+// the bottom up, a whole tier at a time, starting each on the port side.
 import ./blocking { Work, blockers, work_at }
 import ./container { Container, PortIndex }
 import ./stack { Stack, aboard, always_carries, can_carry, carries_less, max_tiers }
