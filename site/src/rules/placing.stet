@@ -55,7 +55,7 @@ pub fn place(plan: Plan, code: Str, slot: Slot) -> Plan {
     }
   }
 
-  // It lands in the slot, unless every way of putting it there would break a limit.
+  // It lands in the slot, unless every place for it in the stored order would break a limit.
   claim every held in cargo_of(plan.stacks, plan.quay) {
     if held.code == code {
       others = all_but(plan.stacks[slot.stack].order, code)
