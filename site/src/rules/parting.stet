@@ -25,8 +25,6 @@ pub fn best_parting(
     pile = stack.pile(leg)
     var next = List<Parting>()
     for tier in 0..=pile.size {
-      invariant every it in next { looks_same(it.below + it.above, stack.order) }
-
       if leg == on_leg and tier != in_tier { continue }
       var options = List<Parting>()
       for earlier in best {

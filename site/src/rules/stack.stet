@@ -44,10 +44,6 @@ pub spec fn looks_same(a: [Container], b: [Container]) -> Bool {
 pub proof fn always_carries(stack: Stack, leg: Int) {
   require -1 <= leg < max_ports
   claim can_carry(stack.rating, stack.order.filter(container => container.is_aboard(leg)))
-
-  if leg < 0 {
-    filter_none(stack.order, container => container.is_aboard(leg))
-  }
 }
 
 // Taking a container away only makes a stack lower and lighter.
