@@ -6,16 +6,6 @@ A web page for stowing one bay of a container ship. It shows which containers ha
     stet test
     stet prove
 
-## Questions for the owner
-
-The brief is silent on these. The first should be settled before a crane sheet is used on a ship.
-
-1. **Does the allowed difference apply during a call?** It's only checked for each leg. The crane works each tier from the port side, so the sample gets 75.5 t out of balance at Hamburg, with 30 t allowed. The hull's gauge shows that, but the printed sheet doesn't. The crane could alternate sides, or the sheet could warn.
-2. **May blockers go back in another order, or into another stack?** They go back as they were, so four containers that are stacked upside down cost 6 extra lifts, where 3 would do.
-3. **Is power always in a stack's lowest tiers?** A socket at tier 2 alone can't be entered. Each tier could have its own switch.
-4. **Are KTWU 1042 and KTWU1042 one container?** They count as two, so a box that's typed both ways can be stowed twice. Spaces and hyphens could be ignored.
-5. **Should balance be stricter?** A drop or *Stow the rest for me* may put a leg out of balance, and a drop's preview says nothing if it worsens a leg that's already out. Either could warn more, or refuse.
-
 ## Using it
 
 It opens on a sample voyage that's badly stowed.
@@ -28,7 +18,7 @@ It opens on a sample voyage that's badly stowed.
 
 The last 200 changes can be undone, until the page is reloaded or another tab changes the plan. A dialog can't be saved once another tab has changed what it shows.
 
-## How it reads the brief
+## The rules
 
 - A container keeps one stack for its whole trip, and two in a stack keep their order for as long as they're both aboard. Blockers go back into the same stack in the same order, so one can block again at a later port. The page doesn't plan restows into another stack.
 - A container blocks at a port if it sails on, and one below it is discharged there **or is loaded there**. Lifting it off and putting it back is one rehandle, which the page calls an extra lift. That takes two lines on a crane sheet.
@@ -37,6 +27,8 @@ The last 200 changes can be undone, until the page is reloaded or another tab ch
 - A drop that would break a limit on any leg is refused. If a corrected container or a tighter limit would break one, what no longer fits goes back to the quay. Cargo on the quay is in no weight, count or sequence.
 - Cargo stays with a call that's renamed, dragged, or removed and added again with its code. A route is refused if a call with cargo gets a new code while another call takes its old one.
 - Weights are in tenths of a tonne. A finer one in a CSV file, of up to 16 places, is rounded up. With more, the import is refused.
+- Suggestions may miss a move, so a drop can sometimes save a lift that none offers.
+- A save in the browser that can't be read is set aside. The next change moves it to a key that ends in `.unread`, which the page has no way to open.
 
 ## What's proved
 
@@ -66,7 +58,7 @@ The claims are in site/src/rules.
 
 ## What's checked as it runs
 
-A plan from a file or from the browser's storage goes through the checks above, and is refused if it fails one or lacks a field. If the browser's copy is refused, the next change moves it to a key that ends in `.unread`, which the page has no way to open. The ranges of weights, limits and codes are checked as they're typed or read.
+A plan from a file or from the browser's storage goes through the checks above, and is refused if it fails one or lacks a field. The ranges of weights, limits and codes are checked as they're typed or read.
 
 ## What's only tested
 
@@ -77,7 +69,7 @@ A plan from a file or from the browser's storage goes through the checks above, 
 - That a search's result is dropped if the plan changes while it runs, here or in another tab, that suggestions for an older plan aren't offered, and that a dialog doesn't undo another tab's edit.
 - That a new route is accepted unless it strands a container, repeats a code or hands one over, and just which containers a new route or a tighter limit sends to the quay.
 - Which stack comes nearest its limit, and which containers are waiting to go back aboard during a call.
-- That anything is suggested, improved or stowed at all. On small bays, the first suggestion is compared with a trial of every swap and move, and what's left on the quay is tried in every place. Suggestions only try the places in a stack's stored order, so a drop can sometimes save a lift that none offers. The longer search may miss the best plan, and stowing automatically may leave on the quay a container that a different layout would take.
+- That anything is suggested, improved or stowed at all. On small bays, the first suggestion is compared with a trial of every swap and move, and what's left on the quay is tried in every place. Suggestions only try the places in a stack's stored order. The longer search may miss the best plan, and stowing automatically may leave on the quay a container that a different layout would take.
 
 ## The code
 
