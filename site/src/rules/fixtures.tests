@@ -1,9 +1,10 @@
 // Short ways to write the values that the rules' tests need.
 import ./container { Container, PortIndex, Tonnes, Weight }
 import ./plan { Plan, Port, Spot, Voyage }
-import ./stack { Rating, Stack }
+import ./stack { Limit, Rating, Stack }
 
 pub const roomy = Rating { limit: 999.0, tiers: 8, sockets: 8 }
+pub const unpowered = Rating { limit: 150.0, tiers: 5, sockets: 0 }
 
 pub fn dry(code: Str, from: PortIndex, to: PortIndex, weight: Weight = 10.0) -> Container {
   Container { code, weight, from, to }
@@ -46,6 +47,20 @@ pub fn plan_of(
   rating: Rating = roomy,
 ) -> Plan {
   Plan(voyage(), orders.map(order => Stack(rating, order)), quay)
+}
+
+pub fn short_voyage(tolerance: Limit = 30.0) -> Voyage {
+  ports: List<Port> = [
+    Port { code: "HAM", name: "Hamburg" },
+    Port { code: "RTM", name: "Rotterdam" },
+    Port { code: "LEH", name: "Le Havre" },
+  ]
+
+  Voyage { name: "Test", ports, tolerance }
+}
+
+pub fn short_plan(orders: [List<Container>], tolerance: Limit = 30.0) -> Plan {
+  Plan(short_voyage(tolerance), orders.map(order => Stack(unpowered, order)), [])
 }
 
 // Such as "A B | C | quay: D".

@@ -1,7 +1,7 @@
 import test_tabs { BrowserTab, css, open_tab, wait }
-import ../rules/fixtures { dry, layout, plan_of, reefer, roomy }
+import ../rules/fixtures { dry, layout, plan_of, reefer, roomy, short_voyage, unpowered }
 import ../rules/plan { Plan }
-import ../rules/stack { Rating }
+import ../rules/stack { Rating, Stack }
 import ../steps { move_card, open_plan, save_elsewhere, saved_plan }
 
 with test_tabs
@@ -105,6 +105,17 @@ test "the quay is stowed by one press" {
   tab.click("Stow the rest for me")
   expect tab.is_visible("34 of 34 containers are stowed.") and tab.is_visible("Leaving Rotterdam")
   expect tab.count(css(".column [data-code='ICEU 7114']")) == 1
+}
+
+test "stowing that leaves some cargo ashore gives its effect, and what's left" {
+  stacks = [Rating { ..unpowered, sockets: 2 }, unpowered].map(rating => Stack.empty(rating))
+  quay = ["A", "B", "C"].map(code => Container { ..reefer(code, 0, 1), weight: 25.0 })
+  tab = open_plan(Plan(short_voyage(), stacks, quay))
+  tab.click("Stow the rest for me")
+  expect tab.is_visible(
+    "Stowed 2 containers. No change in extra lifts. Out of balance leaving Hamburg. "
+      + "No stack has the height, weight or power to spare for 1 container."
+  )
 }
 
 // Swapping A and B saves a lift. They both have to stay above the reefer, so a search never gets

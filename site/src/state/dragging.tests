@@ -1,5 +1,5 @@
 import test_tabs { css, open_blank_tab, open_tab, wait }
-import ../rules/fixtures { dry, layout, plan_of }
+import ../rules/fixtures { dry, layout, plan_of, short_plan }
 import ../steps { carry, go_to_port, move_card, open_plan, pile, save_elsewhere, saved_plan }
 
 with test_tabs
@@ -111,6 +111,24 @@ test "a drop that upsets the balance is warned of, and allowed" {
   expect tab.is_visible("No change in extra lifts. Out of balance leaving Port A.")
   tab.press("space")
   expect layout(saved_plan(tab)) == "A B | "
+}
+
+test "a drop that takes a leg further out of balance is warned of, and allowed" {
+  heavy = ["A", "B"].map(code => dry(code, 0, 1, weight: 25.0))
+  tab = open_plan(short_plan([heavy, [dry("C", 0, 1)]]))
+  carry(tab, "C", "left")
+  expect tab.is_visible("No change in extra lifts. Further out of balance leaving Hamburg.")
+  tab.press("space")
+  expect layout(saved_plan(tab)) == "A B C | "
+}
+
+test "a drop on the quay says what it does to the balance" {
+  tab = open_tab("/")
+  carry(tab, "KTWU 6023", "right")
+  expect tab.has_text(
+    css(".drop-verdict"),
+    "Out of balance leaving Hamburg. Further out of balance leaving Rotterdam, Le Havre.",
+  )
 }
 
 test "a held card doesn't undo what another tab does meanwhile" {
