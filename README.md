@@ -24,6 +24,7 @@ The last 200 changes can be undone, until the page is reloaded or another tab ch
 - A container blocks at a port if it sails on, and one below it is discharged there **or is loaded there**. Lifting it off and putting it back is one rehandle, which the page calls an extra lift. That takes two lines on a crane sheet.
 - A stack's powered positions are its lowest tiers, as many as you enter.
 - Balance is the weight on the port side against the weight to starboard, without a middle stack. It isn't a stability calculation. Going over the allowed difference is a warning, and not a refusal. The crane works a tier at a time, but its sequence may pass that difference during a call.
+- A drop's preview, on the quay too, and *Stow the rest for me* name each leg that goes out of balance, goes further out or comes back.
 - A drop that would break a limit on any leg is refused. If a corrected container or a tighter limit would break one, what no longer fits goes back to the quay. Cargo on the quay is in no weight, count or sequence.
 - Cargo stays with a call that's renamed, dragged, or removed and added again with its code. A route is refused if a call with cargo gets a new code while another call takes its old one.
 - Weights are in tenths of a tonne. A finer one in a CSV file, of up to 16 places, is rounded up. With more, the import is refused.

@@ -47,32 +47,42 @@ pub fn ambiguous(code: Str) -> Text {
   "{code} has cargo, so its code can't go to another row. Drag the ports to change their order."
 }
 
-// What a change does to the extra lifts, and to the balance if it takes a leg across the tolerance.
+// What a change does to the extra lifts and to the balance.
 pub fn effect(before: Plan, after: Plan) -> Text {
   added = after.rehandles() - before.rehandles()
-  var text = if added == 0 {
+  lifts = if added == 0 {
     "No change in extra lifts."
   } else {
     "{if added < 0 { "Saves" } else { "Adds" }} {extra_lifts(added.abs())}."
   }
 
-  upset = newly_balanced(after, before)
-  mended = newly_balanced(before, after)
-  if not upset.is_empty() { text += " Out of balance leaving {upset.join(", ")}." }
-  if not mended.is_empty() { text += " Back in balance leaving {mended.join(", ")}." }
-  text
+  lifts + effect_on_balance(before, after)
 }
 
-fn newly_balanced(before: Plan, after: Plan) -> List<Text> {
-  var names = List<Text>()
+pub fn put_ashore(before: Plan, after: Plan) -> Text {
+  "It won't sail until it's given a place again." + effect_on_balance(before, after)
+}
+
+// It follows another sentence, so each of its own begins with a space.
+fn effect_on_balance(before: Plan, after: Plan) -> Text {
+  var upset = List<Text>(), worsened = List<Text>(), mended = List<Text>()
   earlier = balances(before)
   for leg, later in balances(after) {
-    if later.is_within_tolerance() and not earlier[leg].is_within_tolerance() {
-      names.push(after.voyage.ports[leg].name)
-    }
+    (was, now) = (earlier[leg].excess(), later.excess())
+    name = after.voyage.ports[leg].name
+    if was == 0.0 and now > 0.0 { upset.push(name) }
+    if was > 0.0 and now > was { worsened.push(name) }
+    if was > 0.0 and now == 0.0 { mended.push(name) }
   }
 
-  names
+  var text = ""
+  if not upset.is_empty() { text += " Out of balance leaving {upset.join(", ")}." }
+  if not worsened.is_empty() {
+    text += " Further out of balance leaving {worsened.join(", ")}."
+  }
+
+  if not mended.is_empty() { text += " Back in balance leaving {mended.join(", ")}." }
+  text
 }
 
 pub fn lift(made: Lift) -> Text {
@@ -113,5 +123,7 @@ pub fn stowed(before: Plan, after: Plan) -> Text {
   placed = before.quay.size - after.quay.size
   stuck = "No stack has the height, weight or power to spare for {containers(after.quay.size)}."
   if placed == 0 { return stuck }
-  "Stowed {containers(placed)}. {if after.quay.is_empty() { effect(before, after) } else { stuck }}"
+
+  done = "Stowed {containers(placed)}. {effect(before, after)}"
+  if after.quay.is_empty() { done } else { "{done} {stuck}" }
 }

@@ -119,6 +119,7 @@ pub fn stow_the_rest() {
   toasts.show(
     wording.stowed(before, after),
     kind: if after.quay.is_empty() { :success } else { :warning },
+    duration: 10s,
   )
   bring_into_view(before.quay.filter(container => not after.quay.has(container)))
 }

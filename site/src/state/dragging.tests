@@ -56,7 +56,10 @@ test "Escape puts a card back" {
 test "a stack settles when its bottom card goes to the quay" {
   tab = open_tab("/")
   carry(tab, "KTWU 6023", "right")
-  expect tab.is_visible("It won't sail until it's given a place again.")
+  expect tab.is_visible(
+    "It won't sail until it's given a place again. Out of balance leaving Hamburg. "
+      + "Further out of balance leaving Rotterdam, Le Havre."
+  )
   tab.press("space")
   expect pile(tab, 6) == "6154 6280"
   expect steps.quay(tab) == ["KTWU 7061", "KTWU 6023", "ICEU 7114", "KTWU 7246"]

@@ -9,7 +9,7 @@ pub view DropVerdict() {
     match dragging.preview {
       some(:refused(reason)) => <p class="refused"><Icon name={icons.ban}/>{reason}</p>
       some(:allowed(next)) if next.quay.size > document.plan.quay.size => {
-        <p>"It won't sail until it's given a place again."</p>
+        <p>{wording.put_ashore(document.plan, next)}</p>
       }
       some(:allowed(next)) => {
         added = next.rehandles() - document.plan.rehandles()
