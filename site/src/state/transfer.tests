@@ -23,6 +23,16 @@ test "a cargo list is imported once, and not a second time" {
   expect quay(tab) == ["NEW 1", "KTWU 7061", "ICEU 7114", "KTWU 7246"]
 }
 
+test "an import can't book a container again under another spelling" {
+  tab = open_tab("/")
+  tab.click("Cargo")
+  (second, named) = each(("ktwu-1042", "KTWU 1042"), ("MSKU7", "MSKU 7"))
+  list = "container,tonnes,from,to,reefer\nMSKU 7,30,RTM,LIS,no\n{second},30,RTM,LIS,no\n"
+  choose_file(tab, ".cargo", list)
+  expect tab.is_visible("Nothing was imported. There's already a container {named}.")
+  expect tab.is_disabled("Undo")
+}
+
 test "a saved plan opens in another browser, unless it has been made unsafe" {
   tab = open_tab("/")
   move_card(tab, "KTWU 6280", "down")

@@ -69,3 +69,39 @@ test "a removed container leaves no gap" {
   tab.click("Bay plan")
   expect pile(tab, 1) == "1042 1253"
 }
+
+fn add_container(tab: BrowserTab, number: Str) {
+  tab.click("Add a container")
+  tab.type("Number", number)
+  tab.type("Gross weight in tonnes", "10")
+  tab.click("Save")
+}
+
+fn correct(tab: BrowserTab, code: Str, field: Str, typed: Str) {
+  tab.click("Edit {code}")
+  tab.type(field, typed)
+  tab.click("Save")
+}
+
+test "another spelling of a container's number can't be added, or given to another" {
+  tab = open_cargo()
+  is_new = each(true, false)
+  if is_new {
+    add_container(tab, "KTWU1042")
+  } else {
+    correct(tab, "KTWU 1187", "Number", "KTWU 10 42")
+  }
+
+  expect tab.is_visible("There's already a container KTWU 1042.")
+  tab.click("Cancel")
+  expect tab.is_disabled("Undo")
+}
+
+test "a container can be respelled, and an extra zero makes another number" {
+  tab = open_cargo()
+  correct(tab, "KTWU 1042", "Number", "KTWU1042")
+  add_container(tab, "KTWU 01042")
+  expect tab.is_visible("KTWU 01042 is on the quay at Hamburg.")
+  tab.click("Bay plan")
+  expect pile(tab, 1) == "KTWU1042 1187 1253"
+}
