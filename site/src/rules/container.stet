@@ -1,8 +1,10 @@
 // A container, and the part of the voyage for which it's aboard.
 //
 // Ports are numbered from 0 in the order of the calls. Leg n runs from port n to port n + 1.
+import unicode
 
 pub const max_ports = 8
+const minus_sign: Char = '\u{2212}'
 
 pub type Tonnes = Decimal(1)
 
@@ -18,6 +20,25 @@ pub data Container {
   to: PortIndex,
   is_reefer: Bool = false,
 } where from < to
+
+// Numbers that differ only in spaces, hyphens or capitals are one container, and have one identity.
+pub fn identity(code: Str) -> Text {
+  var kept = ""
+  for char in code.chars {
+    if not is_separator(char) { kept.push_char(char) }
+  }
+
+  // What's typed is put in capitals, which mustn't change its identity, as it would a dotless i's.
+  unicode.name_key(unicode.upper(kept))
+}
+
+// A number that's pasted from a document may have any kind of space or hyphen, even an unseen one.
+fn is_separator(char: Char) -> Bool {
+  char.is_space()
+    or unicode.category(char) is :dash_punctuation
+    or char == minus_sign
+    or unicode.is_default_ignorable(char)
+}
 
 pub fn Container.is_aboard(self, leg: Int) -> Bool {
   // It's on each leg that lies between its two ports.

@@ -1,5 +1,5 @@
 // Adds, corrects and removes containers.
-import ./container { Container, all_but }
+import ./container { Container, all_but, identity }
 import ./placing { send_to_quay }
 import ./plan { Plan, Spot, cargo_of, has_same_limits, is_bookable }
 import ./stack { Breach, Stack, fits }
@@ -7,8 +7,21 @@ import ./stack { Breach, Stack, fits }
 // `evicted` has the stack that could no longer take the container, and why.
 pub data Correction { plan: Plan, evicted: (Size, Breach)? = none }
 
+spec fn times_booked(cargo: [Container], number: Text) -> Int {
+  cargo.count(container => identity(container.code) == number)
+}
+
+// No container is booked twice, however it's spelled, unless it was booked that often before.
+spec fn books_none_again(after: Plan, before: Plan) -> Bool {
+  every number: Text {
+    times_booked(cargo_of(after.stacks, after.quay), number)
+      <= max(times_booked(cargo_of(before.stacks, before.quay), number), 1)
+  }
+}
+
 // New containers wait on the quay.
 pub fn added(plan: Plan, containers: [Container]) -> Plan {
+  claim if succeeds { books_none_again(result, plan) }
   claim succeeds == is_bookable(cargo_of(plan.stacks, plan.quay) + containers, plan.voyage)
   claim if succeeds {
     result.voyage == plan.voyage
@@ -51,6 +64,7 @@ spec fn with_correction(order: [Container], code: Str, container: Container) -> 
 // The container keeps its place if it can, and otherwise goes back to the quay.
 pub fn corrected(plan: Plan, code: Str, container: Container) -> Correction {
   spec cargo = all_but(cargo_of(plan.stacks, plan.quay), code) + [container]
+  claim if succeeds { books_none_again(result.plan, plan) }
   claim succeeds == is_bookable(cargo, plan.voyage)
   claim if succeeds {
     has_same_limits(result.plan, plan)
