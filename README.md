@@ -26,6 +26,7 @@ The last 200 changes can be undone, until the page is reloaded or another tab ch
 - Balance is the weight on the port side against the weight to starboard, without a middle stack. It isn't a stability calculation. Going over the allowed difference is a warning, and not a refusal. The crane works a tier at a time, but its sequence may pass that difference during a call.
 - A drop's preview, on the quay too, and *Stow the rest for me* name each leg that goes out of balance, goes further out or comes back.
 - A drop that would break a limit on any leg is refused. If a corrected container or a tighter limit would break one, what no longer fits goes back to the quay. Cargo on the quay is in no weight, count or sequence.
+- Numbers that differ only in spaces, hyphens or capitals are one container. Any dash counts as a hyphen, and an invisible character as a space. Adding, importing or renumbering to another container's number is refused, and so is an import that has one container twice. A container may be given another spelling of its own number.
 - Cargo stays with a call that's renamed, dragged, or removed and added again with its code. A route is refused if a call with cargo gets a new code while another call takes its old one.
 - Weights are in tenths of a tonne. A finer one in a CSV file, of up to 16 places, is rounded up. With more, the import is refused.
 - Suggestions may miss a move, so a drop can sometimes save a lift that none offers.
@@ -42,13 +43,14 @@ The claims are in site/src/rules.
 | No container floats or is lifted from beneath another. In a crane sequence, each lift takes the top container of a stack or sets one directly on top, and the lifts turn the bay as it arrives into the bay as it sails. | crane.stet |
 | Each blocking container is exactly one rehandle at that port, however many it covers, in the port's count and in the voyage's. The sequence has one "Lift off" and one "Put back" for it, and none for any other container. "Discharge" is only for cargo that's bound for the port, and "Load" only for cargo from it. | blocking.stet, plan.stet, crane.stet |
 | A stowed container's marks list just the ports where it blocks, and those where it's buried. One on the quay has none. | marks.stet |
-| No container is in two places, and moving, swapping, stowing and searching never lose, add or alter one. Stowing automatically leaves what's already stowed in its stack and its order. | plan.stet, placing.stet, stowing.stet, progress.stet |
+| No container is in two places under one spelling, and moving, swapping, stowing and searching never lose, add or alter one. Stowing automatically leaves what's already stowed in its stack and its order. | plan.stet, placing.stet, stowing.stet, progress.stet |
 | A move or a swap makes just that change. A container that's put in a slot lands there, and the others keep their stacks, and their order on every leg. A move or a swap is refused only if it would break a limit, and a slot only if every place for it in the stack's stored order would. | plan.stet, placing.stet, parting.stet |
 | Each side's weight is that of the containers aboard in its half of the bay. A leg is listed as out of balance just when the sides differ by more than is allowed. | balance.stet, summary.stet |
 | A suggestion's plan is the swap or move that it names, and nothing more. One within a stack names two containers that are aboard together. It saves just the lifts that it's credited with, or else improves the balance. Neither it nor the longer search as a whole adds a lift, leaves cargo ashore, or takes a leg further past the allowed difference. That's so because every proposal is checked, and dropped if it fails. That check never drops such a swap or move if it saves a lift and does no harm. | advice.stet, reshuffle.stet, progress.stet |
 | Of the suggestions that were found, the first that's kept saves the most, and no two that are kept move the same container. | advice.stet, progress.stet |
-| A plan is accepted, as it's given, just when it has 1 to 10 stacks that keep their limits, no container's or port's code twice, and no cargo for beyond its last port. The record that's saved for a plan opens as that same plan. | plan.stet, plan_file.stet |
+| A plan is accepted, as it's given, just when it has 1 to 10 stacks that keep their limits, no container's or port's code twice in the same spelling, and no cargo for beyond its last port. The record that's saved for a plan opens as that same plan. | plan.stet, plan_file.stet |
 | Adding, correcting or removing a container loses and alters no other. A corrected one keeps its place if its stack can still take it. | manifest.stet |
+| Adding, importing or correcting never books a container a second time, under any spelling, or once more if it was saved twice. Each is refused only for a number that's taken or a port that's off the route. Which spellings are one number is only tested. | manifest.stet |
 | Editing the stacks sets the limits that were given, loses no container, and leaves alone each stack that still fits. Editing the route keeps the limits, and keeps every container between the same two calls. A call that has cargo doesn't lose its code to another. | refit.stet |
 
 ### Where the proofs stop

@@ -1,7 +1,7 @@
 // Adds, corrects and removes containers.
 import ./container { Container, all_but, identity }
 import ./placing { send_to_quay }
-import ./plan { Plan, Spot, cargo_of, has_same_limits, is_bookable }
+import ./plan { Flaw, Plan, Spot, cargo_of, has_same_limits, is_bookable }
 import ./stack { Breach, Stack, fits }
 
 // `evicted` has the stack that could no longer take the container, and why.
@@ -12,23 +12,52 @@ spec fn times_booked(cargo: [Container], number: Text) -> Int {
 }
 
 // No container is booked twice, however it's spelled, unless it was booked that often before.
-spec fn books_none_again(after: Plan, before: Plan) -> Bool {
+spec fn books_none_again(after: [Container], before: [Container]) -> Bool {
+  opaque
   every number: Text {
-    times_booked(cargo_of(after.stacks, after.quay), number)
-      <= max(times_booked(cargo_of(before.stacks, before.quay), number), 1)
+    times_booked(after, number) <= max(times_booked(before, number), 1)
+  }
+}
+
+// None of them is in the cargo, and none is there twice.
+spec fn are_new(containers: [Container], cargo: [Container]) -> Bool {
+  opaque
+  every at, container in containers {
+    times_booked(cargo + containers[..at], identity(container.code)) == 0
+  }
+}
+
+// This isn't a rule of Plan, since one that was saved with a container twice still has to open.
+fn refuse_repeats(containers: [Container], cargo: [Container]) {
+  claim succeeds == are_new(containers, cargo)
+
+  var numbers = cargo.map(container => identity(container.code))
+  for container in containers {
+    number = identity(container.code)
+    if numbers.find(number) is some(first) {
+      fail Flaw.repeated_container((cargo + containers)[first].code)
+    }
+
+    numbers.push(number)
   }
 }
 
 // New containers wait on the quay.
 pub fn added(plan: Plan, containers: [Container]) -> Plan {
-  claim if succeeds { books_none_again(result, plan) }
-  claim succeeds == is_bookable(cargo_of(plan.stacks, plan.quay) + containers, plan.voyage)
+  spec cargo = cargo_of(plan.stacks, plan.quay)
+  claim if succeeds {
+    books_none_again(cargo_of(result.stacks, result.quay), cargo)
+  }
+
+  claim succeeds == (are_new(containers, cargo) and is_bookable(cargo + containers, plan.voyage))
   claim if succeeds {
     result.voyage == plan.voyage
       and result.stacks == plan.stacks
       and result.quay == plan.quay + containers
   }
 
+  refuse_repeats(containers, plan.cargo())
+  proof adding_books_none_again(containers, cargo)
   Plan(plan.voyage, plan.stacks, plan.quay + containers)
 }
 
@@ -60,12 +89,31 @@ spec fn with_correction(order: [Container], code: Str, container: Container) -> 
   order.map(it => if it.code == code { container } else { it })
 }
 
+// Whether `number` spells that of the container `code` in this cargo.
+fn is_own_number(cargo: [Container], code: Str, number: Str) -> Bool {
+  cargo.any(it => it.code == code and identity(it.code) == identity(number))
+}
+
 // A container weighs what it weighs, so a correction isn't refused for breaking a stack's limit.
 // The container keeps its place if it can, and otherwise goes back to the quay.
 pub fn corrected(plan: Plan, code: Str, container: Container) -> Correction {
-  spec cargo = all_but(cargo_of(plan.stacks, plan.quay), code) + [container]
-  claim if succeeds { books_none_again(result.plan, plan) }
-  claim succeeds == is_bookable(cargo, plan.voyage)
+  spec before = cargo_of(plan.stacks, plan.quay)
+  spec others = all_but(before, code)
+  spec cargo = others + [container]
+  claim if succeeds {
+    books_none_again(cargo_of(result.plan.stacks, result.plan.quay), before)
+  } by {
+    correcting_books_none_again(
+      cargo_of(result.plan.stacks, result.plan.quay),
+      before,
+      code,
+      container,
+    )
+  }
+
+  claim succeeds
+    == (is_bookable(cargo, plan.voyage)
+      and (is_own_number(before, code, container.code) or are_new([container], others)))
   claim if succeeds {
     has_same_limits(result.plan, plan)
       and is_permutation(cargo_of(result.plan.stacks, result.plan.quay), cargo)
@@ -79,13 +127,60 @@ pub fn corrected(plan: Plan, code: Str, container: Container) -> Correction {
     }
   }
 
-  waiting = added(removed(plan, code), [container])
+  rest = removed(plan, code)
+  if not is_own_number(plan.cargo(), code, container.code) {
+    refuse_repeats([container], rest.cargo())
+  }
+
+  waiting = Plan(rest.voyage, rest.stacks, rest.quay + [container])
   spot = plan.spot_of(code) else return Correction { plan: waiting }
   stowed = waiting.stowed(waiting.quay.size - 1, spot) catch breach {
     return Correction { plan: waiting, evicted: (spot.stack, breach) }
   }
 
   Correction { plan: stowed }
+}
+
+proof fn booked_once(containers: [Container], cargo: [Container], number: Text) {
+  require are_new(containers, cargo)
+  claim times_booked(cargo + containers, number) <= max(times_booked(cargo, number), 1)
+
+  if containers.size > 0 {
+    booked_once(containers[..containers.size - 1], cargo, number)
+  }
+}
+
+proof fn adding_books_none_again(containers: [Container], cargo: [Container]) {
+  require are_new(containers, cargo)
+  claim books_none_again(cargo + containers, cargo)
+
+  prove every number: Text {
+    times_booked(cargo + containers, number) <= max(times_booked(cargo, number), 1)
+  } by {
+    booked_once(containers, cargo, number)
+  }
+}
+
+proof fn correcting_books_none_again(
+  after: [Container],
+  before: [Container],
+  code: Str,
+  container: Container,
+) {
+  require is_permutation(after, all_but(before, code) + [container])
+  require is_own_number(before, code, container.code) or are_new([container], all_but(before, code))
+  claim books_none_again(after, before)
+
+  prove every number: Text {
+    times_booked(after, number) == times_booked(all_but(before, code) + [container], number)
+  }
+
+  prove every number: Text {
+    times_booked(all_but(before, code), number) <= times_booked(before, number)
+  }
+
+  prove times_booked(all_but(before, code), identity(container.code))
+    < max(times_booked(before, identity(container.code)), 1)
 }
 
 pub fn cleared(plan: Plan) -> Plan {
