@@ -27,6 +27,7 @@ The last 200 changes can be undone, until the page is reloaded or another tab ch
 - A drop's preview, on the quay too, and *Stow the rest for me* name each leg that goes out of balance, goes further out or comes back.
 - A drop that would break a limit on any leg is refused. If a corrected container or a tighter limit would break one, what no longer fits goes back to the quay. Cargo on the quay is in no weight, count or sequence.
 - Numbers that differ only in spaces, hyphens or capitals are one container. Any dash counts as a hyphen, and an invisible character as a space. Adding, importing or renumbering to another container's number is refused, and so is an import that has one container twice. A container may be given another spelling of its own number.
+- A plan that was saved with such a pair opens with both, and the page warns of them until one is removed or renumbered. Either can be moved, corrected or respelled, though not to the other's exact spelling.
 - Cargo stays with a call that's renamed, dragged, or removed and added again with its code. A route is refused if a call with cargo gets a new code while another call takes its old one.
 - Weights are in tenths of a tonne. A finer one in a CSV file, of up to 16 places, is rounded up. With more, the import is refused.
 - Suggestions may miss a move, so a drop can sometimes save a lift that none offers.
@@ -68,6 +69,7 @@ A plan from a file or from the browser's storage goes through the checks above, 
 - All that the page draws and prints, including a card's marks, a suggestion's words and the reason for a refusal, and its controls and undo.
 - Turning the place where a card is dropped into a slot.
 - That a drop is accepted if any order that looks the same would take it, and has the fewest lifts of them. On small stacks, it's compared with a trial of every such order.
+- Which spellings are one number, and finding the pairs in a saved plan.
 - Writing and reading JSON and CSV, and the browser's storage.
 - That a search's result is dropped if the plan changes while it runs, here or in another tab, that suggestions for an older plan aren't offered, and that a dialog doesn't undo another tab's edit.
 - That a new route is accepted unless it strands a container, repeats a code or hands one over, and just which containers a new route or a tighter limit sends to the quay.

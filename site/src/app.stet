@@ -11,6 +11,7 @@ import ./views/board { Board }
 import ./views/cargo { Cargo }
 import ./views/masthead { Masthead }
 import ./views/sheets { Sheets }
+import ./wording
 
 type Action = undo | redo | play | previous_lift | next_lift
 
@@ -47,6 +48,9 @@ view Page() {
         <p class="alert warning" role="alert">
           "The plan that was saved in this browser couldn't be read, so this is an older one or the sample."
         </p>
+      }
+      for at, codes in document.repeats key at {
+        <p class="alert warning repeat" role="alert">{wording.repeated(codes)}</p>
       }
       <tabs.Panel id="screens" class="screen">
         match screen.current {

@@ -38,6 +38,11 @@ pub fn flaw(found: Flaw) -> Text {
   }
 }
 
+pub fn repeated(codes: [Text]) -> Text {
+  surplus: Str = if codes.size == 2 { "one of them" } else { "all but one" }
+  "{codes.join(" and ")} are one container. Remove or renumber {surplus}."
+}
+
 pub fn stranded(ports: [Port], container: Container) -> Text {
   trip = "from {ports[container.from].name} to {ports[container.to].name}"
   "{container.code} goes {trip}, so the route needs both, in that order."

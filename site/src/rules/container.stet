@@ -40,6 +40,16 @@ fn is_separator(char: Char) -> Bool {
     or unicode.is_default_ignorable(char)
 }
 
+// The numbers of each container that's in the cargo more than once.
+pub fn find_repeats(cargo: [Container]) -> List<List<Text>> {
+  var spellings = Map<Text, List<Text>>()
+  for container in cargo {
+    spellings.get_or_insert(identity(container.code), []).push(container.code)
+  }
+
+  spellings.values().filter(codes => codes.size > 1)
+}
+
 pub fn Container.is_aboard(self, leg: Int) -> Bool {
   // It's on each leg that lies between its two ports.
   claim result == (@from <= leg and leg + 1 <= @to)

@@ -2,6 +2,7 @@
 import storage
 import extra/undo
 import widgets/toasts
+import ../rules/container { find_repeats }
 import ../rules/marks { find_marks }
 import ../rules/plan { Plan }
 import ../rules/plan_file { PlanFile }
@@ -27,6 +28,7 @@ pub live plan: Plan =
 
 pub live ports = @plan.voyage.ports
 pub live marks = find_marks(@plan)
+pub live repeats = find_repeats(@plan.cargo())
 pub live is_unreadable = @store.is_unreadable or (@store.found is none and @old_store.is_unreadable)
 pub live can_undo = @history.can_undo()
 pub live can_redo = @history.can_redo()

@@ -1,4 +1,5 @@
 import test_tabs { BrowserTab, css, open_tab }
+import ../rules/fixtures { dry, short_plan }
 import ../steps { move_card, pile, quay }
 
 with test_tabs
@@ -47,4 +48,17 @@ test "a saved plan opens in another browser, unless it has been made unsafe" {
   other.click("Plan")
   choose_file(other, ".choices", saved)
   expect pile(other, 6) == "6023 6280 6154"
+}
+
+test "a plan file that has containers twice opens with them all, and a warning for each" {
+  left = ["KTWU 1042", "M 7", "m7"].map(code => dry(code, 0, 1))
+  right = ["KTWU1042", "M-7", "M8"].map(code => dry(code, 0, 1))
+  tab = open_tab("/")
+  tab.click("Plan")
+  choose_file(tab, ".choices", json.encode(PlanFile.of(short_plan([left, right]))))
+  expect pile(tab, 1) == "1042 7 m7" and pile(tab, 2) == "KTWU1042 M-7 M8"
+  expect tab.texts(css(".repeat")) == [
+    "KTWU 1042 and KTWU1042 are one container. Remove or renumber one of them.",
+    "M 7 and m7 and M-7 are one container. Remove or renumber all but one.",
+  ]
 }

@@ -1,5 +1,6 @@
 import test_tabs { BrowserTab, css, open_tab }
-import ../steps { pile, quay }
+import ../rules/fixtures { dry, layout, short_plan }
+import ../steps { move_card, open_plan, pile, quay, saved_plan }
 
 with test_tabs
 
@@ -104,4 +105,42 @@ test "a container can be respelled, and an extra zero makes another number" {
   expect tab.is_visible("KTWU 01042 is on the quay at Hamburg.")
   tab.click("Bay plan")
   expect pile(tab, 1) == "KTWU1042 1187 1253"
+}
+
+const pair_warning = "KTWU 1042 and KTWU1042 are one container. Remove or renumber one of them."
+
+fn open_pair(second: Str = "KTWU1042") -> BrowserTab {
+  open_plan(short_plan([[dry("KTWU 1042", 0, 1)], [dry(second, 0, 1)]]))
+}
+
+test "a plan that was saved with one container twice can be worked on, but can't take a third" {
+  set_time_limit(120s)
+  tab = open_pair()
+  move_card(tab, "KTWU1042", "left")
+  move_card(tab, "KTWU 1042", "right")
+  tab.click("Cargo")
+  add_container(tab, "MSKU 7")
+  add_container(tab, "KTWU-1042")
+  expect tab.is_visible("There's already a container KTWU1042.")
+  expect layout(saved_plan(tab)) == "KTWU1042 | KTWU 1042 | quay: MSKU 7"
+}
+
+test "either of a saved pair can be given a new weight" {
+  set_time_limit(120s)
+  second = each("KTWU1042", "ktwu 1042")
+  tab = open_pair(second: second)
+  tab.click("Cargo")
+  correct(tab, "KTWU 1042", "Gross weight in tonnes", "11")
+  correct(tab, second, "Gross weight in tonnes", "12")
+  expect layout(saved_plan(tab)) == "KTWU 1042 | {second}"
+  expect saved_plan(tab).cargo().map(it => "{it.weight}") == ["11.0", "12.0"]
+}
+
+test "a saved pair is warned of until one is removed or renumbered" {
+  tab = open_pair()
+  tab.click("Cargo")
+  expect tab.texts(css(".repeat")) == [pair_warning]
+  is_removed = each(true, false)
+  if is_removed { tab.click("Remove KTWU 1042") } else { correct(tab, "KTWU1042", "Number", "X") }
+  expect tab.count(css(".repeat")) == 0
 }

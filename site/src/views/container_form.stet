@@ -19,7 +19,7 @@ pub view ContainerForm(original: Container?, on.close) {
   fn refuse(reason: Str) { @problem = reason }
 
   fn save() {
-    number = Code.of(unicode.upper(unicode.trim(@code)))
+    number = Code.of(tidied(@code, original))
       else return refuse("Give the container a number of up to 14 characters.")
     tonnes = @weight else return refuse("Give the container a weight.")
     if @from >= @to {
@@ -69,6 +69,13 @@ pub view ContainerForm(original: Container?, on.close) {
     </div>
     <label><input type="checkbox" checked={edit @is_reefer}/>"Refrigerated, needs power"</label>
   </FormDialog>
+}
+
+// A plan file may have a pair that differ only in capitals. Each keeps its spelling while the other
+// is there, or it couldn't be corrected.
+fn tidied(typed: Str, original: Container?) -> Text {
+  tidy = unicode.upper(unicode.trim(typed))
+  if original?.code == typed and document.plan.container(tidy) is not none { typed } else { tidy }
 }
 
 view PortSelect(edit port: PortIndex) {
