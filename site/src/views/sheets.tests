@@ -1,5 +1,5 @@
 import test_tabs { css, open_tab }
-import ../rules/fixtures { dry, plan_of, reefer }
+import ../rules/fixtures { dry, plan_of, reefer, short_plan }
 import ../steps { open_plan }
 
 with test_tabs
@@ -61,4 +61,13 @@ test "a reefer that's in the way is unplugged and plugged in again" {
   tab.click("Crane sheets")
   notes = tab.texts(css("#sheet-2 td:last-child")).filter(text => not text.is_empty())
   expect notes == ["Unplug, keep by the crane", "Plug in"]
+}
+
+test "a sheet that takes the ship past the allowed difference says so" {
+  tab = open_plan(
+    short_plan([[dry("A", 0, 1, weight: 25.0)], [dry("B", 0, 1, weight: 25.0)]], tolerance: 10.0)
+  )
+  tab.click("Crane sheets")
+  expect tab.texts(css("#sheet-1 header + .overbalance"))
+    == ["Out of balance: the difference reaches 25.0 t to port at lift 1, with 10.0 t allowed."]
 }
