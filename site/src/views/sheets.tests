@@ -1,5 +1,5 @@
 import test_tabs { css, open_tab }
-import ../rules/fixtures { dry, plan_of, reefer, short_plan }
+import ../rules/fixtures { Booking, dealt_plan, dry, plan_of, reefer, short_plan }
 import ../steps { open_plan }
 
 with test_tabs
@@ -70,4 +70,45 @@ test "a sheet that takes the ship past the allowed difference says so" {
   tab.click("Crane sheets")
   expect tab.texts(css("#sheet-1 header + .overbalance"))
     == ["Out of balance: the difference reaches 25.0 t to port at lift 1, with 10.0 t allowed."]
+}
+
+// A dealt plan has one stack on each side, and allows 20 t.
+test "a sheet's figures, marks and warning follow from the lifts that it prints" (
+  bookings: [Booking; 10],
+) {
+  set_time_limit(120s)
+  tab = open_plan(dealt_plan(bookings))
+  tab.click("Crane sheets")
+
+  var to_starboard: Tonnes = 0.0
+  for call in 1..=5 {
+    var greatest: Tonnes = 20.0, warnings = List<Text>()
+    for number in 1..=tab.count(css("#sheet-{call} td b")) {
+      cells = tab.texts(css("#sheet-{call} tbody tr:nth-child({number}) td"))
+      weight = Tonnes.read(cells[5]) else panic("it's a weight")
+      gained = if cells[1] is "Load" | "Put back" { weight } else { -weight }
+      if cells[3] == "1" { to_starboard -= gained }
+      if cells[3] == "3" { to_starboard += gained }
+
+      difference = to_starboard.abs()
+      lean = "{difference} t to {if to_starboard < 0.0 { "port" } else { "starboard" }}"
+      expect cells[7]
+        == if difference == 0.0 {
+          "Level"
+        } else if difference > 20.0 {
+          "{lean} OVER"
+        } else {
+          lean
+        }
+
+      if difference > greatest {
+        greatest = difference
+        warnings = [
+          "Out of balance: the difference reaches {lean} at lift {number}, with 20.0 t allowed.",
+        ]
+      }
+    }
+
+    expect tab.texts(css("#sheet-{call} .overbalance")) == warnings
+  }
 }
