@@ -14,7 +14,7 @@ It opens on a sample voyage that's badly stowed.
 - **Play** runs the voyage one lift at a time. J, K and L step back, pause and step on.
 - **Suggested swaps** are the best single changes. *Search for a better plan* makes many at once, and *Stow the rest for me* finds places for what's on the quay.
 - **Cargo** is where containers are added, corrected and imported from CSV. **Route** and **Stacks** set up to 8 ports, and up to 10 stacks of 8 tiers. **Plan** saves, opens and clears a plan.
-- **Crane sheets** prints the sequence of lifts for each call.
+- **Crane sheets** prints the sequence of lifts for each call, with the balance after each.
 
 The last 200 changes can be undone, until the page is reloaded or another tab changes the plan. A dialog can't be saved once another tab has changed what it shows.
 
@@ -23,7 +23,9 @@ The last 200 changes can be undone, until the page is reloaded or another tab ch
 - A container keeps one stack for its whole trip, and two in a stack keep their order for as long as they're both aboard. Blockers go back into the same stack in the same order, so one can block again at a later port. The page doesn't plan restows into another stack.
 - A container blocks at a port if it sails on, and one below it is discharged there **or is loaded there**. Lifting it off and putting it back is one rehandle, which the page calls an extra lift. That takes two lines on a crane sheet.
 - A stack's powered positions are its lowest tiers, as many as you enter.
-- Balance is the weight on the port side against the weight to starboard, without a middle stack. It isn't a stability calculation. Going over the allowed difference is a warning, and not a refusal. The crane works a tier at a time, but its sequence may pass that difference during a call.
+- Balance is the weight on the port side against the weight to starboard, without a middle stack. It isn't a stability calculation. Going over the allowed difference is a warning, and not a refusal.
+- The allowed difference applies on every leg and after every lift, and exactly that difference is within it. Suggestions, the search and automatic stowing judge it by legs alone.
+- A sheet's line that's over says OVER. That sheet begins with a warning of its greatest difference and the first lift to reach it, and the summary names the call. How the ship arrives is the last leg's matter, so a call with no lifts has no warning.
 - A drop's preview, on the quay too, and *Stow the rest for me* name each leg that goes out of balance, goes further out or comes back.
 - A drop that would break a limit on any leg is refused. If a corrected container or a tighter limit would break one, what no longer fits goes back to the quay. Cargo on the quay is in no weight, count or sequence.
 - Numbers that differ only in spaces, hyphens or capitals are one container. Any dash counts as a hyphen, and an invisible character as a space. Adding, importing or renumbering to another container's number is refused, and so is an import that has one container twice. A container may be given another spelling of its own number.

@@ -1,7 +1,7 @@
 // The crane's lifts at one call. It clears the bay from the top tier down and then fills it from
 // the bottom up, a whole tier at a time, starting each on the port side.
 import ./blocking { Work, blockers, work_at }
-import ./container { Container, PortIndex }
+import ./container { Container, PortIndex, Tonnes }
 import ./stack { Stack, aboard, always_carries, can_carry, carries_less, max_tiers }
 
 pub table Kind | label: Str  | is_off: Bool {
@@ -13,6 +13,11 @@ pub table Kind | label: Str  | is_off: Bool {
 
 // Stacks are counted from the port side and tiers from the bottom, both from 0.
 pub data Lift { kind: Kind, container: Container, stack: Size, tier: Size }
+
+// The weight that it adds to its stack.
+pub fn Lift.gain(self) -> Tonnes {
+  if @kind.is_off { -@container.weight } else { @container.weight }
+}
 
 // What a stack holds after some lifts. It's none if one of them would take a container that isn't
 // on top, or would set one down anywhere but directly on top.

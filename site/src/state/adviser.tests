@@ -16,10 +16,11 @@ test "the summary covers the whole voyage" {
   expect tab.texts(css(".checks li")) == [
     "Stack 1 comes nearest its limit, with 17.5 t to spare.",
     "Out of balance leaving Rotterdam, Le Havre.",
+    "Out of balance during the lifts at Hamburg, Rotterdam, Le Havre, Bilbao, Lisbon.",
     "31 of 34 containers are stowed. Stow the rest for me",
   ]
 
-  tab.click(css(".checks button", text: "Le Havre"))
+  tab.click(css(".checks li:nth-child(2) button", text: "Le Havre"))
   expect tab.is_visible("39.0 t heavy to port, over the 30.0 t allowed")
 }
 

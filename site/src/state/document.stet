@@ -3,6 +3,7 @@ import storage
 import extra/undo
 import widgets/toasts
 import ../rules/container { find_repeats }
+import ../rules/crane_sheet { sheet_for }
 import ../rules/marks { find_marks }
 import ../rules/plan { Plan }
 import ../rules/plan_file { PlanFile }
@@ -28,6 +29,7 @@ pub live plan: Plan =
 
 pub live ports = @plan.voyage.ports
 pub live marks = find_marks(@plan)
+pub live sheets = List.filled_by(@ports.size, port => sheet_for(@plan, port))
 pub live repeats = find_repeats(@plan.cargo())
 pub live is_unreadable = @store.is_unreadable or (@store.found is none and @old_store.is_unreadable)
 pub live can_undo = @history.can_undo()

@@ -15,7 +15,7 @@ pub var is_fast = false
 // The route may have been shortened since the port was chosen.
 pub live port: PortIndex = min(@chosen_port, document.plan.leg_count())
 pub live port_name = document.ports[@port].name
-pub live lifts = crane.sequence(document.plan.stacks, @port)
+pub live lifts = document.sheets[@port].lifts
 
 pub live lifts_done: Size = match @stage {
   :arrival => 0
@@ -57,6 +57,10 @@ pub fn visit(call: PortIndex) {
 pub fn show_aboard(container: Container) {
   is_arriving = container.to == @port or (@stage is :arrival and container.from < @port)
   show(@port, if is_arriving { :arrival } else { :departure })
+}
+
+pub fn show_worst_lift(call: PortIndex) {
+  if document.sheets[call].lift_to_warn_of() is some(at) { show(call, :working(at + 1)) }
 }
 
 pub fn step_forward() {

@@ -9,9 +9,15 @@ p { margin: 8px 0 }
 .sailing { margin-bottom: 0 }
 .sheet :global(td) { height: auto; padding-block: 4px }
 
+/* These stand out by their words, weight and borders, which a black-and-white print keeps. */
+.overbalance, .over { border: 2px solid; border-radius: 4px; color: light-dark(#b42318, #fca5a5); font-weight: 700 }
+.overbalance { display: flex; align-items: center; gap: 8px; padding: 8px 12px }
+.over { padding: 0 4px; font-size: 11px }
+
 @media print {
   .toolbar { display: none }
   .sheet { margin: 0; padding: 0 14px; border: 0 }
   .sheet + .sheet { break-before: page }
+  .overbalance, .over { color: #000 }
   .hazard { outline: 1px solid; print-color-adjust: exact }
 }

@@ -2,9 +2,10 @@
 import fields
 import icons { Icon }
 import extra/data_table { column }
-import ../rules/balance { balance_on }
+import ../rules/balance { Balance, balance_on }
 import ../rules/container { PortIndex, Tonnes }
 import ../rules/crane { Kind, Lift }
+import ../rules/crane_sheet { CraneSheet }
 import ../rules/plan { max_stacks }
 import ../rules/stack { max_tiers }
 import ../state/document
@@ -18,6 +19,8 @@ data Row {
   tier: Int,
   weight: Tonnes,
   to: Text,
+  lean: Text,
+  is_over: Bool,
   note: Text,
 }
 
@@ -48,7 +51,8 @@ pub view Sheets() {
 }
 
 view Sheet(port: PortIndex) {
-  live lifts = crane.sequence(document.plan.stacks, port)
+  live sheet = document.sheets[port]
+  live lifts = @sheet.lifts
   live waiting = document.plan.waiting_at(port).map(container => "{container.code}")
 
   <section class="panel sheet" id="sheet-{port + 1}">
@@ -59,11 +63,16 @@ view Sheet(port: PortIndex) {
         "{document.plan.voyage.name} · call {port + 1} of {document.ports.size}"
       </span>
     </header>
+    if @sheet.lift_to_warn_of() is some(at) {
+      <p class="overbalance">
+        <Icon name={icons.triangle_alert}/>{wording.overbalance(@sheet.balances[at], at)}
+      </p>
+    }
     <p class="workload">"{@lifts.size.with_noun("lift", "lifts")}: {wording.workload(@lifts)}."</p>
     if not @waiting.is_empty() {
       <p class="alert warning">"Not stowed yet, so not in this sequence: {@waiting.join(", ")}."</p>
     }
-    <LiftTable lifts={@lifts} label="Lifts at {document.ports[port].name}"/>
+    <LiftTable sheet={@sheet} label="Lifts at {document.ports[port].name}"/>
     <small class="muted">"Stacks are counted from the port side, and tiers from the bottom."</small>
     if port < document.plan.leg_count() {
       sailing = balance_on(document.plan, port)
@@ -75,7 +84,7 @@ view Sheet(port: PortIndex) {
 }
 
 // The lifts are only possible in this order, so no column sorts.
-view LiftTable(lifts: List<Lift>, label: Str) {
+view LiftTable(sheet: CraneSheet, label: Str) {
   live columns = [
     column("number", "Lift", sortable: false),
     column("kind", "Move", sortable: false),
@@ -84,9 +93,11 @@ view LiftTable(lifts: List<Lift>, label: Str) {
     column("tier", "Tier", sortable: false),
     column("weight", "Tonnes", sortable: false),
     column("to", "For", sortable: false),
+    column("lean", "Difference after", sortable: false),
     column("note", "Note", sortable: false, cell_class: "wrap"),
   ]
-  live rows = List.filled_by(lifts.size, at => row_for(at, lifts[at]))
+  live rows =
+    List.filled_by(sheet.lifts.size, at => row_for(at, sheet.lifts[at], sheet.balances[at]))
   live table = data_table.table(@rows, row => "{row.number}", @columns, query: data_table.Query {
     page_size: 2 * max_stacks * max_tiers,
   })
@@ -101,13 +112,17 @@ view LiftTable(lifts: List<Lift>, label: Str) {
       match field {
         "kind" => <span class.hazard={row.kind is :lift_off | :put_back}>{row.kind.label}</span>
         "code" => <b>{row.code}</b>
+        "lean" => {
+          {row.lean}
+          if row.is_over { " " <strong class="over">"OVER"</strong> }
+        }
         else => "{@table.cell_text(row, field)}"
       }
     }
   </data_table.Table>
 }
 
-fn row_for(at: Size, lift: Lift) -> Row {
+fn row_for(at: Size, lift: Lift, after: Balance) -> Row {
   Row {
     number: at + 1,
     kind: lift.kind,
@@ -116,6 +131,8 @@ fn row_for(at: Size, lift: Lift) -> Row {
     tier: lift.tier + 1,
     weight: lift.container.weight,
     to: document.port_code(lift.container.to),
+    lean: wording.lean(after),
+    is_over: not after.is_within_tolerance(),
     note: note(lift.kind, lift.container.is_reefer),
   }
 }

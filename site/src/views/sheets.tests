@@ -1,3 +1,4 @@
+import random
 import test_tabs { css, open_tab }
 import ../rules/fixtures { Booking, dealt_plan, dry, plan_of, reefer, short_plan }
 import ../steps { open_plan }
@@ -12,7 +13,7 @@ test "a sheet lists every lift of its call, in order" {
 
   tab.type("Calls to print", "Le Havre")
   expect tab.texts(css(".workload")) == ["17 lifts: 8 to discharge, 3 in the way, 3 to load."]
-  cells = tab.texts(css(".sheet td:not(:last-child)"))
+  cells = tab.texts(css(".sheet td:nth-child(-n+7)"))
   expect cells.chunks(7).map(row => row.join(" ")) == [
     "1 Discharge KTWU 2409 2 4 8.5 LEH",
     "2 Discharge KTWU 3598 3 4 12.5 LEH",
@@ -73,10 +74,15 @@ test "a sheet that takes the ship past the allowed difference says so" {
 }
 
 // A dealt plan has one stack on each side, and allows 20 t.
-test "a sheet's figures, marks and warning follow from the lifts that it prints" (
-  bookings: [Booking; 10],
-) {
+test "a sheet's figures, marks and warning follow from the lifts that it prints" {
   set_time_limit(120s)
+  var rng = random.new(each(1..=8))
+  bookings = List.filled_by(16, _ => Booking {
+    ends: (rng.below(5), rng.below(5)),
+    tonnes: 5 + 5 * rng.below(6),
+    is_reefer: false,
+  })
+
   tab = open_plan(dealt_plan(bookings))
   tab.click("Crane sheets")
 

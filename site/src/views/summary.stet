@@ -1,5 +1,7 @@
 // How the plan stands over the whole voyage.
 import icons { Icon }
+import ../rules/container { PortIndex }
+import ../rules/crane_sheet { lopsided_calls }
 import ../rules/summary { fullest_stack, lopsided_legs }
 import ../state/adviser
 import ../state/document
@@ -22,6 +24,7 @@ pub view Summary() {
     <ul class="checks">
       <WeightCheck/>
       <BalanceCheck/>
+      <CraneCheck/>
       <CargoCheck/>
     </ul>
   </section>
@@ -46,6 +49,21 @@ view BalanceCheck() {
       if at > 0 { ", " }
       <button class="link" on.click={timeline.show(leg, :departure)}>
         {document.ports[leg].name}
+      </button>
+    }
+    "."
+  </Check>
+}
+
+view CraneCheck() {
+  live calls = lopsided_calls(document.sheets)
+
+  <Check is_met={@calls.is_empty()}>
+    if @calls.is_empty() { "In balance after every lift" } else { "Out of balance during the lifts at " }
+    for at, call in @calls key call {
+      if at > 0 { ", " }
+      <button class="link" on.click={timeline.show_worst_lift(PortIndex(call))}>
+        {document.ports[call].name}
       </button>
     }
     "."

@@ -1,0 +1,85 @@
+// A call's lifts, in the order that they're made, and the balance after each.
+import ./balance { Balance, balance_of }
+import ./container { Container, PortIndex, Tonnes, total_weight }
+import ./crane { Lift, pile_after, sequence }
+import ./plan { Plan }
+import ./stack { Stack, aboard }
+
+pub data CraneSheet { lifts: List<Lift>, balances: List<Balance> } where balances.size == lifts.size
+
+// If these lifts can be made, this is what then stands in each stack weighs.
+spec fn weights_after(stacks: [Stack], port: PortIndex, lifts: [Lift]) -> [Tonnes] {
+  range_list(0, stacks.size).map(at => weight_after(aboard(stacks[at].order, port - 1), at, lifts))
+}
+
+spec fn weight_after(start: [Container], stack: Int, lifts: [Lift]) -> Tonnes {
+  claim if pile_after(start, stack, lifts) is some(pile) { result == pile.sum(it => it.weight) }
+
+  lift = lifts.last() else return start.sum(it => it.weight)
+  before = weight_after(start, stack, lifts[..lifts.size - 1])
+  if lift.stack == stack { before + lift.gain() } else { before }
+}
+
+spec fn is_balance_after(balance: Balance, plan: Plan, port: PortIndex, lifts: [Lift]) -> Bool {
+  weights = weights_after(plan.stacks, port, lifts)
+  balance.port == weights[..weights.size / 2].sum()
+    and balance.starboard == weights[(weights.size + 1) / 2..].sum()
+    and balance.tolerance == plan.voyage.tolerance
+}
+
+pub fn sheet_for(plan: Plan, port: PortIndex) -> CraneSheet {
+  claim result.lifts == sequence(plan.stacks, port)
+  claim every at, balance in result.balances {
+    is_balance_after(balance, plan, port, result.lifts[..at + 1])
+  }
+
+  weighed(plan, port, sequence(plan.stacks, port))
+}
+
+fn weighed(plan: Plan, port: PortIndex, lifts: [Lift]) -> CraneSheet {
+  claim result.lifts == lifts
+  claim every at, balance in result.balances {
+    is_balance_after(balance, plan, port, lifts[..at + 1])
+  }
+
+  var weights = plan.stacks.map(stack => total_weight(stack.pile(port - 1)))
+  var balances = List<Balance>()
+  for done, lift in lifts {
+    invariant balances.size == done and weights == weights_after(plan.stacks, port, lifts[..done])
+    invariant every at, balance in balances { is_balance_after(balance, plan, port, lifts[..at + 1]) }
+
+    weights[lift.stack] += lift.gain()
+    balances.push(balance_of(weights, plan.voyage.tolerance))
+  }
+
+  CraneSheet { lifts, balances }
+}
+
+// The first lift to reach the greatest difference, if that's more than is allowed.
+pub fn CraneSheet.lift_to_warn_of(self) -> Size? {
+  claim (result is none) == @balances.all(it => (it.port - it.starboard).abs() <= it.tolerance)
+  claim if result is some(worst) {
+    worst < @balances.size and every at, balance in @balances {
+      balance.excess() <= @balances[worst].excess()
+        and if at < worst { balance.excess() < @balances[worst].excess() }
+    }
+  }
+
+  excesses = @balances.map(balance => balance.excess())
+  greatest = try excesses.max()
+  if greatest > 0.0 { excesses.find(greatest) } else { none }
+}
+
+// The calls whose sheets have a warning.
+pub fn lopsided_calls(sheets: [CraneSheet]) -> List<Size> {
+  claim every port in 0..sheets.size {
+    result.has(port) == (sheets[port].lift_to_warn_of() is not none)
+  }
+
+  var calls = List<Size>()
+  for port, sheet in sheets {
+    if sheet.lift_to_warn_of() is not none { calls.push(port) }
+  }
+
+  calls
+}
