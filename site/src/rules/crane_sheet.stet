@@ -46,7 +46,9 @@ fn weighed(plan: Plan, port: PortIndex, lifts: [Lift]) -> CraneSheet {
   var balances = List<Balance>()
   for done, lift in lifts {
     invariant balances.size == done and weights == weights_after(plan.stacks, port, lifts[..done])
-    invariant every at, balance in balances { is_balance_after(balance, plan, port, lifts[..at + 1]) }
+    invariant every at, balance in balances {
+      is_balance_after(balance, plan, port, lifts[..at + 1])
+    }
 
     weights[lift.stack] += lift.gain()
     balances.push(balance_of(weights, plan.voyage.tolerance))
