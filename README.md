@@ -25,6 +25,8 @@ The last 200 changes can be undone, until the page is reloaded or another tab ch
 - A stack's powered positions are its lowest tiers, as many as you enter.
 - Balance is the weight on the port side against the weight to starboard, without a middle stack. It isn't a stability calculation. Going over the allowed difference is a warning, and not a refusal.
 - The allowed difference applies on every leg and after every lift, and exactly that difference is within it. Suggestions, the search and automatic stowing judge it by legs alone.
+- The crane's usual order clears the bay from the top tier down and then fills it from the bottom up, each tier from the port side. It's kept if it stays within the allowed difference. Otherwise the crane goes between the stacks in an order that does, or else in one whose greatest difference is least. Each stack's own lifts keep their order, and a plan always gives the same order, on the sheet and in Play.
+- That's exact for a call of up to 20 lifts. **A longer call may miss the best order,** since its search is cut short to keep dragging quick. It's never worse than the usual order.
 - A sheet's line that's over says OVER. That sheet begins with a warning of its greatest difference and the first lift to reach it, and the summary names the call. How the ship arrives is the last leg's matter, so a call with no lifts has no warning.
 - A drop's preview, on the quay too, and *Stow the rest for me* name each leg that goes out of balance, goes further out or comes back.
 - A drop that would break a limit on any leg is refused. If a corrected container or a tighter limit would break one, what no longer fits goes back to the quay. Cargo on the quay is in no weight, count or sequence.

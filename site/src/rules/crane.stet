@@ -1,5 +1,4 @@
-// The crane's lifts at one call. It clears the bay from the top tier down and then fills it from
-// the bottom up, a whole tier at a time, starting each on the port side.
+// The crane's lifts at one call, and the orders in which they can be made.
 import ./blocking { Work, blockers, work_at }
 import ./container { Container, PortIndex, Tonnes }
 import ./stack { Stack, aboard, always_carries, can_carry, carries_less, max_tiers }
@@ -57,22 +56,31 @@ spec fn clears_first(lifts: [Lift]) -> Bool {
   }
 }
 
-pub fn sequence(stacks: [Stack], port: PortIndex) -> List<Lift> {
-  // Every lift is possible, and they turn the bay as it arrives into the bay as it's to sail.
-  claim every at in 0..stacks.size {
-    pile_after(aboard(stacks[at].order, port - 1), at, result)
-      == some(aboard(stacks[at].order, port)[..])
-  }
+// These lifts do a call's work, in whatever order they go between the stacks.
+pub spec fn does_call(lifts: [Lift], stacks: [Stack], port: PortIndex) -> Bool {
+  // No rehandle hides under another name, or in a stack that isn't there.
+  are_accounted_for(lifts, stacks.size, port)
+    and every at in 0..stacks.size { does_stack(lifts, stacks[at].order, at, port) }
+}
 
-  // Each blocker is lifted off once and put back once, and nothing else is.
-  claim every at in 0..stacks.size {
-    handled(result, at, :lift_off).reversed() == blockers(stacks[at].order, port)
-      and handled(result, at, :put_back) == blockers(stacks[at].order, port)
-  }
+// Every lift is possible, and they turn the stack as it arrives into the stack as it's to sail.
+// Each blocker is lifted off once and put back once, and nothing else is.
+spec fn does_stack(lifts: [Lift], order: [Container], stack: Int, port: PortIndex) -> Bool {
+  pile_after(aboard(order, port - 1), stack, lifts) == some(aboard(order, port)[..])
+    and handled(lifts, stack, :lift_off).reversed() == blockers(order, port)
+    and handled(lifts, stack, :put_back) == blockers(order, port)
+}
 
-  // No rehandle hides under another name, or in a stack that the claims above don't look at.
-  claim every lift in result { is_named_truly(lift, port) and lift.stack < stacks.size }
+// After these lifts, the stack keeps its limits of weight, height and power.
+pub spec fn keeps_limits(lifts: [Lift], stack: Stack, at: Int, port: PortIndex) -> Bool {
+  pile_after(aboard(stack.order, port - 1), at, lifts) is some(pile)
+    and can_carry(stack.rating, pile)
+}
 
+// The usual order clears the bay from the top tier down and then fills it from the bottom up, a
+// whole tier at a time, starting each on the port side.
+pub fn tier_by_tier(stacks: [Stack], port: PortIndex) -> List<Lift> {
+  claim does_call(result, stacks, port)
   claim clears_first(result)
 
   works = stacks.map(stack => work_at(stack.order, port))
@@ -96,22 +104,78 @@ pub fn sequence(stacks: [Stack], port: PortIndex) -> List<Lift> {
   lifts
 }
 
-// After any number of a call's lifts, each stack keeps its limits of weight, height and power.
-pub proof fn limits_hold_between_lifts(stacks: [Stack], port: PortIndex, at: Size, done: Size) {
-  require at < stacks.size and done <= sequence(stacks, port).size
-  claim pile_after(aboard(stacks[at].order, port - 1), at, sequence(stacks, port)[..done])
-      is some(pile)
-    and can_carry(stacks[at].rating, pile)
+pub fn in_stack(lifts: [Lift], stack: Int) -> List<Lift> {
+  lifts.filter(lift => lift.stack == stack)
+}
+
+// They're the same lifts, and each stack's own are in the same order.
+pub fn is_reordering(lifts: [Lift], usual: [Lift], stack_count: Size) -> Bool {
+  claim result
+    == (lifts.all(lift => lift.stack < stack_count) and every stack in 0..stack_count {
+      lifts.filter(lift => lift.stack == stack) == usual.filter(lift => lift.stack == stack)
+    })
+
+  for stack in 0..stack_count {
+    if in_stack(lifts, stack) != in_stack(usual, stack) { return false }
+  }
+
+  lifts.all(lift => lift.stack < stack_count)
+}
+
+pub proof fn any_order_does_call(lifts: [Lift], stacks: [Stack], port: PortIndex) {
+  require is_reordering(lifts, tier_by_tier(stacks, port), stacks.size)
+  claim does_call(lifts, stacks, port)
+
+  usual = tier_by_tier(stacks, port)
+  prove every lift in lifts { usual.has(lift) } by { prove in_stack(lifts, lift.stack).has(lift) }
+
+  prove every at in 0..stacks.size { does_stack(lifts, stacks[at].order, at, port) } by {
+    only_own_lifts_count(aboard(stacks[at].order, port - 1), at, lifts)
+    only_own_lifts_count(aboard(stacks[at].order, port - 1), at, usual)
+  }
+}
+
+pub proof fn any_order_keeps_limits(
+  lifts: [Lift],
+  stacks: [Stack],
+  port: PortIndex,
+  at: Size,
+  done: Size,
+) {
+  require is_reordering(lifts, tier_by_tier(stacks, port), stacks.size)
+  require at < stacks.size and done <= lifts.size
+  claim keeps_limits(lifts[..done], stacks[at], at, port)
 
   (arriving, sailing) = (aboard(stacks[at].order, port - 1), aboard(stacks[at].order, port))
-  lifts = sequence(stacks, port)
-  is_lower_part(arriving, at, lifts, done)
-  if pile_after(arriving, at, lifts[..done]) is some(part) {
+  usual = tier_by_tier(stacks, port)
+  only_own_lifts_count(arriving, at, usual)
+  only_own_lifts_count(arriving, at, lifts[..done])
+  each_stack_clears_first(usual, at)
+  own = usual.filter(lift => lift.stack == at)
+  made = lifts[..done].filter(lift => lift.stack == at)
+  prove made.is_prefix_of(own)
+  is_lower_part(arriving, at, own, made.size)
+  if pile_after(arriving, at, made) is some(part) {
     whole = if part.is_prefix_of(arriving) { arriving } else { sailing }
     always_carries(stacks[at], port - 1)
     always_carries(stacks[at], port)
     carries_less(stacks[at].rating, part, whole[part.size..], [])
   }
+}
+
+proof fn only_own_lifts_count(start: [Container], stack: Int, lifts: [Lift]) {
+  spec own = lifts.filter(lift => lift.stack == stack)
+  claim pile_after(start, stack, lifts) == pile_after(start, stack, own)
+  claim every kind: Kind { handled(lifts, stack, kind) == handled(own, stack, kind) }
+
+  if lifts.size > 0 { only_own_lifts_count(start, stack, lifts[..lifts.size - 1]) }
+}
+
+proof fn each_stack_clears_first(lifts: [Lift], stack: Int) {
+  require clears_first(lifts)
+  claim clears_first(lifts.filter(lift => lift.stack == stack))
+
+  if lifts.size > 0 { each_stack_clears_first(lifts[..lifts.size - 1], stack) }
 }
 
 // Partway through, a stack is the lower part of how it began or of how it ends.

@@ -1,7 +1,11 @@
 // A call's lifts, in the order that they're made, and the balance after each.
 import ./balance { Balance, balance_of }
 import ./container { Container, PortIndex, Tonnes, total_weight }
-import ./crane { Lift, pile_after, sequence }
+import ./crane {
+  Lift, any_order_does_call, any_order_keeps_limits, does_call, is_reordering, keeps_limits,
+  pile_after, tier_by_tier,
+}
+import ./leveling { most_level }
 import ./plan { Plan }
 import ./stack { Stack, aboard }
 
@@ -28,12 +32,43 @@ spec fn is_balance_after(balance: Balance, plan: Plan, port: PortIndex, lifts: [
 }
 
 pub fn sheet_for(plan: Plan, port: PortIndex) -> CraneSheet {
-  claim result.lifts == sequence(plan.stacks, port)
+  claim is_reordering(result.lifts, tier_by_tier(plan.stacks, port), plan.stacks.size)
   claim every at, balance in result.balances {
     is_balance_after(balance, plan, port, result.lifts[..at + 1])
   }
 
-  weighed(plan, port, sequence(plan.stacks, port))
+  // The usual order is kept if it stays within what's allowed, and no other goes further out.
+  spec by_tiers = weighed(plan, port, tier_by_tier(plan.stacks, port))
+  claim if by_tiers.balances.all(it => it.is_within_tolerance()) { result == by_tiers }
+  claim every balance in result.balances {
+    by_tiers.balances.any(it => balance.difference() <= it.difference())
+  }
+
+  usual = weighed(plan, port, tier_by_tier(plan.stacks, port))
+  worst = usual.lift_to_warn_of() else return usual
+  to_beat = usual.balances[worst].difference()
+  arrival = balance_of(weights_on_arrival(plan, port), plan.voyage.tolerance)
+  proposed = most_level(usual.lifts, plan.stacks.size, arrival, to_beat) else return usual
+  if not is_reordering(proposed, usual.lifts, plan.stacks.size) { return usual }
+
+  leveled = weighed(plan, port, proposed)
+  if leveled.balances.all(it => it.difference() < to_beat) { leveled } else { usual }
+}
+
+pub proof fn every_sheet_is_safe(plan: Plan, port: PortIndex, at: Size, done: Size) {
+  spec lifts = sheet_for(plan, port).lifts
+
+  require at < plan.stacks.size and done <= lifts.size
+
+  claim does_call(lifts, plan.stacks, port)
+  claim keeps_limits(lifts[..done], plan.stacks[at], at, port)
+
+  any_order_does_call(lifts, plan.stacks, port)
+  any_order_keeps_limits(lifts, plan.stacks, port, at, done)
+}
+
+fn weights_on_arrival(plan: Plan, port: PortIndex) -> List<Tonnes> {
+  plan.stacks.map(stack => total_weight(stack.pile(port - 1)))
 }
 
 fn weighed(plan: Plan, port: PortIndex, lifts: [Lift]) -> CraneSheet {
@@ -42,7 +77,7 @@ fn weighed(plan: Plan, port: PortIndex, lifts: [Lift]) -> CraneSheet {
     is_balance_after(balance, plan, port, lifts[..at + 1])
   }
 
-  var weights = plan.stacks.map(stack => total_weight(stack.pile(port - 1)))
+  var weights = weights_on_arrival(plan, port)
   var balances = List<Balance>()
   for done, lift in lifts {
     invariant balances.size == done and weights == weights_after(plan.stacks, port, lifts[..done])

@@ -1,4 +1,7 @@
-import ./fixtures { Booking, WholeTonnes, cargo_from, roomy, voyage }
+import random
+import ./fixtures {
+  Booking, WholeTonnes, cargo_from, dry, roomy, short_voyage, voyage, well_filled,
+}
 import ./plan { Voyage }
 import ./sample { sample_plan }
 
@@ -75,4 +78,23 @@ test "a call keeps as level as any order of its lifts could" (
   stacks = List.filled_by(width, at => Stack(roomy, cargo_from("S{at} ", bay[at])))
   plan = Plan(Voyage { ..voyage(), tolerance: Tonnes.units((allowed - 1) * 10) }, stacks, [])
   for port in 0..5 { expect_best_order(plan, port) }
+}
+
+test "so does a call of 20 lifts in ten stacks, which has the most orders" {
+  set_time_limit(120s)
+  seed = each(1..=4)
+  var rng = random.new(seed)
+  stacks = List.filled_by(10, at => Stack(roomy, [
+    dry("Off {at}", 0, 1, weight: Tonnes.units(240 + rng.below(60))),
+    dry("On {at}", 1, 2, weight: Tonnes.units(240 + rng.below(60))),
+  ]))
+  expect_best_order(Plan(short_voyage(tolerance: 5.0), stacks, []), 1)
+}
+
+test "on twelve well-filled bays, a call only goes over if it has to, and no further" {
+  set_time_limit(120s)
+  plan = well_filled(each(1..=12), 8, 6, 6)
+  for port in 0..6 {
+    if greatest(sheet_for(plan, port)) > 30.0 { expect_best_order(plan, port) }
+  }
 }

@@ -1,7 +1,9 @@
 // Short ways to write the values that the rules' tests need.
-import ./container { Container, PortIndex, Tonnes, Weight }
+import random
+import ./balance { balance_of }
+import ./container { Container, PortIndex, Tonnes, Weight, total_weight }
 import ./plan { Plan, Port, Spot, Voyage }
-import ./stack { Limit, Rating, Stack }
+import ./stack { Limit, Rating, Stack, Tiers, aboard }
 
 pub const roomy = Rating { limit: 999.0, tiers: 8, sockets: 8 }
 pub const unpowered = Rating { limit: 150.0, tiers: 5, sockets: 0 }
@@ -79,4 +81,26 @@ pub fn dealt_plan(bookings: [Booking]) -> Plan {
   }
 
   plan
+}
+
+// Each stack is within two tiers of full on every leg, and every leg is within 30 t of level.
+pub fn well_filled(seed: Size, stack_count: Size, tiers: Tiers, calls: Size, tolerance: Limit = 30.0) -> Plan {
+  var rng = random.new(seed), orders = List.filled(stack_count, List<Container>()), leg = 0
+  while leg < calls - 1 {
+    var loaded = copy orders
+    for stack, edit order in loaded {
+      for tier in aboard(order, leg).size..tiers - rng.below(3) {
+        to = leg + 1 + rng.below(calls - 1 - leg)
+        weight = Tonnes.units(40 + rng.below(261))
+        order.push(dry("C{leg}{stack}{tier}", PortIndex(leg), PortIndex(to), weight: weight))
+      }
+    }
+
+    weights = loaded.map(order => total_weight(aboard(order, leg)))
+    if balance_of(weights, 30.0).is_within_tolerance() { (orders, leg) = (loaded, leg + 1) }
+  }
+
+  ports = List.filled_by(calls, at => Port { code: "P{at + 1}", name: "Port {at + 1}" })
+  stacks = orders.map(order => Stack(Rating { ..roomy, tiers }, order))
+  Plan(Voyage { name: "Test", ports, tolerance }, stacks, [])
 }

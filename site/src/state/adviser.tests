@@ -16,7 +16,7 @@ test "the summary covers the whole voyage" {
   expect tab.texts(css(".checks li")) == [
     "Stack 1 comes nearest its limit, with 17.5 t to spare.",
     "Out of balance leaving Rotterdam, Le Havre.",
-    "Out of balance during the lifts at Hamburg, Rotterdam, Le Havre, Bilbao, Lisbon.",
+    "Out of balance during the lifts at Rotterdam, Le Havre.",
     "31 of 34 containers are stowed. Stow the rest for me",
   ]
 

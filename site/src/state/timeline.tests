@@ -13,10 +13,10 @@ test "stepping through a call takes the blockers off and puts them back" {
   expect tab.is_visible("Lift off KTWU 2364 from stack 2, tier 4")
   expect pile(tab, 2) == "2075 2148 2291"
 
-  tab.click("Lift 12")
+  tab.click("Lift 7")
   expect tab.texts(css(".call hgroup p")) == ["Put back KTWU 2291 in stack 2, tier 2"]
   expect pile(tab, 2) == "2075 2291" and tab.texts(css(".load b"))[1] == "43.5"
-  expect tab.texts(css(".set-aside li")) == ["KTWU 2364", "KTWU 4205", "KTWU 6280"]
+  expect tab.texts(css(".set-aside li")) == ["KTWU 2364", "KTWU 4205"]
   tab.click("Previous lift")
   expect pile(tab, 2) == "2075"
 }

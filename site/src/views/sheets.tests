@@ -1,7 +1,7 @@
 import random
-import test_tabs { css, open_tab }
+import test_tabs { BrowserTab, css, open_tab }
 import ../rules/fixtures { Booking, dealt_plan, dry, plan_of, reefer, short_plan }
-import ../steps { open_plan }
+import ../steps { go_to_port, open_plan }
 
 with test_tabs
 
@@ -15,25 +15,25 @@ test "a sheet lists every lift of its call, in order" {
   expect tab.texts(css(".workload")) == ["17 lifts: 8 to discharge, 3 in the way, 3 to load."]
   cells = tab.texts(css(".sheet td:nth-child(-n+7)"))
   expect cells.chunks(7).map(row => row.join(" ")) == [
-    "1 Discharge KTWU 2409 2 4 8.5 LEH",
-    "2 Discharge KTWU 3598 3 4 12.5 LEH",
-    "3 Lift off KTWU 1253 1 3 12.0 BIO",
-    "4 Discharge KTWU 2364 2 3 14.0 LEH",
-    "5 Discharge KTWU 4426 4 3 15.0 LEH",
-    "6 Lift off KTWU 5343 5 3 16.5 LIS",
-    "7 Discharge KTWU 1187 1 2 18.5 LEH",
-    "8 Lift off KTWU 4205 4 2 20.0 LIS",
-    "9 Discharge KTWU 5192 5 2 19.5 LEH",
-    "10 Discharge KTWU 6280 6 2 10.5 LEH",
-    "11 Discharge ICEU 4084 4 1 25.0 LEH",
-    "12 Put back KTWU 4205 4 1 20.0 LIS",
-    "13 Put back KTWU 1253 1 2 12.0 BIO",
-    "14 Load KTWU 4550 4 2 13.0 BIO",
+    "1 Discharge KTWU 3598 3 4 12.5 LEH",
+    "2 Lift off KTWU 1253 1 3 12.0 BIO",
+    "3 Discharge KTWU 1187 1 2 18.5 LEH",
+    "4 Discharge KTWU 4426 4 3 15.0 LEH",
+    "5 Discharge KTWU 2409 2 4 8.5 LEH",
+    "6 Lift off KTWU 4205 4 2 20.0 LIS",
+    "7 Discharge KTWU 2364 2 3 14.0 LEH",
+    "8 Discharge KTWU 6280 6 2 10.5 LEH",
+    "9 Load KTWU 6335 6 2 18.0 LIS",
+    "10 Discharge ICEU 4084 4 1 25.0 LEH",
+    "11 Put back KTWU 4205 4 1 20.0 LIS",
+    "12 Lift off KTWU 5343 5 3 16.5 LIS",
+    "13 Load KTWU 4550 4 2 13.0 BIO",
+    "14 Discharge KTWU 5192 5 2 19.5 LEH",
     "15 Put back KTWU 5343 5 2 16.5 LIS",
-    "16 Load KTWU 6335 6 2 18.0 LIS",
+    "16 Put back KTWU 1253 1 2 12.0 BIO",
     "17 Load KTWU 1316 1 3 9.0 BIO",
   ]
-  expect tab.texts(css(".sheet tbody tr:nth-child(11) td:last-child")) == ["Unplug"]
+  expect tab.texts(css(".sheet tbody tr:nth-child(10) td:last-child")) == ["Unplug"]
   expect tab.is_visible("On sailing: 39.0 t heavy to port, over the 30.0 t allowed.")
 }
 
@@ -117,4 +117,73 @@ test "a sheet's figures, marks and warning follow from the lifts that it prints"
 
     expect tab.texts(css("#sheet-{call} .overbalance")) == warnings
   }
+}
+
+// Each line's move and container, and the difference after it.
+fn lines(tab: BrowserTab, call: Int) -> List<Text> {
+  tab.texts(css("#sheet-{call} td")).chunks(9).map(cells => "{cells[1]} {cells[2]}: {cells[7]}")
+}
+
+test "the crane fills one stack before it clears another, on the sheet and in Play" {
+  set_time_limit(120s)
+  tab = open_plan(short_plan([
+    [dry("A", 0, 1, weight: 25.0), dry("C", 1, 2, weight: 25.0)],
+    [dry("B", 0, 1, weight: 25.0), dry("D", 1, 2, weight: 25.0)],
+    [dry("E", 0, 2, weight: 25.0)],
+    [dry("F", 0, 2, weight: 25.0)],
+  ]))
+  expect tab.is_visible("In balance after every lift.")
+  go_to_port(tab, 2)
+  for made in ["Discharge A", "Load C", "Discharge B", "Load D"] {
+    tab.click("Next lift")
+    expect tab.has_text(css(".call hgroup p"), made)
+  }
+
+  tab.click("Crane sheets")
+  expect lines(tab, 2) == [
+    "Discharge A: 25.0 t to starboard",
+    "Load C: Level",
+    "Discharge B: 25.0 t to starboard",
+    "Load D: Level",
+  ]
+  expect tab.count(css(".overbalance")) == 0
+}
+
+test "the usual order is kept if it reaches just the allowed difference" {
+  orders = ["A", "B", "C", "D"].map(code => List.filled(1, dry(code, 0, 1, weight: 15.0)))
+  tab = open_plan(short_plan(orders))
+  tab.click("Crane sheets")
+  expect lines(tab, 1) == [
+    "Load A: 15.0 t to port",
+    "Load B: 30.0 t to port",
+    "Load C: 15.0 t to port",
+    "Load D: Level",
+  ]
+  expect tab.count(css(".over, .overbalance")) == 0
+}
+
+test "a call that has to go over goes least far, and is warned of though no leg is out" {
+  set_time_limit(120s)
+  tab = open_plan(
+    short_plan([[dry("A", 0, 1, weight: 25.0)], [dry("B", 0, 1, weight: 20.0)]], tolerance: 10.0)
+  )
+  expect tab.is_visible("In balance on every leg.")
+  expect tab.is_visible("Out of balance during the lifts at Hamburg, Rotterdam.")
+  tab.click(css(".checks button", text: "Rotterdam"))
+  expect tab.is_visible("Rotterdam, lift 1 of 2")
+
+  tab.click("Crane sheets")
+  tab.set_printing(true)
+  expect lines(tab, 1) == ["Load B: 20.0 t to starboard OVER", "Load A: 5.0 t to port"]
+  expect lines(tab, 2) == ["Discharge A: 20.0 t to starboard OVER", "Discharge B: Level"]
+  warning =
+    "Out of balance: the difference reaches 20.0 t to starboard at lift 1, with 10.0 t allowed."
+  expect [1, 2, 3].map(call => tab.texts(css("#sheet-{call} .overbalance")))
+    == [[warning], [warning], []]
+}
+
+test "a call isn't warned of for how the ship arrives, or if it has no lifts" {
+  tab = open_plan(short_plan([[dry("A", 0, 2, weight: 40.0)], []]))
+  tab.click("Crane sheets")
+  expect [1, 2, 3].map(call => tab.count(css("#sheet-{call} .overbalance"))) == [1, 0, 0]
 }
