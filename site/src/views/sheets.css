@@ -18,6 +18,8 @@ p { margin: 8px 0 }
   .toolbar { display: none }
   .sheet { margin: 0; padding: 0 14px; border: 0 }
   .sheet + .sheet { break-before: page }
+  .sheet :global(:is(th, td)) { padding-inline: 5px; font-size: 12px }
+  .sheet :global(td:not(.wrap)) { white-space: nowrap }
   .overbalance, .over { color: #000 }
   .hazard { outline: 1px solid; print-color-adjust: exact }
 }
