@@ -43,10 +43,12 @@ The claims are in site/src/rules.
 
 | Rule | File |
 |-|-|
-| On every leg, and after each lift of a call, no stack is over its weight limit or its height, and every refrigerated container that's aboard is in a powered position. An order of containers is refused only if it would break one of those. | stack.stet, crane.stet |
+| On every leg, and after each lift of a call, no stack is over its weight limit or its height, and every refrigerated container that's aboard is in a powered position. An order of containers is refused only if it would break one of those. | stack.stet, crane.stet, crane_sheet.stet |
 | Those limits are the entered ones. No drop, swap, suggestion, stowing, search or edit of the cargo changes a stack's limits, the route or the allowed difference. | plan.stet, placing.stet, stowing.stet, progress.stet, manifest.stet |
-| No container floats or is lifted from beneath another. In a crane sequence, each lift takes the top container of a stack or sets one directly on top, and the lifts turn the bay as it arrives into the bay as it sails. | crane.stet |
-| Each blocking container is exactly one rehandle at that port, however many it covers, in the port's count and in the voyage's. The sequence has one "Lift off" and one "Put back" for it, and none for any other container. "Discharge" is only for cargo that's bound for the port, and "Load" only for cargo from it. | blocking.stet, plan.stet, crane.stet |
+| No container floats or is lifted from beneath another. In a crane sequence, each lift takes the top container of a stack or sets one directly on top, and the lifts turn the bay as it arrives into the bay as it sails. That holds in any order between the stacks. | crane.stet, crane_sheet.stet |
+| Each blocking container is exactly one rehandle at that port, however many it covers, in the port's count and in the voyage's. The sequence has one "Lift off" and one "Put back" for it, and none for any other container. "Discharge" is only for cargo that's bound for the port, and "Load" only for cargo from it. | blocking.stet, plan.stet, crane.stet, crane_sheet.stet |
+| A sheet has just the lifts of the usual order, and each stack's in that order. It's the usual order if that stays within the allowed difference, and never has a greater difference than the usual order's greatest. That's so because the search's order is checked on every call, and dropped if it fails. | crane_sheet.stet |
+| The balance that a sheet has for each lift is that of the containers then aboard. A sheet has a warning just when one of those is over the allowed difference, and it's for the first lift that's furthest over. A call is listed for the summary just when its sheet has one. | crane_sheet.stet |
 | A stowed container's marks list just the ports where it blocks, and those where it's buried. One on the quay has none. | marks.stet |
 | No container is in two places under one spelling, and moving, swapping, stowing and searching never lose, add or alter one. Stowing automatically leaves what's already stowed in its stack and its order. | plan.stet, placing.stet, stowing.stet, progress.stet |
 | A move or a swap makes just that change. A container that's put in a slot lands there, and the others keep their stacks, and their order on every leg. A move or a swap is refused only if it would break a limit, and a slot only if every place for it in the stack's stored order would. | plan.stet, placing.stet, parting.stet |
@@ -70,9 +72,10 @@ A plan from a file or from the browser's storage goes through the checks above, 
 
 ## What's only tested
 
-- All that the page draws and prints, including a card's marks, a suggestion's words and the reason for a refusal, and its controls and undo.
+- All that the page draws and prints, including a card's marks, a sheet's figures, heavy side and OVER, what's said of a change's balance, a suggestion's words and the reason for a refusal, and its controls and undo.
 - Turning the place where a card is dropped into a slot.
 - That a drop is accepted if any order that looks the same would take it, and has the fewest lifts of them. On small stacks, it's compared with a trial of every such order.
+- That the usual order goes a tier at a time, and that the search finds the best order. It's compared with a trial of every order on small bays, on calls of 20 lifts, and wherever a call goes over on twelve well-filled bays of 8 stacks by 6 tiers.
 - Which spellings are one number, and finding the pairs in a saved plan.
 - Writing and reading JSON and CSV, and the browser's storage.
 - That a search's result is dropped if the plan changes while it runs, here or in another tab, that suggestions for an older plan aren't offered, and that a dialog doesn't undo another tab's edit.

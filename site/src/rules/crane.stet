@@ -66,6 +66,7 @@ pub spec fn does_call(lifts: [Lift], stacks: [Stack], port: PortIndex) -> Bool {
 // Every lift is possible, and they turn the stack as it arrives into the stack as it's to sail.
 // Each blocker is lifted off once and put back once, and nothing else is.
 spec fn does_stack(lifts: [Lift], order: [Container], stack: Int, port: PortIndex) -> Bool {
+  opaque
   pile_after(aboard(order, port - 1), stack, lifts) == some(aboard(order, port)[..])
     and handled(lifts, stack, :lift_off).reversed() == blockers(order, port)
     and handled(lifts, stack, :put_back) == blockers(order, port)
@@ -101,7 +102,18 @@ pub fn tier_by_tier(stacks: [Stack], port: PortIndex) -> List<Lift> {
     fill_tier(edit lifts, works, tier, port)
   }
 
+  prove every at in 0..stacks.size { does_stack(lifts, stacks[at].order, at, port) } by {
+    filled_to_the_top(lifts, stacks[at], at, port)
+  }
+
   lifts
+}
+
+proof fn filled_to_the_top(lifts: [Lift], stack: Stack, at: Int, port: PortIndex) {
+  require is_filled(work_at(stack.order, port), at, port, lifts, max_tiers)
+  claim does_stack(lifts, stack.order, at, port)
+
+  always_carries(stack, port)
 }
 
 pub fn in_stack(lifts: [Lift], stack: Int) -> List<Lift> {
@@ -111,9 +123,8 @@ pub fn in_stack(lifts: [Lift], stack: Int) -> List<Lift> {
 // They're the same lifts, and each stack's own are in the same order.
 pub fn is_reordering(lifts: [Lift], usual: [Lift], stack_count: Size) -> Bool {
   claim result
-    == (lifts.all(lift => lift.stack < stack_count) and every stack in 0..stack_count {
-      lifts.filter(lift => lift.stack == stack) == usual.filter(lift => lift.stack == stack)
-    })
+    == (lifts.all(lift => lift.stack < stack_count)
+      and every stack in 0..stack_count { in_stack(lifts, stack) == in_stack(usual, stack) })
 
   for stack in 0..stack_count {
     if in_stack(lifts, stack) != in_stack(usual, stack) { return false }
@@ -127,7 +138,7 @@ pub proof fn any_order_does_call(lifts: [Lift], stacks: [Stack], port: PortIndex
   claim does_call(lifts, stacks, port)
 
   usual = tier_by_tier(stacks, port)
-  prove every lift in lifts { usual.has(lift) } by { prove in_stack(lifts, lift.stack).has(lift) }
+  prove every lift in lifts { usual.has(lift) } by { is_among(lift, lifts, usual) }
 
   prove every at in 0..stacks.size { does_stack(lifts, stacks[at].order, at, port) } by {
     only_own_lifts_count(aboard(stacks[at].order, port - 1), at, lifts)
@@ -153,7 +164,7 @@ pub proof fn any_order_keeps_limits(
   each_stack_clears_first(usual, at)
   own = usual.filter(lift => lift.stack == at)
   made = lifts[..done].filter(lift => lift.stack == at)
-  prove made.is_prefix_of(own)
+  own_lifts_so_far(lifts, usual, at, done)
   is_lower_part(arriving, at, own, made.size)
   if pile_after(arriving, at, made) is some(part) {
     whole = if part.is_prefix_of(arriving) { arriving } else { sailing }
@@ -163,12 +174,28 @@ pub proof fn any_order_keeps_limits(
   }
 }
 
+proof fn is_among(lift: Lift, lifts: [Lift], usual: [Lift]) {
+  require lifts.has(lift) and in_stack(lifts, lift.stack) == in_stack(usual, lift.stack)
+  claim usual.has(lift)
+
+  prove in_stack(lifts, lift.stack).has(lift)
+}
+
 proof fn only_own_lifts_count(start: [Container], stack: Int, lifts: [Lift]) {
   spec own = lifts.filter(lift => lift.stack == stack)
   claim pile_after(start, stack, lifts) == pile_after(start, stack, own)
   claim every kind: Kind { handled(lifts, stack, kind) == handled(own, stack, kind) }
 
   if lifts.size > 0 { only_own_lifts_count(start, stack, lifts[..lifts.size - 1]) }
+}
+
+proof fn own_lifts_so_far(lifts: [Lift], usual: [Lift], stack: Int, done: Size) {
+  require done <= lifts.size and in_stack(lifts, stack) == in_stack(usual, stack)
+  claim lifts[..done]
+    .filter(lift => lift.stack == stack)
+    .is_prefix_of(usual.filter(lift => lift.stack == stack))
+
+  prove lifts == lifts[..done] + lifts[done..]
 }
 
 proof fn each_stack_clears_first(lifts: [Lift], stack: Int) {

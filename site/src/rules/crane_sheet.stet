@@ -11,7 +11,7 @@ import ./stack { Stack, aboard }
 
 pub data CraneSheet { lifts: List<Lift>, balances: List<Balance> } where balances.size == lifts.size
 
-// If these lifts can be made, this is what then stands in each stack weighs.
+// What each stack weighs after these lifts.
 spec fn weights_after(stacks: [Stack], port: PortIndex, lifts: [Lift]) -> [Tonnes] {
   range_list(0, stacks.size).map(at => weight_after(aboard(stacks[at].order, port - 1), at, lifts))
 }
@@ -25,6 +25,7 @@ spec fn weight_after(start: [Container], stack: Int, lifts: [Lift]) -> Tonnes {
 }
 
 spec fn is_balance_after(balance: Balance, plan: Plan, port: PortIndex, lifts: [Lift]) -> Bool {
+  opaque
   weights = weights_after(plan.stacks, port, lifts)
   balance.port == weights[..weights.size / 2].sum()
     and balance.starboard == weights[(weights.size + 1) / 2..].sum()
@@ -86,7 +87,10 @@ fn weighed(plan: Plan, port: PortIndex, lifts: [Lift]) -> CraneSheet {
     }
 
     weights[lift.stack] += lift.gain()
-    balances.push(balance_of(weights, plan.voyage.tolerance))
+    prove weights == weights_after(plan.stacks, port, lifts[..done + 1])
+    after = balance_of(weights, plan.voyage.tolerance)
+    prove is_balance_after(after, plan, port, lifts[..done + 1])
+    balances.push(after)
   }
 
   CraneSheet { lifts, balances }

@@ -84,7 +84,13 @@ pub fn dealt_plan(bookings: [Booking]) -> Plan {
 }
 
 // Each stack is within two tiers of full on every leg, and every leg is within 30 t of level.
-pub fn well_filled(seed: Size, stack_count: Size, tiers: Tiers, calls: Size, tolerance: Limit = 30.0) -> Plan {
+pub fn well_filled(
+  seed: Size,
+  stack_count: Size,
+  tiers: Tiers,
+  calls: Size,
+  tolerance: Limit = 30.0,
+) -> Plan {
   var rng = random.new(seed), orders = List.filled(stack_count, List<Container>()), leg = 0
   while leg < calls - 1 {
     var loaded = copy orders

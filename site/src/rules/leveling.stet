@@ -12,7 +12,7 @@ import ./crane { Lift, in_stack }
 // never cut short. A longer one gives up sooner, since every call is searched after each drop.
 table most_dead_ends(lift_count: Size) -> Size {
   0..=20 => 3.pow(10)
-  else => 10_000
+  else   => 10_000
 }
 
 // A lean is how much heavier the starboard side is, and a lift's shift is what it adds to that.
@@ -31,10 +31,20 @@ type Search {
 }
 
 // It's none if no order was found whose every difference is less than `to_beat`.
-pub fn most_level(lifts: [Lift], stack_count: Size, arrival: Balance, to_beat: Tonnes) -> List<Lift>? {
+pub fn most_level(
+  lifts: [Lift],
+  stack_count: Size,
+  arrival: Balance,
+  to_beat: Tonnes,
+) -> List<Lift>? {
   middle = lifts.filter(lift => side_of(lift.stack, stack_count) is :center)
   sides = lifts.filter(lift => side_of(lift.stack, stack_count) is not :center)
-  var search = Search { queues: queues_of(sides, stack_count), tolerance: arrival.tolerance, patience: most_dead_ends(sides.size), lean: arrival.starboard - arrival.port }
+  var search = Search {
+    queues: queues_of(sides, stack_count),
+    tolerance: arrival.tolerance,
+    patience: most_dead_ends(sides.size),
+    lean: arrival.starboard - arrival.port,
+  }
 
   // Every order ends as the ship sails, so none can do better than that.
   sailing = search.lean + search.queues.sum(queue => queue.shifts.sum())

@@ -59,7 +59,11 @@ view CraneCheck() {
   live calls = lopsided_calls(document.sheets)
 
   <Check is_met={@calls.is_empty()}>
-    if @calls.is_empty() { "In balance after every lift" } else { "Out of balance during the lifts at " }
+    if @calls.is_empty() {
+      "In balance after every lift"
+    } else {
+      "Out of balance during the lifts at "
+    }
     for at, call in @calls key call {
       if at > 0 { ", " }
       <button class="link" on.click={timeline.show_worst_lift(PortIndex(call))}>
