@@ -177,8 +177,6 @@ pub proof fn any_order_keeps_limits(
 proof fn is_among(lift: Lift, lifts: [Lift], usual: [Lift]) {
   require lifts.has(lift) and in_stack(lifts, lift.stack) == in_stack(usual, lift.stack)
   claim usual.has(lift)
-
-  prove in_stack(lifts, lift.stack).has(lift)
 }
 
 proof fn only_own_lifts_count(start: [Container], stack: Int, lifts: [Lift]) {

@@ -172,10 +172,6 @@ proof fn correcting_books_none_again(
   claim books_none_again(after, before)
 
   prove every number: Text {
-    times_booked(after, number) == times_booked(all_but(before, code) + [container], number)
-  }
-
-  prove every number: Text {
     times_booked(all_but(before, code), number) <= times_booked(before, number)
   }
 
