@@ -32,7 +32,10 @@ fn refuse_repeats(containers: [Container], cargo: [Container]) {
   claim succeeds == are_new(containers, cargo)
 
   var numbers = cargo.map(container => identity(container.code))
-  for container in containers {
+  for at, container in containers {
+    invariant numbers == (cargo + containers[..at]).map(it => identity(it.code))
+    invariant are_new(containers[..at], cargo)
+
     number = identity(container.code)
     if numbers.find(number) is some(first) {
       fail Flaw.repeated_container((cargo + containers)[first].code)
