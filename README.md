@@ -13,6 +13,7 @@ It opens on a sample voyage that's badly stowed.
 - **Bay plan.** Choose a port, and see the bay on arrival or departure. Yellow cards are in the way there. Drag a card to another place or to the quay, or click it and use the arrow keys. Before you drop it, the page says what it would save or cost, or why it can't go there.
 - **Play** runs the voyage one lift at a time. J, K and L step back, pause and step on.
 - **Suggested swaps** are the best single changes. *Search for a better plan* makes many at once, and *Stow the rest for me* finds places for what's on the quay.
+- **Sailed from…** closes the first open call, so that only the rest of the voyage is replanned. **Reopen…** reopens the latest closed one.
 - **Cargo** is where containers are added, corrected and imported from CSV. **Route** and **Stacks** set up to 8 ports, and up to 10 stacks of 8 tiers. **Plan** saves, opens and clears a plan.
 - **Crane sheets** prints the sequence of lifts for each call, with the balance after each.
 
@@ -36,6 +37,21 @@ The last 200 changes can be undone, until the page is reloaded or another tab ch
 - Weights are in tenths of a tonne. A finer one in a CSV file, of up to 16 places, is rounded up. With more, the import is refused.
 - Suggestions may miss a move, so a drop can sometimes save a lift that none offers.
 - A save in the browser that can't be read is set aside. The next change moves it to a key that ends in `.unread`, which the page has no way to open.
+
+### Once the ship has sailed
+
+A container that was loaded at a closed call is *shipped*, and the rest is *later cargo*. With no call closed, none of this applies.
+
+- Calls close in order, and the last stays open. One can't close while cargo from it waits on the quay. Closed calls are kept in the browser and in a plan file, and an older plan has none.
+- While a call stays closed, no edit changes the bay as it sailed, or its sheet's lifts, order and differences. The sheet does show each port's present name, and each container's present destination. Undo, opening a file, loading the sample and *Remove all the cargo*, which reopens every call, aren't edits.
+- A shipped container can't be moved, swapped, put on the quay or removed. Later cargo may go beneath it, and then it blocks. Suggestions, the search, *Stow the rest for me* and *Put everything on the quay* move only later cargo.
+- Nothing can be added, imported or corrected so that it loads at a closed call.
+- A shipped container that's bound for an open call can be sent to any other open call. Any other correction, even a respelling, is refused with the calls to reopen, latest first.
+- A closed call can be renamed or given a new code. It can't be moved or removed, and no call can go before it. One open call has to remain.
+- The number of stacks and the allowed difference can't change. A stack's limits can, unless that would break one on a leg that leaves a closed call.
+- If a new destination, route or limit leaves a stack unable to take all its cargo, later cargo goes back to the quay, and the page names each container. The lowest have first claim to stay, and none goes that could have stayed with the rest, in any order that doesn't change two that were already aboard together.
+- When a new route or a shipped container's new destination first puts two containers aboard together, the one that's loaded first goes lower, unless a reefer needs its place or others in the stack settle their order.
+- The page opens on arrival at the first open call, and goes there after opening a file or putting everything on the quay. Extra lifts at closed calls count as made, and the others as to come.
 
 ## What's proved
 
