@@ -40,12 +40,14 @@ pub fn breach(ports: [Port], stack: Size, rating: Rating, found: Breach) -> Text
   }
 }
 
-pub fn flaw(found: Flaw) -> Text {
+pub fn flaw(ports: [Port], found: Flaw) -> Text {
   match found {
     :repeated_container(code) => "There's already a container {code}."
     :repeated_port(code) => "Two calls have the code {code}. Give a second visit a code of its own."
     :beyond_route(code) => "{code} is bound for a port that isn't on the route."
     :stack_count => "A bay has 1 to {max_stacks} stacks."
+    :no_open_call => "The route needs a call that's still open."
+    :missed_ship(container) => "{container.code} can't load at {ports[container.from].name}, since the ship has sailed from there."
   }
 }
 

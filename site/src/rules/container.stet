@@ -71,6 +71,13 @@ pub fn Container.passes(self, port: PortIndex) -> Bool {
   @from < port < @to
 }
 
+// Whether it was loaded at one of the first `closed_calls` calls.
+pub fn Container.is_shipped(self, closed_calls: Int) -> Bool {
+  claim result == any leg in 0..closed_calls { @is_aboard(leg) }
+
+  @from < closed_calls
+}
+
 // Whether the two are ever aboard together.
 pub fn Container.meets(self, other: Container) -> Bool {
   claim result == any leg in 0..max_ports { @is_aboard(leg) and other.is_aboard(leg) }

@@ -65,6 +65,12 @@ pub fn short_plan(orders: [List<Container>], tolerance: Limit = 30.0) -> Plan {
   Plan(short_voyage(tolerance), orders.map(order => Stack(unpowered, order)), [])
 }
 
+// The same plan with its first calls closed, less the cargo that would be left behind.
+pub fn under_way(plan: Plan, closed_calls: Int) -> Plan {
+  voyage = Voyage { ..plan.voyage, closed_calls: PortIndex(closed_calls) }
+  Plan(voyage, plan.stacks, plan.quay.filter(it => it.from >= closed_calls))
+}
+
 // Such as "A B | C | quay: D".
 pub fn layout(plan: Plan) -> Text {
   parts = plan.stacks.map(stack => codes(stack.order))

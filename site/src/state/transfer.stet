@@ -44,7 +44,7 @@ pub action import_cargo(file: File) {
 
   if cargo.is_empty() { return refuse_import("That file lists no containers.") }
   loaded = manifest.added(document.plan, cargo) catch flaw {
-    return refuse_import(wording.flaw(flaw))
+    return refuse_import(wording.flaw(document.ports, flaw))
   }
 
   document.change(loaded)

@@ -35,7 +35,7 @@ pub view ContainerForm(original: Container?, on.close) {
     }
 
     correction = manifest.corrected(document.plan, original?.code else "", container) catch flaw {
-      return refuse(wording.flaw(flaw))
+      return refuse(wording.flaw(document.ports, flaw))
     }
 
     document.change(correction.plan)

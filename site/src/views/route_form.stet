@@ -54,7 +54,7 @@ pub view RouteForm(on.close) {
       return refuse(match error {
         refit.Stranded(found) => wording.stranded(document.ports, found.container)
         refit.Ambiguous(found) => wording.ambiguous(found.code)
-        plan.Flaw(found) => wording.flaw(found)
+        plan.Flaw(found) => wording.flaw(document.ports, found)
       })
     }
 

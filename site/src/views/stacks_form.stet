@@ -37,7 +37,7 @@ pub view StacksForm(on.close) {
 
     allowed = @tolerance else return refuse("Say how much heavier one side may be.")
     document.refit(refit.with_ratings(document.plan, ratings, allowed) catch flaw {
-      return refuse(wording.flaw(flaw))
+      return refuse(wording.flaw(document.ports, flaw))
     })
 
     on.close()
