@@ -51,6 +51,10 @@ pub fn flaw(ports: [Port], found: Flaw) -> Text {
   }
 }
 
+pub fn shipped(ports: [Port], container: Container) -> Text {
+  "{container.code} was loaded at {ports[container.from].name}, and the ship has sailed from there."
+}
+
 pub fn repeated(codes: [Text]) -> Text {
   surplus: Str = if codes.size == 2 { "one of them" } else { "all but one" }
   "{codes.join(" and ")} are one container. Remove or renumber {surplus}."

@@ -41,11 +41,18 @@ spec fn can_be_seen(change: Change, plan: Plan) -> Bool {
   }
 }
 
+spec fn moves_later_cargo(change: Change, plan: Plan) -> Bool {
+  every spot: Spot {
+    if moves(change, spot) { plan.has(spot) and not plan.is_shipped(plan.at(spot)) }
+  }
+}
+
 // It makes just the change and saves just the lifts that it says, and it's some help.
 pub spec fn is_sound(suggestion: Suggestion, before: Plan) -> Bool {
   after = suggestion.plan
   is_made(suggestion.change, after, before)
     and can_be_seen(suggestion.change, before)
+    and moves_later_cargo(suggestion.change, before)
     and is_no_worse(after, before)
     and suggestion.saved == before.rehandles() - after.rehandles()
     and (suggestion.eased > 0.0)
@@ -63,10 +70,11 @@ pub fn excess(plan: Plan, leg: PortIndex) -> Tonnes {
 fn judge(plan: Plan, change: Change) -> Suggestion? {
   claim if result is some(suggestion) { suggestion.change == change and is_sound(suggestion, plan) }
 
-  // A change that can be seen, would save a lift and would do no harm is never turned down.
+  // A change to later cargo isn't turned down if it can be seen, saves a lift and does no harm.
   claim every better: Plan {
     if is_made(change, better, plan)
         and can_be_seen(change, plan)
+        and moves_later_cargo(change, plan)
         and is_no_worse(better, plan)
         and better.rehandles() < plan.rehandles() {
       result is not none
@@ -111,10 +119,10 @@ pub fn best_for(plan: Plan, code: Str) -> Suggestion? {
   none
 }
 
-// A lift can only be saved by moving a blocker or what it covers, but any container may help the
+// A lift can only be saved by moving a blocker or what it covers, but any later cargo may help the
 // balance.
 pub fn worth_trying(plan: Plan) -> List<Container> {
-  stowed = plan.stacks.flat_map(stack => stack.order)
+  stowed = plan.stacks.flat_map(stack => stack.order).filter(it => not plan.is_shipped(it))
   if balance.balances(plan).any(leg => not leg.is_within_tolerance()) { return stowed }
 
   marks = find_marks(plan)

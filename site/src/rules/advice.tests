@@ -1,4 +1,4 @@
-import ./fixtures { Booking, dealt_plan, dry, layout, plan_of, reefer, roomy }
+import ./fixtures { Booking, FewPorts, dealt_plan, dry, layout, plan_of, reefer, roomy, under_way }
 import ./stack { Rating }
 
 fn suggestions(plan: Plan) -> List<Suggestion> {
@@ -50,6 +50,21 @@ test "the first suggestion is the best single change that there is" (bookings: L
   plan = dealt_plan(bookings)
   expect suggestions(plan).first().map(it => (it.saved, it.eased.units))
     == best_by_brute_force(plan)
+}
+
+test "under way, the first suggestion is the best change to later cargo" (
+  bookings: List<Booking>,
+  closed_calls: FewPorts,
+) {
+  plan = under_way(dealt_plan(bookings), closed_calls)
+  found = suggestions(plan)
+  expect found.first().map(it => (it.saved, it.eased.units)) == best_by_brute_force(plan)
+  expect found.all(it => it.spots().all(spot => plan.at(spot).from >= closed_calls))
+}
+
+test "a shipped blocker is freed by moving the later cargo that's beneath it" {
+  found = suggestions(under_way(plan_of([[dry("Later", 1, 2), dry("Shipped", 0, 3)]]), 1))
+  expect found.map(it => "{layout(it.plan)} saves {it.saved}") == ["Shipped Later saves 2"]
 }
 
 test "a container isn't swapped with one in its stack that it's never aboard with" {

@@ -65,10 +65,18 @@ pub fn added(plan: Plan, containers: [Container]) -> Plan {
 }
 
 pub fn removed(plan: Plan, code: Str) -> Plan {
-  claim has_same_limits(result, plan)
-  claim every at, stack in plan.stacks { result.stacks[at].order == all_but(stack.order, code) }
-  claim result.quay == all_but(plan.quay, code)
-  claim cargo_of(result.stacks, result.quay) == all_but(cargo_of(plan.stacks, plan.quay), code)
+  claim fails == plan.has_shipped(code)
+  claim if succeeds {
+    has_same_limits(result, plan) and result.quay == all_but(plan.quay, code)
+  }
+
+  claim if succeeds {
+    every at, stack in plan.stacks { result.stacks[at].order == all_but(stack.order, code) }
+  }
+
+  claim if succeeds {
+    cargo_of(result.stacks, result.quay) == all_but(cargo_of(plan.stacks, plan.quay), code)
+  }
 
   ashore = send_to_quay(plan, code)
   proof gone_from_bay(ashore.stacks, plan.stacks, code)

@@ -10,11 +10,16 @@ import ./stack { Breach, Rating, aboard, fits, inserted, looks_same }
 pub data Slot { leg: PortIndex, stack: Size, tier: Size }
 
 pub fn send_to_quay(plan: Plan, code: Str) -> Plan {
-  claim is_rearrangement(result, plan)
-  claim every at, stack in plan.stacks { result.stacks[at].order == all_but(stack.order, code) }
-  claim all_but(result.quay, code) == all_but(plan.quay, code)
+  claim fails == plan.has_shipped(code)
+  claim if succeeds { is_rearrangement(result, plan) }
+  claim if succeeds {
+    every at, stack in plan.stacks { result.stacks[at].order == all_but(stack.order, code) }
+  }
+
+  claim if succeeds { all_but(result.quay, code) == all_but(plan.quay, code) }
 
   spot = plan.spot_of(code) else return plan
+  plan.refuse_if_shipped(spot)
   lifted = plan.unstowed(spot)
   prove every at, stack in plan.stacks {
     lifted.stacks[at].order == all_but(stack.order, code)
@@ -55,9 +60,12 @@ pub fn place(plan: Plan, code: Str, slot: Slot) -> Plan {
     }
   }
 
-  // It lands in the slot, unless every place for it in the stored order would break a limit.
+  claim if plan.has_shipped(code) { fails }
+
+  // Later cargo lands in the slot, unless each place for it in the stored order would break a
+  // limit.
   claim every held in cargo_of(plan.stacks, plan.quay) {
-    if held.code == code {
+    if held.code == code and not plan.has_shipped(code) {
       others = all_but(plan.stacks[slot.stack].order, code)
       if succeeds {
         has_landed(result.stacks[slot.stack].order, others, held, slot)

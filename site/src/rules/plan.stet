@@ -29,6 +29,9 @@ pub type Flaw =
   | no_open_call
   | missed_ship(Container)
 
+// The container was loaded at a closed call, so it has to stay where it is.
+pub data Shipped { container: Container }
+
 // `quay` has the containers that haven't been given a place yet.
 pub type Plan {
   pub readonly voyage: Voyage,
@@ -169,6 +172,11 @@ pub spec fn is_rearrangement(a: Plan, b: Plan) -> Bool {
   has_same_cargo(a, b) and has_same_limits(a, b)
 }
 
+// The container with this code is a shipped one.
+pub spec fn Plan.has_shipped(self, code: Str) -> Bool {
+  any stack in @stacks { stack.order.any(it => it.code == code and @is_shipped(it)) }
+}
+
 // There's a container at this spot.
 pub spec fn Plan.has(self, spot: Spot) -> Bool {
   spot.stack < @stacks.size and spot.at < @stacks[spot.stack].order.size
@@ -201,9 +209,16 @@ pub spec fn Plan.order_if_swapped(self, stack: Int, a: Spot, b: Spot) -> [Contai
   replaced(replaced(@stacks[stack].order, stack, a, @at(b)), stack, b, @at(a))
 }
 
+pub fn Plan.refuse_if_shipped(self, spot: Spot) {
+  claim @has(spot) and fails == @is_shipped(@at(spot))
+
+  if @is_shipped(@at(spot)) { fail Shipped { container: @at(spot) } }
+}
+
 pub fn Plan.unstowed(self, spot: Spot) -> Plan {
+  proved require @has(spot) and not @is_shipped(@at(spot))
   claim is_rearrangement(result, self)
-  claim @has(spot) and result.quay == @quay + [@at(spot)]
+  claim result.quay == @quay + [@at(spot)]
   claim every at, stack in @stacks { result.stacks[at].order == less(stack.order, at, spot) }
 
   var stacks = copy @stacks, order = @stacks[spot.stack].order
@@ -251,8 +266,11 @@ pub fn Plan.moved(self, from: Spot, to: Spot) -> Plan {
     every at, stack in result.stacks { stack.order == @order_if_moved(at, from, to) }
   }
 
-  claim succeeds == every at, stack in @stacks { fits(stack.rating, @order_if_moved(at, from, to)) }
+  claim succeeds
+    == (not @is_shipped(@at(from))
+      and every at, stack in @stacks { fits(stack.rating, @order_if_moved(at, from, to)) })
 
+  @refuse_if_shipped(from)
   @unstowed(from).stowed(@quay.size, to)
 }
 
@@ -262,8 +280,13 @@ pub fn Plan.swapped(self, a: Spot, b: Spot) -> Plan {
     every at, stack in result.stacks { stack.order == @order_if_swapped(at, a, b) }
   }
 
-  claim succeeds == every at, stack in @stacks { fits(stack.rating, @order_if_swapped(at, a, b)) }
+  claim if succeeds { not @is_shipped(@at(a)) and not @is_shipped(@at(b)) }
+  claim if @has(a) and @has(b) and not @is_shipped(@at(a)) and not @is_shipped(@at(b)) {
+    succeeds == every at, stack in @stacks { fits(stack.rating, @order_if_swapped(at, a, b)) }
+  }
 
+  @refuse_if_shipped(a)
+  @refuse_if_shipped(b)
   if a.stack != b.stack { return @swapped_across(a, b) }
 
   var stacks = @stacks, order = @stacks[a.stack].order
@@ -273,7 +296,8 @@ pub fn Plan.swapped(self, a: Spot, b: Spot) -> Plan {
 }
 
 fn Plan.swapped_across(self, a: Spot, b: Spot) -> Plan {
-  proved require a.stack != b.stack
+  proved require a.stack != b.stack and @has(a) and @has(b)
+  proved require not @is_shipped(@at(a)) and not @is_shipped(@at(b))
   claim if succeeds { is_rearrangement(result, self) and result.quay == @quay }
   claim if succeeds {
     every at, stack in result.stacks { stack.order == @order_if_swapped(at, a, b) }
@@ -366,6 +390,7 @@ proof fn orders_around(stacks: [Stack], at: Int) {
 fn Plan.rearranged(self, take stacks: List<Stack>, take quay: List<Container>) -> Plan {
   proved require stacks.size == @stacks.size
   proved require is_permutation(cargo_of(stacks, quay), cargo_of(@stacks, @quay))
+  proved require can_wait(quay, @voyage)
 
   // The same cargo in another order still has no code twice.
   proof permutation_distinct(

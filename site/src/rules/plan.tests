@@ -1,4 +1,4 @@
-import ./fixtures { Booking, dealt_plan, dry, layout, plan_of, reefer, roomy }
+import ./fixtures { Booking, dealt_plan, dry, layout, plan_of, reefer, roomy, under_way }
 import ./stack { Breach, Rating }
 
 fn spot(stack: Size, at: Size) -> Spot { Spot { stack, at } }
@@ -18,6 +18,15 @@ test "a swap is refused if either stack would break a limit" {
   plan = plan_of([[reefer("R", 0, 1)], [dry("A", 0, 1), dry("B", 0, 1)]], rating: rating)
   expect plan.swapped(spot(0, 0), spot(1, 1)) fails Breach { .. }
   expect plan.swapped(spot(1, 1), spot(0, 0)) fails Breach { .. }
+}
+
+test "a shipped container can't be moved or swapped, but later cargo can go beneath it" {
+  (shipped, later) = (dry("A", 0, 2), dry("B", 1, 2))
+  plan = under_way(plan_of([[shipped, later], []]), 1)
+  expect plan.moved(spot(0, 0), spot(1, 0)) fails Shipped { container: shipped }
+  expect plan.swapped(spot(0, 0), spot(0, 1)) fails Shipped { container: shipped }
+  expect plan.swapped(spot(0, 1), spot(0, 0)) fails Shipped { container: shipped }
+  expect layout(plan.moved(spot(0, 1), spot(0, 0))) == "B A | "
 }
 
 test "a plan can't repeat a container, or send one past its last port" {

@@ -1,5 +1,5 @@
-// Single swaps can get stuck short of a good plan. A reshuffle gets past that, by emptying a few
-// stacks and stowing their cargo again in another order.
+// Single swaps can get stuck short of a good plan. A reshuffle gets past that, by taking the later
+// cargo out of a few stacks and stowing it again in another order.
 import random
 import ./advice { excess, is_no_worse }
 import ./container { max_ports }
@@ -41,8 +41,8 @@ fn emptied(plan: Plan, stacks: [Size]) -> Plan {
 
   var cleared = copy plan
   for stack in stacks {
-    while not cleared.stacks[stack].order.is_empty() {
-      cleared = cleared.unstowed(Spot { stack, at: 0 })
+    while cleared.stacks[stack].order.find_where(it => not cleared.is_shipped(it)) is some(at) {
+      cleared = cleared.unstowed(Spot { stack, at })
     }
   }
 

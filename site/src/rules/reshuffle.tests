@@ -1,3 +1,4 @@
+import ./fixtures { under_way }
 import ./sample { sample_plan }
 import ./stowing { stow_all }
 
@@ -8,4 +9,15 @@ test "reshuffles alone find a plan for the sample that has nothing in the way" {
   }
 
   expect plan.rehandles() == 0 and plan.quay.is_empty()
+}
+
+test "under way, reshuffles save what they can with later cargo, and move nothing else" {
+  start = under_way(sample_plan(), 1)
+  var plan = copy start
+  for seed in 0..40 {
+    if reshuffled(plan, seed) is some(next) { plan = next }
+  }
+
+  expect plan.rehandles() <= 7
+  expect plan.stacks.map(stack => stack.pile(0)) == start.stacks.map(stack => stack.pile(0))
 }

@@ -104,7 +104,7 @@ fn swap_until_stuck(start: Progress) -> Progress {
 fn reshuffle_repeatedly(start: Progress) -> Progress {
   var current = copy start, slice = TimeSlice()
   for _ in 0..reshuffle_attempts {
-    if current.best.rehandles() == 0 { break }
+    if current.best.rehandles_to_come() == 0 { break }
     current.try_reshuffle(Random.below(1 << 30))
     slice = await rest_if_due(slice)
   }

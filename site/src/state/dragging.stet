@@ -3,7 +3,8 @@ import extra/sortable
 import widgets/toasts
 import ../rules/container { Container, PortIndex }
 import ../rules/placing { Slot, place, send_to_quay }
-import ../rules/plan { Plan }
+import ../rules/plan { Plan, Shipped }
+import ../rules/stack { Breach }
 import ../wording
 import ./document
 import ./timeline
@@ -22,8 +23,9 @@ live columns = timeline.piles.map(pile => pile.reversed()) + [@quay]
 
 pub live board = sortable.board(@columns, code_of, code_of, on.move: drop(value))
 
-// What would happen if the card that's held were dropped now.
-pub live preview: Outcome? = if @board.planned is some(move) and move.from != move.to {
+// What would happen if the card that's held were dropped now. A shipped one is refused at once.
+pub live preview: Outcome? = if @board.planned is some(move)
+    and (move.from != move.to or document.plan.is_shipped(held_in(move))) {
   outcome(move)
 } else {
   none
@@ -31,23 +33,34 @@ pub live preview: Outcome? = if @board.planned is some(move) and move.from != mo
 
 fn code_of(container: Container) -> Text { container.code }
 
+fn held_in(move: sortable.Move<Text>) -> Container {
+  document.plan.container(move.id) else panic("every card is in the plan")
+}
+
 fn outcome(move: sortable.Move<Text>) -> Outcome {
+  stack = move.to.list
+  attempt(move) catch error {
+    :refused(match error {
+      Breach(found) =>
+        wording.breach(document.ports, stack, document.plan.stacks[stack].rating, found)
+      Shipped(found) => wording.shipped(document.ports, found.container)
+    })
+  }
+}
+
+fn attempt(move: sortable.Move<Text>) -> Outcome {
   stack = move.to.list
   if stack == @quay_column { return :allowed(send_to_quay(document.plan, move.id)) }
 
   // The keys can step the voyage on while a card is held.
   if timeline.stage is :working(_) { return :refused("The crane is partway through this call.") }
-
-  held = document.plan.container(move.id) else panic("every card is in the plan")
-  if not held.is_aboard(timeline.leg) { return :refused("{move.id} isn't aboard at this point.") }
+  if not held_in(move).is_aboard(timeline.leg) {
+    return :refused("{move.id} isn't aboard at this point.")
+  }
 
   others = timeline.piles[stack].count(it => it.code != move.id)
   slot = Slot { leg: PortIndex(timeline.leg), stack, tier: others - move.to.index }
-  :allowed(place(document.plan, move.id, slot) catch breach {
-    return :refused(
-      wording.breach(document.ports, stack, document.plan.stacks[stack].rating, breach)
-    )
-  })
+  :allowed(place(document.plan, move.id, slot))
 }
 
 fn drop(move: sortable.Move<Text>) {

@@ -1,5 +1,6 @@
 import test_tabs { css, open_blank_tab, open_tab, wait }
-import ../rules/fixtures { dry, layout, plan_of, short_plan }
+import ../rules/fixtures { dry, layout, plan_of, short_plan, under_way }
+import ../rules/sample { sample_plan }
 import ../steps { carry, go_to_port, move_card, open_plan, pile, save_elsewhere, saved_plan }
 
 with test_tabs
@@ -149,4 +150,27 @@ test "a held card doesn't undo what another tab does meanwhile" {
   save_elsewhere(tab, changed)
   tab.press("space")
   expect layout(saved_plan(tab)) == expected
+}
+
+test "a shipped container can't be moved, put on the quay or removed, and its port is named" {
+  set_time_limit(120s)
+  tab = open_plan(under_way(sample_plan(), 1))
+  reason = "KTWU 1253 was loaded at Hamburg, and the ship has sailed from there."
+  carry(tab, "KTWU 1253", "")
+  expect tab.texts(css(".drop-verdict")) == [reason]
+  for key in each("down", "right", "right right right right right right").words() { tab.press(key) }
+
+  tab.press("space")
+  expect tab.is_visible("Not moved. {reason}")
+  tab.click("Cargo")
+  tab.click("Remove KTWU 1253")
+  expect tab.is_visible("Not removed. {reason}") and tab.is_disabled("Undo")
+}
+
+test "later cargo can be dropped beneath a shipped container, which then blocks" {
+  tab = open_plan(under_way(short_plan([[dry("A", 0, 2), dry("B", 1, 2)]]), 1))
+  go_to_port(tab, 2)
+  tab.click("Departure")
+  move_card(tab, "B", "down")
+  expect pile(tab, 1) == "B A" and tab.texts(css(".blocking .code")) == ["A"]
 }

@@ -9,6 +9,7 @@ import ../rules/container { Container, Tonnes }
 import ../rules/manifest
 import ../state/document
 import ../state/transfer
+import ../wording
 import ./container_form { ContainerForm }
 
 data Row {
@@ -91,7 +92,12 @@ view Spreadsheets() {
 
 view RowActions(code: Str, on.correct: Container) {
   fn remove() {
-    document.change(manifest.removed(document.plan, code))
+    rest = manifest.removed(document.plan, code) catch refused {
+      reason = wording.shipped(document.ports, refused.container)
+      return toasts.show("Not removed. {reason}", kind: :error)
+    }
+
+    document.change(rest)
     toasts.show("Removed {code}. Undo brings it back.")
   }
 

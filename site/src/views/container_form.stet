@@ -3,6 +3,7 @@ import unicode
 import widgets/toasts
 import ../rules/container { Code, Container, PortIndex, Weight }
 import ../rules/manifest
+import ../rules/plan
 import ../state/document
 import ../wording
 import ./form_dialog { FormDialog }
@@ -34,8 +35,11 @@ pub view ContainerForm(original: Container?, on.close) {
       is_reefer: @is_reefer,
     }
 
-    correction = manifest.corrected(document.plan, original?.code else "", container) catch flaw {
-      return refuse(wording.flaw(document.ports, flaw))
+    correction = manifest.corrected(document.plan, original?.code else "", container) catch error {
+      return refuse(match error {
+        plan.Flaw(found) => wording.flaw(document.ports, found)
+        plan.Shipped(found) => wording.shipped(document.ports, found.container)
+      })
     }
 
     document.change(correction.plan)
