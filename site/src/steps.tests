@@ -27,6 +27,11 @@ pub fn pile(tab: BrowserTab, stack: Int) -> Text {
 
 fn serial(code: Str) -> Text { code.cut(' ').1 else code }
 
+pub fn choose_file(tab: BrowserTab, within: Str, text: Str) {
+  tab.add_file("chosen", "text/csv", text.bytes)
+  tab.type(css("{within} input[type=file]"), "chosen")
+}
+
 pub fn go_to_port(tab: BrowserTab, number: Int) { tab.click(css("#port-{number}")) }
 
 pub fn quay(tab: BrowserTab) -> List<Text> { tab.texts(css("#quay .pile .code")) }

@@ -65,6 +65,12 @@ pub fn short_plan(orders: [List<Container>], tolerance: Limit = 30.0) -> Plan {
   Plan(short_voyage(tolerance), orders.map(order => Stack(unpowered, order)), [])
 }
 
+// One stack, on a voyage to Bilbao that has sailed from Hamburg.
+pub fn left_hamburg(order: [Container], rating: Rating = unpowered) -> Plan {
+  ports = short_voyage().ports + [Port { code: "BIO", name: "Bilbao" }]
+  Plan(Voyage { ..short_voyage(), ports, closed_calls: 1 }, [Stack(rating, order)], [])
+}
+
 // The same plan with its first calls closed, less the cargo that would be left behind.
 pub fn under_way(plan: Plan, closed_calls: Int) -> Plan {
   voyage = Voyage { ..plan.voyage, closed_calls: PortIndex(closed_calls) }

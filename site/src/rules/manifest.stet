@@ -1,7 +1,9 @@
 // Adds, corrects and removes containers.
 import ./container { Container, all_but, identity }
 import ./placing { send_to_quay }
-import ./plan { Flaw, Plan, Spot, cargo_of, has_same_limits, is_bookable }
+import ./plan {
+  Flaw, Plan, Spot, Voyage, can_wait, cargo_of, has_same_limits, is_bookable, is_rearrangement,
+}
 import ./stack { Breach, Stack, fits }
 
 // `evicted` has the stack that could no longer take the container, and why.
@@ -52,7 +54,10 @@ pub fn added(plan: Plan, containers: [Container]) -> Plan {
     books_none_again(cargo_of(result.stacks, result.quay), cargo)
   }
 
-  claim succeeds == (are_new(containers, cargo) and is_bookable(cargo + containers, plan.voyage))
+  claim succeeds
+    == (are_new(containers, cargo)
+      and is_bookable(cargo + containers, plan.voyage)
+      and can_wait(containers, plan.voyage))
   claim if succeeds {
     result.voyage == plan.voyage
       and result.stacks == plan.stacks
@@ -190,25 +195,30 @@ proof fn correcting_books_none_again(
     < max(times_booked(before, identity(container.code)), 1)
 }
 
+// Starts a new voyage, with every call open.
 pub fn cleared(plan: Plan) -> Plan {
-  claim has_same_limits(result, plan) and cargo_of(result.stacks, result.quay).is_empty()
+  claim result.voyage == (Voyage { ..plan.voyage, closed_calls: 0 })
+  claim result.stacks.map(stack => stack.rating) == plan.stacks.map(stack => stack.rating)
+  claim cargo_of(result.stacks, result.quay).is_empty()
 
-  with_empty_bay(plan, [])
+  stacks = plan.stacks.map(stack => Stack.empty(stack.rating))
+  Plan(Voyage { ..plan.voyage, closed_calls: 0 }, stacks, []) catch _ {
+    prove false  // This is never reached.
+    panic("an empty bay can't be flawed")
+  }
 }
 
+// Only shipped containers stay in the bay.
 pub fn all_ashore(plan: Plan) -> Plan {
-  claim has_same_limits(result, plan) and result.stacks.all(stack => stack.order.is_empty())
-  claim result.quay == cargo_of(plan.stacks, plan.quay)
+  claim is_rearrangement(result, plan)
+  claim every at, stack in plan.stacks {
+    result.stacks[at].order == stack.order.filter(it => plan.is_shipped(it))
+  }
 
-  with_empty_bay(plan, plan.cargo())
-}
+  claim result.quay == cargo_of(plan.stacks, plan.quay).filter(it => not plan.is_shipped(it))
 
-fn with_empty_bay(plan: Plan, quay: [Container]) -> Plan {
-  proved require is_bookable(quay, plan.voyage)
-  claim has_same_limits(result, plan) and result.quay == quay
-  claim result.stacks.all(stack => stack.order.is_empty())
-
-  Plan(plan.voyage, plan.stacks.map(stack => Stack.empty(stack.rating)), quay) catch _ {
+  stacks = plan.stacks.map(stack => stack.only_shipped(plan.voyage.closed_calls))
+  Plan(plan.voyage, stacks, plan.cargo().filter(it => not plan.is_shipped(it))) catch _ {
     prove false  // This is never reached.
     panic("this cargo was already in the plan")
   }

@@ -109,3 +109,12 @@ pub fn Stack.pile(self, leg: Int) -> List<Container> {
 
   aboard(@order, leg)
 }
+
+pub fn Stack.only_shipped(self, closed_calls: Int) -> Stack {
+  claim result.rating == @rating
+    and result.order == @order.filter(it => it.is_shipped(closed_calls))
+
+  Stack(@rating, @order.filter(it => it.is_shipped(closed_calls))) catch _ {
+    panic("taking containers away only makes a stack lower and lighter")
+  }
+}

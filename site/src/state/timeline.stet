@@ -6,8 +6,7 @@ import ./document
 // `working` counts the lifts that have been made, including the one on show.
 pub type Stage = arrival | working(Size) | departure
 
-// The page opens where the first trouble is.
-var chosen_port: PortIndex = first_blocked_port()
+var chosen_port: PortIndex = opening_port()
 pub var stage: Stage = if @chosen_port == 0 { :departure } else { :arrival }
 pub var is_playing = false
 pub var is_fast = false
@@ -34,7 +33,9 @@ pub live set_aside = crane.set_aside(@lifts[..@lifts_done])
 pub live is_at_start = @port == 0 and @stage is :arrival
 pub live is_at_end = @port == document.plan.leg_count() and @stage is :departure
 
-fn first_blocked_port() -> PortIndex {
+// The page opens where the ship is bound, or before the voyage, where the first trouble is.
+fn opening_port() -> PortIndex {
+  if document.plan.is_under_way() { return document.plan.voyage.closed_calls }
   for call in 0..document.plan.leg_count() {
     if document.plan.rehandles_at(call) > 0 { return call }
   }
@@ -51,6 +52,11 @@ pub fn show(call: PortIndex, shown: Stage) {
 pub fn visit(call: PortIndex) {
   keeps_leaving = @stage is :departure and @port > 0 and call < document.plan.leg_count()
   show(call, if call == 0 or keeps_leaving { :departure } else { :arrival })
+}
+
+pub fn show_first_open_call() {
+  call = document.plan.voyage.closed_calls
+  show(call, if call == 0 { :departure } else { :arrival })
 }
 
 // Stays at this port, on whichever side of the call has the container aboard.

@@ -22,7 +22,7 @@ pub action open_plan(file: File) {
     else return toasts.show("That file isn't a plan, or it breaks the stowage rules.", kind: :error)
 
   document.change(opened)
-  timeline.visit(0)
+  timeline.show_first_open_call()
   toasts.show("Opened the plan. Undo brings back the one that you had.", kind: :success)
 }
 

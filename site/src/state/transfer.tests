@@ -1,13 +1,8 @@
-import test_tabs { BrowserTab, css, open_tab }
-import ../rules/fixtures { dry, short_plan }
-import ../steps { move_card, pile, quay }
+import test_tabs { css, open_tab }
+import ../rules/fixtures { dry, left_hamburg, short_plan }
+import ../steps { choose_file, move_card, open_plan, pile, quay }
 
 with test_tabs
-
-fn choose_file(tab: BrowserTab, within: Str, text: Str) {
-  tab.add_file("chosen", "text/csv", text.bytes)
-  tab.type(css("{within} input[type=file]"), "chosen")
-}
 
 test "a cargo list is imported once, and not a second time" {
   tab = open_tab("/")
@@ -61,4 +56,14 @@ test "a plan file that has containers twice opens with them all, and a warning f
     "KTWU 1042 and KTWU1042 are one container. Remove or renumber one of them.",
     "M 7 and m7 and M-7 are one container. Remove or renumber all but one.",
   ]
+}
+
+test "an import adds nothing if one of its containers loads at a closed call" {
+  tab = open_plan(left_hamburg([dry("A", 0, 2, weight: 20.0)]))
+  tab.click("Cargo")
+  choose_file(tab, ".cargo", "container,tonnes,from,to,reefer\nB,9,RTM,LEH,no\nC,9,HAM,LEH,no\n")
+  expect tab.is_visible(
+    "Nothing was imported. C can't load at Hamburg, since the ship has sailed from there."
+  )
+  expect tab.is_disabled("Undo")
 }

@@ -1,5 +1,6 @@
 import test_tabs { BrowserTab, css, open_tab }
-import ../rules/fixtures { dry, layout, short_plan }
+import ../rules/fixtures { dry, layout, left_hamburg, short_plan, unpowered }
+import ../rules/stack { Rating }
 import ../steps { move_card, open_plan, pile, quay, saved_plan }
 
 with test_tabs
@@ -143,4 +144,42 @@ test "a saved pair is warned of until one is removed or renumbered" {
   is_removed = each(true, false)
   if is_removed { tab.click("Remove KTWU 1042") } else { correct(tab, "KTWU1042", "Number", "X") }
   expect tab.count(css(".repeat")) == 0
+}
+
+// Such as "Load A 1", with the tier.
+fn lifts_at(tab: BrowserTab, call: Int) -> List<Text> {
+  cells = tab.texts(css("#sheet-{call} td:is(:nth-child(2), :nth-child(3), :nth-child(5))"))
+  cells.chunks(3).map(row => row.join(" "))
+}
+
+test "a late booking can't load at a closed call, and may be stowed beneath what's shipped" {
+  set_time_limit(120s)
+  rating = Rating { ..unpowered, sockets: 1 }
+  tab = open_plan(left_hamburg([dry("A", 0, 2, weight: 20.0)], rating: rating))
+  tab.click("Cargo")
+  tab.click("Add a container")
+  expect tab.value("Loading port") == "1"
+  tab.type("Number", "R")
+  tab.type("Gross weight in tonnes", "25")
+  tab.type("Destination", "Le Havre")
+  tab.click("Refrigerated, needs power")
+  tab.type("Loading port", "Hamburg")
+  tab.click("Save")
+  expect tab.is_visible("R can't load at Hamburg, since the ship has sailed from there.")
+
+  tab.type("Loading port", "Rotterdam")
+  tab.click("Save")
+  tab.click("Bay plan")
+  tab.click("Stow the rest for me")
+  expect pile(tab, 1) == "R A" and saved_plan(tab).rehandles_to_come() == 1
+  tab.click("Crane sheets")
+  expect lifts_at(tab, 1) == ["Load A 1"]
+  expect lifts_at(tab, 2) == ["Lift off A 1", "Load R 1", "Put back A 2"]
+}
+
+test "later cargo can't be corrected to load at a closed call" {
+  tab = open_plan(left_hamburg([dry("B", 1, 2)]))
+  tab.click("Cargo")
+  correct(tab, "B", "Loading port", "Hamburg")
+  expect tab.is_visible("B can't load at Hamburg, since the ship has sailed from there.")
 }

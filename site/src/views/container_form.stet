@@ -12,7 +12,7 @@ import ./form_dialog { FormDialog }
 pub view ContainerForm(original: Container?, on.close) {
   var code: Text = original?.code else ""
   var weight: Weight? = original?.weight
-  var from: PortIndex = original?.from else 0
+  var from: PortIndex = original?.from else document.plan.voyage.closed_calls
   var to: PortIndex = original?.to else document.plan.leg_count()
   var is_reefer = original?.is_reefer else false
   var problem: Text? = none

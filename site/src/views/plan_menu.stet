@@ -47,14 +47,15 @@ fn save() {
 fn start_over(fresh: Plan) {
   menus.close_popover()
   document.change(fresh)
-  timeline.visit(0)
+  timeline.show_first_open_call()
 }
 
 action clear_cargo() {
   skip if running
 
   menus.close_popover()
-  detail = "The route and the stacks stay, ready for a new voyage."
+  var detail = "The route and the stacks stay, ready for a new voyage."
+  if document.plan.is_under_way() { detail += " Every call is reopened." }
   if await dialog.confirm("Remove all the cargo?", detail, accept: "Remove", is_destructive: true) {
     start_over(manifest.cleared(document.plan))
   }

@@ -1,5 +1,7 @@
 import test_tabs { css, open_tab }
-import ../steps { move_card, pile, quay }
+import ../rules/fixtures { under_way }
+import ../rules/sample { sample_plan }
+import ../steps { move_card, open_plan, pile, quay, saved_plan }
 
 with test_tabs
 
@@ -31,4 +33,22 @@ test "every screen has something to say when there's no cargo" {
   tab.click("Load the sample voyage")
   tab.click("Replace")
   expect tab.count(css("#sheet-1 td b")) == 21
+}
+
+test "under way, only later cargo goes to the quay, and removing all the cargo reopens each call" {
+  set_time_limit(120s)
+  tab = open_plan(under_way(sample_plan(), 2))
+  tab.click("Plan")
+  tab.click("Put everything on the quay")
+  ashore = saved_plan(tab)
+  expect ashore.quay.map(it => "{it.code}") == [1316, 3663, 4550, 5479, 6335].map(it => "KTWU {it}")
+  expect (ashore.rehandles_made(), ashore.rehandles_to_come()) == (4, 4)
+  expect tab.is_visible("Arriving at Le Havre")
+
+  tab.click("Plan")
+  tab.click("Remove all the cargo")
+  tab.click("Remove")
+  expect saved_plan(tab).cargo().is_empty() and not saved_plan(tab).is_under_way()
+  tab.click("Undo")
+  expect saved_plan(tab) == ashore and ashore.voyage.closed_calls == 2
 }
