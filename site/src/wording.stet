@@ -4,6 +4,7 @@ import ./rules/balance as weighing { Balance, balances }
 import ./rules/container { Container }
 import ./rules/crane { Lift }
 import ./rules/plan { Flaw, Plan, Port, Spot, max_stacks }
+import ./rules/refit { Settled }
 import ./rules/stack { Breach, Rating }
 import ./rules/summary { is_ideal }
 
@@ -54,6 +55,24 @@ pub fn flaw(ports: [Port], found: Flaw) -> Text {
 pub fn shipped(ports: [Port], container: Container) -> Text {
   "{container.code} was loaded at {ports[container.from].name}, and the ship has sailed from there."
 }
+
+pub fn settled(ports: [Port], found: Settled) -> Text {
+  under_way = "The ship has sailed from {ports[0].name}, so"
+  match found {
+    :stack_count => "{under_way} the number of stacks can't change."
+    :tolerance => "{under_way} the allowed difference can't change."
+    :limit(stack, rating, broken) =>
+      "{breach(ports, stack, rating, broken)} The ship has sailed from there."
+    :call(port) => "The ship has sailed from {ports[port].name}, so it can't be moved or removed, and no call can go before it."
+  }
+}
+
+pub fn evicted(plan: Plan, cargo: [Container]) -> Text {
+  subject = if plan.is_under_way() { numbers(cargo) } else { containers(cargo.size) }
+  "{subject} no longer fitted, and went back to the quay."
+}
+
+fn numbers(cargo: [Container]) -> Text { cargo.map(it => "{it.code}").join(", ") }
 
 pub fn repeated(codes: [Text]) -> Text {
   surplus: Str = if codes.size == 2 { "one of them" } else { "all but one" }

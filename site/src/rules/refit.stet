@@ -1,16 +1,52 @@
-// Changes the bay or the route under a plan that already has cargo. What no longer fits goes back
-// to the quay.
+// Changes the bay or the route under a plan that already has cargo. Later cargo that no longer fits
+// goes back to the quay.
 import ./container { Container, PortIndex, Tonnes }
 import ./plan { Plan, Port, Voyage, cargo_of, has_same_cargo, is_bookable, max_stacks }
-import ./stack { Limit, Rating, Stack, fits }
+import ./room { refilled }
+import ./stack { Breach, Limit, Rating, Stack, aboard, can_carry, find_fault, fits }
+
+// What can't change, since that would alter a call that's closed.
+pub type Settled =
+  | stack_count
+  | tolerance
+  | limit(stack: Size, rating: Rating, breach: Breach)
+  | call(PortIndex)
 
 spec fn has_ratings(stacks: [Stack], ratings: [Rating]) -> Bool {
   stacks.size == ratings.size and every at, stack in stacks { stack.rating == ratings[at] }
 }
 
+// The ship could have sailed from each closed call as it did, and with the same balance.
+spec fn suits_past(plan: Plan, ratings: [Rating], tolerance: Limit) -> Bool {
+  if plan.voyage.closed_calls > 0 {
+    ratings.size == plan.stacks.size
+      and tolerance == plan.voyage.tolerance
+      and every at, stack in plan.stacks {
+        every leg in 0..plan.voyage.closed_calls {
+          can_carry(ratings[at], aboard(stack.order, leg))
+        }
+      }
+  }
+}
+
+fn check_ratings(plan: Plan, ratings: [Rating], tolerance: Limit) {
+  claim succeeds == suits_past(plan, ratings, tolerance)
+
+  if not plan.is_under_way() { return }
+  if ratings.size != plan.stacks.size { fail Settled.stack_count }
+  if tolerance != plan.voyage.tolerance { fail Settled.tolerance }
+  for at, stack in plan.stacks {
+    for leg in 0..plan.voyage.closed_calls {
+      if find_fault(ratings[at], aboard(stack.order, leg)) is some(fault) {
+        fail Settled.limit(at, ratings[at], Breach { leg, fault })
+      }
+    }
+  }
+}
+
 // Stacks are added and removed on the starboard side.
 pub fn with_ratings(plan: Plan, ratings: [Rating], tolerance: Limit) -> Plan {
-  claim succeeds == (1 <= ratings.size <= max_stacks)
+  claim succeeds == (1 <= ratings.size <= max_stacks and suits_past(plan, ratings, tolerance))
   claim if succeeds {
     has_ratings(result.stacks, ratings) and result.voyage == (Voyage { ..plan.voyage, tolerance })
   }
@@ -26,6 +62,7 @@ pub fn with_ratings(plan: Plan, ratings: [Rating], tolerance: Limit) -> Plan {
     }
   }
 
+  check_ratings(plan, ratings, tolerance)
   orders = plan.stacks.map(stack => stack.order)
   proof flat_map_same(orders, order => order, plan.stacks, stack => stack.order)
   restacked(Voyage { ..plan.voyage, tolerance }, ratings, orders, plan.quay)
@@ -92,6 +129,16 @@ pub fn with_route(plan: Plan, name: Str, calls: [Call]) -> Plan {
     keeps_codes(cargo_of(plan.stacks, plan.quay), plan.voyage.ports, calls)
   }
 
+  // The closed calls still come first, in the same order.
+  claim if succeeds {
+    result.voyage.closed_calls == plan.voyage.closed_calls
+      and codes_after[..plan.voyage.closed_calls] == codes_before[..plan.voyage.closed_calls]
+  }
+
+  for at in 0..plan.voyage.closed_calls {
+    if not is_in_place(plan.voyage.ports[at], at, calls) { fail Settled.call(at) }
+  }
+
   if ambiguous_code(plan, calls) is some(code) { fail Ambiguous { code } }
 
   positions = plan.voyage.ports.map(port => calls.find_where(call => call.old_code() == port.code))
@@ -102,6 +149,11 @@ pub fn with_route(plan: Plan, name: Str, calls: [Call]) -> Plan {
   proof same_trips(orders, codes_after, plan.stacks, codes_before)
 
   restacked(voyage, plan.stacks.map(stack => stack.rating), orders, quay)
+}
+
+// A new row that takes the call's code doesn't stand in for it while its own row is still there.
+fn is_in_place(port: Port, at: Size, calls: [Call]) -> Bool {
+  calls.get(at)?.old_code() == port.code and not calls[at + 1..].any(call => call.was == port.code)
 }
 
 fn ambiguous_code(plan: Plan, calls: [Call]) -> Text? {
@@ -183,7 +235,11 @@ fn restacked(
     }
 
     stacks.push(
-      if at < orders.size { refilled(rating, orders[at], edit quay) } else { Stack.empty(rating) }
+      if at < orders.size {
+        refilled(rating, orders[at], voyage.closed_calls, edit quay)
+      } else {
+        Stack.empty(rating)
+      }
     )
   }
 
@@ -191,37 +247,4 @@ fn restacked(
   prove is_permutation(cargo_of(stacks, quay), cargo)
   proof permutation_distinct(cargo_of(stacks, quay), cargo, container => container.code)
   Plan(voyage, stacks, quay)
-}
-
-// Builds a stack again from the bottom. Any container that would break a limit goes to the quay.
-fn refilled(rating: Rating, order: [Container], edit quay: List<Container>) -> Stack {
-  claim result.rating == rating
-  claim is_permutation(result.order + quay, order + old quay)
-  claim if fits(rating, order) { result.order == order }
-
-  var stack = Stack.empty(rating)
-  for at, container in order {
-    invariant is_permutation(stack.order + quay, order[..at] + old quay)
-
-    // If the whole order fits then so does each lower part of it, and nothing is left out.
-    invariant if fits(rating, order) { stack.order == order[..at] }
-
-    proof lower_part_fits(rating, order, at + 1)
-    if topped(stack, container) is some(taller) { stack = taller } else { quay.push(container) }
-  }
-
-  stack
-}
-
-fn topped(stack: Stack, container: Container) -> Stack? {
-  Stack(stack.rating, stack.order + [container]) catch _ { return none }
-}
-
-proof fn lower_part_fits(rating: Rating, order: [Container], size: Int) {
-  require 0 <= size <= order.size
-  claim if fits(rating, order) { fits(rating, order[..size]) }
-
-  if size < order.size and fits(rating, order) {
-    lower_part_fits(rating, order[..order.size - 1], size)
-  }
 }

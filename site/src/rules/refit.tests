@@ -1,4 +1,5 @@
-import ./fixtures { Booking, FewPorts, dealt_plan, dry, layout, plan_of, reefer, roomy }
+import ./fixtures { Booking, FewPorts, dealt_plan, dry, layout, plan_of, reefer, roomy, under_way }
+import ./plan { Flaw }
 
 test "a tighter stack keeps what it can, from the bottom up" {
   plan = plan_of([[reefer("R", 0, 3), dry("A", 0, 2), dry("B", 0, 1)], [dry("C", 0, 1)]])
@@ -84,4 +85,40 @@ test "ports that have no cargo can trade their codes" {
   var calls = calls_at(plan, [0, 1, 2, 3, 4])
   (calls[1].port, calls[2].port) = (plan.voyage.ports[2], plan.voyage.ports[1])
   expect with_route(plan, "", calls) succeeds
+}
+
+test "under way, later cargo makes room for a shipped container that's above it" {
+  order = [dry("Big", 1, 2, weight: 20.0), dry("Small", 1, 2), dry("Shipped", 0, 2)]
+  plan = under_way(plan_of([order]), 1)
+  expect layout(with_ratings(plan, [Rating { ..roomy, limit: 25.0 }], 20.0))
+    == "Small Shipped | quay: Big"
+}
+
+test "no limit can change so that the ship broke it as it left a closed call" {
+  plan = under_way(plan_of([[], [dry("A", 1, 2), reefer("R", 1, 2), dry("Later", 2, 3)]]), 2)
+  tight = Rating { limit: 20.0, tiers: 2, sockets: 2 }
+  expect with_ratings(plan, [roomy, tight], 20.0) succeeds
+  broken = each(
+    Rating { ..tight, limit: 19.9 },
+    Rating { ..tight, tiers: 1 },
+    Rating { ..tight, sockets: 1 },
+  )
+  expect with_ratings(plan, [roomy, broken], 20.0) fails Settled.limit(1, _, Breach { leg: 1, .. })
+}
+
+test "closed calls stay first and in order, and one call stays open" {
+  plan = under_way(plan_of([[]]), 2)
+  expect with_route(plan, "", calls_at(plan, [0, 1, 4, 2])) succeeds
+  expect with_route(plan, "", calls_at(plan, [1, 0, 2])) fails Settled.call(0)
+  expect with_route(plan, "", calls_at(plan, [0, 2, 1])) fails Settled.call(1)
+  expect with_route(plan, "", calls_at(plan, [0, 2, 3])) fails Settled.call(1)
+  expect with_route(plan, "", calls_at(plan, [0, 1])) fails Flaw.no_open_call
+}
+
+test "a new call can't get in front of a closed one by taking its code" {
+  plan = under_way(plan_of([[]]), 1)
+  var calls = calls_at(plan, [0, 0, 1])
+  calls[0].was = none
+  calls[1].port.code = "NEW"
+  expect with_route(plan, "", calls) fails Settled.call(0)
 }

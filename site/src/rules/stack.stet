@@ -86,7 +86,7 @@ pub fn Stack.new(rating: Rating, take order: List<Container>) -> Stack {
 
 pub fn Stack.empty(rating: Rating) -> Stack { Stack { rating, order: [] } }
 
-fn find_fault(rating: Rating, pile: [Container]) -> Fault? {
+pub fn find_fault(rating: Rating, pile: [Container]) -> Fault? {
   claim (result is none) == can_carry(rating, pile)
 
   if pile.size > rating.tiers { return :too_tall }

@@ -45,14 +45,13 @@ pub fn change(next: Plan) {
 
 // A change to the ship or its route, which may have put some cargo ashore.
 pub fn refit(next: Plan) {
-  evicted = next.quay.size - @plan.quay.size
+  waiting = Set.of(@plan.quay.map(container => container.code))
+  evicted = next.quay.filter(container => not waiting.has(container.code))
   change(next)
-  if evicted > 0 {
-    toasts.show(
-      "{wording.containers(evicted)} no longer fitted, and went back to the quay.",
-      kind: :warning,
-    )
-  }
+  if evicted.is_empty() { return }
+
+  duration = if next.is_under_way() { 15s } else { 5s }
+  toasts.show(wording.evicted(next, evicted), kind: :warning, duration: duration)
 }
 
 pub fn undo_change() {

@@ -52,6 +52,7 @@ pub view RouteForm(on.close) {
 
     rerouted = refit.with_route(document.plan, unicode.trim(@name), calls) catch error {
       return refuse(match error {
+        refit.Settled(found) => wording.settled(document.ports, found)
         refit.Stranded(found) => wording.stranded(document.ports, found.container)
         refit.Ambiguous(found) => wording.ambiguous(found.code)
         plan.Flaw(found) => wording.flaw(document.ports, found)

@@ -1,5 +1,7 @@
 import test_tabs { BrowserTab, css, open_tab }
-import ../steps { go_to_port, move_card }
+import ../rules/fixtures { dry, layout, left_hamburg, unpowered }
+import ../rules/stack { Rating }
+import ../steps { go_to_port, move_card, open_plan, saved_plan }
 
 with test_tabs
 
@@ -76,4 +78,34 @@ test "a port that's removed and added again keeps its cargo" {
   tab.click("Save")
   expect tab.texts(css("#port-5 .name")) == ["Lisboa"]
   expect tab.texts(css("[data-code='KTWU 1042'] .trip")) == ["HAM→LIS"]
+}
+
+test "a closed call can be renamed but not moved, and the open ones can change places" {
+  set_time_limit(120s)
+  tab = open_plan(left_hamburg([dry("A", 0, 3, weight: 20.0), dry("B", 0, 2, weight: 20.0)]))
+  tab.click("Route")
+  move_card(tab, "Rotterdam", "up")
+  tab.click("Save")
+  expect tab.is_visible(
+    "The ship has sailed from Hamburg, so it can't be moved or removed, and no call can go before it."
+  )
+
+  move_card(tab, "Rotterdam", "down")
+  type_port(tab, 1, "Altenwerder", "CTA")
+  move_card(tab, "Bilbao", "up")
+  tab.click("Save")
+  expect tab.texts(css(".route .buoy")) == ["CTA", "RTM", "BIO", "LEH"]
+  expect layout(saved_plan(tab)) == "A B" and saved_plan(tab).rehandles_to_come() == 1
+  expect tab.texts(css(".flag")) == ["Blocks BIO"]
+}
+
+test "a new order of calls sends later cargo to the quay, whichever was stowed first" {
+  set_time_limit(120s)
+  (a, c) = (dry("A", 0, 1, weight: 20.0), dry("C", 2, 3, weight: 20.0))
+  tab = open_plan(left_hamburg(each([a, c], [c, a]), rating: Rating { ..unpowered, tiers: 1 }))
+  tab.click("Route")
+  move_card(tab, "Le Havre", "up")
+  tab.click("Save")
+  expect tab.is_visible("C no longer fitted, and went back to the quay.")
+  expect layout(saved_plan(tab)) == "A | quay: C"
 }

@@ -36,8 +36,11 @@ pub view StacksForm(on.close) {
     }
 
     allowed = @tolerance else return refuse("Say how much heavier one side may be.")
-    document.refit(refit.with_ratings(document.plan, ratings, allowed) catch flaw {
-      return refuse(wording.flaw(document.ports, flaw))
+    document.refit(refit.with_ratings(document.plan, ratings, allowed) catch error {
+      return refuse(match error {
+        refit.Settled(found) => wording.settled(document.ports, found)
+        plan.Flaw(found) => wording.flaw(document.ports, found)
+      })
     })
 
     on.close()

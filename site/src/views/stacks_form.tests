@@ -1,5 +1,7 @@
 import test_tabs { css, open_tab }
-import ../steps { pile }
+import ../rules/fixtures { dry, layout, left_hamburg }
+import ../rules/manifest
+import ../steps { open_plan, pile, saved_plan }
 
 with test_tabs
 
@@ -41,4 +43,37 @@ test "a seventh stack puts the fourth on the centerline, until it's undone" {
   expect tab.texts(css(".side-weight b")) == ["210.0 t", "108.5 t"]
   tab.click("Undo")
   expect tab.count(css(".column")) == 6
+}
+
+test "under way, only a stack's limits can change, and only later cargo makes room" {
+  set_time_limit(120s)
+  tab = open_plan(left_hamburg([dry("A", 0, 2, weight: 25.0), dry("B", 1, 2, weight: 20.0)]))
+  tab.click("Stacks")
+  tab.click("Add a stack")
+  tab.click("Save")
+  expect tab.is_visible("The ship has sailed from Hamburg, so the number of stacks can't change.")
+  tab.click("Remove the last stack")
+  tab.type("Allowed difference between the sides, t", "40")
+  tab.click("Save")
+  expect tab.is_visible("The ship has sailed from Hamburg, so the allowed difference can't change.")
+  tab.type("Allowed difference between the sides, t", "30")
+  tab.type("Stack 1 weight limit", "24.9")
+  tab.click("Save")
+  expect tab.is_visible(
+    "Stack 1 would weigh 25.0 t leaving Hamburg, over its 24.9 t limit. The ship has sailed from there."
+  )
+
+  tab.type("Stack 1 weight limit", "25")
+  tab.click("Save")
+  expect tab.is_visible("B no longer fitted, and went back to the quay.")
+  expect layout(saved_plan(tab)) == "A | quay: B"
+}
+
+test "under way, each container that goes back to the quay is named, and no other" {
+  plan = left_hamburg([dry("B", 1, 2), dry("A", 0, 2), dry("C", 1, 3), dry("D", 2, 3)])
+  tab = open_plan(manifest.added(plan, [dry("Waiting", 1, 2)]))
+  tab.click("Stacks")
+  tab.type("Stack 1 tiers", "1")
+  tab.click("Save")
+  expect tab.is_visible("B, C no longer fitted, and went back to the quay.")
 }
