@@ -67,6 +67,13 @@ pub fn settled(ports: [Port], found: Settled) -> Text {
   }
 }
 
+// Calls reopen one at a time, so it names each from the latest back to this one.
+pub fn must_reopen(plan: Plan, container: Container, call: Int) -> Text {
+  ports = plan.voyage.ports
+  calls = ports[call..plan.voyage.closed_calls].reversed().map(port => port.name).join(", then ")
+  "{container.code} was loaded at {ports[container.from].name}. To make this correction, reopen {calls}."
+}
+
 pub fn evicted(plan: Plan, cargo: [Container]) -> Text {
   subject = if plan.is_under_way() { numbers(cargo) } else { containers(cargo.size) }
   "{subject} no longer fitted, and went back to the quay."

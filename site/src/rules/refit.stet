@@ -1,5 +1,5 @@
-// Changes the bay or the route under a plan that already has cargo. Later cargo that no longer fits
-// goes back to the quay.
+// Changes the bay, the route or a shipped container's destination, under a plan that already has
+// cargo. Later cargo that no longer fits goes back to the quay.
 import ./container { Container, PortIndex, Tonnes }
 import ./plan { Plan, Port, Voyage, cargo_of, has_same_cargo, is_bookable, max_stacks }
 import ./room { refilled }
@@ -66,6 +66,32 @@ pub fn with_ratings(plan: Plan, ratings: [Rating], tolerance: Limit) -> Plan {
   orders = plan.stacks.map(stack => stack.order)
   proof flat_map_same(orders, order => order, plan.stacks, stack => stack.order)
   restacked(Voyage { ..plan.voyage, tolerance }, ratings, orders, plan.quay)
+}
+
+// The correction would alter this call, which is closed.
+pub data MustReopen { call: PortIndex }
+
+fn is_same_but_for_destination(a: Container, b: Container) -> Bool {
+  (a.code, a.weight, a.from, a.is_reefer) == (b.code, b.weight, b.from, b.is_reefer)
+}
+
+// Corrects a shipped container. It keeps its place, and only its destination can change.
+pub fn redirected(plan: Plan, original: Container, container: Container) -> Plan {
+  require plan.is_shipped(original) and plan.cargo().has(original)
+
+  if container == original { return plan }
+
+  call = if is_same_but_for_destination(original, container) {
+    min(original.to, container.to)
+  } else {
+    min(original.from, container.from)
+  }
+
+  if plan.is_closed(call) { fail MustReopen { call } }
+
+  orders =
+    plan.stacks.map(stack => stack.order.map(it => if it == original { container } else { it }))
+  restacked(plan.voyage, plan.stacks.map(stack => stack.rating), orders, plan.quay)
 }
 
 // `was` is the code that the call had on the old route, unless it has just been added.

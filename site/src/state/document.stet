@@ -43,7 +43,7 @@ pub fn change(next: Plan) {
   @store.set(PlanFile.of(next))
 }
 
-// A change to the ship or its route, which may have put some cargo ashore.
+// A change to the ship, its route or a destination, which may have put some cargo ashore.
 pub fn refit(next: Plan) {
   waiting = Set.of(@plan.quay.map(container => container.code))
   evicted = next.quay.filter(container => not waiting.has(container.code))

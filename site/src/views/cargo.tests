@@ -1,5 +1,6 @@
 import test_tabs { BrowserTab, css, open_tab }
-import ../rules/fixtures { dry, layout, left_hamburg, short_plan, unpowered }
+import ../rules/fixtures { dry, layout, left_hamburg, short_plan, under_way, unpowered }
+import ../rules/plan { Plan }
 import ../rules/stack { Rating }
 import ../steps { move_card, open_plan, pile, quay, saved_plan }
 
@@ -182,4 +183,62 @@ test "later cargo can't be corrected to load at a closed call" {
   tab.click("Cargo")
   correct(tab, "B", "Loading port", "Hamburg")
   expect tab.is_visible("B can't load at Hamburg, since the ship has sailed from there.")
+}
+
+fn tight_stack() -> Plan {
+  left_hamburg(
+    [
+      dry("A", 0, 1, weight: 25.0),
+      dry("B", 0, 2),
+      dry("C", 1, 2, weight: 30.0),
+      dry("D", 1, 2, weight: 5.0),
+    ],
+    rating: Rating { ..unpowered, limit: 50.0 },
+  )
+}
+
+test "a shipped container can't be given a new weight or number, nor be respelled" {
+  set_time_limit(120s)
+  tab = open_plan(tight_stack())
+  tab.click("Cargo")
+  for (field, typed) in [("Gross weight in tonnes", "24"), ("Number", "Z"), ("Number", "A-")] {
+    correct(tab, "A", field, typed)
+    expect tab.is_visible("A was loaded at Hamburg. To make this correction, reopen Hamburg.")
+    tab.click("Cancel")
+  }
+
+  expect tab.is_disabled("Undo")
+}
+
+test "a shipped container with a new destination keeps its place, and later cargo makes room" {
+  set_time_limit(120s)
+  expect tight_stack().rehandles_to_come() == 1
+  tab = open_plan(tight_stack())
+  tab.click("Cargo")
+  correct(tab, "A", "Destination", "Bilbao")
+  expect tab.is_visible("C no longer fitted, and went back to the quay.")
+  tab.click("Bay plan")
+  tab.click("Departure")
+  expect tab.is_visible("Leaving Rotterdam") and pile(tab, 1) == "A B D" and quay(tab) == ["C"]
+  expect saved_plan(tab).rehandles() == 0
+}
+
+test "a shipped container can't be sent to a closed call, and the calls to reopen are named" {
+  set_time_limit(120s)
+  tab = open_plan(under_way(tight_stack(), 2))
+  tab.click("Cargo")
+  correct(tab, "B", "Destination", "Rotterdam")
+  expect tab.is_visible("B was loaded at Hamburg. To make this correction, reopen Rotterdam.")
+  tab.type("Gross weight in tonnes", "11")
+  tab.click("Save")
+  expect tab.is_visible(
+    "B was loaded at Hamburg. To make this correction, reopen Rotterdam, then Hamburg."
+  )
+}
+
+test "a shipped container that a file spelled in small letters can be given a new destination" {
+  tab = open_plan(left_hamburg([dry("ktwu 1", 0, 1)]))
+  tab.click("Cargo")
+  correct(tab, "ktwu 1", "Destination", "Bilbao")
+  expect saved_plan(tab).cargo() == [dry("ktwu 1", 0, 3)]
 }

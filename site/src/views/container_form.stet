@@ -4,6 +4,7 @@ import widgets/toasts
 import ../rules/container { Code, Container, PortIndex, Weight }
 import ../rules/manifest
 import ../rules/plan
+import ../rules/refit
 import ../state/document
 import ../wording
 import ./form_dialog { FormDialog }
@@ -19,6 +20,17 @@ pub view ContainerForm(original: Container?, on.close) {
 
   fn refuse(reason: Str) { @problem = reason }
 
+  fn redirect(shipped: Container, container: Container) {
+    document.refit(refit.redirected(document.plan, shipped, container) catch error {
+      return refuse(match error {
+        refit.MustReopen(found) => wording.must_reopen(document.plan, shipped, found.call)
+        plan.Flaw(found) => wording.flaw(document.ports, found)
+      })
+    })
+
+    on.close()
+  }
+
   fn save() {
     number = Code.of(tidied(@code, original))
       else return refuse("Give the container a number of up to 14 characters.")
@@ -33,6 +45,10 @@ pub view ContainerForm(original: Container?, on.close) {
       from: @from,
       to: @to,
       is_reefer: @is_reefer,
+    }
+
+    if original is some(shipped) and document.plan.is_shipped(shipped) {
+      return redirect(shipped, container)
     }
 
     correction = manifest.corrected(document.plan, original?.code else "", container) catch error {
@@ -76,10 +92,12 @@ pub view ContainerForm(original: Container?, on.close) {
 }
 
 // A plan file may have a pair that differ only in capitals. Each keeps its spelling while the other
-// is there, or it couldn't be corrected.
+// is there, or it couldn't be corrected. So does a shipped container, whose number can't change.
 fn tidied(typed: Str, original: Container?) -> Text {
   tidy = unicode.upper(unicode.trim(typed))
-  if original?.code == typed and document.plan.container(tidy) is not none { typed } else { tidy }
+  was = original else return tidy
+  keeps_spelling = document.plan.container(tidy) is not none or document.plan.is_shipped(was)
+  if was.code == typed and keeps_spelling { typed } else { tidy }
 }
 
 view PortSelect(edit port: PortIndex) {
