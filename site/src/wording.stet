@@ -67,6 +67,12 @@ pub fn settled(ports: [Port], found: Settled) -> Text {
   }
 }
 
+pub fn cannot_sail(plan: Plan, found: Flaw) -> Text {
+  :missed_ship(first) = found else return flaw(plan.voyage.ports, found)
+  port = plan.voyage.ports[first.from].name
+  "The ship can't sail from {port} yet. Stow or remove {numbers(plan.waiting_at(first.from))}."
+}
+
 // Calls reopen one at a time, so it names each from the latest back to this one.
 pub fn must_reopen(plan: Plan, container: Container, call: Int) -> Text {
   ports = plan.voyage.ports

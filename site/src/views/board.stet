@@ -2,6 +2,7 @@
 import icons { Icon }
 import ../state/document
 import ./call { Call }
+import ./passage { Passage }
 import ./suggestions { Suggestions }
 import ./summary { Summary }
 
@@ -11,12 +12,13 @@ pub view Board() {
 
   <div
     class="board"
+    class.under-way={document.plan.is_under_way()}
     style.--stacks={document.plan.stacks.size}
     style.--code-length={max(@code_length, 3)}
     style.--number-length={@number_length}
   >
     <Call/>
-    <aside><Summary/><Suggestions/><Legend/></aside>
+    <aside><Passage/><Summary/><Suggestions/><Legend/></aside>
   </div>
 }
 
@@ -31,5 +33,8 @@ view Legend() {
       <Icon name={icons.zap}/>
       "power."
     </li>
+    if document.plan.is_under_way() {
+      <li><Icon name={icons.lock}/>"Shipped at a closed call, so it can't be moved."</li>
+    }
   </ul>
 }

@@ -20,7 +20,8 @@
 }
 
 .line { display: flex; align-items: center; justify-content: space-between; gap: 3px }
-.code { overflow: hidden; text-overflow: ellipsis; font-size: 11px; font-weight: 600; letter-spacing: .02em }
+.shipped { display: flex; flex: none; font-size: 11px }
+.code { margin-right: auto; overflow: hidden; text-overflow: ellipsis; font-size: 11px; font-weight: 600; letter-spacing: .02em }
 .trip small { font-size: 9.5px; color: inherit }
 .trip b { font-size: 13px; font-weight: 800 }
 .weight { font-size: 11px; font-variant-numeric: tabular-nums }

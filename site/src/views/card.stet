@@ -17,6 +17,9 @@ pub view Card(container: Container) {
     data-code={container.code}
   >
     <div class="line">
+      if document.plan.is_shipped(container) {
+        <span class="shipped" role="img" aria-label="Shipped"><Icon name={icons.lock}/></span>
+      }
       <span class="code">{container.code}</span>
       if container.is_reefer {
         <span class="reefer" role="img" aria-label="Needs power">

@@ -1,5 +1,5 @@
 import test_tabs { css }
-import ../rules/fixtures { plan_of, reefer }
+import ../rules/fixtures { plan_of, reefer, under_way }
 import ../rules/plan { Plan, Port }
 import ../rules/refit { Call, with_route }
 import ../steps { open_plan, save_elsewhere }
@@ -35,5 +35,16 @@ test "nothing on a card is cut off, however long the numbers and the ports' code
         expect (number_length, code_length, cut_off) == (number_length, code_length, [])
       }
     }
+  }
+}
+
+test "the mark on a shipped reefer leaves room for all of its number" {
+  set_time_limit(180s)
+  tab = open_plan(wide_plan(1, 1))
+  tab.resize(390, 800)
+  for number_length in [9, 11, 14] {
+    save_elsewhere(tab, under_way(wide_plan(number_length, 3), 1))
+    expect tab.count(css("#stack-1 .port-3 .shipped")) == 1
+    expect not tab.overflows_horizontally(css("#stack-1 .port-3 .code"))
   }
 }

@@ -20,6 +20,7 @@ data Row {
   to: Text,
   kind: Text,
   place: Text,
+  is_shipped: Bool,
   blocks_at: Text,
 }
 
@@ -54,6 +55,12 @@ pub view Cargo() {
       view cell(row, field) {
         match field {
           "code" => <b class="painted port-{row.paint}">{row.code}</b>
+          "place" => {
+            {row.place}
+            if row.is_shipped {
+              " " <span class="badge"><Icon name={icons.lock}/>"Shipped"</span>
+            }
+          }
           "actions" => <RowActions code={row.code} on.correct={@open_form = :editing(value)}/>
           else => "{@table.cell_text(row, field)}"
         }
@@ -127,6 +134,7 @@ fn row_for(container: Container) -> Row {
     } else {
       "Quay"
     },
+    is_shipped: document.plan.is_shipped(container),
     blocks_at: blocks_at.map(port => document.ports[port].name).join(", "),
   }
 }

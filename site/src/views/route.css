@@ -11,3 +11,4 @@
 .name { color: var(--foreground); font-weight: 600 }
 .notes { display: flex; flex-wrap: wrap; align-items: center; justify-content: center; gap: 0 5px; color: var(--muted-foreground); font-size: 11px; font-weight: 400 }
 .lopsided { display: flex; color: var(--destructive); font-size: 13px }
+.sailed { display: flex; align-items: center; gap: 3px; color: var(--foreground); font-weight: 600 }

@@ -35,6 +35,9 @@ view Stop(port: PortIndex) {
     </span>
     <span class="name">{details.name}</span>
     <span class="notes">
+      if document.plan.is_closed(port) {
+        <span class="sailed"><Icon name={icons.lock}/>"Sailed"</span>
+      }
       <span class="rehandles" class.hazard={rehandles > 0}>{wording.extra_lifts(rehandles)}</span>
       if not balance_on(document.plan, port).is_within_tolerance() {
         <span

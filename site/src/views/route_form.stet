@@ -75,6 +75,9 @@ pub view RouteForm(on.close) {
     <label>"Ship and bay" <input value={edit @name}/></label>
     <p class="muted">
       "The ports in the order of their calls, each with the code that cards show."
+      if document.ports[..document.plan.voyage.closed_calls].last() is some(port) {
+        " The ship has sailed from {port.name}, so only the calls after it can move."
+      }
     </p>
     <Sortable
       items={@entries}

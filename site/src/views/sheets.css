@@ -6,6 +6,7 @@ small { display: block; margin-top: 8px }
 header { display: flex; flex-wrap: wrap; align-items: center; gap: 4px 10px }
 h2 { margin: 0 auto 0 0; font-size: 17px }
 p { margin: 8px 0 }
+.sailed { display: flex; align-items: center; gap: 6px; font-weight: 600 }
 .sailing { margin-bottom: 0 }
 .sheet :global(td) { height: auto; padding-block: 4px }
 

@@ -68,6 +68,11 @@ view Sheet(port: PortIndex) {
         <Icon name={icons.triangle_alert}/>{wording.overbalance(@sheet.balances[at], at)}
       </p>
     }
+    if document.plan.is_closed(port) {
+      <p class="sailed">
+        <Icon name={icons.lock}/>"The ship has sailed from {document.ports[port].name}."
+      </p>
+    }
     <p class="workload">"{@lifts.size.with_noun("lift", "lifts")}: {wording.workload(@lifts)}."</p>
     if not @waiting.is_empty() {
       <p class="alert warning">"Not stowed yet, so not in this sequence: {@waiting.join(", ")}."</p>

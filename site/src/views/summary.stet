@@ -18,6 +18,11 @@ pub view Summary() {
         <b>
           if @rehandles == 1 { "extra lift this voyage" } else { "extra lifts this voyage" }
         </b>
+        if document.plan.is_under_way() {
+          <span class="made">
+            "{document.plan.rehandles_made()} made, {document.plan.rehandles_to_come()} to come"
+          </span>
+        }
         <small>"Each is a box lifted off and put back."</small>
       </div>
     </div>
