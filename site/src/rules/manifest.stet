@@ -4,6 +4,7 @@ import ./placing { send_to_quay }
 import ./plan {
   Flaw, Plan, Spot, Voyage, can_wait, cargo_of, has_same_limits, is_bookable, is_rearrangement,
 }
+import ./room { Past, arranged }
 import ./stack { Breach, Stack, fits }
 
 // `evicted` has the stack that could no longer take the container, and why.
@@ -151,10 +152,22 @@ pub fn corrected(plan: Plan, code: Str, container: Container) -> Correction {
   waiting = Plan(rest.voyage, rest.stacks, rest.quay + [container])
   spot = plan.spot_of(code) else return Correction { plan: waiting }
   stowed = waiting.stowed(waiting.quay.size - 1, spot) catch breach {
+    if squeezed_in(plan, spot, container) is some(kept) { return Correction { plan: kept } }
     return Correction { plan: waiting, evicted: (spot.stack, breach) }
   }
 
   Correction { plan: stowed }
+}
+
+// Under way, a new trip doesn't cost a container its stack if another order would take it, among
+// cargo that it hadn't met.
+fn squeezed_in(plan: Plan, spot: Spot, container: Container) -> Plan? {
+  var stacks = copy plan.stacks, order = plan.stacks[spot.stack].order
+  earlier = Map.of([plan.at(spot)], it => (Text(container.code), it))
+  order[spot.at] = container
+  past = Past { closed_calls: plan.voyage.closed_calls, earlier }
+  stacks[spot.stack] = try arranged(stacks[spot.stack].rating, order, past)
+  Plan(plan.voyage, stacks, plan.quay)
 }
 
 proof fn booked_once(containers: [Container], cargo: [Container], number: Text) {

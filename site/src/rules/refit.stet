@@ -2,7 +2,7 @@
 // cargo. Later cargo that no longer fits goes back to the quay.
 import ./container { Container, PortIndex, Tonnes }
 import ./plan { Plan, Port, Voyage, cargo_of, has_same_cargo, is_bookable, max_stacks }
-import ./room { refilled }
+import ./room { Past, refilled }
 import ./stack { Breach, Limit, Rating, Stack, aboard, can_carry, find_fault, fits }
 
 // What can't change, since that would alter a call that's closed.
@@ -65,7 +65,7 @@ pub fn with_ratings(plan: Plan, ratings: [Rating], tolerance: Limit) -> Plan {
   check_ratings(plan, ratings, tolerance)
   orders = plan.stacks.map(stack => stack.order)
   proof flat_map_same(orders, order => order, plan.stacks, stack => stack.order)
-  restacked(Voyage { ..plan.voyage, tolerance }, ratings, orders, plan.quay)
+  restacked(Voyage { ..plan.voyage, tolerance }, ratings, orders, plan.quay, Map())
 }
 
 // The correction would alter this call, which is closed.
@@ -91,7 +91,8 @@ pub fn redirected(plan: Plan, original: Container, container: Container) -> Plan
 
   orders =
     plan.stacks.map(stack => stack.order.map(it => if it == original { container } else { it }))
-  restacked(plan.voyage, plan.stacks.map(stack => stack.rating), orders, plan.quay)
+  earlier = Map.of([original], it => (Text(it.code), it))
+  restacked(plan.voyage, plan.stacks.map(stack => stack.rating), orders, plan.quay, earlier)
 }
 
 // `was` is the code that the call had on the old route, unless it has just been added.
@@ -174,7 +175,8 @@ pub fn with_route(plan: Plan, name: Str, calls: [Call]) -> Plan {
   prove quay.map(it => trip(it, codes_after)) == plan.quay.map(it => trip(it, codes_before))
   proof same_trips(orders, codes_after, plan.stacks, codes_before)
 
-  restacked(voyage, plan.stacks.map(stack => stack.rating), orders, quay)
+  earlier = Map.of(plan.cargo(), it => (Text(it.code), it))
+  restacked(voyage, plan.stacks.map(stack => stack.rating), orders, quay, earlier)
 }
 
 // A new row that takes the call's code doesn't stand in for it while its own row is still there.
@@ -226,12 +228,13 @@ fn rerouted(container: Container, positions: [Int?]) -> Container {
   fail Stranded { container }
 }
 
-// There may be more ratings than orders, or fewer.
+// There may be more ratings than orders, or fewer. `earlier` has any altered cargo as it was.
 fn restacked(
   voyage: Voyage,
   ratings: [Rating],
   orders: [List<Container>],
   take quay: List<Container>,
+  earlier: Map<Text, Container>,
 ) -> Plan {
   spec cargo = orders.flat_map(order => order) + old quay
   claim succeeds
@@ -245,10 +248,13 @@ fn restacked(
   claim if succeeds { is_permutation(cargo_of(result.stacks, result.quay), cargo) }
   claim if succeeds {
     every at in 0..min(ratings.size, orders.size) {
-      if fits(ratings[at], orders[at]) { result.stacks[at].order == orders[at] }
+      if fits(ratings[at], orders[at]) and earlier.is_empty() {
+        result.stacks[at].order == orders[at]
+      }
     }
   }
 
+  past = Past { closed_calls: voyage.closed_calls, earlier }
   var stacks = List<Stack>()
   for at, rating in ratings {
     invariant has_ratings(stacks, ratings[..at])
@@ -257,12 +263,14 @@ fn restacked(
       orders[..min(at, orders.size)].flat_map(order => order) + old quay,
     )
     invariant every done in 0..min(at, orders.size) {
-      if fits(ratings[done], orders[done]) { stacks[done].order == orders[done] }
+      if fits(ratings[done], orders[done]) and earlier.is_empty() {
+        stacks[done].order == orders[done]
+      }
     }
 
     stacks.push(
       if at < orders.size {
-        refilled(rating, orders[at], voyage.closed_calls, edit quay)
+        refilled(rating, orders[at], past, edit quay)
       } else {
         Stack.empty(rating)
       }

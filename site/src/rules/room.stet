@@ -1,6 +1,28 @@
 // Makes room in one stack, after a change to its limits or to its cargo's trips.
+//
+// A stack's order also ranks containers that are never aboard together. Nothing shows that, so
+// when a change under way brings two together, it mustn't decide which is lower, or who can stay.
 import ./container { Container }
 import ./stack { Rating, Stack, fits }
+
+// What a change has to respect. `earlier` has each container that it altered, as it was before, by
+// the code that it has now.
+pub data Past { closed_calls: Int, earlier: Map<Text, Container> = Map() }
+
+fn Past.met(self, a: Container, b: Container) -> Bool {
+  (@earlier.get(a.code) else a).meets(@earlier.get(b.code) else b)
+}
+
+// Whether these two have to keep the order that they had.
+fn Past.ranks(self, a: Container, b: Container) -> Bool {
+  (a.is_shipped(@closed_calls) and b.is_shipped(@closed_calls)) or (a.meets(b) and @met(a, b))
+}
+
+fn Past.brings_together(self, order: [Container]) -> Bool {
+  claim if @earlier.is_empty() { not result }
+
+  order.any(a => order.any(b => a.meets(b) and not @met(a, b)))
+}
 
 pub spec fn has_same_shipped(a: [Container], b: [Container], closed_calls: Int) -> Bool {
   a.filter(it => it.is_shipped(closed_calls)) == b.filter(it => it.is_shipped(closed_calls))
@@ -11,32 +33,90 @@ pub spec fn has_same_shipped(a: [Container], b: [Container], closed_calls: Int) 
 pub fn refilled(
   rating: Rating,
   order: [Container],
-  closed_calls: Int,
+  past: Past,
   edit quay: List<Container>,
 ) -> Stack {
   claim result.rating == rating
   claim is_permutation(result.order + quay, order + old quay)
-  claim has_same_shipped(result.order, order, closed_calls)
-  claim if fits(rating, order) { result.order == order }
+  claim has_same_shipped(result.order, order, past.closed_calls)
+  claim if fits(rating, order) and past.earlier.is_empty() { result.order == order }
 
-  if stack_of(rating, order) is some(whole) { return whole }
+  if arranged(rating, order, past) is some(whole) { return whole }
 
   var kept = List<Container>()
   for at, container in order {
     invariant is_permutation(kept + quay, order[..at] + old quay)
-    invariant has_same_shipped(kept, order[..at], closed_calls)
+    invariant has_same_shipped(kept, order[..at], past.closed_calls)
 
-    trial = copy kept + [container] + order[at + 1..].filter(it => it.is_shipped(closed_calls))
-    if container.is_shipped(closed_calls) or stack_of(rating, trial) is not none {
+    trial = copy kept + [container] + order[at + 1..].filter(it => it.is_shipped(past.closed_calls))
+    if container.is_shipped(past.closed_calls) or arranged(rating, trial, past) is not none {
       kept.push(container)
     } else {
       quay.push(container)
     }
   }
 
-  stack_of(rating, kept) else panic("each container that was kept left room for the shipped ones")
+  arranged(rating, kept, past)
+    else panic("each container that was kept left room for the shipped ones")
 }
 
-fn stack_of(rating: Rating, order: [Container]) -> Stack? {
-  Stack(rating, order) catch _ { return none }
+// A stack of all these containers, if they can keep its limits.
+pub fn arranged(rating: Rating, order: [Container], past: Past) -> Stack? {
+  claim if result is some(stack) {
+    stack.rating == rating
+      and is_permutation(stack.order, order)
+      and has_same_shipped(stack.order, order, past.closed_calls)
+  }
+
+  claim if past.closed_calls == 0 or past.earlier.is_empty() {
+    if fits(rating, order) { result?.order == order } else { result is none }
+  }
+
+  is_unsettled = past.closed_calls > 0 and past.brings_together(order)
+  Stack(rating, if is_unsettled { try reranked(rating, order, past) } else { order }) catch _ {
+    return none
+  }
+}
+
+// Works from the top down, and takes the last to be loaded of those that could be on top. That
+// only lowers the rest, so if any order gives every reefer power, this one does.
+fn reranked(rating: Rating, order: [Container], past: Past) -> List<Container>? {
+  claim if result is some(ranked) {
+    is_permutation(ranked, order) and has_same_shipped(ranked, order, past.closed_calls)
+  }
+
+  var left: List<Container> = order, ranked = List<Container>()
+  while not left.is_empty() {
+    invariant is_permutation(left + ranked, order)
+    invariant has_same_shipped(left + ranked, order, past.closed_calls)
+
+    top = try next_on_top(rating, left, past)
+    ranked.insert(0, left.remove(top))
+  }
+
+  ranked
+}
+
+fn next_on_top(rating: Rating, order: [Container], past: Past) -> Size? {
+  claim if result is some(top) {
+    top < order.size and order[top + 1..].all(higher => not past.ranks(order[top], higher))
+  }
+
+  var best: Size? = none
+  for at, container in order {
+    if order[at + 1..].any(higher => past.ranks(container, higher)) { continue }
+    if container.is_reefer and not has_power_on_top(rating, order, container) { continue }
+    if best is some(other) and order[other].from > container.from { continue }
+    best = at
+  }
+
+  best
+}
+
+fn has_power_on_top(rating: Rating, order: [Container], reefer: Container) -> Bool {
+  for leg in reefer.from..reefer.to {
+    if order.count(it => it.is_aboard(leg)) > rating.sockets { return false }
+  }
+
+  true
 }
