@@ -1,5 +1,15 @@
-import ./fixtures { dry, plan_of, under_way }
+import random
+import ./container { Container, Tonnes }
+import ./crane_sheet { sheet_for }
+import ./fixtures { dry, plan_of, under_way, well_filled }
+import ./manifest
+import ./placing { Slot, place, send_to_quay }
+import ./plan { Port }
+import ./progress { Progress }
+import ./refit { Call }
 import ./sample { sample_plan }
+import ./stack { Rating }
+import ./stowing { stow_all }
 
 test "calls close in order and reopen in reverse, and the last stays open" {
   plan = plan_of([[dry("A", 0, 4)]])
@@ -18,4 +28,103 @@ test "the extra lifts at closed calls are made, and the rest are to come" {
   plans = [0, 1, 2, 3, 4].map(calls => under_way(Plan(sample.voyage, sample.stacks, []), calls))
   expect plans.map(it => (it.rehandles_made(), it.rehandles_to_come()))
     == [(0, 9), (0, 9), (4, 5), (7, 2), (9, 0)]
+}
+
+type Edit =
+  | drop
+  | ashore
+  | search
+  | stow
+  | all_ashore
+  | add
+  | remove
+  | destination
+  | weight
+  | move_call
+  | add_call
+  | limits
+
+// Any edit that the page offers, on any container or call. Many are refused.
+fn edited(plan: Plan, kind: Edit, edit dice: random.Rng) -> Plan {
+  cargo = plan.cargo()
+  it = cargo.get(dice.below(max(cargo.size, 1))) else return plan
+  (port, stack) = (dice.below(plan.leg_count()), dice.below(plan.stacks.size))
+  var calls = plan.voyage.ports.map(call => Call { port: call, was: call.code })
+  match kind {
+    :drop => {
+      leg = it.from + dice.below(it.to - it.from)
+      tier = dice.below(plan.stacks[stack].pile(leg).count(other => other != it) + 1)
+      place(plan, it.code, Slot { leg, stack, tier })
+    }
+    :ashore => send_to_quay(plan, it.code)
+    :search => {
+      var progress = Progress(plan)
+      _ = progress.try_swap(it.code)
+      progress.try_reshuffle(dice.below(1000))
+      progress.best
+    }
+    :stow => stow_all(plan)
+    :all_ashore => manifest.all_ashore(plan)
+    :add => manifest.added(plan, [dry("N{dice.below(99)}", port, plan.leg_count())])
+    :remove => manifest.removed(plan, it.code)
+    :destination => amended(plan, it, Container { ..it, to: max(it.from, port) + 1 })
+    :weight => amended(plan, it, Container { ..it, weight: 30.0, from: min(it.from, port) })
+    :move_call => {
+      calls.swap(port, port + 1)
+      refit.with_route(plan, "", calls)
+    }
+    :add_call => {
+      added = Call { port: Port { code: "X{calls.size}", name: "New" }, was: none }
+      if calls.size < 8 { calls.insert(port, added) }
+      refit.with_route(plan, "", calls)
+    }
+    :limits => {
+      var ratings = plan.stacks.map(other => other.rating)
+      ratings[stack] = Rating {
+        limit: Tonnes.units(400 + dice.below(600)),
+        tiers: 3 + dice.below(3),
+        sockets: 0,
+      }
+
+      refit.with_ratings(plan, ratings, plan.voyage.tolerance)
+    }
+  }
+}
+
+fn amended(plan: Plan, original: Container, container: Container) -> Plan {
+  if plan.is_shipped(original) { return refit.redirected(plan, original, container) }
+  manifest.corrected(plan, original.code, container).plan
+}
+
+// For each closed call, the bay as it sailed and each line of its sheet.
+fn log_of(plan: Plan) -> List<Text> {
+  var log = List<Text>()
+  for port in 0..plan.voyage.closed_calls {
+    log.append(plan.stacks.map(stack => fixtures.codes(stack.pile(port))))
+    sheet = sheet_for(plan, port)
+    for at, lift in sheet.lifts {
+      (box, after) = (lift.container, sheet.balances[at])
+      log.push("{lift.kind.label} {box.code} {box.weight} {lift.stack} {lift.tier}")
+      log.push("{after.port} {after.starboard} {after.tolerance}")
+    }
+  }
+
+  log
+}
+
+test "no series of edits changes what happened at a closed call, or loses a container" (
+  seed: Size,
+) {
+  set_time_limit(180s)
+  var dice = random.new(seed), kinds = Edit.all.list()
+  var plan = under_way(well_filled(seed, 3, 4, 5), 1 + dice.below(3))
+  (log, made) = (log_of(plan), plan.rehandles_made())
+  dice.shuffle(edit kinds)
+  for kind in kinds {
+    after = edited(plan, kind, edit dice) catch _ { continue }
+    gained = if kind is :add { 1 } else if kind is :remove { -1 } else { 0 }
+    expect after.cargo().size == plan.cargo().size + gained
+    expect log_of(after) == log and after.rehandles_made() == made
+    plan = after
+  }
 }
