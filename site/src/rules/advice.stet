@@ -90,6 +90,10 @@ fn judge(plan: Plan, change: Change) -> Suggestion? {
 
   var eased: Tonnes = 0.0
   for leg in 0..max_ports {
+    invariant eased >= 0.0
+      and (eased > 0.0) == any done in 0..leg { excess(after, done) < excess(plan, done) }
+    invariant every done in 0..leg { excess(after, done) <= excess(plan, done) }
+
     gain = excess(plan, leg) - excess(after, leg)
     if gain < 0.0 { return none }
     eased += gain

@@ -73,7 +73,7 @@ pub fn Container.passes(self, port: PortIndex) -> Bool {
 
 // Whether it was loaded at one of the first `closed_calls` calls.
 pub fn Container.is_shipped(self, closed_calls: Int) -> Bool {
-  claim result == any leg in 0..closed_calls { @is_aboard(leg) }
+  claim result == any leg in 0..closed_calls { @is_aboard(leg) } by { prove @is_aboard(@from) }
 
   @from < closed_calls
 }

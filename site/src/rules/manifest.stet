@@ -1,11 +1,13 @@
 // Adds, corrects and removes containers.
 import ./container { Container, all_but, identity }
+import ./history { later_cargo_makes_no_history }
 import ./placing { send_to_quay }
 import ./plan {
-  Flaw, Plan, Spot, Voyage, can_wait, cargo_of, has_same_limits, is_bookable, is_rearrangement,
+  Flaw, Plan, Spot, Voyage, can_wait, cargo_of, code_is_only_at, has_same_limits, has_same_past,
+  is_bookable, is_rearrangement, plus,
 }
 import ./room { Past, arranged }
-import ./stack { Breach, Stack, fits }
+import ./stack { Breach, Stack, fits, inserted }
 
 // `evicted` has the stack that could no longer take the container, and why.
 pub data Correction { plan: Plan, evicted: (Size, Breach)? = none }
@@ -72,6 +74,7 @@ pub fn added(plan: Plan, containers: [Container]) -> Plan {
 
 pub fn removed(plan: Plan, code: Str) -> Plan {
   claim fails == plan.has_shipped(code)
+  claim if succeeds { has_same_past(result, plan) }
   claim if succeeds {
     has_same_limits(result, plan) and result.quay == all_but(plan.quay, code)
   }
@@ -130,17 +133,25 @@ pub fn corrected(plan: Plan, code: Str, container: Container) -> Correction {
 
   claim succeeds
     == (is_bookable(cargo, plan.voyage)
+      and not plan.has_shipped(code)
+      and not plan.is_shipped(container)
       and (is_own_number(before, code, container.code) or are_new([container], others)))
   claim if succeeds {
     has_same_limits(result.plan, plan)
+      and has_same_past(result.plan, plan)
       and is_permutation(cargo_of(result.plan.stacks, result.plan.quay), cargo)
   }
 
   claim if succeeds {
     every at, stack in plan.stacks {
       amended = with_correction(stack.order, code, container)
-      result.plan.stacks[at].order
-        == if fits(stack.rating, amended) { amended } else { all_but(stack.order, code) }
+      order = result.plan.stacks[at].order
+      if fits(stack.rating, amended) {
+        order == amended
+      } else {
+        order == all_but(stack.order, code)
+          or (plan.is_under_way() and is_permutation(order, amended))
+      }
     }
   }
 
@@ -151,8 +162,18 @@ pub fn corrected(plan: Plan, code: Str, container: Container) -> Correction {
 
   waiting = Plan(rest.voyage, rest.stacks, rest.quay + [container])
   spot = plan.spot_of(code) else return Correction { plan: waiting }
+  prove every at, stack in plan.stacks {
+    with_correction(stack.order, code, container)
+      == plus(waiting.stacks[at].order, at, spot, container)
+  } by {
+    code_is_only_at(plan, spot, at)
+  }
+
   stowed = waiting.stowed(waiting.quay.size - 1, spot) catch breach {
-    if squeezed_in(plan, spot, container) is some(kept) { return Correction { plan: kept } }
+    if squeezed_in(waiting, waiting.quay.size - 1, spot, plan.at(spot)) is some(kept) {
+      return Correction { plan: kept }
+    }
+
     return Correction { plan: waiting, evicted: (spot.stack, breach) }
   }
 
@@ -161,13 +182,23 @@ pub fn corrected(plan: Plan, code: Str, container: Container) -> Correction {
 
 // Under way, a new trip doesn't cost a container its stack if another order would take it, among
 // cargo that it hadn't met.
-fn squeezed_in(plan: Plan, spot: Spot, container: Container) -> Plan? {
-  var stacks = copy plan.stacks, order = plan.stacks[spot.stack].order
-  earlier = Map.of([plan.at(spot)], it => (Text(container.code), it))
-  order[spot.at] = container
+fn squeezed_in(plan: Plan, waiting: Size, spot: Spot, original: Container) -> Plan? {
+  proved require waiting < plan.quay.size and spot.stack < plan.stacks.size
+  spec amended = plus(plan.stacks[spot.stack].order, spot.stack, spot, plan.quay[waiting])
+  claim if result is some(kept) {
+    plan.is_under_way()
+      and is_rearrangement(kept, plan)
+      and is_permutation(kept.stacks[spot.stack].order, amended)
+      and every at, stack in plan.stacks { at == spot.stack or kept.stacks[at] == stack }
+  }
+
+  if not plan.is_under_way() { return none }
+
+  (stack, container) = (plan.stacks[spot.stack], plan.quay[waiting])
+  earlier = Map.of([original], it => (Text(container.code), it))
   past = Past { closed_calls: plan.voyage.closed_calls, earlier }
-  stacks[spot.stack] = try arranged(stacks[spot.stack].rating, order, past)
-  Plan(plan.voyage, stacks, plan.quay)
+  fuller = try arranged(stack.rating, inserted(stack.order, spot.at, container), past)
+  plan.stowed_as(waiting, spot.stack, fuller.order) catch _ { panic("that order keeps the limits") }
 }
 
 proof fn booked_once(containers: [Container], cargo: [Container], number: Text) {
@@ -231,8 +262,31 @@ pub fn all_ashore(plan: Plan) -> Plan {
   claim result.quay == cargo_of(plan.stacks, plan.quay).filter(it => not plan.is_shipped(it))
 
   stacks = plan.stacks.map(stack => stack.only_shipped(plan.voyage.closed_calls))
-  Plan(plan.voyage, stacks, plan.cargo().filter(it => not plan.is_shipped(it))) catch _ {
+  quay = plan.cargo().filter(it => not plan.is_shipped(it))
+  proof later_cargo_makes_no_history(stacks, plan.stacks, plan.voyage.closed_calls)
+  proof shipped_in_bay(stacks, plan.stacks, plan.voyage.closed_calls)
+  prove is_permutation(cargo_of(stacks, quay), cargo_of(plan.stacks, plan.quay))
+  proof permutation_distinct(
+    cargo_of(stacks, quay),
+    cargo_of(plan.stacks, plan.quay),
+    it => it.code,
+  )
+  Plan(plan.voyage, stacks, quay) catch _ {
     prove false  // This is never reached.
     panic("this cargo was already in the plan")
+  }
+}
+
+proof fn shipped_in_bay(after: [Stack], before: [Stack], closed_calls: Int) {
+  require after.size == before.size
+  require every at, stack in before {
+    after[at].order == stack.order.filter(it => it.is_shipped(closed_calls))
+  }
+
+  claim after.flat_map(stack => stack.order)
+    == before.flat_map(stack => stack.order).filter(it => it.is_shipped(closed_calls))
+
+  if before.size > 0 {
+    shipped_in_bay(after[..after.size - 1], before[..before.size - 1], closed_calls)
   }
 }

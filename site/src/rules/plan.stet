@@ -3,6 +3,10 @@
 import json { Json }
 import ./blocking { blocker_count, blockers, count_rehandles }
 import ./container { Container, PortIndex, all_but, max_ports }
+import ./history {
+  has_same_shipped, history, later_cargo_makes_no_history, lookalikes_sailed_alike,
+  replaces_later_cargo, stack_by_stack,
+}
 import ./stack { Limit, Stack, fits, fits_without, looks_same }
 
 pub const max_stacks = 10
@@ -167,9 +171,18 @@ pub spec fn has_same_limits(a: Plan, b: Plan) -> Bool {
     and every at in 0..a.stacks.size { a.stacks[at].rating == b.stacks[at].rating }
 }
 
-// Nothing differs but where the containers are.
+// The same calls are closed, and the bay was the same as it left each of them.
+pub spec fn has_same_past(a: Plan, b: Plan) -> Bool {
+  a.voyage.closed_calls == b.voyage.closed_calls
+    and if b.voyage.closed_calls > 0 {
+      a.voyage.tolerance == b.voyage.tolerance
+        and history(a.stacks, b.voyage.closed_calls) == history(b.stacks, b.voyage.closed_calls)
+    }
+}
+
+// Nothing differs but where the later cargo is.
 pub spec fn is_rearrangement(a: Plan, b: Plan) -> Bool {
-  has_same_cargo(a, b) and has_same_limits(a, b)
+  has_same_cargo(a, b) and has_same_limits(a, b) and has_same_past(a, b)
 }
 
 // The container with this code is a shipped one.
@@ -234,6 +247,7 @@ pub fn Plan.unstowed(self, spot: Spot) -> Plan {
 
   var quay = copy @quay
   quay.push(container)
+  proof later_cargo_makes_no_history(stacks, @stacks, @voyage.closed_calls)
   @rearranged(stacks, quay)
 }
 
@@ -256,6 +270,27 @@ pub fn Plan.stowed(self, waiting: Size, spot: Spot) -> Plan {
   var stacks = @stacks, quay = @quay, order = @stacks[spot.stack].order
   order.insert(spot.at, quay.remove(waiting))
   set_order(edit stacks, spot.stack, order)
+  proof later_cargo_makes_no_history(stacks, @stacks, @voyage.closed_calls)
+  @rearranged(stacks, quay)
+}
+
+// Stows a container from the quay by giving a stack a new order, which has it in.
+pub fn Plan.stowed_as(self, waiting: Size, stack: Size, order: [Container]) -> Plan {
+  proved require waiting < @quay.size and stack < @stacks.size
+  proved require is_permutation(order, @stacks[stack].order + [@quay[waiting]])
+  proved require has_same_shipped(order, @stacks[stack].order, @voyage.closed_calls)
+  claim if succeeds {
+    is_rearrangement(result, self) and result.stacks[stack].order == order
+  }
+
+  claim if succeeds {
+    every at in 0..@stacks.size { at == stack or result.stacks[at] == @stacks[at] }
+  }
+
+  var stacks = @stacks, quay = @quay
+  _ = quay.remove(waiting)
+  set_order(edit stacks, stack, order)
+  proof later_cargo_makes_no_history(stacks, @stacks, @voyage.closed_calls)
   @rearranged(stacks, quay)
 }
 
@@ -290,8 +325,11 @@ pub fn Plan.swapped(self, a: Spot, b: Spot) -> Plan {
   if a.stack != b.stack { return @swapped_across(a, b) }
 
   var stacks = @stacks, order = @stacks[a.stack].order
+  proof replaces_later_cargo(order, a.at, @at(b), @voyage.closed_calls)
+  proof replaces_later_cargo(order.with_item_at(a.at, @at(b)), b.at, @at(a), @voyage.closed_calls)
   order.swap(a.at, b.at)
   set_order(edit stacks, a.stack, order)
+  proof later_cargo_makes_no_history(stacks, @stacks, @voyage.closed_calls)
   @rearranged(stacks, @quay)
 }
 
@@ -306,10 +344,13 @@ fn Plan.swapped_across(self, a: Spot, b: Spot) -> Plan {
   claim succeeds == every at, stack in @stacks { fits(stack.rating, @order_if_swapped(at, a, b)) }
 
   var stacks = @stacks, first = @stacks[a.stack].order, second = @stacks[b.stack].order
+  proof replaces_later_cargo(first, a.at, @at(b), @voyage.closed_calls)
+  proof replaces_later_cargo(second, b.at, @at(a), @voyage.closed_calls)
   first[a.at] = @stacks[b.stack].order[b.at]
   second[b.at] = @stacks[a.stack].order[a.at]
   set_order(edit stacks, a.stack, first)
   set_order(edit stacks, b.stack, second)
+  proof later_cargo_makes_no_history(stacks, @stacks, @voyage.closed_calls)
   @rearranged(stacks, @quay)
 }
 
@@ -326,6 +367,8 @@ pub fn Plan.reordered(self, stack: Size, order: [Container]) -> Plan {
     panic("the piles are the same, so they keep the same limits")
   }
 
+  proof lookalikes_sailed_alike(order, @stacks[stack].order, @voyage.closed_calls)
+  proof stack_by_stack(stacks, @stacks, @voyage.closed_calls)
   @rearranged(stacks, @quay)
 }
 

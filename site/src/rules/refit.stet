@@ -1,7 +1,11 @@
 // Changes the bay, the route or a shipped container's destination, under a plan that already has
 // cargo. Later cargo that no longer fits goes back to the quay.
 import ./container { Container, PortIndex, Tonnes }
-import ./plan { Plan, Port, Voyage, cargo_of, has_same_cargo, is_bookable, max_stacks }
+import ./history { has_same_shipped, later_cargo_makes_no_history, open_calls_make_no_history }
+import ./plan {
+  Plan, Port, Voyage, cargo_of, can_wait, has_same_cargo, has_same_limits, has_same_past,
+  is_bookable, max_stacks,
+}
 import ./room { Past, refilled }
 import ./stack { Breach, Limit, Rating, Stack, aboard, can_carry, find_fault, fits }
 
@@ -51,7 +55,7 @@ pub fn with_ratings(plan: Plan, ratings: [Rating], tolerance: Limit) -> Plan {
     has_ratings(result.stacks, ratings) and result.voyage == (Voyage { ..plan.voyage, tolerance })
   }
 
-  claim if succeeds { has_same_cargo(result, plan) }
+  claim if succeeds { has_same_cargo(result, plan) and has_same_past(result, plan) }
 
   // A stack that keeps its new limits is left as it was.
   claim if succeeds {
@@ -65,7 +69,14 @@ pub fn with_ratings(plan: Plan, ratings: [Rating], tolerance: Limit) -> Plan {
   check_ratings(plan, ratings, tolerance)
   orders = plan.stacks.map(stack => stack.order)
   proof flat_map_same(orders, order => order, plan.stacks, stack => stack.order)
-  restacked(Voyage { ..plan.voyage, tolerance }, ratings, orders, plan.quay, Map())
+  refitted = restacked(Voyage { ..plan.voyage, tolerance }, ratings, orders, plan.quay, Map())
+  prove has_same_past(refitted, plan) by {
+    if plan.is_under_way() {
+      later_cargo_makes_no_history(refitted.stacks, plan.stacks, plan.voyage.closed_calls)
+    }
+  }
+
+  refitted
 }
 
 // The correction would alter this call, which is closed.
@@ -78,6 +89,21 @@ fn is_same_but_for_destination(a: Container, b: Container) -> Bool {
 // Corrects a shipped container. It keeps its place, and only its destination can change.
 pub fn redirected(plan: Plan, original: Container, container: Container) -> Plan {
   require plan.is_shipped(original) and plan.cargo().has(original)
+  claim succeeds
+    == (container == original
+      or (is_same_but_for_destination(original, container)
+        and original.to >= plan.voyage.closed_calls
+        and plan.voyage.closed_calls <= container.to < plan.voyage.ports.size))
+  claim if succeeds {
+    has_same_limits(result, plan) and has_same_past(result, plan)
+  }
+
+  claim if succeeds {
+    is_permutation(
+      cargo_of(result.stacks, result.quay),
+      amended(cargo_of(plan.stacks, plan.quay), original, container),
+    )
+  }
 
   if container == original { return plan }
 
@@ -92,7 +118,62 @@ pub fn redirected(plan: Plan, original: Container, container: Container) -> Plan
   orders =
     plan.stacks.map(stack => stack.order.map(it => if it == original { container } else { it }))
   earlier = Map.of([original], it => (Text(it.code), it))
-  restacked(plan.voyage, plan.stacks.map(stack => stack.rating), orders, plan.quay, earlier)
+  proof only_one_amended(plan, orders, original, container)
+  sent = restacked(plan.voyage, plan.stacks.map(stack => stack.rating), orders, plan.quay, earlier)
+  proof open_calls_make_no_history(sent.stacks, orders, plan.stacks, plan.voyage.closed_calls)
+  sent
+}
+
+spec fn amended(cargo: [Container], original: Container, container: Container) -> [Container] {
+  cargo.map(it => if it == original { container } else { it })
+}
+
+proof fn only_one_amended(
+  plan: Plan,
+  orders: [List<Container>],
+  original: Container,
+  container: Container,
+) {
+  require plan.is_shipped(original)
+    and cargo_of(plan.stacks, plan.quay).has(original)
+    and container.code == original.code
+  require orders.size == plan.stacks.size
+  require every at, stack in plan.stacks { orders[at] == amended(stack.order, original, container) }
+
+  spec cargo = orders.flat_map(order => order) + plan.quay
+  claim cargo == amended(cargo_of(plan.stacks, plan.quay), original, container)
+  claim is_bookable(cargo, plan.voyage) == (container.to < plan.voyage.ports.size)
+
+  amended_in_bay(orders, plan.stacks, original, container)
+  prove amended(plan.quay, original, container) == plan.quay
+  still_bookable(cargo_of(plan.stacks, plan.quay), plan.voyage, original, container)
+}
+
+proof fn still_bookable(
+  cargo: [Container],
+  voyage: Voyage,
+  original: Container,
+  container: Container,
+) {
+  require is_bookable(cargo, voyage) and cargo.has(original) and container.code == original.code
+  claim is_bookable(amended(cargo, original, container), voyage)
+    == (container.to < voyage.ports.size)
+}
+
+proof fn amended_in_bay(
+  orders: [List<Container>],
+  stacks: [Stack],
+  original: Container,
+  container: Container,
+) {
+  require orders.size == stacks.size
+  require every at, stack in stacks { orders[at] == amended(stack.order, original, container) }
+  claim orders.flat_map(order => order)
+    == amended(stacks.flat_map(stack => stack.order), original, container)
+
+  if stacks.size > 0 {
+    amended_in_bay(orders[..orders.size - 1], stacks[..stacks.size - 1], original, container)
+  }
 }
 
 // `was` is the code that the call had on the old route, unless it has just been added.
@@ -156,9 +237,9 @@ pub fn with_route(plan: Plan, name: Str, calls: [Call]) -> Plan {
     keeps_codes(cargo_of(plan.stacks, plan.quay), plan.voyage.ports, calls)
   }
 
-  // The closed calls still come first, in the same order.
+  // The closed calls still come first, in the same order, and the ship left them as it did.
   claim if succeeds {
-    result.voyage.closed_calls == plan.voyage.closed_calls
+    has_same_past(result, plan)
       and codes_after[..plan.voyage.closed_calls] == codes_before[..plan.voyage.closed_calls]
   }
 
@@ -169,6 +250,12 @@ pub fn with_route(plan: Plan, name: Str, calls: [Call]) -> Plan {
   if ambiguous_code(plan, calls) is some(code) { fail Ambiguous { code } }
 
   positions = plan.voyage.ports.map(port => calls.find_where(call => call.old_code() == port.code))
+  prove every at, position in positions {
+    if position is some(moved) {
+      min(moved, plan.voyage.closed_calls) == min(at, plan.voyage.closed_calls)
+    }
+  }
+
   orders = plan.stacks.map(stack => stack.order.map(container => rerouted(container, positions)))
   quay = plan.quay.map(container => rerouted(container, positions))
   voyage = Voyage { ..plan.voyage, name, ports: calls.map(call => call.port) }
@@ -176,7 +263,9 @@ pub fn with_route(plan: Plan, name: Str, calls: [Call]) -> Plan {
   proof same_trips(orders, codes_after, plan.stacks, codes_before)
 
   earlier = Map.of(plan.cargo(), it => (Text(it.code), it))
-  restacked(voyage, plan.stacks.map(stack => stack.rating), orders, quay, earlier)
+  refitted = restacked(voyage, plan.stacks.map(stack => stack.rating), orders, quay, earlier)
+  proof open_calls_make_no_history(refitted.stacks, orders, plan.stacks, plan.voyage.closed_calls)
+  refitted
 }
 
 // A new row that takes the call's code doesn't stand in for it while its own row is still there.
@@ -236,10 +325,13 @@ fn restacked(
   take quay: List<Container>,
   earlier: Map<Text, Container>,
 ) -> Plan {
+  proved require can_wait(quay, voyage)
+    and (voyage.closed_calls == 0 or ratings.size == orders.size)
   spec cargo = orders.flat_map(order => order) + old quay
   claim succeeds
     == (1 <= ratings.size <= max_stacks
       and voyage.ports.all_distinct(port => port.code)
+      and voyage.closed_calls < voyage.ports.size
       and is_bookable(cargo, voyage))
   claim if succeeds {
     result.voyage == voyage and has_ratings(result.stacks, ratings)
@@ -254,10 +346,20 @@ fn restacked(
     }
   }
 
+  claim if succeeds {
+    every at in 0..min(ratings.size, orders.size) {
+      has_same_shipped(result.stacks[at].order, orders[at], voyage.closed_calls)
+    }
+  }
+
   past = Past { closed_calls: voyage.closed_calls, earlier }
   var stacks = List<Stack>()
   for at, rating in ratings {
-    invariant has_ratings(stacks, ratings[..at])
+    invariant has_ratings(stacks, ratings[..at]) and can_wait(quay, voyage)
+    invariant every done in 0..min(at, orders.size) {
+      has_same_shipped(stacks[done].order, orders[done], voyage.closed_calls)
+    }
+
     invariant is_permutation(
       cargo_of(stacks, quay),
       orders[..min(at, orders.size)].flat_map(order => order) + old quay,

@@ -3,6 +3,7 @@
 // A stack's order also ranks containers that are never aboard together. Nothing shows that, so
 // when a change under way brings two together, it mustn't decide which is lower, or who can stay.
 import ./container { Container }
+import ./history { has_same_shipped }
 import ./stack { Rating, Stack, fits }
 
 // What a change has to respect. `earlier` has each container that it altered, as it was before, by
@@ -24,10 +25,6 @@ fn Past.brings_together(self, order: [Container]) -> Bool {
   order.any(a => order.any(b => a.meets(b) and not @met(a, b)))
 }
 
-pub spec fn has_same_shipped(a: [Container], b: [Container], closed_calls: Int) -> Bool {
-  a.filter(it => it.is_shipped(closed_calls)) == b.filter(it => it.is_shipped(closed_calls))
-}
-
 // Builds a stack again from the bottom. Any later cargo that would break a limit goes to the quay.
 // The shipped containers have to fit by themselves.
 pub fn refilled(
@@ -39,6 +36,10 @@ pub fn refilled(
   claim result.rating == rating
   claim is_permutation(result.order + quay, order + old quay)
   claim has_same_shipped(result.order, order, past.closed_calls)
+  claim every gone in quay {
+    (old quay).has(gone) or not gone.is_shipped(past.closed_calls)
+  }
+
   claim if fits(rating, order) and past.earlier.is_empty() { result.order == order }
 
   if arranged(rating, order, past) is some(whole) { return whole }
@@ -46,6 +47,10 @@ pub fn refilled(
   var kept = List<Container>()
   for at, container in order {
     invariant is_permutation(kept + quay, order[..at] + old quay)
+    invariant every gone in quay {
+      (old quay).has(gone) or not gone.is_shipped(past.closed_calls)
+    }
+
     invariant has_same_shipped(kept, order[..at], past.closed_calls)
 
     trial = copy kept + [container] + order[at + 1..].filter(it => it.is_shipped(past.closed_calls))
@@ -91,10 +96,22 @@ fn reranked(rating: Rating, order: [Container], past: Past) -> List<Container>? 
     invariant has_same_shipped(left + ranked, order, past.closed_calls)
 
     top = try next_on_top(rating, left, past)
+    proof passes_no_shipped(left, top, past.closed_calls)
     ranked.insert(0, left.remove(top))
   }
 
   ranked
+}
+
+proof fn passes_no_shipped(order: [Container], top: Size, closed_calls: Int) {
+  require top < order.size
+  require if order[top].is_shipped(closed_calls) {
+    order[top + 1..].all(it => not it.is_shipped(closed_calls))
+  }
+
+  claim has_same_shipped(order.without(top) + [order[top]], order, closed_calls)
+
+  prove order == order[..top] + [order[top]] + order[top + 1..]
 }
 
 fn next_on_top(rating: Rating, order: [Container], past: Past) -> Size? {
