@@ -71,9 +71,6 @@ pub proof fn replaces_later_cargo(
     and not order[at].is_shipped(closed_calls)
     and not other.is_shipped(closed_calls)
   claim has_same_shipped(order.with_item_at(at, other), order, closed_calls)
-
-  prove order == order[..at] + [order[at]] + order[at + 1..]
-  prove order.with_item_at(at, other) == order[..at] + [other] + order[at + 1..]
 }
 
 pub proof fn later_cargo_makes_no_history(after: [Stack], before: [Stack], closed_calls: Int) {
@@ -86,8 +83,6 @@ pub proof fn later_cargo_makes_no_history(after: [Stack], before: [Stack], close
   } by {
     only_shipped_cargo_sailed(after[at].order, stack.order, closed_calls)
   }
-
-  stack_by_stack(after, before, closed_calls)
 }
 
 pub proof fn lookalikes_sailed_alike(a: [Container], b: [Container], closed_calls: Int) {
@@ -131,6 +126,4 @@ pub proof fn open_calls_make_no_history(
     only_shipped_cargo_sailed(after[at].order, orders[at], closed_calls)
     open_calls_made_no_pile(orders[at], stack.order, closed_calls)
   }
-
-  stack_by_stack(after, before, closed_calls)
 }

@@ -145,19 +145,6 @@ proof fn only_one_amended(
   claim is_bookable(cargo, plan.voyage) == (container.to < plan.voyage.ports.size)
 
   amended_in_bay(orders, plan.stacks, original, container)
-  prove amended(plan.quay, original, container) == plan.quay
-  still_bookable(cargo_of(plan.stacks, plan.quay), plan.voyage, original, container)
-}
-
-proof fn still_bookable(
-  cargo: [Container],
-  voyage: Voyage,
-  original: Container,
-  container: Container,
-) {
-  require is_bookable(cargo, voyage) and cargo.has(original) and container.code == original.code
-  claim is_bookable(amended(cargo, original, container), voyage)
-    == (container.to < voyage.ports.size)
 }
 
 proof fn amended_in_bay(
