@@ -327,7 +327,7 @@ fn restacked(
   claim if succeeds { is_permutation(cargo_of(result.stacks, result.quay), cargo) }
   claim if succeeds {
     every at in 0..min(ratings.size, orders.size) {
-      if fits(ratings[at], orders[at]) and earlier.is_empty() {
+      if fits(ratings[at], orders[at]) and (voyage.closed_calls == 0 or earlier.is_empty()) {
         result.stacks[at].order == orders[at]
       }
     }
@@ -352,7 +352,7 @@ fn restacked(
       orders[..min(at, orders.size)].flat_map(order => order) + old quay,
     )
     invariant every done in 0..min(at, orders.size) {
-      if fits(ratings[done], orders[done]) and earlier.is_empty() {
+      if fits(ratings[done], orders[done]) and past.keeps_order() {
         stacks[done].order == orders[done]
       }
     }

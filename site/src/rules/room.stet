@@ -10,6 +10,9 @@ import ./stack { Rating, Stack, fits }
 // the code that it has now.
 pub data Past { closed_calls: Int, earlier: Map<Text, Container> = Map() }
 
+// Nothing is ranked afresh before the ship has sailed, or if no trip has changed.
+pub spec fn Past.keeps_order(self) -> Bool { @closed_calls == 0 or @earlier.is_empty() }
+
 fn Past.met(self, a: Container, b: Container) -> Bool {
   (@earlier.get(a.code) else a).meets(@earlier.get(b.code) else b)
 }
@@ -40,7 +43,7 @@ pub fn refilled(
     (old quay).has(gone) or not gone.is_shipped(past.closed_calls)
   }
 
-  claim if fits(rating, order) and past.earlier.is_empty() { result.order == order }
+  claim if fits(rating, order) and past.keeps_order() { result.order == order }
 
   if arranged(rating, order, past) is some(whole) { return whole }
 
@@ -73,7 +76,7 @@ pub fn arranged(rating: Rating, order: [Container], past: Past) -> Stack? {
       and has_same_shipped(stack.order, order, past.closed_calls)
   }
 
-  claim if past.closed_calls == 0 or past.earlier.is_empty() {
+  claim if past.keeps_order() {
     if fits(rating, order) { result?.order == order } else { result is none }
   }
 
