@@ -50,12 +50,13 @@ A container that was loaded at a closed call is *shipped*, and the rest is *late
 - A closed call can be renamed or given a new code. It can't be moved or removed, and no call can go before it. One open call has to remain.
 - The number of stacks and the allowed difference can't change. A stack's limits can, unless that would break one on a leg that leaves a closed call.
 - If a new destination, route or limit leaves a stack unable to take all its cargo, later cargo goes back to the quay, and the page names each container. The lowest have first claim to stay, and none goes that could have stayed with the rest, in any order that doesn't change two that were already aboard together.
-- When a new route or a shipped container's new destination first puts two containers aboard together, the one that's loaded first goes lower, unless a reefer needs its place or others in the stack settle their order.
+- When a new route or a shipped container's new destination first puts two containers aboard together, the one that's loaded first goes lower, unless a reefer needs its place or the rest of the stack stands in the way.
+- When it's later cargo that's corrected, no other container goes to the quay for it.
 - The page opens on arrival at the first open call, and goes there after opening a file or putting everything on the quay. Extra lifts at closed calls count as made, and the others as to come.
 
 ## What's proved
 
-The claims are in site/src/rules.
+The claims are in site/src/rules. With no call closed, all the cargo is later cargo.
 
 | Rule | File |
 |-|-|
@@ -67,14 +68,18 @@ The claims are in site/src/rules.
 | The balance that a sheet has for each lift is that of the containers then aboard. A sheet has a warning just when one of those is over the allowed difference, and it's for the first lift that's furthest over. A call is listed for the summary just when its sheet has one. | crane_sheet.stet |
 | A stowed container's marks list just the ports where it blocks, and those where it's buried. One on the quay has none. | marks.stet |
 | No container is in two places under one spelling, and moving, swapping, stowing and searching never lose, add or alter one. Stowing automatically leaves what's already stowed in its stack and its order. | plan.stet, placing.stet, stowing.stet, progress.stet |
-| A move or a swap makes just that change. A container that's put in a slot lands there, and the others keep their stacks, and their order on every leg. A move or a swap is refused only if it would break a limit, and a slot only if every place for it in the stack's stored order would. | plan.stet, placing.stet, parting.stet |
+| A move or a swap makes just that change. A container that's put in a slot lands there, and the others keep their stacks, and their order on every leg. A move or a swap of later cargo is refused only if it would break a limit, and a slot only if every place for it in the stack's stored order would. | plan.stet, placing.stet, parting.stet |
 | Each side's weight is that of the containers aboard in its half of the bay. A leg is listed as out of balance just when the sides differ by more than is allowed. | balance.stet, summary.stet |
-| A suggestion's plan is the swap or move that it names, and nothing more. One within a stack names two containers that are aboard together. It saves just the lifts that it's credited with, or else improves the balance. Neither it nor the longer search as a whole adds a lift, leaves cargo ashore, or takes a leg further past the allowed difference. That's so because every proposal is checked, and dropped if it fails. That check never drops such a swap or move if it saves a lift and does no harm. | advice.stet, reshuffle.stet, progress.stet |
+| A suggestion's plan is the swap or move that it names, and nothing more. One within a stack names two containers that are aboard together. It saves just the lifts that it's credited with, or else improves the balance. Neither it nor the longer search as a whole adds a lift, leaves cargo ashore, or takes a leg further past the allowed difference. That's so because every proposal is checked, and dropped if it fails. That check never drops such a swap or move of later cargo if it saves a lift and does no harm. | advice.stet, reshuffle.stet, progress.stet |
 | Of the suggestions that were found, the first that's kept saves the most, and no two that are kept move the same container. | advice.stet, progress.stet |
-| A plan is accepted, as it's given, just when it has 1 to 10 stacks that keep their limits, no container's or port's code twice in the same spelling, and no cargo for beyond its last port. The record that's saved for a plan opens as that same plan. | plan.stet, plan_file.stet |
-| Adding, correcting or removing a container loses and alters no other. A corrected one keeps its place if its stack can still take it. | manifest.stet |
-| Adding, importing or correcting never books a container a second time, under any spelling, or once more if it was saved twice. Each is refused only for a number that's taken or a port that's off the route. Which spellings are one number is only tested. | manifest.stet |
+| A plan is accepted, as it's given, just when it has 1 to 10 stacks that keep their limits, no container's or port's code twice in the same spelling, no cargo for beyond its last port, an open call, and nothing from a closed call on the quay. The record that's saved for a plan opens as that same plan. | plan.stet, plan_file.stet |
+| Adding, correcting or removing a container loses and alters no other. Corrected later cargo keeps its place if its stack can still take it there. | manifest.stet |
+| Adding, importing or correcting never books a container a second time, under any spelling, or once more if it was saved twice. For later cargo, each is refused only for a number that's taken, a port that's off the route or a loading port that's closed. Which spellings are one number is only tested. | manifest.stet |
 | Editing the stacks sets the limits that were given, loses no container, and leaves alone each stack that still fits. Editing the route keeps the limits, and keeps every container between the same two calls. A call that has cargo doesn't lose its code to another. | refit.stet |
+| A call closes just when it isn't the last and none of its cargo is on the quay. Closing and reopening change nothing else. The extra lifts that count as made are those at the closed calls. | sailing.stet, plan.stet |
+| No drop, swap, suggestion, stowing, search or edit of the cargo, route or stacks changes the bay as it left a closed call: each stack has the same containers in the same order, with the same weights and need for power, and the same difference is allowed. The closed calls stay first, in their order. That their sheets then stay the same is only tested. | history.stet, plan.stet, placing.stet, stowing.stet, progress.stet, manifest.stet, refit.stet |
+| A shipped container is never on the quay. Moving, swapping or removing one is refused, and no suggestion moves one. *Put everything on the quay* takes just the later cargo, and *Remove all the cargo* leaves no call closed. | plan.stet, placing.stet, advice.stet, manifest.stet |
+| A change to a shipped container is accepted just when it's only of its destination, from one open call to another. No container is lost by it, and no other is altered. Under way, an edit of the stacks is accepted just when it keeps their number and the allowed difference, and the bay kept the new limits as it left each closed call. | refit.stet, room.stet |
 
 ### Where the proofs stop
 
@@ -84,7 +89,7 @@ The claims are in site/src/rules.
 
 ## What's checked as it runs
 
-A plan from a file or from the browser's storage goes through the checks above, and is refused if it fails one or lacks a field. The ranges of weights, limits and codes are checked as they're typed or read.
+A plan from a file or from the browser's storage goes through the checks above, and is refused if it fails one or lacks a field. The exception is the number of closed calls, which is left out when there are none. The ranges of weights, limits and codes are checked as they're typed or read.
 
 ## What's only tested
 
@@ -95,7 +100,8 @@ A plan from a file or from the browser's storage goes through the checks above, 
 - Which spellings are one number, and finding the pairs in a saved plan.
 - Writing and reading JSON and CSV, and the browser's storage.
 - That a search's result is dropped if the plan changes while it runs, here or in another tab, that suggestions for an older plan aren't offered, and that a dialog doesn't undo another tab's edit.
-- That a new route is accepted unless it strands a container, repeats a code or hands one over, and just which containers a new route or a tighter limit sends to the quay.
+- That a new route is accepted unless it strands a container, repeats a code, hands one over, disturbs a closed call or leaves none open, and just which containers a new route, a new destination or a tighter limit sends to the quay. Under way, that none goes which could have stayed, and that the rest keep their order, is compared with a trial of every order on small stacks.
+- That a closed call's sheet keeps its lifts, order and differences, over generated series of edits, and which calls a refused correction says to reopen.
 - Which stack comes nearest its limit, and which containers are waiting to go back aboard during a call.
 - That anything is suggested, improved or stowed at all. On small bays, the first suggestion is compared with a trial of every swap and move, and what's left on the quay is tried in every place. Suggestions only try the places in a stack's stored order. The longer search may miss the best plan, and stowing automatically may leave on the quay a container that a different layout would take.
 
