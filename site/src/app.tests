@@ -1,5 +1,6 @@
 import test_tabs { css, open_tab }
-import ./rules/fixtures { dry, plan_of }
+import ./rules/fixtures { dry, plan_of, under_way }
+import ./rules/sample { sample_plan }
 import ./steps { go_to_port, open_plan, pile }
 
 with test_tabs
@@ -88,5 +89,12 @@ test "nothing panics under random use" {
   set_time_limit(180s)
   tab = open_tab("/")
   tab.click(each("Bay plan", "Cargo", "Crane sheets", "Route", "Stacks"))
+  tab.run_random_steps(60)
+}
+
+test "nothing panics under random use once the ship has sailed" {
+  set_time_limit(180s)
+  tab = open_plan(under_way(sample_plan(), 2))
+  tab.click(each("Bay plan", "Cargo"))
   tab.run_random_steps(60)
 }

@@ -1,6 +1,8 @@
 import test_tabs { BrowserTab, css, open_tab }
-import ../rules/fixtures { dry, layout, left_hamburg, short_plan, under_way, unpowered }
+import ../rules/fixtures { dry, layout, left_hamburg, short_plan, unpowered }
 import ../rules/plan { Plan }
+import ../rules/refit
+import ../rules/sailing
 import ../rules/stack { Rating }
 import ../steps { move_card, open_plan, pile, quay, saved_plan }
 
@@ -225,7 +227,9 @@ test "a shipped container with a new destination keeps its place, and later carg
 
 test "a shipped container can't be sent to a closed call, and the calls to reopen are named" {
   set_time_limit(120s)
-  tab = open_plan(under_way(tight_stack(), 2))
+  a = dry("A", 0, 1, weight: 25.0)
+  sent = refit.redirected(tight_stack(), a, Container { ..a, to: 3 })
+  tab = open_plan(sailing.sailed(manifest.removed(sent, "C")))
   tab.click("Cargo")
   correct(tab, "B", "Destination", "Rotterdam")
   expect tab.is_visible("B was loaded at Hamburg. To make this correction, reopen Rotterdam.")
