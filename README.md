@@ -14,7 +14,7 @@ It opens on a sample voyage that's badly stowed.
 - **Play** runs the voyage one lift at a time. J, K and L step back, pause and step on.
 - **Suggested swaps** are the best single changes. *Search for a better plan* makes many at once, and *Stow the rest for me* finds places for what's on the quay.
 - **Sailed from…** closes the first open call, so that only the rest of the voyage is replanned. **Reopen…** reopens the latest closed one.
-- **Cargo** is where containers are added, corrected and imported from CSV. **Route** and **Stacks** set up to 8 ports, and up to 10 stacks of 8 tiers. **Plan** saves, opens and clears a plan.
+- **Cargo** is where containers are added, corrected and imported from CSV, and where *Update weights* takes the terminal's weights from a file. **Route** and **Stacks** set up to 8 ports, and up to 10 stacks of 8 tiers. **Plan** saves, opens and clears a plan.
 - **Crane sheets** prints the sequence of lifts for each call, with the balance after each.
 
 The last 200 changes can be undone, until the page is reloaded or another tab changes the plan. A dialog can't be saved once another tab has changed what it shows.
@@ -38,11 +38,22 @@ The last 200 changes can be undone, until the page is reloaded or another tab ch
 - Suggestions may miss a move, so a drop can sometimes save a lift that none offers.
 - A save in the browser that can't be read is set aside. The next change moves it to a key that ends in `.unread`, which the page has no way to open.
 
+### Updating weights
+
+- The file is CSV with the columns "container" and "tonnes", and any others are ignored. Column names, separators and weights are read as in an import.
+- Each listed container takes the file's weight, in the bay or on the quay, and nothing else about it changes. A number matches however it's spelled. Both of a pair that was saved twice take the weight, and they count as two.
+- A line for a container that isn't in the plan is skipped, whatever its weight says. An empty line isn't counted.
+- The file is refused if it lacks either column or has one twice, or if a container of the plan has no usable weight, or two that differ after rounding. So it is if such a container's line has more or fewer cells than the first line, since `12,5` between commas would be read as 12. The reason names the first such column, line or pair of lines.
+- **A container keeps its place, unless its stack would go over its weight limit** with all of the file's weights. Then, as with a correction by hand, it takes its weight and goes back to the quay, and the notice names it. Only one that got heavier goes. The lowest have first claim to stay, and none goes that could have stayed with the rest.
+- **A file that would change a shipped container's weight is refused,** with the calls to reopen. One that gives it the weight that it has is accepted.
+- The notice counts the weights that changed, those that were already right and the lines skipped, and names legs as a drop's preview does. It names up to ten containers, and counts any more.
+- A refused file changes nothing, and one Undo takes back all of an accepted one. If no weight changes, there's nothing to undo.
+
 ### Once the ship has sailed
 
 A container that was loaded at a closed call is *shipped*, and the rest is *later cargo*. With no call closed, none of this applies.
 
-- Calls close in order, and the last stays open. One can't close while cargo from it waits on the quay. Closed calls are kept in the browser and in a plan file, and an older plan has none.
+- Calls close in order, and the last stays open. One can't close while cargo from it waits on the quay, and the notice names the first ten and counts any more. Closed calls are kept in the browser and in a plan file, and an older plan has none.
 - While a call stays closed, no edit changes the bay as it sailed, or its sheet's lifts, order and differences. The sheet does show each port's present name, and each container's present destination. Undo, opening a file, loading the sample and *Remove all the cargo*, which reopens every call, aren't edits.
 - A shipped container can't be moved, swapped, put on the quay or removed. Later cargo may go beneath it, and then it blocks. Suggestions, the search, *Stow the rest for me* and *Put everything on the quay* move only later cargo.
 - Nothing can be added, imported or corrected so that it loads at a closed call.
