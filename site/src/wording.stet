@@ -8,6 +8,9 @@ import ./rules/refit { Settled }
 import ./rules/stack { Breach, Rating }
 import ./rules/summary { is_ideal }
 
+// A notice that names many more containers runs off the screen.
+const max_named = 10
+
 pub fn extra_lifts(count: Int) -> Text {
   if count == 0 { "No extra lifts" } else { count.with_noun("extra lift", "extra lifts") }
 }
@@ -70,7 +73,7 @@ pub fn settled(ports: [Port], found: Settled) -> Text {
 pub fn cannot_sail(plan: Plan, found: Flaw) -> Text {
   :missed_ship(first) = found else return flaw(plan.voyage.ports, found)
   port = plan.voyage.ports[first.from].name
-  "The ship can't sail from {port} yet. Stow or remove {numbers(plan.waiting_at(first.from))}."
+  "The ship can't sail from {port} yet. Stow or remove {first_numbers(plan.waiting_at(first.from))}."
 }
 
 // Calls reopen one at a time, so it names each from the latest back to this one.
@@ -86,6 +89,11 @@ pub fn evicted(plan: Plan, cargo: [Container]) -> Text {
 }
 
 fn numbers(cargo: [Container]) -> Text { cargo.map(it => "{it.code}").join(", ") }
+
+fn first_numbers(cargo: [Container]) -> Text {
+  if cargo.size <= max_named { return numbers(cargo) }
+  "{numbers(cargo[..max_named])} and {cargo.size - max_named} more"
+}
 
 pub fn repeated(codes: [Text]) -> Text {
   surplus: Str = if codes.size == 2 { "one of them" } else { "all but one" }

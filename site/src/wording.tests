@@ -1,5 +1,5 @@
 import ./rules/container { Tonnes }
-import ./rules/fixtures { Booking, dealt_plan, reefer }
+import ./rules/fixtures { Booking, dealt_plan, dry, left_hamburg, plan_of, reefer }
 import ./rules/manifest
 import ./rules/stowing { stow_all }
 
@@ -39,4 +39,18 @@ test "stowing gives its effect if any cargo is stowed, and says if any is left" 
   if not before.quay.is_empty() {
     expect text.contains("No stack has") == not after.quay.is_empty()
   }
+}
+
+fn numbered(count: Size) -> List<Container> { List.filled_by(count, at => dry("C{at + 1}", 0, 1)) }
+
+test "a refusal to sail names ten containers, and counts any more" {
+  (count, ending) = each((10, ""), (11, " and 1 more"), (80, " and 70 more"))
+  plan = plan_of([[]], quay: [dry("LATER", 1, 2)] + numbered(count))
+  ten = "C1, C2, C3, C4, C5, C6, C7, C8, C9, C10"
+  expect cannot_sail(plan, :missed_ship(plan.quay[1]))
+    == "The ship can't sail from Port A yet. Stow or remove {ten}{ending}."
+}
+
+test "making room under way still names every container that went" {
+  expect evicted(left_hamburg([]), numbered(12)).contains("C10, C11, C12 no longer fitted")
 }

@@ -66,6 +66,16 @@ test "a call can't close while its cargo waits on the quay" {
   expect tab.is_visible("Arriving at Le Havre")
 }
 
+test "with everything on the quay, the refusal names ten of Hamburg's 21 containers" {
+  tab = open_tab("/")
+  tab.click("Plan")
+  tab.click("Put everything on the quay")
+  tab.click("Sailed from Hamburg")
+  named = "KTWU 1042, KTWU 1187, KTWU 1253, KTWU 2075, KTWU 2148, "
+    + "KTWU 2291, KTWU 2364, ICEU 3011, ICEU 3126, KTWU 3230"
+  expect tab.is_visible("The ship can't sail from Hamburg yet. Stow or remove {named} and 11 more.")
+}
+
 test "a plan's file opens in another browser with its calls closed" {
   set_time_limit(120s)
   tab = open_plan(under_way(sample_plan(), 2))
