@@ -24,12 +24,12 @@ pub fn parse(ports: [Port], text: Str) -> List<Container> {
   separator = csv.guess_separator(text)
   repaired = csv.repair(text, separator)
   var reader = csv.named_reader(repaired, separator), cargo = List<Container>()
-  reader.rename_columns(name => name.trim().lower_ascii())
+  reader.rename_columns(name => column_name(name))
   while reader.next() {
     line = reader.line
     cells = columns.map(name => {
       cell = reader.get(name) else fail BadLine { line, reason: "there's no column “{name}”" }
-      csv.unescape_formula(unicode.trim(cell))
+      cell_text(cell)
     })
 
     if cells.any(cell => not cell.is_empty()) { cargo.push(parse_row(ports, cells, line)) }
@@ -38,13 +38,16 @@ pub fn parse(ports: [Port], text: Str) -> List<Container> {
   cargo
 }
 
+pub fn column_name(heading: Str) -> Text { heading.trim().lower_ascii() }
+
+pub fn cell_text(cell: Str) -> Text { csv.unescape_formula(unicode.trim(cell)) }
+
 fn parse_row(ports: [Port], cells: [Text], line: Int) -> Container {
   [number, tonnes, loading, destination, reefer] =
     cells else panic("there's a cell for each column")
   code = Code.of(unicode.upper(number))
     else fail BadLine { line, reason: "the container needs a number of up to 14 characters" }
-  weight = parse_weight(tonnes)
-    else fail BadLine { line, reason: "“{tonnes}” isn't a weight from 0.1 to 99.9 tonnes" }
+  weight = weight_on(line, tonnes)
   (from, to) = (find_port(ports, loading, line), find_port(ports, destination, line))
   if from >= to {
     fail BadLine { line, reason: "the destination has to come after the loading port" }
@@ -54,6 +57,11 @@ fn parse_row(ports: [Port], cells: [Text], line: Int) -> Container {
     else fail BadLine { line, reason: "the reefer column has to say yes or no" }
 
   Container { code, weight, from, to, is_reefer }
+}
+
+pub fn weight_on(line: Int, cell: Str) -> Weight {
+  parse_weight(cell)
+    else fail BadLine { line, reason: "“{cell}” isn't a weight from 0.1 to 99.9 tonnes" }
 }
 
 // A spreadsheet's formula can leave many places. These are the most that any weight has room for.
