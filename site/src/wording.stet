@@ -1,15 +1,20 @@
 // The sentences in which the page explains what the rules have found.
 import ./rules/advice { Suggestion }
 import ./rules/balance as weighing { Balance, balances }
+import ./rules/cargo_csv { BadLine }
 import ./rules/container { Container }
 import ./rules/crane { Lift }
 import ./rules/plan { Flaw, Plan, Port, Spot, max_stacks }
 import ./rules/refit { Settled }
+import ./rules/reweighing { Reweighing }
 import ./rules/stack { Breach, Rating }
 import ./rules/summary { is_ideal }
+import ./rules/weights_csv { Unusable }
 
 // A notice that names many more containers runs off the screen.
 const max_named = 10
+
+pub const not_text = "That isn't a UTF-8 text file."
 
 pub fn extra_lifts(count: Int) -> Text {
   if count == 0 { "No extra lifts" } else { count.with_noun("extra lift", "extra lifts") }
@@ -76,11 +81,44 @@ pub fn cannot_sail(plan: Plan, found: Flaw) -> Text {
   "The ship can't sail from {port} yet. Stow or remove {first_numbers(plan.waiting_at(first.from))}."
 }
 
-// Calls reopen one at a time, so it names each from the latest back to this one.
 pub fn must_reopen(plan: Plan, container: Container, call: Int) -> Text {
-  ports = plan.voyage.ports
-  calls = ports[call..plan.voyage.closed_calls].reversed().map(port => port.name).join(", then ")
-  "{container.code} was loaded at {ports[container.from].name}. To make this correction, reopen {calls}."
+  port = plan.voyage.ports[container.from].name
+  "{container.code} was loaded at {port}. {how_to_correct(plan, call)}"
+}
+
+// Calls reopen one at a time, so it names each from the latest back to this one.
+fn how_to_correct(plan: Plan, call: Int) -> Text {
+  calls = plan.voyage.ports[call..plan.voyage.closed_calls].reversed().map(port => port.name)
+  "To make this correction, reopen {calls.join(", then ")}."
+}
+
+pub fn already_sailed(plan: Plan, cargo: [Container]) -> Text {
+  earliest = cargo.map(it => it.from).min() else panic("a refusal has a container to name")
+  clash = "The ship has sailed with {first_numbers(cargo)}, and the file has another weight"
+  "{clash}{if cargo.size > 1 { " for each" } else { "" }}. {how_to_correct(plan, earliest)}"
+}
+
+pub fn not_csv(line: Size) -> Text { "Line {line} can't be read as CSV." }
+
+pub fn bad_line(bad: BadLine) -> Text { "On line {bad.line}, {bad.reason}." }
+
+pub fn unusable(found: Unusable) -> Text {
+  match found {
+    :no_column(name) => "There's no column “{name}”."
+    :repeated_column(name) => "There's more than one column “{name}”."
+    :two_weights(number, first, second) =>
+      "On lines {first} and {second}, {number} has different weights."
+  }
+}
+
+pub fn reweighed(before: Plan, done: Reweighing, skipped: Size) -> Text {
+  var text =
+    "Weights: {done.changed} changed, {done.already_right} already right and {skipped} skipped."
+  if not done.evicted.is_empty() {
+    text += " {first_numbers(done.evicted)} went back to the quay, so that no stack is overweight."
+  }
+
+  text + effect_on_balance(before, done.plan)
 }
 
 pub fn evicted(plan: Plan, cargo: [Container]) -> Text {

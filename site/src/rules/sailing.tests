@@ -1,5 +1,5 @@
 import random
-import ./container { Container, Tonnes }
+import ./container { Container, Tonnes, Weight, identity }
 import ./crane_sheet { sheet_for }
 import ./fixtures { dry, plan_of, under_way, well_filled }
 import ./manifest
@@ -7,6 +7,7 @@ import ./placing { Slot, place, send_to_quay }
 import ./plan { Port }
 import ./progress { Progress }
 import ./refit { Call }
+import ./reweighing
 import ./sample { sample_plan }
 import ./stack { Rating }
 import ./stowing { stow_all }
@@ -40,6 +41,7 @@ type Edit =
   | remove
   | destination
   | weight
+  | weights
   | move_call
   | add_call
   | limits
@@ -69,6 +71,8 @@ fn edited(plan: Plan, kind: Edit, edit dice: random.Rng) -> Plan {
     :remove => manifest.removed(plan, it.code)
     :destination => amended(plan, it, Container { ..it, to: max(it.from, port) + 1 })
     :weight => amended(plan, it, Container { ..it, weight: 30.0, from: min(it.from, port) })
+    :weights =>
+      reweighing.reweighed(plan, Map.of([it], box => (identity(box.code), Weight(30.0)))).plan
     :move_call => {
       calls.swap(port, port + 1)
       refit.with_route(plan, "", calls)

@@ -6,6 +6,8 @@ import widgets/toasts
 import ../rules/cargo_csv { BadLine }
 import ../rules/manifest
 import ../rules/plan_file { PlanFile }
+import ../rules/reweighing
+import ../rules/weights_csv { Unusable }
 import ../wording
 import ./document
 import ./timeline
@@ -34,11 +36,11 @@ pub fn export_cargo() {
 pub action import_cargo(file: File) {
   queue if running
 
-  text = await Files.read_text(file) else return refuse_import("That isn't a UTF-8 text file.")
+  text = await Files.read_text(file) else return refuse_import(wording.not_text)
   cargo = cargo_csv.parse(document.ports, text) catch error {
     return refuse_import(match error {
-      BadLine(bad) => "On line {bad.line}, {bad.reason}."
-      csv.ParseError(bad) => "Line {bad.line} can't be read as CSV."
+      BadLine(bad) => wording.bad_line(bad)
+      csv.ParseError(bad) => wording.not_csv(bad.line)
     })
   }
 
@@ -53,4 +55,34 @@ pub action import_cargo(file: File) {
 
 fn refuse_import(reason: Str) {
   toasts.show("Nothing was imported. {reason}", kind: :error, duration: 15s)
+}
+
+// Takes all of a file's weights, or none of them.
+pub action update_weights(file: File) {
+  queue if running
+
+  text = await Files.read_text(file) else return refuse_weights(wording.not_text)
+  listed = weights_csv.parse(document.plan.cargo(), text) catch error {
+    return refuse_weights(match error {
+      BadLine(bad) => wording.bad_line(bad)
+      Unusable(found) => wording.unusable(found)
+      csv.ParseError(bad) => wording.not_csv(bad.line)
+    })
+  }
+
+  done = reweighing.reweighed(document.plan, listed.weights) catch refused {
+    return refuse_weights(wording.already_sailed(document.plan, refused.cargo))
+  }
+
+  notice = wording.reweighed(document.plan, done, listed.skipped)
+  document.change(done.plan)
+  toasts.show(
+    notice,
+    kind: if done.evicted.is_empty() { :success } else { :warning },
+    duration: 15s,
+  )
+}
+
+fn refuse_weights(reason: Str) {
+  toasts.show("No weights were changed. {reason}", kind: :error, duration: 15s)
 }

@@ -1,6 +1,7 @@
-import test_tabs { css, open_tab }
-import ../rules/fixtures { dry, left_hamburg, short_plan }
-import ../steps { choose_file, move_card, open_plan, pile, quay }
+import test_tabs { BrowserTab, css, open_tab }
+import ../rules/fixtures { dry, left_hamburg, short_plan, under_way }
+import ../rules/sample { sample_plan }
+import ../steps { choose_file, move_card, open_plan, pile, quay, saved_plan }
 
 with test_tabs
 
@@ -8,9 +9,9 @@ test "a cargo list is imported once, and not a second time" {
   tab = open_tab("/")
   tab.click("Cargo")
   list = "container,tonnes,from,to,reefer\nNEW 1,30,RTM,LIS,no\n"
-  choose_file(tab, ".cargo", list)
+  choose_file(tab, ".import", list)
   expect tab.is_visible("Added 1 container to the quay.")
-  choose_file(tab, ".cargo", list)
+  choose_file(tab, ".import", list)
   expect tab.is_visible("Nothing was imported. There's already a container NEW 1.")
 
   tab.click("Export CSV")
@@ -24,7 +25,7 @@ test "an import can't book a container again under another spelling" {
   tab.click("Cargo")
   (second, named) = each(("ktwu-1042", "KTWU 1042"), ("MSKU7", "MSKU 7"))
   list = "container,tonnes,from,to,reefer\nMSKU 7,30,RTM,LIS,no\n{second},30,RTM,LIS,no\n"
-  choose_file(tab, ".cargo", list)
+  choose_file(tab, ".import", list)
   expect tab.is_visible("Nothing was imported. There's already a container {named}.")
   expect tab.is_disabled("Undo")
 }
@@ -61,9 +62,137 @@ test "a plan file that has containers twice opens with them all, and a warning f
 test "an import adds nothing if one of its containers loads at a closed call" {
   tab = open_plan(left_hamburg([dry("A", 0, 2, weight: 20.0)]))
   tab.click("Cargo")
-  choose_file(tab, ".cargo", "container,tonnes,from,to,reefer\nB,9,RTM,LEH,no\nC,9,HAM,LEH,no\n")
+  choose_file(tab, ".import", "container,tonnes,from,to,reefer\nB,9,RTM,LEH,no\nC,9,HAM,LEH,no\n")
   expect tab.is_visible(
     "Nothing was imported. C can't load at Hamburg, since the ship has sailed from there."
   )
   expect tab.is_disabled("Undo")
+}
+
+fn open_cargo() -> BrowserTab {
+  tab = open_tab("/")
+  tab.click("Cargo")
+  tab
+}
+
+fn give_weights(tab: BrowserTab, lines: [Str], heading: Str = "container,tonnes") {
+  choose_file(tab, ".weights", "{heading}\n{lines.join("\n")}\n")
+}
+
+// Such as "KTWU 1042 22.0 Stack 1", from the cargo list.
+fn listing(tab: BrowserTab, code: Str) -> Text {
+  tab.type(css("input[type=search]"), code)
+  tab.press("enter")
+  tab.texts(css("tbody td:is(:nth-child(1), :nth-child(2), :nth-child(6))")).join(" ")
+}
+
+test "containers take the terminal's weights where they are, and one Undo takes them all back" {
+  set_time_limit(120s)
+  tab = open_cargo()
+  give_weights(tab, ["KTWU 1042,23.4", "KTWU 1187,18.5", "KTWU 7061,16", "MSKU 9999,20"])
+  counts = "Weights: 2 changed, 1 already right and 1 skipped."
+  expect tab.is_visible("{counts} Further out of balance leaving Rotterdam, Le Havre.")
+  expect listing(tab, "KTWU 7061") == "KTWU 7061 16.0 Quay"
+  expect saved_plan(tab).cargo().size == 34 and saved_plan(tab).rehandles() == 9
+
+  tab.click("Crane sheets")
+  expect tab.texts(css("#sheet-1 tbody tr"))
+    .any(it => it.contains("KTWU 1042") and it.contains("23.4"))
+  tab.click("Bay plan")
+  expect pile(tab, 1) == "1042 1187 1253" and tab.texts(css(".gauge .load"))[0] == "53.9 of 70.0 t"
+  tab.click("Undo")
+  expect saved_plan(tab) == sample_plan() and tab.is_disabled("Undo")
+}
+
+test "a weight is rounded up and kept, and the plan keeps its own spelling" {
+  tab = open_cargo()
+  give_weights(tab, ["X17;12,41;ktwu-1253"], heading: "Seal;Tonnes;Container")
+  expect listing(tab, "1253") == "KTWU 1253 12.5 Stack 1"
+  tab.reload()
+  tab.click("Cargo")
+  expect listing(tab, "1253") == "KTWU 1253 12.5 Stack 1"
+}
+
+test "the notice names a leg that goes out of balance or comes back, but not one at the limit" {
+  set_time_limit(120s)
+  (line, legs) = each(
+    ("KTWU 2148,27.5", ""),
+    ("KTWU 2148,27.6", " Out of balance leaving Hamburg."),
+    ("KTWU 4426,29.5", " Back in balance leaving Rotterdam."),
+  )
+  tab = open_cargo()
+  give_weights(tab, [line])
+  expect tab.is_visible("Weights: 1 changed, 0 already right and 0 skipped.{legs}")
+  if legs.is_empty() {
+    tab.click("Bay plan")
+    expect tab.screen().contains("30.0 t heavy to port")
+  }
+}
+
+test "a container that's listed twice has to have one weight, and then counts once" {
+  tab = open_cargo()
+  give_weights(tab, ["KTWU 1042,23", "KTWU 1316,10", "KTWU1316,10.5"])
+  expect tab.is_visible(
+    "No weights were changed. On lines 3 and 4, KTWU1316 has different weights."
+  )
+  expect listing(tab, "KTWU 1042") == "KTWU 1042 22.0 Stack 1" and tab.is_disabled("Undo")
+  give_weights(tab, ["KTWU 1042,23", "KTWU 1316,10", "KTWU1316,9.96"])
+  expect tab.screen().contains("Weights: 2 changed, 0 already right and 0 skipped.")
+}
+
+test "an unusable weight has the file refused, unless it's for another bay's container" {
+  set_time_limit(120s)
+  tab = open_cargo()
+  for weight in ["heavy", "0", "100", ""] {
+    give_weights(tab, ["KTWU 1042,23", "KTWU 1187,{weight}"])
+    expect tab.is_visible(
+      "No weights were changed. On line 3, “{weight}” isn't a weight from 0.1 to 99.9 tonnes."
+    )
+  }
+
+  give_weights(tab, ["KTWU 1042,23"], heading: "container,kilos")
+  expect tab.is_visible("No weights were changed. There's no column “tonnes”.")
+  expect tab.is_disabled("Undo")
+  give_weights(tab, ["KTWU 1042,23", "MSKU 9999,heavy"])
+  expect tab.screen().contains("Weights: 1 changed, 0 already right and 1 skipped.")
+}
+
+test "an export with another destination changes nothing, and still can't be imported" {
+  tab = open_cargo()
+  tab.click("Export CSV")
+  edited = tab.downloads()[0].text().replace("KTWU 1042,22.0,HAM,LIS", "KTWU 1042,22.0,HAM,BIO")
+  expect edited.contains("KTWU 1042,22.0,HAM,BIO")
+  choose_file(tab, ".weights", edited)
+  expect tab.is_visible("Weights: 0 changed, 34 already right and 0 skipped.")
+  choose_file(tab, ".import", edited)
+  expect tab.is_visible("Nothing was imported. There's already a container KTWU 1042.")
+  expect tab.is_disabled("Undo")
+}
+
+test "a container that has become too heavy for its stack goes to the quay, in the same Undo" {
+  tab = open_cargo()
+  give_weights(tab, ["KTWU 1042,40", "KTWU 7061,16"])
+  expect tab.is_visible(
+    "Weights: 2 changed, 0 already right and 0 skipped. "
+      + "KTWU 1042 went back to the quay, so that no stack is overweight. "
+      + "Back in balance leaving Rotterdam, Le Havre."
+  )
+  expect listing(tab, "KTWU 1042") == "KTWU 1042 40.0 Quay"
+  tab.click("Undo")
+  expect saved_plan(tab) == sample_plan()
+}
+
+test "under way, a file is refused if it has a new weight for a shipped container" {
+  set_time_limit(120s)
+  tab = open_plan(under_way(sample_plan(), 2))
+  tab.click("Cargo")
+  give_weights(tab, ["KTWU 1316,10", "KTWU 3457,20", "KTWU 4205,21"])
+  expect tab.is_visible(
+    "No weights were changed. "
+      + "The ship has sailed with KTWU 3457, KTWU 4205, and the file has another weight for each. "
+      + "To make this correction, reopen Rotterdam, then Hamburg."
+  )
+  expect tab.is_disabled("Undo")
+  give_weights(tab, ["KTWU 1316,8", "KTWU 3457,19", "KTWU 4205,20"])
+  expect tab.is_visible("Weights: 1 changed, 2 already right and 0 skipped.")
 }

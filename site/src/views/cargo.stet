@@ -84,17 +84,31 @@ view Spreadsheets() {
       <h2>"Cargo list"</h2>
       <p>
         "A CSV file needs the columns “{cargo_csv.columns.join(", ")}”, with ports by their codes."
+        " To update weights, it needs only the first two."
       </p>
     </hgroup>
-    <uploads.FileButton
-      accept=".csv,text/csv"
-      multiple={false}
-      on.files={for file in value { transfer.import_cargo(file) }}
-    >
-      <Icon name={icons.upload}/>"Import CSV"
-    </uploads.FileButton>
+    <div class="import">
+      <CsvButton on.file={transfer.import_cargo(value)}>
+        <Icon name={icons.upload}/>"Import CSV"
+      </CsvButton>
+    </div>
+    <div class="weights">
+      <CsvButton on.file={transfer.update_weights(value)}>
+        <Icon name={icons.weight}/>"Update weights"
+      </CsvButton>
+    </div>
     <button on.click={transfer.export_cargo()}><Icon name={icons.download}/>"Export CSV"</button>
   </header>
+}
+
+view CsvButton(children: view(), on.file: File) {
+  <uploads.FileButton
+    accept=".csv,text/csv"
+    multiple={false}
+    on.files={for file in value { on.file(file) }}
+  >
+    children()
+  </uploads.FileButton>
 }
 
 view RowActions(code: Str, on.correct: Container) {
