@@ -7,7 +7,7 @@ import ./stack { Rating }
 
 const fifty_tonnes = Rating { ..unpowered, limit: 50.0 }
 
-fn weights_of(listed: [(Str, Weight)]) -> Weights { Map.of(listed, it => (identity(it.0), it.1)) }
+fn weights_of(listed: [(Str, Weight)]) -> Weights { Map.of(listed, it => (Text(it.0), it.1)) }
 
 // It weighs 40 t.
 fn three_high() -> Plan {
@@ -15,9 +15,9 @@ fn three_high() -> Plan {
 }
 
 test "listed containers take their weights where they are, and the rest keep theirs" {
-  plan = plan_of([[dry("a 1", 0, 1), dry("B", 0, 1), dry("C", 0, 1)]], quay: [dry("D", 1, 2)])
-  done = reweighed(plan, weights_of([("A-1", 12.0), ("C", 10.0), ("D", 9.0)]))
-  expect layout(done.plan) == "a 1 B C | quay: D"
+  plan = plan_of([[dry("A", 0, 1), dry("B", 0, 1), dry("C", 0, 1)]], quay: [dry("D", 1, 2)])
+  done = reweighed(plan, weights_of([("A", 12.0), ("C", 10.0), ("D", 9.0)]))
+  expect layout(done.plan) == "A B C | quay: D"
   expect done.plan.cargo().map(it => "{it.weight}") == ["12.0", "10.0", "10.0", "9.0"]
   expect (done.changed, done.already_right) == (2, 1)
 }
@@ -48,13 +48,6 @@ test "a shipped container can be listed only with the weight that it has" {
   expect layout(reweighed(plan, weights_of([("A", 10.0), ("B", 41.0)])).plan) == "A | quay: B"
 }
 
-test "both of a pair that was saved twice take the weight" {
-  plan = plan_of([[dry("M 7", 0, 1)], [dry("m7", 0, 1, weight: 11.0)]])
-  done = reweighed(plan, weights_of([("M7", 12.0)]))
-  expect done.plan.cargo() == [dry("M 7", 0, 1, weight: 12.0), dry("m7", 0, 1, weight: 12.0)]
-  expect done.changed == 2
-}
-
 fn is_overweight(cargo: [Container], rating: Rating) -> Bool {
   [0, 1, 2, 3].any(leg => cargo.filter(it => it.is_aboard(leg)).sum(it => it.weight) > rating.limit)
 }
@@ -67,14 +60,14 @@ test "only heavier containers go, and none that could have stayed with the rest"
   plan = under_way(dealt_plan(bookings), dice.below(2))
   for it in plan.cargo() {
     if plan.is_shipped(it) or dice.below(3) == 0 { continue }
-    weights[identity(it.code)] = Tonnes.units(1 + dice.below(600))
+    weights[it.code] = Tonnes.units(1 + dice.below(600))
   }
 
   done = reweighed(plan, weights)
   expect done.plan.cargo().size == plan.cargo().size
   expect codes(done.plan.quay) == codes(plan.quay + done.evicted)
   for it in plan.cargo() {
-    weight = weights.get(identity(it.code)) else it.weight
+    weight = weights.get(it.code) else it.weight
     expect done.plan.container(it.code) == Container { ..it, weight }
   }
 

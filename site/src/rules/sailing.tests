@@ -1,5 +1,5 @@
 import random
-import ./container { Container, Tonnes, Weight, identity }
+import ./container { Container, Tonnes, Weight }
 import ./crane_sheet { sheet_for }
 import ./fixtures { dry, plan_of, under_way, well_filled }
 import ./manifest
@@ -71,8 +71,7 @@ fn edited(plan: Plan, kind: Edit, edit dice: random.Rng) -> Plan {
     :remove => manifest.removed(plan, it.code)
     :destination => amended(plan, it, Container { ..it, to: max(it.from, port) + 1 })
     :weight => amended(plan, it, Container { ..it, weight: 30.0, from: min(it.from, port) })
-    :weights =>
-      reweighing.reweighed(plan, Map.of([it], box => (identity(box.code), Weight(30.0)))).plan
+    :weights => reweighing.reweighed(plan, Map.of([it], box => (Text(box.code), Weight(30.0)))).plan
     :move_call => {
       calls.swap(port, port + 1)
       refit.with_route(plan, "", calls)

@@ -22,7 +22,7 @@ pub fn parse(cargo: [Container], text: Str) -> WeightList {
   (number_at, tonnes_at) = (find_column(names, "container"), find_column(names, "tonnes"))
 
   booked = Set.of(cargo.map(container => identity(container.code)))
-  var weights = Map<Text, Weight>(), first_lines = Map<Text, Size>(), skipped: Size = 0
+  var listed = Map<Text, Weight>(), first_lines = Map<Text, Size>(), skipped: Size = 0
   while reader.next() {
     (line, cells) = (reader.line, reader.row.map(cell => cell_text(cell)))
     if cells.all(cell => cell.is_empty()) { continue }
@@ -41,9 +41,14 @@ pub fn parse(cargo: [Container], text: Str) -> WeightList {
 
     (number, weight) = (identity(cells[number_at]), weight_on(line, cells[tonnes_at]))
     first_line = first_lines.get_or_insert(number, line)
-    if weights.get_or_insert(number, weight) != weight {
+    if listed.get_or_insert(number, weight) != weight {
       fail Unusable.two_weights(cells[number_at], first_line, line)
     }
+  }
+
+  var weights = Map<Text, Weight>()
+  for container in cargo {
+    if listed.get(identity(container.code)) is some(weight) { weights[container.code] = weight }
   }
 
   WeightList { weights, skipped }

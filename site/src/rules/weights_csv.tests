@@ -8,13 +8,13 @@ fn read_text(text: Str) -> WeightList {
 fn read_lines(lines: [Str]) -> WeightList { read_text("container,tonnes\n{lines.join("\n")}\n") }
 
 fn only_a(weight: Weight, skipped: Size = 0) -> WeightList {
-  WeightList { weights: Map.of([weight], it => (identity("A 1"), it)), skipped }
+  WeightList { weights: Map.of([weight], it => (Text("A 1"), it)), skipped }
 }
 
 test "an export gives each container the weight that it has" (bookings: List<Booking>) {
   cargo = cargo_from(each("C", "=C", "00"), bookings)
   expect parse(cargo, cargo_csv.write(voyage().ports, cargo))
-    == WeightList { weights: Map.of(cargo, it => (identity(it.code), it.weight)), skipped: 0 }
+    == WeightList { weights: Map.of(cargo, it => (Text(it.code), it.weight)), skipped: 0 }
 }
 
 test "columns, separators and weights are read as in an import, and other columns are ignored" {
@@ -44,6 +44,12 @@ test "a booked container isn't skipped because a stray comma moved its number" {
 test "a container can be listed again only with the same weight, after rounding" {
   expect read_lines(["A 1,10", "a1,9.96"]) == only_a(10.0)
   expect read_lines(["A 1,10", "B,3", "A 1,10", "A1,10.01"]) fails Unusable.two_weights("A1", 2, 5)
+}
+
+test "both of a pair that was saved twice take the weight" {
+  pair = [dry("M 7", 0, 1), dry("m7", 0, 1)]
+  expect parse(pair, "container,tonnes\nM-7,12\n").weights
+    == Map.of(pair, it => (Text(it.code), Weight(12.0)))
 }
 
 test "each column has to be there once, even in a file with no other lines" {
