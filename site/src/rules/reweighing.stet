@@ -118,9 +118,6 @@ proof fn weighed_with_quay(stacks: [Stack], evicted: [Container], plan: Plan, we
     cargo_of(stacks, all_weighed(plan.quay, weights) + evicted),
     all_weighed(cargo_of(plan.stacks, plan.quay), weights),
   )
-
-  prove all_weighed(cargo_of(plan.stacks, plan.quay), weights)
-    == all_weighed(cargo_of(plan.stacks, []), weights) + all_weighed(plan.quay, weights)
 }
 
 spec fn changes_none(cargo: [Container], weights: Weights) -> Bool {
