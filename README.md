@@ -72,7 +72,7 @@ The claims are in site/src/rules. With no call closed, all the cargo is later ca
 | Rule | File |
 |-|-|
 | On every leg, and after each lift of a call, no stack is over its weight limit or its height, and every refrigerated container that's aboard is in a powered position. An order of containers is refused only if it would break one of those. | stack.stet, crane.stet, crane_sheet.stet |
-| Those limits are the entered ones. No drop, swap, suggestion, stowing, search or edit of the cargo changes a stack's limits, the route or the allowed difference. | plan.stet, placing.stet, stowing.stet, progress.stet, manifest.stet |
+| Those limits are the entered ones. No drop, swap, suggestion, stowing, search or edit of the cargo changes a stack's limits, the route or the allowed difference. | plan.stet, placing.stet, stowing.stet, progress.stet, manifest.stet, reweighing.stet |
 | No container floats or is lifted from beneath another. In a crane sequence, each lift takes the top container of a stack or sets one directly on top, and the lifts turn the bay as it arrives into the bay as it sails. That holds in any order between the stacks. | crane.stet, crane_sheet.stet |
 | Each blocking container is exactly one rehandle at that port, however many it covers, in the port's count and in the voyage's. The sequence has one "Lift off" and one "Put back" for it, and none for any other container. "Discharge" is only for cargo that's bound for the port, and "Load" only for cargo from it. | blocking.stet, plan.stet, crane.stet, crane_sheet.stet |
 | A sheet has just the lifts of the usual order, and each stack's in that order. It's the usual order if that stays within the allowed difference, and never has a greater difference than the usual order's greatest. That's so because the search's order is checked on every call, and dropped if it fails. | crane_sheet.stet |
@@ -86,9 +86,11 @@ The claims are in site/src/rules. With no call closed, all the cargo is later ca
 | A plan is accepted, as it's given, just when it has 1 to 10 stacks that keep their limits, no container's or port's code twice in the same spelling, no cargo for beyond its last port, an open call, and nothing from a closed call on the quay. The record that's saved for a plan opens as that same plan. | plan.stet, plan_file.stet |
 | Adding, correcting or removing a container loses and alters no other. Corrected later cargo keeps its place if its stack can still take it there. | manifest.stet |
 | Adding, importing or correcting never books a container a second time, under any spelling, or once more if it was saved twice. For later cargo, each is refused only for a number that's taken, a port that's off the route or a loading port that's closed. Which spellings are one number is only tested. | manifest.stet |
+| Updating weights adds and loses no container, and changes no number, port or need for power. Each listed container takes its weight, the rest keep theirs, and those changed and already right are counted exactly. If none changes, the plan is the same. Weights that have been read are refused just when one would change a shipped container's. Reading them from the file, and matching its numbers, is only tested. | reweighing.stet |
+| A stack that can take all its new weights keeps its containers and their order. One that can't keeps every container that didn't get heavier, and what was on the quay stays there. | reweighing.stet |
 | Editing the stacks sets the limits that were given, loses no container, and leaves alone each stack that still fits. Editing the route keeps the limits, and keeps every container between the same two calls. A call that has cargo doesn't lose its code to another. | refit.stet |
 | A call closes just when it isn't the last and none of its cargo is on the quay. Closing and reopening change nothing else. The extra lifts that count as made are those at the closed calls. | sailing.stet, plan.stet |
-| No drop, swap, suggestion, stowing, search or edit of the cargo, route or stacks changes the bay as it left a closed call: each stack has the same containers in the same order, with the same weights and need for power, and the same difference is allowed. The closed calls stay first, in their order. That their sheets then stay the same is only tested. | history.stet, plan.stet, placing.stet, stowing.stet, progress.stet, manifest.stet, refit.stet |
+| No drop, swap, suggestion, stowing, search or edit of the cargo, route or stacks changes the bay as it left a closed call: each stack has the same containers in the same order, with the same weights and need for power, and the same difference is allowed. The closed calls stay first, in their order. That their sheets then stay the same is only tested. | history.stet, plan.stet, placing.stet, stowing.stet, progress.stet, manifest.stet, refit.stet, reweighing.stet |
 | A shipped container is never on the quay. Moving, swapping or removing one is refused, and no suggestion moves one. *Put everything on the quay* takes just the later cargo, and *Remove all the cargo* leaves no call closed. | plan.stet, placing.stet, advice.stet, manifest.stet |
 | A change to a shipped container is accepted just when it's only of its destination, from one open call to another. No container is lost by it, and no other is altered. Under way, an edit of the stacks is accepted just when it keeps their number and the allowed difference, and the bay kept the new limits as it left each closed call. | refit.stet, room.stet |
 
@@ -109,7 +111,8 @@ A plan from a file or from the browser's storage goes through the checks above, 
 - That a drop is accepted if any order that looks the same would take it, and has the fewest lifts of them. On small stacks, it's compared with a trial of every such order.
 - That the usual order goes a tier at a time, and that the search finds the best order. It's compared with a trial of every order on small bays, on calls of 20 lifts, and wherever a call goes over on twelve well-filled bays of 8 stacks by 6 tiers.
 - Which spellings are one number, and finding the pairs in a saved plan.
-- Writing and reading JSON and CSV, and the browser's storage.
+- Writing and reading JSON and CSV, and the browser's storage. For a weights file, that includes which lines are skipped or have it refused, that a refused file changes nothing, and that one Undo takes back an accepted one.
+- Which of the heavier containers leave a stack that can't take its new weights, that none goes which could have stayed, and that the rest keep their order.
 - That a search's result is dropped if the plan changes while it runs, here or in another tab, that suggestions for an older plan aren't offered, and that a dialog doesn't undo another tab's edit.
 - That a new route is accepted unless it strands a container, repeats a code, hands one over, disturbs a closed call or leaves none open, and just which containers a new route, a new destination or a tighter limit sends to the quay. Under way, that none goes which could have stayed, and that the rest keep their order, is compared with a trial of every order on small stacks.
 - That a closed call's sheet keeps its lifts, order and differences, over generated series of edits, and which calls a refused correction says to reopen.

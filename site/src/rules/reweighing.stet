@@ -38,6 +38,8 @@ fn is_confirmed(container: Container, weights: Weights) -> Bool {
 }
 
 fn is_heavier(container: Container, weights: Weights) -> Bool {
+  claim result == (weights.get(container.code) is some(weight) and weight > container.weight)
+
   weighed(container, weights).weight > container.weight
 }
 
