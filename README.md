@@ -67,38 +67,42 @@ A container that was loaded at a closed call is *shipped*, and the rest is *late
 
 ## What's proved
 
-The claims are in site/src/rules. With no call closed, all the cargo is later cargo.
+The claims are in site/src/rules. With no call closed, all the cargo is later cargo. Read these with [Where the proofs stop](#where-the-proofs-stop), which applies to them all.
 
 | Rule | File |
 |-|-|
-| On every leg, and after each lift of a call, no stack is over its weight limit or its height, and every refrigerated container that's aboard is in a powered position. An order of containers is refused only if it would break one of those. | stack.stet, crane.stet, crane_sheet.stet |
-| Those limits are the entered ones. No drop, swap, suggestion, stowing, search or edit of the cargo changes a stack's limits, the route or the allowed difference. | plan.stet, placing.stet, stowing.stet, progress.stet, manifest.stet, reweighing.stet |
-| No container floats or is lifted from beneath another. In a crane sequence, each lift takes the top container of a stack or sets one directly on top, and the lifts turn the bay as it arrives into the bay as it sails. That holds in any order between the stacks. | crane.stet, crane_sheet.stet |
-| Each blocking container is exactly one rehandle at that port, however many it covers, in the port's count and in the voyage's. The sequence has one "Lift off" and one "Put back" for it, and none for any other container. "Discharge" is only for cargo that's bound for the port, and "Load" only for cargo from it. | blocking.stet, plan.stet, crane.stet, crane_sheet.stet |
-| A sheet has just the lifts of the usual order, and each stack's in that order. It's the usual order if that stays within the allowed difference, and never has a greater difference than the usual order's greatest. That's so because the search's order is checked on every call, and dropped if it fails. | crane_sheet.stet |
-| The balance that a sheet has for each lift is that of the containers then aboard. A sheet has a warning just when one of those is over the allowed difference, and it's for the first lift that's furthest over. A call is listed for the summary just when its sheet has one. | crane_sheet.stet |
-| A stowed container's marks list just the ports where it blocks, and those where it's buried. One on the quay has none. | marks.stet |
-| No container is in two places under one spelling, and moving, swapping, stowing and searching never lose, add or alter one. Stowing automatically leaves what's already stowed in its stack and its order. | plan.stet, placing.stet, stowing.stet, progress.stet |
-| A move or a swap makes just that change. A container that's put in a slot lands there, and the others keep their stacks, and their order on every leg. A move or a swap of later cargo is refused only if it would break a limit, and a slot only if every place for it in the stack's stored order would. | plan.stet, placing.stet, parting.stet |
-| Each side's weight is that of the containers aboard in its half of the bay. A leg is listed as out of balance just when the sides differ by more than is allowed. | balance.stet, summary.stet |
-| A suggestion's plan is the swap or move that it names, and nothing more. One within a stack names two containers that are aboard together. It saves just the lifts that it's credited with, or else improves the balance. Neither it nor the longer search as a whole adds a lift, leaves cargo ashore, or takes a leg further past the allowed difference. That's so because every proposal is checked, and dropped if it fails. That check never drops such a swap or move of later cargo if it saves a lift and does no harm. | advice.stet, reshuffle.stet, progress.stet |
-| Of the suggestions that were found, the first that's kept saves the most, and no two that are kept move the same container. | advice.stet, progress.stet |
-| A plan is accepted, as it's given, just when it has 1 to 10 stacks that keep their limits, no container's or port's code twice in the same spelling, no cargo for beyond its last port, an open call, and nothing from a closed call on the quay. The record that's saved for a plan opens as that same plan. | plan.stet, plan_file.stet |
-| Adding, correcting or removing a container loses and alters no other. Corrected later cargo keeps its place if its stack can still take it there. | manifest.stet |
-| Adding, importing or correcting never books a container a second time, under any spelling, or once more if it was saved twice. For later cargo, each is refused only for a number that's taken, a port that's off the route or a loading port that's closed. Which spellings are one number is only tested. | manifest.stet |
-| Updating weights adds and loses no container, and changes no number, port or need for power. Each listed container takes its weight, the rest keep theirs, and those changed and already right are counted exactly. If none changes, the plan is the same. Weights that have been read are refused just when one would change a shipped container's. Reading them from the file, and matching its numbers, is only tested. | reweighing.stet |
-| A stack that can take all its new weights keeps its containers and their order. One that can't keeps every container that didn't get heavier, and what was on the quay stays there. | reweighing.stet |
-| Editing the stacks sets the limits that were given, loses no container, and leaves alone each stack that still fits. Editing the route keeps the limits, and keeps every container between the same two calls. A call that has cargo doesn't lose its code to another. | refit.stet |
-| A call closes just when it isn't the last and none of its cargo is on the quay. Closing and reopening change nothing else. The extra lifts that count as made are those at the closed calls. | sailing.stet, plan.stet |
-| No drop, swap, suggestion, stowing, search or edit of the cargo, route or stacks changes the bay as it left a closed call: each stack has the same containers in the same order, with the same weights and need for power, and the same difference is allowed. The closed calls stay first, in their order. That their sheets then stay the same is only tested. | history.stet, plan.stet, placing.stet, stowing.stet, progress.stet, manifest.stet, refit.stet, reweighing.stet |
-| A shipped container is never on the quay. Moving, swapping or removing one is refused, and no suggestion moves one. *Put everything on the quay* takes just the later cargo, and *Remove all the cargo* leaves no call closed. | plan.stet, placing.stet, advice.stet, manifest.stet |
-| A change to a shipped container is accepted just when it's only of its destination, from one open call to another. No container is lost by it, and no other is altered. Under way, an edit of the stacks is accepted just when it keeps their number and the allowed difference, and the bay kept the new limits as it left each closed call. | refit.stet, room.stet |
+| On every leg, and after each lift, no stack is over its weight limit or its height, and every refrigerated container that's aboard has power. A stack's layout is refused only if it would break one of those. | stack.stet, crane.stet, crane_sheet.stet |
+| The limits stay as you entered them. No drop, swap, suggestion, stowing, search or edit of the cargo changes a stack's limits, the route or the allowed difference. | plan.stet, placing.stet, stowing.stet, progress.stet, manifest.stet, refit.stet, reweighing.stet |
+| No container floats or is lifted from beneath another. Each lift takes the top container of a stack or sets one directly on top. A call's lifts turn the bay as it arrives into the bay as it sails, however the crane goes between the stacks. | crane.stet, crane_sheet.stet |
+| Each blocking container is exactly one extra lift at that port, however many it covers, in the port's count and in the voyage's. The sheet has one "Lift off" and one "Put back" for it, and none for any other container. "Discharge" is only for cargo that's bound for the port, and "Load" only for cargo from it. | blocking.stet, plan.stet, crane.stet, crane_sheet.stet |
+| A sheet has the same lifts as the usual order, and each stack's own lifts keep their order. It uses the usual order if that stays within the allowed difference, and never goes further out than the usual order would. Any other order is checked for this on every call, and dropped if it fails. | crane_sheet.stet |
+| The balance after each lift is that of the containers then aboard. A sheet has a warning if any lift leaves it over the allowed difference, and not otherwise. The warning is for the first lift that's furthest over. The summary lists exactly the calls that have one. | crane_sheet.stet |
+| A stowed container is marked for exactly the ports where it blocks, and those where it's buried. One on the quay has no marks. | marks.stet |
+| No number is in two places with the same spelling. Moving, swapping, stowing and searching never lose, add or alter a container. Stowing automatically leaves what's already stowed in its stack and its order. | plan.stet, placing.stet, stowing.stet, progress.stet |
+| A move or a swap makes only that change. A container that's put in a slot lands there, and the others keep their stacks, and their order on every leg. Later cargo is refused a move, a swap or a slot only if it would break a limit. | plan.stet, placing.stet, parting.stet |
+| Each side's weight is that of the containers aboard in its half of the bay. A leg is listed as out of balance if the sides differ by more than is allowed, and not otherwise. | balance.stet, summary.stet |
+| A suggestion makes the swap or move that it names, and nothing more. One within a stack names two containers that are aboard together. It saves exactly the lifts that it says, or else improves the balance. | advice.stet, progress.stet |
+| No suggestion or search raises the voyage's count of extra lifts, puts cargo on the quay, or takes a leg further past the allowed difference. Every proposal is checked for this, and dropped if it fails. A swap or move of later cargo that saves a lift and keeps these rules always passes the check. | advice.stet, reshuffle.stet, progress.stet |
+| Of the suggestions that were found, the first that's offered saves the most. No two that are offered move the same container. | advice.stet, progress.stet |
+| A plan is accepted, unchanged, if it meets all of these, and refused otherwise. It has 1 to 10 stacks that keep their limits, and an open call. No container's number or port's code is there twice with the same spelling. No cargo is bound beyond the last port, or waits on the quay at a closed call. What's saved of a plan is enough to open that same plan. | plan.stet, plan_file.stet |
+| Adding, correcting or removing a container loses and alters no other. Corrected later cargo keeps its place if its stack can still take it there. That's proved only for the stack's hidden order, described below. | manifest.stet |
+| Adding, importing or correcting never books a container again, under any spelling. Once its details have been read, later cargo is refused only for a number that's taken, a port that's off the route or a loading port that's closed. Which spellings are one number is only tested. | manifest.stet |
+| Updating weights adds and loses no container, and changes no number, port or need for power. Each listed container takes its weight, and the rest keep theirs. If no weight changes, the plan is the same. The counts of those changed and already right are exact. | reweighing.stet |
+| Once a file's weights have been read, they're refused if one would change a shipped container's, and not otherwise. Reading the file, and matching its numbers to the plan's, is only tested. | reweighing.stet |
+| A stack that can take all its new weights keeps its containers and their order. One that can't keeps every container that didn't get heavier. What was on the quay stays there. | reweighing.stet |
+| Editing the stacks sets the limits that were given, loses no container, and leaves alone each stack that still fits. | refit.stet |
+| Editing the route keeps the limits, and keeps every container between the same two calls. A call that has cargo doesn't lose its code to another. That later cargo keeps its place in the bay is only tested. | refit.stet |
+| A call can close if it isn't the last and none of its cargo is on the quay, and not otherwise. Closing and reopening change nothing else. The extra lifts that count as made are those at the closed calls. | sailing.stet, plan.stet |
+| No drop, swap, suggestion, stowing, search or edit of the cargo, route or stacks changes the bay as it left a closed call. Each stack has the same containers in the same order, with the same weights and need for power, and the same difference is allowed. The closed calls stay first, in their order. That their sheets then stay the same is only tested. | history.stet, plan.stet, placing.stet, stowing.stet, progress.stet, manifest.stet, refit.stet, reweighing.stet |
+| A shipped container is never on the quay. Moving, swapping or removing one is refused, and no suggestion moves one. *Put everything on the quay* takes all the later cargo and nothing else, and *Remove all the cargo* leaves no call closed. | plan.stet, placing.stet, advice.stet, manifest.stet |
+| A shipped container's destination can always be changed from one open call to another, and any other change to it is refused. No container is lost by that, and no other is altered. | refit.stet, room.stet |
+| Under way, an edit of the stacks is accepted if it keeps their number and the allowed difference, and the bay was within the new limits as it left each closed call. Otherwise it's refused. | refit.stet |
 
 ### Where the proofs stop
 
-- They're about the rules' functions. No claim covers site/src/state, site/src/views or wording.stet, which pass those functions what was typed or dragged, and show their answers.
-- A stack's stored order also ranks containers that are never aboard together, which nothing shows. The claims about refusals and about savings only cover the places in that order.
-- They're about calls that return. It isn't proved that a search ends, or that nothing panics. A rule that's asked about a container or a slot that isn't there may panic, which leaves the plan as it was.
+- **The page itself isn't proved.** The proofs cover the rules, and not the code that hands them what you typed or dragged, or that shows their answers (site/src/state, site/src/views and wording.stet). So it isn't proved that the slot a card lands in is the one that you meant.
+- **Each stack has a hidden order.** It ranks even containers that are never aboard together, and can depend on which was stowed first. What's proved of refusals, savings and keeping a place takes that order as fixed. So two bays that look the same can behave differently: if a correction or a new route brings two containers together, one may go to the quay, or cost an extra lift, where the other order would have been fine. REVIEWS.md has an example.
+- **It isn't proved that a search ends, or that nothing stops with an error.** A rule that's asked about a container or a slot that isn't there may stop, which leaves the plan as it was.
 
 ## What's checked as it runs
 
