@@ -1,5 +1,45 @@
 # Reviews
 
+## 2027-01-08, a second review, at 1ec4c11
+
+The code is the same as in the review below, whose four bugs are still open and aren't repeated here.
+
+### Bugs, worst first
+
+Each was seen in Chromium.
+
+1. **A card that's clicked or tapped into an empty slot goes to the bottom of that stack.**
+   - Input: on the sample as it opens, click KTWU 7061 on the quay. The page says "Choose a place for KTWU 7061." Click the empty slot "Tier 4" in stack 1.
+   - Right answer: it lands in tier 4, for 11 extra lifts, as it does when it's dragged there.
+   - What it did: it went into tier 1, beneath all three containers, with no preview and no notice. The plan is saved with 12 extra lifts, and Rotterdam's go from 4 to 7. Tapping the card's handle and then the slot does the same on a touch screen.
+   - It also refuses good moves. Click KTWU 3382 and then "Tier 4" in stack 5, and the page says "Not moved. Stack 5 would have no power for ICEU 5067 leaving Hamburg." A drag to that slot is accepted.
+2. **Once the page is scrolled, a held card is drawn in one tier and lands in another.**
+   - Input: open the sample at 1366 by 650, and scroll down 150 pixels to see the gauges. Drag KTWU 3382 until the card covers tier 4 of stack 6, and let go.
+   - Right answer: the card stays under the pointer and lands where it's drawn, as it does before the page is scrolled.
+   - What it did: the card was drawn 150 pixels above the pointer, where it hid KTWU 6280, and it landed in tier 2. The outlined gap was in tier 2, so the board showed two places at once.
+   - The card is out by as much as the page has scrolled. At 390 by 700, with the balance gauge in sight, that's three tiers above the finger. A card that's moved by the arrow keys is drawn too high as well.
+3. **The Route dialog can save another order than the one that it shows.**
+   - Input: on the sample, open *Route*, and add the port Antwerp, ANR. Click its handle and press the up arrow four times, so that the list reads Hamburg, Antwerp, Rotterdam. Click *Save*, without pressing Enter first.
+   - Right answer: Antwerp is the second call, as the list showed, or else the dialog stays open.
+   - What it did: it closed with no notice, and saved Antwerp as the last call, after Lisbon.
+
+### For the owner to decide
+
+- **A suggestion can put OVER on a sheet that had none, and doesn't say so.** README.md allows it, since suggestions judge balance by legs. With three ports and 15 t allowed, stack 1 has A (10 t, first port to second) under C (20 t, first to third). Stack 2 has B (15 t, first to second) and D (10 t, second to third). Swapping A and C "Saves 1 extra lift", and takes the second call to 20.0 t. The summary then warns of it, but the panel below says "the ship is in balance".
+- **A printed sheet's later pages don't name their port or ship.** On A4, a call of more than about 36 lifts runs on to another page, which repeats the column headings and nothing else from the top of the sheet. A full bay of 8 by 6 with five ports printed five such pages.
+- **A double click on *Sailed from Hamburg* closes Rotterdam too,** if its cargo is stowed. One on *Apply* also applies the next suggestion, which hadn't been read. Undo takes each back.
+- **In a tall bay, a drop's preview can be off the screen.** With 8 tiers at 1366 by 650, it's above the window when the balance gauge is in sight.
+- **A card that's let go well outside the bay still moves.** Dropping KTWU 1253 below the side panel puts it on the quay, and dropping it on Le Havre's tab puts it in stack 4. The extra lifts change, and there's no notice.
+- **An import takes an empty "reefer" cell as dry,** so a file that's cut short at `ICEU 9001,20,HAM,LIS,` books a box that needs no power. A plan file that doesn't say is refused.
+
+### What else was tried, and held
+
+- About 4,800 random clicks, drags and keys across the screens and dialogs, with Play and Undo among them. Nothing stopped with an error. The count of extra lifts, and the bay on arrival and departure, always matched what a separate script worked out from the saved plan.
+- Holding a card while changing port or screen, applying a suggestion or undoing, and while another tab closed a call or replaced the plan.
+- Full bays of 10 by 8 with 8 ports and up to 560 containers, and an import of 3,000. No opening, search or stowing took over 3 seconds, and sheets of 160 lifts were whole.
+- Printing to PDF, in dark mode too, where the sheets come out dark on white.
+- 18 odd files for *Import CSV*, 12 odd plan files, and markup in numbers and names.
+
 ## 2027-01-08, at 91c188d
 
 ### Bugs, worst first
