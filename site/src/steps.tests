@@ -1,6 +1,6 @@
 // What the page tests do and read, in a planner's words.
 import json
-import test_tabs { BrowserTab, css, open_tab }
+import test_tabs { BrowserTab, css, open_blank_tab, open_tab, wait }
 import ./rules/plan { Plan }
 import ./rules/plan_file { PlanFile }
 
@@ -8,6 +8,15 @@ pub fn open_plan(plan: Plan) -> BrowserTab {
   tab = open_tab("/")
   save_elsewhere(tab, plan)
   tab.reload()
+  tab
+}
+
+// The sample, in a window of this size.
+pub fn open_window(width: Int, height: Int, is_touch: Bool = false) -> BrowserTab {
+  tab = open_blank_tab()
+  if is_touch { tab.add_touch_screen() }
+  tab.resize(width, height)
+  tab.visit("/")
   tab
 }
 
@@ -46,3 +55,41 @@ pub fn move_card(tab: BrowserTab, code: Str, keys: Str) {
   carry(tab, code, keys)
   tab.press("space")
 }
+
+pub type Way = click | tap | drag
+
+// A point in a stack's column, which is `rise` pixels above the middle of a slot.
+pub fn slot_point(tab: BrowserTab, stack: Int, tier: Int, rise: F64 = 0.0) -> (F64, F64) {
+  slot = tab.bounding_boxes(css("#stack-{stack} .slot")).reversed()[tier - 1]
+  top = slot.y - tab.bounding_box(css("#stack-{stack}")).y
+  (slot.width / 2.0, top + slot.height / 2.0 - rise)
+}
+
+pub fn pick_up(tab: BrowserTab, way: Way, code: Str) {
+  match way {
+    :click => tab.click("Move {code}")
+    :tap => tab.tap("Move {code}")
+    :drag => {
+      tab.point_at("Move {code}", 30.0, 30.0)
+      tab.pointer_down()
+      tab.point_at("Move {code}", 38.0, 30.0)
+    }
+  }
+
+  // The cards slide to their places.
+  wait(300ms)
+}
+
+pub fn put_in_slot(tab: BrowserTab, way: Way, stack: Int, tier: Int, rise: F64 = 0.0) {
+  (x, y) = slot_point(tab, stack, tier, rise: rise)
+  if way is :tap {
+    tab.finger_down(css("#stack-{stack}"), x, y)
+    return tab.finger_up()
+  }
+
+  tab.point_at(css("#stack-{stack}"), x, y)
+  if way is :click { tab.pointer_down() }
+  tab.pointer_up()
+}
+
+pub fn extra_lifts(tab: BrowserTab) -> Text { tab.texts(css(".score strong")).join(" ") }
