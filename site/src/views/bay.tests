@@ -104,3 +104,12 @@ test "a click on a card in another stack, or just above it, puts the held card o
     }
   }
 }
+
+test "the bay stays in sight when a card is tapped from the quay into a wider stack" {
+  set_time_limit(120s)
+  tab = open_small_bay(:tap)
+  before = tab.bounding_box(css("#stack-1"))
+  pick_up(tab, :tap, "Q")
+  put_in_slot(tab, :tap, 1, 4)
+  expect tab.bounding_box(css("#stack-1")) == before
+}
