@@ -6,7 +6,8 @@
   gap: var(--berth-gap);
   min-width: var(--scene-width);
   padding-left: var(--berth-gap);
-  overflow: hidden;
+  /* With `hidden`, the browser could scroll this to a card, and nobody could scroll it back. */
+  overflow: clip;
   justify-content: flex-end;
   background: linear-gradient(var(--sky-high), var(--sky-low) 80%);
 }
