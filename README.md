@@ -10,7 +10,7 @@ A web page for stowing one bay of a container ship. It shows which containers ha
 
 It opens on a sample voyage that's badly stowed.
 
-- **Bay plan.** Choose a port, and see the bay on arrival or departure. Yellow cards are in the way there. Drag a card to another place or to the quay, or click it and use the arrow keys. Before you drop it, the page says what it would save or cost, or why it can't go there.
+- **Bay plan.** Choose a port, and see the bay on arrival or departure. Yellow cards are in the way there. Drag a card to another place or to the quay, or click it and then click its place or use the arrow keys. While you drag it or use the keys, the page says what it would save or cost, or why it can't go there.
 - **Play** runs the voyage one lift at a time. J, K and L step back, pause and step on.
 - **Suggested swaps** are the best single changes. *Search for a better plan* makes many at once, and *Stow the rest for me* finds places for what's on the quay.
 - **Sailed from…** closes the first open call, so that only the rest of the voyage is replanned. **Reopen…** reopens the latest closed one.
@@ -37,6 +37,11 @@ The last 200 changes can be undone, until the page is reloaded or another tab ch
 - Weights are in tenths of a tonne. A finer one in a CSV file, of up to 16 places, is rounded up. With more, the import is refused.
 - Suggestions may miss a move, so a drop can sometimes save a lift that none offers.
 - A save in the browser that can't be read is set aside. The next change moves it to a key that ends in `.unread`, which the page has no way to open.
+
+### Moving cards and ports
+
+- A card lands in the place that was chosen and that the board showed, whether by a drag, a click, a tap or the keys, or else it's refused with the reason.
+- Any empty slot means the top of its stack, since no container floats. A click or a tap on a card in another stack puts the held one directly on top of it. On a card in its own stack, the held one takes that card's tier.
 
 ### Updating weights
 
