@@ -1,0 +1,47 @@
+import test_tabs { BoundingBox, BrowserTab, css, wait }
+import ../steps { carry, open_window, pick_up, pile, slot_point }
+
+with test_tabs
+
+fn held(tab: BrowserTab) -> BoundingBox { tab.bounding_box(css(".lifted")) }
+fn gap(tab: BrowserTab) -> BoundingBox { tab.bounding_box(css(".sortable-gap")) }
+
+fn slot(tab: BrowserTab, stack: Int, tier: Int) -> BoundingBox {
+  tab.bounding_boxes(css("#stack-{stack} .slot")).reversed()[tier - 1]
+}
+
+fn is_at(box: BoundingBox, x: F64, y: F64) -> Bool {
+  (box.x - x).abs() < 1.0 and (box.y - y).abs() < 1.0
+}
+
+fn covers(box: BoundingBox, other: BoundingBox) -> Bool { is_at(box, other.x, other.y) }
+
+fn scroll_page(tab: BrowserTab, pixels: F64) {
+  top = tab.bounding_box(css(".hull")).y
+  tab.scroll_by(css("#stack-1"), 0.0, pixels)
+  wait(300ms)
+  expect tab.bounding_box(css(".hull")).y == top - pixels
+}
+
+test "on a page that's scrolled, a dragged card is under the pointer and lands there" {
+  set_time_limit(120s)
+  tab = open_window(1366, 650)
+  scroll_page(tab, 150.0)
+  pick_up(tab, :drag, "KTWU 3382")
+
+  // That took the card 30 pixels in from its top left corner.
+  tab.point_at(css("#stack-6"), 30.0, slot_point(tab, 6, 4).1)
+  wait(300ms)
+  expect covers(held(tab), slot(tab, 6, 4)) and covers(gap(tab), slot(tab, 6, 4))
+  tab.pointer_up()
+  expect pile(tab, 6) == "6023 6154 6280 3382"
+}
+
+test "on a page that's scrolled, a card that's moved by the keys is at its gap" {
+  set_time_limit(120s)
+  tab = open_window(1366, 650)
+  scroll_page(tab, 150.0)
+  carry(tab, "KTWU 6280", "left")
+  wait(300ms)
+  expect covers(held(tab), slot(tab, 5, 4)) and covers(gap(tab), slot(tab, 5, 4))
+}
