@@ -45,3 +45,44 @@ test "on a page that's scrolled, a card that's moved by the keys is at its gap" 
   wait(300ms)
   expect covers(held(tab), slot(tab, 5, 4)) and covers(gap(tab), slot(tab, 5, 4))
 }
+
+fn scroll(tab: BrowserTab, right: F64, down: F64) {
+  tab.scroll_by(css(".harbor"), right, 0.0)
+  tab.scroll_by(css(".harbor"), 0.0, down)
+  wait(300ms)
+}
+
+test "however the page and the bay are scrolled, a card stays under the finger that drags it" {
+  set_time_limit(120s)
+  tab = open_window(390, 700, is_touch: true)
+  start = tab.bounding_box(css("#stack-4"))
+  (right, down) = each((260.0, 0.0), (260.0, 200.0), (300.0, 320.0))
+  scroll(tab, right, down)
+  expect is_at(tab.bounding_box(css("#stack-4")), start.x - right, start.y - down)
+
+  tab.finger_down(css("li:has([data-code='KTWU 3382'])"), 80.0, 30.0)
+  wait(600ms)
+  for (stack, tier) in [(3, 3), (4, 4), (4, 5)] {
+    tab.finger_move(css("#stack-{stack}"), 80.0, slot_point(tab, stack, tier).1)
+    wait(300ms)
+    expect covers(held(tab), slot(tab, stack, tier)) and covers(gap(tab), slot(tab, stack, tier))
+  }
+
+  tab.finger_up()
+  expect pile(tab, 4) == "4084 4139 4205 4371 3382"
+}
+
+test "a card that's moved by the keys stays at its gap, while they or the wheel scroll the page" {
+  set_time_limit(120s)
+  (width, height) = each((1366, 650), (800, 500), (390, 700))
+  tab = open_window(width, height)
+  carry(tab, "KTWU 1253", "")
+  for keys in ["right down down", "right right right right", "right", "left up up"] {
+    for key in keys.words() { tab.press(key) }
+
+    wait(300ms)
+    expect covers(held(tab), gap(tab))
+    scroll(tab, -40.0, 60.0)
+    expect covers(held(tab), gap(tab))
+  }
+}
