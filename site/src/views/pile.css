@@ -1,5 +1,8 @@
 .pile { display: flex; flex-direction: column; gap: var(--box-gap); margin: 0; padding: 0; list-style: none }
-.pile :global(li) { position: relative; flex: none; display: block; margin: 0; padding: 0; border: 0; background: none; cursor: grab }
+.pile :global(li) { flex: none; display: block; margin: 0; padding: 0; border: 0; background: none; cursor: grab }
+
+/* The list places a held card by the window, so that one has to keep the position that it's given. */
+.pile :global(li:not(.lifted)) { position: relative }
 .pile :global(li.sortable-gap) { border-radius: 3px; outline: 2px solid var(--primary); outline-offset: -2px; background: color-mix(in srgb, var(--primary) 22%, #0000) }
 
 /* The handle covers its card, so that a click or a key can pick the card up anywhere. */
