@@ -4,7 +4,7 @@ import ../rules/plan { Plan }
 import ../rules/refit
 import ../rules/sailing
 import ../rules/stack { Rating }
-import ../steps { move_card, open_plan, pile, quay, saved_plan }
+import ../steps { move_card, open_plan, open_window, pile, quay, saved_plan }
 
 with test_tabs
 
@@ -245,4 +245,21 @@ test "a shipped container that a file spelled in small letters can be given a ne
   tab.click("Cargo")
   correct(tab, "ktwu 1", "Destination", "Bilbao")
   expect saved_plan(tab).cargo() == [dry("ktwu 1", 0, 3)]
+}
+
+test "a tap anywhere on a pencil edits its container, and one on the bin removes it" {
+  set_time_limit(120s)
+  tab = open_window(each(320, 390, 768), 800, is_touch: true)
+  tab.click("Cargo")
+  pencil = tab.bounding_box("Edit ICEU 3011")
+  for x in [pencil.width / 2.0 + 5.0, 2.0, pencil.width - 2.0] {
+    tab.finger_down("Edit ICEU 3011", x, pencil.height / 2.0)
+    tab.finger_up()
+    expect tab.texts(css(".form-dialog h2")) == ["Edit ICEU 3011"]
+    tab.click("Cancel")
+  }
+
+  expect tab.is_visible("1–25 of 34")
+  tab.tap("Remove ICEU 3011")
+  expect tab.is_visible("Removed ICEU 3011. Undo brings it back.") and tab.is_visible("1–25 of 33")
 }
