@@ -1,7 +1,7 @@
-import test_tabs { css, open_tab }
+import test_tabs { BrowserTab, css, open_tab }
 import ./rules/fixtures { dry, plan_of, under_way }
 import ./rules/sample { sample_plan }
-import ./steps { go_to_port, open_plan, pile }
+import ./steps { go_to_port, open_plan, open_window, pile }
 
 with test_tabs
 
@@ -82,6 +82,54 @@ test "every screen fits a phone" {
   for name in ["Cargo", "Crane sheets", "Bay plan"] {
     tab.click(name)
     expect not tab.overflows_horizontally(css("html"))
+  }
+}
+
+// The cargo list's rows turn into cards at 768 pixels.
+const widths = [320, 390, 600, 768, 769, 900, 1024, 1440]
+
+fn expect_apart(tab: BrowserTab, within: Str) {
+  controls = tab.bounding_boxes(css("{within} :is(button, input, select):not([type=file])"))
+  for at, control in controls {
+    expect controls[..at].filter(other => other.overlaps(control)) == []
+  }
+}
+
+test "no control lies over another, on any screen at any width" {
+  set_time_limit(180s)
+  tab = open_window(1440, 900, is_touch: each(true, false))
+  for name in ["Cargo", "Crane sheets", "Bay plan", "Route", "Stacks"] {
+    tab.click(name)
+    is_dialog = name == "Route" or name == "Stacks"
+    for width in widths {
+      tab.resize(width, 900)
+      expect_apart(tab, if is_dialog { ".form-dialog" } else { "body" })
+    }
+
+    if is_dialog { tab.click("Cancel") }
+  }
+}
+
+test "every cargo row's buttons are whole at any width, however long its words are" {
+  set_time_limit(180s)
+  tab = open_window(1440, 900, is_touch: each(true, false))
+  tab.click("Cargo")
+  if each(false, true) {
+    tab.click("Route")
+    tab.type("Name of port 2", "Rotterdam Maasvlakte Container Terminal")
+    tab.click("Save")
+    tab.click("Edit ICEU 3011")
+    tab.type("Number", "W".repeat(14))
+    tab.click("Save")
+    tab.click("Page 2")
+  }
+
+  for width in widths {
+    tab.resize(width, 900)
+    frame = tab.bounding_box(css(".cargo :has(> table)"))
+    (left, right) = (max(frame.x, 0.0), min(frame.x + frame.width, F64(width)))
+    buttons = tab.bounding_boxes(css("tbody button"))
+    expect buttons.filter(it => it.x < left or it.x + it.width > right or it.width < 24.0) == []
   }
 }
 
