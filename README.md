@@ -34,6 +34,7 @@ The last 200 changes can be undone, until the page is reloaded or another tab ch
 - Numbers that differ only in spaces, hyphens or capitals are one container. Any dash counts as a hyphen, and an invisible character as a space. Adding, importing or renumbering to another container's number is refused, and so is an import that has one container twice. A container may be given another spelling of its own number.
 - A plan that was saved with such a pair opens with both, and the page warns of them until one is removed or renumbered. Either can be moved, corrected or respelled, though not to the other's exact spelling.
 - Cargo stays with a call that's renamed, dragged, or removed and added again with its code. A route is refused if a call with cargo gets a new code while another call takes its old one.
+- A cargo row's Edit and Remove buttons are whole, and clear of each other, at every width from 320 pixels up. A table that's too wide scrolls beneath them.
 - Weights are in tenths of a tonne. A finer one in a CSV file, of up to 16 places, is rounded up. With more, the import is refused.
 - Suggestions may miss a move, so a drop can sometimes save a lift that none offers.
 - A save in the browser that can't be read is set aside. The next change moves it to a key that ends in `.unread`, which the page has no way to open.

@@ -39,7 +39,7 @@ pub view Cargo() {
     column("kind", "Type", filter: true),
     column("place", "Place", filter: true),
     column("blocks_at", "Blocks at"),
-    data_table.actions_column("Actions", width: 96),
+    data_table.actions_column("Actions", width: 104),
   ]
   live rows = document.plan.cargo().map(container => row_for(container))
   live table = data_table.table(@rows, row => row.code, @columns, default_sort: "code")
@@ -122,16 +122,18 @@ view RowActions(code: Str, on.correct: Container) {
     toasts.show("Removed {code}. Undo brings it back.")
   }
 
-  <button
-    class="ghost icon small"
-    aria-label="Edit {code}"
-    on.click={on.correct(document.plan.container(code) else return)}
-  >
-    <Icon name={icons.pencil}/>
-  </button>
-  <button class="ghost icon small" aria-label="Remove {code}" on.click={remove()}>
-    <Icon name={icons.trash_2}/>
-  </button>
+  <div class="row-buttons">
+    <button
+      class="ghost icon small"
+      aria-label="Edit {code}"
+      on.click={on.correct(document.plan.container(code) else return)}
+    >
+      <Icon name={icons.pencil}/>
+    </button>
+    <button class="ghost icon small" aria-label="Remove {code}" on.click={remove()}>
+      <Icon name={icons.trash_2}/>
+    </button>
+  </div>
 }
 
 fn row_for(container: Container) -> Row {
