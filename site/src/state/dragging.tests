@@ -1,7 +1,9 @@
 import test_tabs { css, open_blank_tab, open_tab, wait }
 import ../rules/fixtures { dry, layout, plan_of, short_plan, under_way }
 import ../rules/sample { sample_plan }
-import ../steps { carry, go_to_port, move_card, open_plan, pile, save_elsewhere, saved_plan }
+import ../steps {
+  carry, extra_lifts, go_to_port, move_card, open_plan, pile, save_elsewhere, saved_plan,
+}
 
 with test_tabs
 
@@ -173,4 +175,26 @@ test "later cargo can be dropped beneath a shipped container, which then blocks"
   tab.click("Departure")
   move_card(tab, "B", "down")
   expect pile(tab, 1) == "B A" and tab.texts(css(".blocking .code")) == ["A"]
+}
+
+test "a card that's clicked partway through a call, and put straight down, stays" {
+  set_time_limit(120s)
+  tab = open_tab("/")
+  tab.resize(1440, 900)
+  for _ in 0..9 { tab.click("Next lift") }
+
+  tab.click("Move KTWU 2291")
+  expect tab.texts(css(".drop-verdict")) == ["Choose a place for KTWU 2291. Escape puts it down."]
+  if each(true, false) { tab.click("Move KTWU 2291") } else { tab.press("enter") }
+  expect tab.is_visible("Leaving Rotterdam") and pile(tab, 2) == "2075 2291 2364 2409"
+  expect tab.count(css(".lifted")) == 0 and extra_lifts(tab) == "9" and tab.is_disabled("Undo")
+}
+
+test "Space twice, partway through a call, leaves a card beneath what's still to be loaded" {
+  set_time_limit(120s)
+  tab = open_tab("/")
+  for _ in 0..12 { tab.click("Next lift") }
+
+  move_card(tab, "KTWU 4205", "")
+  expect pile(tab, 4) == "4084 4205 4426" and tab.is_disabled("Undo")
 }
