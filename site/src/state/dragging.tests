@@ -1,8 +1,10 @@
-import test_tabs { css, open_blank_tab, open_tab, wait }
+import test_tabs { BrowserTab, css, open_blank_tab, open_tab, wait }
 import ../rules/fixtures { dry, layout, plan_of, short_plan, under_way }
+import ../rules/plan { Plan }
 import ../rules/sample { sample_plan }
 import ../steps {
-  carry, extra_lifts, go_to_port, move_card, open_plan, pile, save_elsewhere, saved_plan,
+  carry, extra_lifts, go_to_port, move_card, open_plan, open_window, pile, save_elsewhere,
+  saved_plan,
 }
 
 with test_tabs
@@ -197,4 +199,77 @@ test "Space twice, partway through a call, leaves a card beneath what's still to
 
   move_card(tab, "KTWU 4205", "")
   expect pile(tab, 4) == "4084 4205 4426" and tab.is_disabled("Undo")
+}
+
+// At the second port, Stays is left alone, Blocks is lifted off and put back a tier lower, Leaves
+// is discharged and Joins is loaded.
+fn every_kind_of_lift() -> Plan {
+  order = [dry("Stays", 0, 2), dry("Leaves", 0, 1), dry("Blocks", 0, 2), dry("Joins", 1, 2)]
+  plan_of([order, []], quay: [dry("Missed", 0, 1), dry("Waits", 1, 2)])
+}
+
+type Touch = space | click | nudge | rest
+
+// Picks a card up and puts it down, with the pointer in the same place for both.
+fn touch(tab: BrowserTab, how: Touch, code: Str) {
+  column = css(if steps.quay(tab).has(code) { "#quay" } else { "#stack-1" })
+  card = tab.bounding_box(css(".pile [data-code='{code}']"))
+  y = card.y - tab.bounding_box(column).y + 30.0
+  match how {
+    :space => move_card(tab, code, "")
+    :click => for _ in 0..2 {
+      tab.point_at(column, 40.0, y)
+      tab.pointer_down()
+      tab.pointer_up()
+      wait(300ms)
+    }
+    :nudge => {
+      tab.point_at(column, 40.0, y)
+      tab.pointer_down()
+      tab.point_at(column, 48.0, y)
+      tab.pointer_up()
+    }
+    :rest => {
+      tab.finger_down(column, 40.0, y)
+      wait(600ms)
+      expect tab.count(css(".lifted")) == 1
+      tab.finger_up()
+    }
+  }
+}
+
+test "any card that's picked up and put down unmoved changes nothing, at any point in a call" {
+  set_time_limit(180s)
+  how = each(Touch.space, Touch.click, Touch.nudge, Touch.rest)
+  tab = open_window(1440, 900, is_touch: how is :rest)
+  save_elsewhere(tab, every_kind_of_lift())
+  for point in ["Arrival", "Lift 1", "Lift 2", "Lift 3", "Lift 4", "Departure"] {
+    tab.click(point)
+    for code in tab.texts(css(".pile .code")) {
+      tab.click(point)
+      wait(300ms)
+      touch(tab, how, code)
+      expect tab.count(css(".lifted, .toast")) == 0 and tab.is_disabled("Undo")
+    }
+  }
+}
+
+test "a held card that hasn't been moved keeps its place while the bay changes round it" {
+  set_time_limit(180s)
+  tab = open_plan(plan_of([[dry("A", 0, 2), dry("B", 1, 2), dry("C", 1, 2)], [dry("D", 0, 2)]]))
+  go_to_port(tab, 2)
+  move_card(tab, "D", "left up")
+  expect pile(tab, 1) == "A D"
+
+  // These step the voyage on, step it back, and undo that move.
+  carry(tab, "A", "")
+  keys = each("l l l l l", "l j", "ctrl+z")
+  for key in keys.words() {
+    tab.press(key)
+    expect tab.texts(css(".drop-verdict")) == ["Choose a place for A. Escape puts it down."]
+  }
+
+  before = saved_plan(tab)
+  tab.press("space")
+  expect saved_plan(tab) == before and tab.count(css(".lifted, .toast")) == 0
 }
