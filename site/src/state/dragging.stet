@@ -70,10 +70,31 @@ fn drop(move: sortable.Move<Text>) {
   }
 }
 
-// A card can only be placed in a bay that it's aboard, so lifting one brings up such a bay.
-task follow_the_held_card {
-  restart on @board.planned?.id
+var last_planned: sortable.Move<Text>? = none
 
+task follow_the_held_card {
+  restart on @board.planned
+
+  if lift_again.running { return }
+  previous = replace(edit @last_planned, @board.planned)
   move = @board.planned else return
-  timeline.show_aboard(document.plan.container(move.id) else return)
+  if previous is some(before) and before.id == move.id {
+    // The board counts a gap's place from the top of its column, so the gap slips off an unmoved
+    // card when others come or go above it. A drag's gap follows the pointer instead.
+    has_slipped = before.from == before.to and move.from != before.from
+    if has_slipped and not @board.is_pressed { lift_again(move.id) }
+  } else {
+    // A card can only be placed in a bay that it's aboard, so lifting one brings up such a bay.
+    timeline.show_aboard(held_in(move))
+  }
+}
+
+// The board has no call that puts a card back, but a click outside its columns does that.
+action lift_again(code: Text) {
+  skip if running
+
+  Window.click_match(".harbor", 0)
+  await until @board.planned is none
+  await next_draw()
+  @board.lift_by_handle(code)
 }
