@@ -201,10 +201,12 @@ test "Space twice, partway through a call, leaves a card beneath what's still to
   expect pile(tab, 4) == "4084 4205 4426" and tab.is_disabled("Undo")
 }
 
-// At the second port, Stays is left alone, Blocks is lifted off and put back a tier lower, Leaves
-// is discharged and Joins is loaded.
+// At the second port, Covers and Blocks are lifted off and put back a tier lower.
 fn every_kind_of_lift() -> Plan {
-  order = [dry("Stays", 0, 2), dry("Leaves", 0, 1), dry("Blocks", 0, 2), dry("Joins", 1, 2)]
+  order = [
+    dry("Stays", 0, 2), dry("Leaves", 0, 1), dry("Blocks", 0, 2), dry("Covers", 0, 2),
+    dry("Joins", 1, 2),
+  ]
   plan_of([order, []], quay: [dry("Missed", 0, 1), dry("Waits", 1, 2)])
 }
 
@@ -243,7 +245,7 @@ test "any card that's picked up and put down unmoved changes nothing, at any poi
   how = each(Touch.space, Touch.click, Touch.nudge, Touch.rest)
   tab = open_window(1440, 900, is_touch: how is :rest)
   save_elsewhere(tab, every_kind_of_lift())
-  for point in ["Arrival", "Lift 1", "Lift 2", "Lift 3", "Lift 4", "Departure"] {
+  for point in ["Arrival"] + List.filled_by(6, at => "Lift {at + 1}") + ["Departure"] {
     tab.click(point)
     for code in tab.texts(css(".pile .code")) {
       tab.click(point)
