@@ -43,6 +43,7 @@ The last 200 changes can be undone, until the page is reloaded or another tab ch
 
 - A card lands in the place that was chosen and that the board showed, whether by a drag, a click, a tap or the keys, or else it's refused with the reason.
 - Any empty slot means the top of its stack, since no container floats. A click or a tap on a card in another stack puts the held one directly on top of it. On a card in its own stack, the held one takes that card's tier.
+- Picking a card up and putting it down unmoved changes nothing, at any point in the voyage. Partway through a call, picking one up shows the arrival if the crane has yet to lift it off, and otherwise the departure, so it stays in its tier.
 - However the page or the bay is scrolled, a dragged card stays under the pointer or finger, and one that's moved by the keys is at its outlined gap.
 
 ### Updating weights

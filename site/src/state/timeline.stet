@@ -59,9 +59,12 @@ pub fn show_first_open_call() {
   show(call, if call == 0 { :departure } else { :arrival })
 }
 
-// Stays at this port, on whichever side of the call has the container aboard.
+// Stays at this port, on a side of the call that has the container aboard, and in the tier where it
+// stands now. So one that the crane has yet to lift off is shown on arrival.
 pub fn show_aboard(container: Container) {
-  is_arriving = container.to == @port or (@stage is :arrival and container.from < @port)
+  is_arriving = container.to == @port
+    or (@stage is :arrival and container.from < @port)
+    or @lifts[@lifts_done..].any(lift => lift.kind.is_off and lift.container == container)
   show(@port, if is_arriving { :arrival } else { :departure })
 }
 
