@@ -1,7 +1,9 @@
 import test_tabs { BrowserTab, css, open_tab }
 import ../rules/fixtures { dry, layout, left_hamburg, unpowered }
+import ../rules/plan { Plan }
+import ../rules/sample { sample_plan }
 import ../rules/stack { Rating }
-import ../steps { go_to_port, move_card, open_plan, saved_plan }
+import ../steps { extra_lifts, go_to_port, move_card, open_plan, saved_plan }
 
 with test_tabs
 
@@ -108,4 +110,38 @@ test "a new order of calls sends later cargo to the quay, whichever was stowed f
   tab.click("Save")
   expect tab.is_visible("C no longer fitted, and went back to the quay.")
   expect layout(saved_plan(tab)) == "A | quay: C"
+}
+
+test "Save takes a port that's still held in the place where it's shown" {
+  set_time_limit(120s)
+  tab = open_route()
+  tab.click("Add a port")
+  type_port(tab, 6, "Antwerp", "ANR")
+  tab.click("Move Antwerp")
+  for _ in 0..4 { tab.press("up") }
+
+  tab.click("Save")
+  expect tab.texts(css(".route .name"))
+    == ["Hamburg", "Antwerp", "Rotterdam", "Le Havre", "Bilbao", "Lisbon"]
+  expect layout(saved_plan(tab)) == layout(sample_plan()) and extra_lifts(tab) == "9"
+  expect trips(saved_plan(tab)) == trips(sample_plan())
+}
+
+fn trips(plan: Plan) -> List<Text> {
+  ports = plan.voyage.ports
+  plan.cargo().map(it => "{it.code} {ports[it.from].code} {ports[it.to].code}")
+}
+
+test "Save refuses a held port's place as it would any other" {
+  set_time_limit(120s)
+  tab = open_route()
+  tab.click("Move Le Havre")
+  tab.press("up")
+  tab.click("Save")
+  expect tab.is_visible(
+    "KTWU 2409 goes from Rotterdam to Le Havre, so the route needs both, in that order."
+  )
+  expect tab.value("Name of port 2") == "Le Havre"
+  tab.click("Cancel")
+  expect tab.is_disabled("Undo")
 }
