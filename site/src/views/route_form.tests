@@ -1,5 +1,5 @@
-import test_tabs { BrowserTab, css, open_tab }
-import ../rules/fixtures { dry, layout, left_hamburg, unpowered }
+import test_tabs { BrowserTab, css, open_tab, wait }
+import ../rules/fixtures { dry, layout, left_hamburg, plan_of, unpowered }
 import ../rules/plan { Plan }
 import ../rules/sample { sample_plan }
 import ../rules/stack { Rating }
@@ -144,4 +144,54 @@ test "Save refuses a held port's place as it would any other" {
   expect tab.value("Name of port 2") == "Le Havre"
   tab.click("Cancel")
   expect tab.is_disabled("Undo")
+}
+
+// The ports' names from the top of the dialog down, as they're drawn.
+fn shown_order(tab: BrowserTab) -> List<Text> {
+  wait(300ms)
+  fields = List.filled_by(tab.count(css(".port-fields")), at => "Name of port {at + 1}")
+  fields.sorted_by(field => tab.bounding_box(field).y).map(field => tab.value(field))
+}
+
+type Saving = click | tap | enter
+
+test "a route is saved in the order that's shown, whatever was last done to it" {
+  set_time_limit(180s)
+  saving = each(Saving.click, Saving.tap, Saving.enter)
+  tab = open_plan(plan_of([[]]))
+
+  // A capital is a click on that port's handle, and "name" is one on the ship's name.
+  for script in [
+    "C up", "A down down down down", "B down enter", "B down enter D up", "E up up escape",
+    "A down tab", "C down name", "C down up", "B E", "D up name A down",
+  ] {
+    tab.click("Route")
+    for step in script.words() {
+      match step {
+        "name" => tab.click("Ship and bay")
+        "A" | "B" | "C" | "D" | "E" => tab.click("Move Port {step}")
+        else => tab.press(step)
+      }
+    }
+
+    shown = shown_order(tab)
+    match saving {
+      :click => tab.click("Save")
+      :tap => tab.tap("Save")
+      :enter => tab.press_in("Save", "enter")
+    }
+
+    expect tab.count(css(".form-dialog")) == 0 and tab.texts(css(".route .name")) == shown
+  }
+}
+
+test "Escape puts a held port back, and Save then leaves it there" {
+  tab = open_route()
+  tab.click("Move Le Havre")
+  tab.press("up")
+  expect shown_order(tab)[1] == "Le Havre"
+  tab.press("escape")
+  expect shown_order(tab)[2] == "Le Havre"
+  tab.click("Save")
+  expect tab.count(css(".form-dialog")) == 0 and tab.is_disabled("Undo")
 }
