@@ -45,6 +45,7 @@ The last 200 changes can be undone, until the page is reloaded or another tab ch
 - Any empty slot means the top of its stack, since no container floats. A click or a tap on a card in another stack puts the held one directly on top of it. On a card in its own stack, the held one takes that card's tier.
 - Picking a card up and putting it down unmoved changes nothing, at any point in the voyage. Partway through a call, picking one up shows the arrival if the crane has yet to lift it off, and otherwise the departure, so it stays in its tier.
 - However the page or the bay is scrolled, a dragged card stays under the pointer or finger, and one that's moved by the keys is at its outlined gap.
+- A route is saved in the order that its dialog shows, or isn't saved. That includes a port that's still held, which stays where it's shown if the route is refused. Escape puts a held port back, and so does Tab or a click on anything outside the list but *Save*.
 
 ### Updating weights
 

@@ -1,7 +1,8 @@
 // The dialog that names the voyage and puts its ports in order.
+import browser
 import icons { Icon }
 import unicode
-import extra/sortable { Sortable }
+import extra/sortable
 import ../rules/container { max_ports }
 import ../rules/plan { Port, PortCode }
 import ../rules/refit { Call }
@@ -35,6 +36,19 @@ pub view RouteForm(on.close) {
   var entries = entries_for(document.ports)
   var next_id = max_ports
   var problem: Text? = none
+  var held_at_click: sortable.Move<Int>? = none
+
+  live lists: List<List<Entry>> = [@entries]
+  live board =
+    sortable.board(@lists, entry => entry.id, entry => entry.label(), on.move: move_port(value))
+
+  // A click outside the list puts a held port back before the form hears of it, so this listens
+  // ahead of the list. The browser clicks Save for a key that submits the form, too.
+  task note_the_held_port {
+    window.on_click(_ => @held_at_click = @board.planned, capture: true)
+  }
+
+  fn move_port(move: sortable.Move<Int>) { move.apply(edit @entries, entry => entry.id) }
 
   fn refuse(reason: Str) { @problem = reason }
 
@@ -45,6 +59,7 @@ pub view RouteForm(on.close) {
   }
 
   fn save() {
+    if @held_at_click is some(move) { move_port(move) }
     calls = @entries.filter_map(entry => entry.call())
     if calls.size < @entries.size {
       return refuse("Give every port a name, and a code of up to 5 letters.")
@@ -79,14 +94,7 @@ pub view RouteForm(on.close) {
         " The ship has sailed from {port.name}, so only the calls after it can move."
       }
     </p>
-    <Sortable
-      items={@entries}
-      id={entry => entry.id}
-      name={entry => entry.label()}
-      label="Ports of call"
-      by_handle_only
-      on.move={value.apply(edit @entries, entry => entry.id)}
-    >
+    <sortable.Column board={@board} index={0} label="Ports of call" by_handle_only>
       view row(entry) {
         at = @entries.find_where(other => other.id == entry.id) else return
         <PortFields
@@ -96,7 +104,7 @@ pub view RouteForm(on.close) {
           on.remove={_ = @entries.remove(at)}
         />
       }
-    </Sortable>
+    </sortable.Column>
     <div class="row">
       <button
         type="button"
