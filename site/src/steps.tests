@@ -1,6 +1,6 @@
 // What the page tests do and read, in a planner's words.
 import json
-import test_tabs { BrowserTab, css, open_blank_tab, open_tab, wait }
+import test_tabs { BoundingBox, BrowserTab, css, open_blank_tab, open_tab, wait }
 import ./rules/plan { Plan }
 import ./rules/plan_file { PlanFile }
 
@@ -58,11 +58,15 @@ pub fn move_card(tab: BrowserTab, code: Str, keys: Str) {
 
 pub type Way = click | tap | drag
 
+pub fn slot(tab: BrowserTab, stack: Int, tier: Int) -> BoundingBox {
+  tab.bounding_boxes(css("#stack-{stack} .slot")).reversed()[tier - 1]
+}
+
 // A point in a stack's column, which is `rise` pixels above the middle of a slot.
 pub fn slot_point(tab: BrowserTab, stack: Int, tier: Int, rise: F64 = 0.0) -> (F64, F64) {
-  slot = tab.bounding_boxes(css("#stack-{stack} .slot")).reversed()[tier - 1]
-  top = slot.y - tab.bounding_box(css("#stack-{stack}")).y
-  (slot.width / 2.0, top + slot.height / 2.0 - rise)
+  box = slot(tab, stack, tier)
+  top = box.y - tab.bounding_box(css("#stack-{stack}")).y
+  (box.width / 2.0, top + box.height / 2.0 - rise)
 }
 
 pub fn pick_up(tab: BrowserTab, way: Way, code: Str) {

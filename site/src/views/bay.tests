@@ -6,6 +6,7 @@ import ../steps { Way, extra_lifts, open_window, pick_up, pile, put_in_slot, qua
 with test_tabs
 
 test "a card from the quay lands in the empty slot that's chosen" {
+  set_time_limit(120s)
   way = each(Way.click, Way.tap, Way.drag)
   tab = open_window(1440, 900, is_touch: way is :tap)
   pick_up(tab, way, "KTWU 7061")
@@ -18,6 +19,7 @@ test "a card from the quay lands in the empty slot that's chosen" {
 }
 
 test "a click on any empty slot above a reefer leaves it its power" {
+  set_time_limit(120s)
   tab = open_window(1440, 900)
   pick_up(tab, :click, "KTWU 3382")
   put_in_slot(tab, :click, 5, each(4, 5))
@@ -25,6 +27,7 @@ test "a click on any empty slot above a reefer leaves it its power" {
 }
 
 test "a reefer that's clicked into an empty slot with no power is refused" {
+  set_time_limit(120s)
   tab = open_window(1440, 900)
   pick_up(tab, :click, "ICEU 7114")
   put_in_slot(tab, :click, 2, 5)

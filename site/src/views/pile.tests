@@ -1,14 +1,10 @@
 import test_tabs { BoundingBox, BrowserTab, css, wait }
-import ../steps { carry, open_window, pick_up, pile, slot_point }
+import ../steps { carry, open_window, pick_up, pile, slot, slot_point }
 
 with test_tabs
 
 fn held(tab: BrowserTab) -> BoundingBox { tab.bounding_box(css(".lifted")) }
 fn gap(tab: BrowserTab) -> BoundingBox { tab.bounding_box(css(".sortable-gap")) }
-
-fn slot(tab: BrowserTab, stack: Int, tier: Int) -> BoundingBox {
-  tab.bounding_boxes(css("#stack-{stack} .slot")).reversed()[tier - 1]
-}
 
 fn is_at(box: BoundingBox, x: F64, y: F64) -> Bool {
   (box.x - x).abs() < 1.0 and (box.y - y).abs() < 1.0
