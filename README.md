@@ -120,7 +120,8 @@ A plan from a file or from the browser's storage goes through the checks above, 
 ## What's only tested
 
 - All that the page draws and prints, including a card's marks, a sheet's figures, heavy side and OVER, what's said of a change's balance, a suggestion's words and the reason for a refusal, and its controls and undo.
-- Turning the place where a card is dropped into a slot.
+- Turning the place where a card is dropped into a slot. Clicks, taps and drags are tried on the empty slots of a small bay, and every card of a small call is picked up and put down at each of its lifts.
+- That a held card is drawn at the pointer or its gap once the page is scrolled, that a route is saved in the order that's drawn, and that no control covers another, at eight widths from 320 pixels.
 - That a drop is accepted if any order that looks the same would take it, and has the fewest lifts of them. On small stacks, it's compared with a trial of every such order.
 - That the usual order goes a tier at a time, and that the search finds the best order. It's compared with a trial of every order on small bays, on calls of 20 lifts, and wherever a call goes over on twelve well-filled bays of 8 stacks by 6 tiers.
 - Which spellings are one number, and finding the pairs in a saved plan.
@@ -136,4 +137,4 @@ A plan from a file or from the browser's storage goes through the checks above, 
 
 site/src/rules has plain values and functions, site/src/state has the vars and actions, and site/src/views has the markup, with a style sheet beside each file that needs one.
 
-The page uses Stet's look, sortable, data_table, undo, uploads, icons, dialog, toasts, tabs, menus, tooltips and shortcuts. The Stacks dialog is a plain grid of fields and not a data_table, since it's a form that's saved as a whole, with nothing to sort, search or select.
+The page uses Stet's look, sortable, data_table, undo, uploads, icons, dialog, toasts, tabs, menus, tooltips and shortcuts. A stack fills from the bottom, and sortable's lists from the top, so bay.css and dragging.stet make up for that, and rely on its class names and on how it takes a click. The Stacks dialog is a plain grid of fields and not a data_table, since it's a form that's saved as a whole, with nothing to sort, search or select.
