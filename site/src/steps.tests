@@ -97,3 +97,17 @@ pub fn put_in_slot(tab: BrowserTab, way: Way, stack: Int, tier: Int, rise: F64 =
 }
 
 pub fn extra_lifts(tab: BrowserTab) -> Text { tab.texts(css(".score strong")).join(" ") }
+
+pub fn notices(tab: BrowserTab) -> List<Text> { tab.texts(css(".toast")) }
+
+// Leaves only this container in the cargo list.
+pub fn search_for(tab: BrowserTab, code: Str) {
+  tab.type(css("input[type=search]"), code)
+  tab.press("enter")
+}
+
+// Such as "KTWU 1042 22.0 Stack 1", from the cargo list.
+pub fn listing(tab: BrowserTab, code: Str) -> Text {
+  search_for(tab, code)
+  tab.texts(css("tbody td:is(:nth-child(1), :nth-child(2), :nth-child(6))")).join(" ")
+}

@@ -88,6 +88,18 @@ test "a held card can't be dropped into a call that's half done" {
   expect tab.is_disabled("Undo")
 }
 
+test "a held card can't be dropped into a bay that it isn't aboard" {
+  set_time_limit(120s)
+  tab = open_window(1440, 900)
+  carry(tab, "KTWU 7061", "left")
+  for _ in 0..21 { tab.press("j") }
+
+  reason = "KTWU 7061 isn't aboard at this point."
+  expect tab.is_visible("Arriving at Rotterdam") and tab.texts(css(".drop-verdict")) == [reason]
+  tab.press("space")
+  expect tab.is_visible("Not moved. {reason}") and tab.is_disabled("Undo")
+}
+
 test "a click picks a card up for the arrow keys, as the legend says" {
   tab = open_tab("/")
   tab.click("Move KTWU 6280")

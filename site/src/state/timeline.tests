@@ -1,5 +1,5 @@
 import test_tabs { becomes_true, css, open_tab, wait }
-import ../steps { carry, move_card, pile }
+import ../steps { carry, extra_lifts, move_card, open_window, pile }
 
 with test_tabs
 
@@ -72,4 +72,24 @@ test "stepping back from an arrival goes to the departure before it" {
   expect tab.is_visible("Leaving Hamburg") and tab.is_visible("21 aboard, bound for Rotterdam")
   tab.press("j")
   expect tab.is_visible("Hamburg, lift 21 of 21")
+}
+
+test "K pauses, L only steps on the bay plan, and the keys undo and redo a suggestion" {
+  set_time_limit(120s)
+  tab = open_window(1440, 900)
+  tab.press("k")
+  tab.press("k")
+  wait(10s)
+  expect tab.is_visible("Rotterdam, lift 1 of 20")
+
+  tab.click("Cargo")
+  tab.press("l")
+  tab.click("Bay plan")
+  expect tab.is_visible("Rotterdam, lift 1 of 20")
+
+  tab.click("Apply suggestion 1")
+  tab.press("ctrl+z")
+  expect extra_lifts(tab) == "9"
+  tab.press("ctrl+shift+z")
+  expect extra_lifts(tab) == "6"
 }

@@ -1,7 +1,9 @@
 import test_tabs { BrowserTab, css, open_tab }
-import ../rules/fixtures { dry, left_hamburg, short_plan, under_way }
+import ../rules/fixtures { codes, dry, left_hamburg, short_plan, under_way }
 import ../rules/sample { sample_plan }
-import ../steps { choose_file, move_card, open_plan, pile, quay, saved_plan }
+import ../steps {
+  choose_file, extra_lifts, listing, move_card, open_plan, open_window, pile, quay, saved_plan,
+}
 
 with test_tabs
 
@@ -77,13 +79,6 @@ fn open_cargo() -> BrowserTab {
 
 fn give_weights(tab: BrowserTab, lines: [Str], heading: Str = "container,tonnes") {
   choose_file(tab, ".weights", "{heading}\n{lines.join("\n")}\n")
-}
-
-// Such as "KTWU 1042 22.0 Stack 1", from the cargo list.
-fn listing(tab: BrowserTab, code: Str) -> Text {
-  tab.type(css("input[type=search]"), code)
-  tab.press("enter")
-  tab.texts(css("tbody td:is(:nth-child(1), :nth-child(2), :nth-child(6))")).join(" ")
 }
 
 test "containers take the terminal's weights where they are, and one Undo takes them all back" {
@@ -195,4 +190,65 @@ test "under way, a file is refused if it has a new weight for a shipped containe
   expect tab.is_disabled("Undo")
   give_weights(tab, ["KTWU 1316,8", "KTWU 3457,19", "KTWU 4205,20"])
   expect tab.is_visible("Weights: 1 changed, 2 already right and 0 skipped.")
+}
+
+test "of three that got heavier, the lowest two stay" {
+  set_time_limit(120s)
+  tab = open_window(1440, 900)
+  tab.click("Cargo")
+  give_weights(tab, ["KTWU 1042,32", "KTWU 1187,28", "KTWU 1253,19"])
+  expect codes(saved_plan(tab).quay[3..]) == "KTWU 1253"
+  tab.click("Bay plan")
+  expect pile(tab, 1) == "1042 1187" and extra_lifts(tab) == "8"
+}
+
+test "an import that's refused says why, and leaves nothing to undo" {
+  set_time_limit(180s)
+  tab = open_window(1440, 900)
+  tab.click("Cargo")
+  heading = "container,tonnes,from,to,reefer\n"
+  start = "{heading}NEW 1,20,RTM,LIS,no\n"
+  refusals: List<(Text, Text)> = [
+    (heading, "That file lists no containers."),
+    ("{start}NEW 2,20,RTM,ANR,no", "On line 3, no port on the route has the code “ANR”."),
+    ("{start}NEW 2,9'6\",RTM,LIS,no", "Line 3 can't be read as CSV."),
+    ("{start},20,RTM,LIS,no", "On line 3, the container needs a number of up to 14 characters."),
+    ("{start}NEW 2,100,RTM,LIS,no", "On line 3, “100” isn't a weight from 0.1 to 99.9 tonnes."),
+    (
+      "{start}NEW 2,20,LIS,RTM,no",
+      "On line 3, the destination has to come after the loading port.",
+    ),
+    ("{start}NEW 2,20,RTM,LIS,cold", "On line 3, the reefer column has to say yes or no."),
+    ("container,tonnes,from,to\nNEW 1,20,RTM,LIS", "On line 2, there's no column “reefer”."),
+  ]
+  for (text, reason) in refusals {
+    choose_file(tab, ".import", text)
+    expect tab.is_visible("Nothing was imported. {reason}") and tab.is_disabled("Undo")
+  }
+}
+
+test "a weights file that's refused says why, and leaves nothing to undo" {
+  set_time_limit(180s)
+  tab = open_window(1440, 900)
+  tab.click("Cargo")
+  start = "container,tonnes\nKTWU 1042,23\n"
+  refusals: List<(Text, Text)> = [
+    ("{start}KTWU 1187,12,5", "On line 3, there isn't one cell for each column."),
+    ("{start}MSKU 9999,12\"", "Line 3 can't be read as CSV."),
+    ("container,tonnes,Tonnes", "There's more than one column “tonnes”."),
+  ]
+  for (text, reason) in refusals {
+    choose_file(tab, ".weights", text)
+    expect tab.is_visible("No weights were changed. {reason}") and tab.is_disabled("Undo")
+  }
+}
+
+test "neither kind of file is read unless it's UTF-8" {
+  (button, outcome) =
+    each((".import", "Nothing was imported."), (".weights", "No weights were changed."))
+  tab = open_cargo()
+  latin_1 = concat(["container,tonnes,from,to,reefer\nM", [0xfc], "LLER 1,20,RTM,LIS,no\n"])
+  tab.add_file("chosen", "text/csv", latin_1)
+  tab.type(css("{button} input[type=file]"), "chosen")
+  expect tab.is_visible("{outcome} That isn't a UTF-8 text file.") and tab.is_disabled("Undo")
 }

@@ -116,3 +116,14 @@ test "the bay stays in sight when a card is tapped from the quay into a wider st
   put_in_slot(tab, :tap, 1, 4)
   expect tab.bounding_box(css("#stack-1")) == before
 }
+
+test "a click on a card in the held one's own stack gives it that card's tier" {
+  set_time_limit(120s)
+  (held, tier, stack, lifts) =
+    each(("KTWU 2364", 2, "2075 2364 2148 2291", "9"), ("KTWU 2148", 4, "2075 2291 2364 2148", "7"))
+  tab = open_window(1440, 900)
+  pick_up(tab, :click, held)
+  put_in_slot(tab, :click, 2, tier)
+  expect tab.is_visible("Arriving at Rotterdam") and pile(tab, 2) == stack
+  expect extra_lifts(tab) == lifts
+}

@@ -4,7 +4,10 @@ import ../rules/plan { Plan }
 import ../rules/refit
 import ../rules/sailing
 import ../rules/stack { Rating }
-import ../steps { move_card, open_plan, open_window, pile, quay, saved_plan }
+import ../steps {
+  extra_lifts, listing, move_card, notices, open_plan, open_window, pile, quay, saved_plan,
+  search_for,
+}
 
 with test_tabs
 
@@ -16,8 +19,7 @@ fn open_cargo() -> BrowserTab {
 
 test "a row has a container's particulars, its place and where it blocks" {
   tab = open_cargo()
-  tab.type(css("input[type=search]"), "4205")
-  tab.press("enter")
+  search_for(tab, "4205")
   expect tab.texts(css("tbody td"))[..7].join("|")
     == "KTWU 4205|20.0|Hamburg|Lisbon|Dry|Stack 4|Rotterdam, Le Havre"
 }
@@ -245,6 +247,52 @@ test "a shipped container that a file spelled in small letters can be given a ne
   tab.click("Cargo")
   correct(tab, "ktwu 1", "Destination", "Bilbao")
   expect saved_plan(tab).cargo() == [dry("ktwu 1", 0, 3)]
+}
+
+fn open_cargo_after_hamburg() -> BrowserTab {
+  tab = open_window(1440, 900)
+  tab.click("Sailed from Hamburg")
+  tab.click("Cargo")
+  tab
+}
+
+test "under way, later cargo stays up to its stack's limit, and past that goes with the reason" {
+  set_time_limit(120s)
+  tab = open_cargo_after_hamburg()
+  correct(tab, "KTWU 1316", "Gross weight in tonnes", "36")
+  expect listing(tab, "KTWU 1316") == "KTWU 1316 36.0 Stack 1" and notices(tab) == []
+
+  correct(tab, "KTWU 1316", "Gross weight in tonnes", "36.1")
+  expect tab.is_visible(
+    "KTWU 1316 went back to the quay. Stack 1 would weigh 70.1 t leaving Le Havre, over its 70.0 t limit."
+  )
+  expect listing(tab, "KTWU 1316") == "KTWU 1316 36.1 Quay" and notices(tab).size == 1
+}
+
+test "under way, a new container can't take a shipped one's number, and loads at the next call" {
+  set_time_limit(120s)
+  tab = open_cargo_after_hamburg()
+  add_container(tab, "ktwu-1042")
+  expect tab.texts(css(".form-dialog .alert")) == ["There's already a container KTWU 1042."]
+
+  tab.type("Number", "new 1")
+  tab.click("Save")
+  expect tab.is_visible("NEW 1 is on the quay at Rotterdam.")
+  expect saved_plan(tab).quay.last() == dry("NEW 1", 1, 4) and saved_plan(tab).cargo().size == 35
+}
+
+test "two shipped containers are sent further, and the second leaves no room for later cargo" {
+  set_time_limit(120s)
+  tab = open_cargo_after_hamburg()
+  correct(tab, "KTWU 3230", "Destination", "Lisbon")
+  expect notices(tab) == []
+  correct(tab, "KTWU 3382", "Destination", "Lisbon")
+  expect tab.is_visible("KTWU 3598 no longer fitted, and went back to the quay.")
+
+  tab.click("Bay plan")
+  tab.click("Departure")
+  expect tab.is_visible("Leaving Rotterdam") and pile(tab, 3) == "3011 3126 3230 3382 3457"
+  expect extra_lifts(tab) == "11"
 }
 
 test "a tap anywhere on a pencil edits its container, and one on the bin removes it" {

@@ -1,7 +1,7 @@
 import test_tabs { BrowserTab, css, open_tab, wait }
 import ../rules/fixtures { dry, left_hamburg, under_way }
 import ../rules/sample { sample_plan }
-import ../steps { choose_file, go_to_port, open_plan, saved_plan }
+import ../steps { choose_file, go_to_port, open_plan, saved_plan, search_for }
 
 with test_tabs
 
@@ -53,8 +53,7 @@ test "a call can't close while its cargo waits on the quay" {
 
   tab.click("Cargo")
   for code in ["KTWU 7061", "ICEU 7114", "KTWU 7246"] {
-    tab.type(css("input[type=search]"), code)
-    tab.press("enter")
+    search_for(tab, code)
     tab.click("Remove {code}")
   }
 

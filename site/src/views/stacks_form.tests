@@ -1,7 +1,7 @@
 import test_tabs { css, open_tab }
-import ../rules/fixtures { dry, layout, left_hamburg }
+import ../rules/fixtures { codes, dry, layout, left_hamburg }
 import ../rules/manifest
-import ../steps { open_plan, pile, saved_plan }
+import ../steps { extra_lifts, open_plan, open_window, pile, saved_plan }
 
 with test_tabs
 
@@ -16,6 +16,17 @@ test "a lower limit sends what's over it back to the quay" {
   expect tab.texts(css(".load"))[0] == "40.5 of 41.0 t"
   expect tab.is_visible("11.5 t heavy to port, over the 10.0 t allowed")
   expect tab.is_visible("1 container no longer fitted, and went back to the quay.")
+}
+
+test "a light container stays under a lower limit, though a heavier one beneath it goes" {
+  set_time_limit(120s)
+  tab = open_window(1440, 900)
+  tab.click("Stacks")
+  tab.type("Stack 1 weight limit", "35")
+  tab.click("Save")
+  expect tab.is_visible("2 containers no longer fitted, and went back to the quay.")
+  expect codes(saved_plan(tab).quay[3..]) == "KTWU 1187 KTWU 1316"
+  expect pile(tab, 1) == "1042 1253" and extra_lifts(tab) == "8"
 }
 
 test "limits that are blank or make no sense aren't saved" {
