@@ -5,7 +5,7 @@ import ./rules/cargo_csv { BadLine }
 import ./rules/container { Container }
 import ./rules/crane { Lift }
 import ./rules/plan { Flaw, Plan, Port, Spot, max_stacks }
-import ./rules/refit { Settled }
+import ./rules/rerating { Settled }
 import ./rules/reweighing { Reweighing }
 import ./rules/stack { Breach, Rating }
 import ./rules/summary { is_ideal }
@@ -71,8 +71,11 @@ pub fn settled(ports: [Port], found: Settled) -> Text {
     :tolerance => "{under_way} the allowed difference can't change."
     :limit(stack, rating, broken) =>
       "{breach(ports, stack, rating, broken)} The ship has sailed from there."
-    :call(port) => "The ship has sailed from {ports[port].name}, so it can't be moved or removed, and no call can go before it."
   }
+}
+
+pub fn displaced(closed: Port) -> Text {
+  "The ship has sailed from {closed.name}, so it can't be moved or removed, and no call can go before it."
 }
 
 pub fn cannot_sail(plan: Plan, found: Flaw) -> Text {

@@ -3,7 +3,9 @@ import ./container { PortIndex }
 import ./fixtures { dry, layout, left_hamburg, plan_of, reefer, under_way, unpowered }
 import ./manifest { corrected }
 import ./plan { Plan, Spot }
-import ./refit { Call, redirected, with_ratings, with_route }
+import ./refit { redirected }
+import ./rerating { with_ratings }
+import ./rerouting { Call, with_route }
 import ./stack { inserted }
 
 const one_socket = Rating { ..unpowered, sockets: 1 }

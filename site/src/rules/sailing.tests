@@ -6,7 +6,9 @@ import ./manifest
 import ./placing { Slot, place, send_to_quay }
 import ./plan { Port }
 import ./progress { Progress }
-import ./refit { Call }
+import ./refit
+import ./rerating
+import ./rerouting { Call }
 import ./reweighing
 import ./sample { sample_plan }
 import ./stack { Rating }
@@ -74,12 +76,12 @@ fn edited(plan: Plan, kind: Edit, edit dice: random.Rng) -> Plan {
     :weights => reweighing.reweighed(plan, Map.of([it], box => (Text(box.code), Weight(30.0)))).plan
     :move_call => {
       calls.swap(port, port + 1)
-      refit.with_route(plan, "", calls)
+      rerouting.with_route(plan, "", calls)
     }
     :add_call => {
       added = Call { port: Port { code: "X{calls.size}", name: "New" }, was: none }
       if calls.size < 8 { calls.insert(port, added) }
-      refit.with_route(plan, "", calls)
+      rerouting.with_route(plan, "", calls)
     }
     :limits => {
       var ratings = plan.stacks.map(other => other.rating)
@@ -89,7 +91,7 @@ fn edited(plan: Plan, kind: Edit, edit dice: random.Rng) -> Plan {
         sockets: 0,
       }
 
-      refit.with_ratings(plan, ratings, plan.voyage.tolerance)
+      rerating.with_ratings(plan, ratings, plan.voyage.tolerance)
     }
   }
 }

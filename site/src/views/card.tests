@@ -1,7 +1,7 @@
 import test_tabs { css }
 import ../rules/fixtures { plan_of, reefer, under_way }
 import ../rules/plan { Plan, Port }
-import ../rules/refit { Call, with_route }
+import ../rules/rerouting { Call, with_route }
 import ../steps { open_plan, save_elsewhere }
 
 with test_tabs

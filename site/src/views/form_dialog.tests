@@ -2,7 +2,8 @@ import test_tabs { BrowserTab, css, open_tab }
 import ../rules/fixtures { dry, plan_of, roomy }
 import ../rules/manifest
 import ../rules/plan { Plan }
-import ../rules/refit { Call }
+import ../rules/rerating
+import ../rules/rerouting { Call }
 import ../rules/stack { Rating }
 import ../steps { open_plan, save_elsewhere, saved_plan }
 
@@ -34,10 +35,10 @@ fn open_form(tab: BrowserTab, form: Form) {
 fn edited(plan: Plan, change: Edit) -> Plan {
   calls = plan.voyage.ports.map(port => Call { port, was: port.code })
   match change {
-    :limit => refit.with_ratings(plan, [Rating { ..roomy, limit: 50.0 }], plan.voyage.tolerance)
-    :tolerance => refit.with_ratings(plan, [roomy], 5.0)
-    :name => refit.with_route(plan, "Renamed", calls)
-    :ports => refit.with_route(plan, plan.voyage.name, calls[1..])
+    :limit => rerating.with_ratings(plan, [Rating { ..roomy, limit: 50.0 }], plan.voyage.tolerance)
+    :tolerance => rerating.with_ratings(plan, [roomy], 5.0)
+    :name => rerouting.with_route(plan, "Renamed", calls)
+    :ports => rerouting.with_route(plan, plan.voyage.name, calls[1..])
     :weight => manifest.corrected(plan, "A", dry("A", 1, 2, weight: 30.0)).plan
     :removal => manifest.removed(plan, "A")
     :place => manifest.all_ashore(plan)

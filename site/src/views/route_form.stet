@@ -5,7 +5,7 @@ import unicode
 import extra/sortable
 import ../rules/container { max_ports }
 import ../rules/plan { Port, PortCode }
-import ../rules/refit { Call }
+import ../rules/rerouting { Call }
 import ../state/document
 import ../wording
 import ./form_dialog { FormDialog }
@@ -65,11 +65,11 @@ pub view RouteForm(on.close) {
       return refuse("Give every port a name, and a code of up to 5 letters.")
     }
 
-    rerouted = refit.with_route(document.plan, unicode.trim(@name), calls) catch error {
+    rerouted = rerouting.with_route(document.plan, unicode.trim(@name), calls) catch error {
       return refuse(match error {
-        refit.Settled(found) => wording.settled(document.ports, found)
-        refit.Stranded(found) => wording.stranded(document.ports, found.container)
-        refit.Ambiguous(found) => wording.ambiguous(found.code)
+        rerouting.Displaced(found) => wording.displaced(document.ports[found.call])
+        rerouting.Stranded(found) => wording.stranded(document.ports, found.container)
+        rerouting.Ambiguous(found) => wording.ambiguous(found.code)
         plan.Flaw(found) => wording.flaw(document.ports, found)
       })
     }

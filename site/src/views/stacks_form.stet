@@ -1,7 +1,7 @@
 // The dialog that sets the bay's stacks and their limits.
 import icons { Icon }
 import ../rules/plan { max_stacks }
-import ../rules/refit
+import ../rules/rerating
 import ../rules/stack { Limit, Rating, Sockets, Tiers }
 import ../state/document
 import ../wording
@@ -36,9 +36,9 @@ pub view StacksForm(on.close) {
     }
 
     allowed = @tolerance else return refuse("Say how much heavier one side may be.")
-    document.refit(refit.with_ratings(document.plan, ratings, allowed) catch error {
+    document.refit(rerating.with_ratings(document.plan, ratings, allowed) catch error {
       return refuse(match error {
-        refit.Settled(found) => wording.settled(document.ports, found)
+        rerating.Settled(found) => wording.settled(document.ports, found)
         plan.Flaw(found) => wording.flaw(document.ports, found)
       })
     })
