@@ -6,7 +6,7 @@ import ./plan {
   Flaw, Plan, Spot, Voyage, can_wait, cargo_of, code_is_only_at, has_same_limits, has_same_past,
   is_bookable, is_rearrangement, plus,
 }
-import ./room { Past, arranged }
+import ./room { Alteration, arranged }
 import ./stack { Breach, Stack, fits, inserted }
 
 // `evicted` has the stack that could no longer take the container, and why.
@@ -196,8 +196,8 @@ fn squeezed_in(plan: Plan, waiting: Size, spot: Spot, original: Container) -> Pl
 
   (stack, container) = (plan.stacks[spot.stack], plan.quay[waiting])
   earlier = Map.of([original], it => (Text(container.code), it))
-  past = Past { closed_calls: plan.voyage.closed_calls, earlier }
-  fuller = try arranged(stack.rating, inserted(stack.order, spot.at, container), past)
+  change = Alteration { cause: :new_trips(earlier), closed_calls: plan.voyage.closed_calls }
+  fuller = try arranged(stack.rating, inserted(stack.order, spot.at, container), change)
   plan.stowed_as(waiting, spot.stack, fuller.order) catch _ { panic("that order keeps the limits") }
 }
 

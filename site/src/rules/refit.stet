@@ -5,7 +5,7 @@ import ./history { has_same_shipped, open_calls_make_no_history }
 import ./plan {
   Plan, Voyage, cargo_of, can_wait, has_same_limits, has_same_past, is_bookable, max_stacks,
 }
-import ./room { Past, refilled }
+import ./room { Alteration, Cause, refilled }
 import ./stack { Rating, Stack, fits }
 
 pub spec fn has_ratings(stacks: [Stack], ratings: [Rating]) -> Bool {
@@ -52,7 +52,13 @@ pub fn redirected(plan: Plan, original: Container, container: Container) -> Plan
     plan.stacks.map(stack => stack.order.map(it => if it == original { container } else { it }))
   earlier = Map.of([original], it => (Text(it.code), it))
   proof only_one_amended(plan, orders, original, container)
-  sent = restacked(plan.voyage, plan.stacks.map(stack => stack.rating), orders, plan.quay, earlier)
+  sent = restacked(
+    plan.voyage,
+    plan.stacks.map(stack => stack.rating),
+    orders,
+    plan.quay,
+    :new_trips(earlier),
+  )
   proof open_calls_make_no_history(sent.stacks, orders, plan.stacks, plan.voyage.closed_calls)
   sent
 }
@@ -96,13 +102,13 @@ proof fn amended_in_bay(
   }
 }
 
-// There may be more ratings than orders, or fewer. `earlier` has any altered cargo as it was.
+// There may be more ratings than orders, or fewer.
 pub fn restacked(
   voyage: Voyage,
   ratings: [Rating],
   orders: [List<Container>],
   take quay: List<Container>,
-  earlier: Map<Text, Container>,
+  take cause: Cause,
 ) -> Plan {
   proved require can_wait(quay, voyage)
     and (voyage.closed_calls == 0 or ratings.size == orders.size)
@@ -119,7 +125,8 @@ pub fn restacked(
   claim if succeeds { is_permutation(cargo_of(result.stacks, result.quay), cargo) }
   claim if succeeds {
     every at in 0..min(ratings.size, orders.size) {
-      if fits(ratings[at], orders[at]) and (voyage.closed_calls == 0 or earlier.is_empty()) {
+      if fits(ratings[at], orders[at])
+          and (voyage.closed_calls == 0 or old cause is not :new_trips(_)) {
         result.stacks[at].order == orders[at]
       }
     }
@@ -131,7 +138,7 @@ pub fn restacked(
     }
   }
 
-  past = Past { closed_calls: voyage.closed_calls, earlier }
+  change = Alteration { cause, closed_calls: voyage.closed_calls }
   var stacks = List<Stack>()
   for at, rating in ratings {
     invariant has_ratings(stacks, ratings[..at]) and can_wait(quay, voyage)
@@ -144,14 +151,14 @@ pub fn restacked(
       orders[..min(at, orders.size)].flat_map(order => order) + old quay,
     )
     invariant every done in 0..min(at, orders.size) {
-      if fits(ratings[done], orders[done]) and past.keeps_order() {
+      if fits(ratings[done], orders[done]) and change.keeps_order() {
         stacks[done].order == orders[done]
       }
     }
 
     stacks.push(
       if at < orders.size {
-        refilled(rating, orders[at], past, edit quay)
+        refilled(rating, orders[at], change, edit quay)
       } else {
         Stack.empty(rating)
       }

@@ -56,7 +56,7 @@ pub fn with_ratings(plan: Plan, ratings: [Rating], tolerance: Limit) -> Plan {
   check_ratings(plan, ratings, tolerance)
   orders = plan.stacks.map(stack => stack.order)
   proof flat_map_same(orders, order => order, plan.stacks, stack => stack.order)
-  refitted = restacked(Voyage { ..plan.voyage, tolerance }, ratings, orders, plan.quay, Map())
+  refitted = restacked(Voyage { ..plan.voyage, tolerance }, ratings, orders, plan.quay, :new_limits)
   prove has_same_past(refitted, plan) by {
     if plan.is_under_way() {
       later_cargo_makes_no_history(refitted.stacks, plan.stacks, plan.voyage.closed_calls)

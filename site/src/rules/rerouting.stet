@@ -95,7 +95,8 @@ pub fn with_route(plan: Plan, name: Str, calls: [Call]) -> Plan {
   proof same_trips(orders, codes_after, plan.stacks, codes_before)
 
   earlier = Map.of(plan.cargo(), it => (Text(it.code), it))
-  refitted = restacked(voyage, plan.stacks.map(stack => stack.rating), orders, quay, earlier)
+  refitted =
+    restacked(voyage, plan.stacks.map(stack => stack.rating), orders, quay, :new_trips(earlier))
   proof open_calls_make_no_history(refitted.stacks, orders, plan.stacks, plan.voyage.closed_calls)
   refitted
 }
