@@ -5,6 +5,7 @@ import ./rules/cargo_csv { BadLine }
 import ./rules/container { Container }
 import ./rules/crane { Lift }
 import ./rules/plan { Flaw, Plan, Port, Spot, max_stacks }
+import ./rules/refit { Refit }
 import ./rules/rerating { Settled }
 import ./rules/reweighing { Reweighing }
 import ./rules/stack { Breach, Rating }
@@ -124,7 +125,13 @@ pub fn reweighed(before: Plan, done: Reweighing, skipped: Size) -> Text {
   text + effect_on_balance(before, done.plan)
 }
 
-pub fn evicted(plan: Plan, cargo: [Container]) -> Text {
+pub fn evicted(done: Refit) -> Text {
+  (plan, cargo) = (done.plan, done.evicted)
+  if done.breach is some((stack, found)) {
+    reason = breach(plan.voyage.ports, stack, plan.stacks[stack].rating, found)
+    return "{numbers(cargo)} went back to the quay. {reason}"
+  }
+
   subject = if plan.is_under_way() { numbers(cargo) } else { containers(cargo.size) }
   "{subject} no longer fitted, and went back to the quay."
 }

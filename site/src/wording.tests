@@ -52,5 +52,6 @@ test "a refusal to sail names ten containers, and counts any more" {
 }
 
 test "making room under way still names every container that went" {
-  expect evicted(left_hamburg([]), numbered(12)).contains("C10, C11, C12 no longer fitted")
+  done = Refit { plan: left_hamburg([]), evicted: numbered(12) }
+  expect evicted(done).contains("C10, C11, C12 no longer fitted")
 }

@@ -6,11 +6,9 @@ import ./plan {
   Flaw, Plan, Spot, Voyage, can_wait, cargo_of, code_is_only_at, has_same_limits, has_same_past,
   is_bookable, is_rearrangement, plus,
 }
+import ./refit { Refit }
 import ./room { Alteration, arranged }
-import ./stack { Breach, Stack, fits, inserted }
-
-// `evicted` has the stack that could no longer take the container, and why.
-pub data Correction { plan: Plan, evicted: (Size, Breach)? = none }
+import ./stack { Stack, fits, inserted }
 
 spec fn times_booked(cargo: [Container], number: Text) -> Int {
   cargo.count(container => identity(container.code) == number)
@@ -116,7 +114,7 @@ fn is_own_number(cargo: [Container], code: Str, number: Str) -> Bool {
 
 // A container weighs what it weighs, so a correction isn't refused for breaking a stack's limit.
 // The container keeps its place if it can, and otherwise goes back to the quay.
-pub fn corrected(plan: Plan, code: Str, container: Container) -> Correction {
+pub fn corrected(plan: Plan, code: Str, container: Container) -> Refit {
   spec before = cargo_of(plan.stacks, plan.quay)
   spec others = all_but(before, code)
   spec cargo = others + [container]
@@ -161,7 +159,7 @@ pub fn corrected(plan: Plan, code: Str, container: Container) -> Correction {
   }
 
   waiting = Plan(rest.voyage, rest.stacks, rest.quay + [container])
-  spot = plan.spot_of(code) else return Correction { plan: waiting }
+  spot = plan.spot_of(code) else return Refit { plan: waiting }
   prove every at, stack in plan.stacks {
     with_correction(stack.order, code, container)
       == plus(waiting.stacks[at].order, at, spot, container)
@@ -171,13 +169,13 @@ pub fn corrected(plan: Plan, code: Str, container: Container) -> Correction {
 
   stowed = waiting.stowed(waiting.quay.size - 1, spot) catch breach {
     if squeezed_in(waiting, waiting.quay.size - 1, spot, plan.at(spot)) is some(kept) {
-      return Correction { plan: kept }
+      return Refit { plan: kept }
     }
 
-    return Correction { plan: waiting, evicted: (spot.stack, breach) }
+    return Refit { plan: waiting, evicted: [container], breach: (spot.stack, breach) }
   }
 
-  Correction { plan: stowed }
+  Refit { plan: stowed }
 }
 
 // Under way, a new trip doesn't cost a container its stack if another order would take it, among

@@ -6,7 +6,11 @@ import ./plan {
   Plan, Voyage, cargo_of, can_wait, has_same_limits, has_same_past, is_bookable, max_stacks,
 }
 import ./room { Alteration, Cause, refilled }
-import ./stack { Rating, Stack, fits }
+import ./stack { Breach, Rating, Stack, fits }
+
+// A plan after such a change. `evicted` has what went back to the quay. If that's the container
+// that was corrected, `breach` has the stack that could no longer take it, and why.
+pub data Refit { plan: Plan, evicted: List<Container> = [], breach: (Size, Breach)? = none }
 
 pub spec fn has_ratings(stacks: [Stack], ratings: [Rating]) -> Bool {
   stacks.size == ratings.size and every at, stack in stacks { stack.rating == ratings[at] }
@@ -20,7 +24,7 @@ fn is_same_but_for_destination(a: Container, b: Container) -> Bool {
 }
 
 // Corrects a shipped container. It keeps its place, and only its destination can change.
-pub fn redirected(plan: Plan, original: Container, container: Container) -> Plan {
+pub fn redirected(plan: Plan, original: Container, container: Container) -> Refit {
   require plan.is_shipped(original) and plan.cargo().has(original)
   claim succeeds
     == (container == original
@@ -28,17 +32,17 @@ pub fn redirected(plan: Plan, original: Container, container: Container) -> Plan
         and original.to >= plan.voyage.closed_calls
         and plan.voyage.closed_calls <= container.to < plan.voyage.ports.size))
   claim if succeeds {
-    has_same_limits(result, plan) and has_same_past(result, plan)
+    has_same_limits(result.plan, plan) and has_same_past(result.plan, plan)
   }
 
   claim if succeeds {
     is_permutation(
-      cargo_of(result.stacks, result.quay),
+      cargo_of(result.plan.stacks, result.plan.quay),
       amended(cargo_of(plan.stacks, plan.quay), original, container),
     )
   }
 
-  if container == original { return plan }
+  if container == original { return Refit { plan } }
 
   call = if is_same_but_for_destination(original, container) {
     min(original.to, container.to)
@@ -59,7 +63,7 @@ pub fn redirected(plan: Plan, original: Container, container: Container) -> Plan
     plan.quay,
     :new_trips(earlier),
   )
-  proof open_calls_make_no_history(sent.stacks, orders, plan.stacks, plan.voyage.closed_calls)
+  proof open_calls_make_no_history(sent.plan.stacks, orders, plan.stacks, plan.voyage.closed_calls)
   sent
 }
 
@@ -107,48 +111,52 @@ pub fn restacked(
   voyage: Voyage,
   ratings: [Rating],
   orders: [List<Container>],
-  take quay: List<Container>,
+  quay: [Container],
   take cause: Cause,
-) -> Plan {
+) -> Refit {
   proved require can_wait(quay, voyage)
     and (voyage.closed_calls == 0 or ratings.size == orders.size)
-  spec cargo = orders.flat_map(order => order) + old quay
+  spec cargo = orders.flat_map(order => order) + quay
   claim succeeds
     == (1 <= ratings.size <= max_stacks
       and voyage.ports.all_distinct(port => port.code)
       and voyage.closed_calls < voyage.ports.size
       and is_bookable(cargo, voyage))
   claim if succeeds {
-    result.voyage == voyage and has_ratings(result.stacks, ratings)
+    result.plan.voyage == voyage and has_ratings(result.plan.stacks, ratings)
   }
 
-  claim if succeeds { is_permutation(cargo_of(result.stacks, result.quay), cargo) }
+  claim if succeeds {
+    is_permutation(cargo_of(result.plan.stacks, result.plan.quay), cargo)
+  }
+
+  claim if succeeds { result.plan.quay == quay + result.evicted }
   claim if succeeds {
     every at in 0..min(ratings.size, orders.size) {
       if fits(ratings[at], orders[at])
           and (voyage.closed_calls == 0 or old cause is not :new_trips(_)) {
-        result.stacks[at].order == orders[at]
+        result.plan.stacks[at].order == orders[at]
       }
     }
   }
 
   claim if succeeds {
     every at in 0..min(ratings.size, orders.size) {
-      has_same_shipped(result.stacks[at].order, orders[at], voyage.closed_calls)
+      has_same_shipped(result.plan.stacks[at].order, orders[at], voyage.closed_calls)
     }
   }
 
   change = Alteration { cause, closed_calls: voyage.closed_calls }
-  var stacks = List<Stack>()
+  var stacks = List<Stack>(), evicted = List<Container>()
   for at, rating in ratings {
-    invariant has_ratings(stacks, ratings[..at]) and can_wait(quay, voyage)
+    invariant has_ratings(stacks, ratings[..at]) and can_wait(evicted, voyage)
     invariant every done in 0..min(at, orders.size) {
       has_same_shipped(stacks[done].order, orders[done], voyage.closed_calls)
     }
 
     invariant is_permutation(
-      cargo_of(stacks, quay),
-      orders[..min(at, orders.size)].flat_map(order => order) + old quay,
+      cargo_of(stacks, evicted),
+      orders[..min(at, orders.size)].flat_map(order => order),
     )
     invariant every done in 0..min(at, orders.size) {
       if fits(ratings[done], orders[done]) and change.keeps_order() {
@@ -158,15 +166,15 @@ pub fn restacked(
 
     stacks.push(
       if at < orders.size {
-        refilled(rating, orders[at], change, edit quay)
+        refilled(rating, orders[at], change, edit evicted)
       } else {
         Stack.empty(rating)
       }
     )
   }
 
-  quay.append(orders[min(ratings.size, orders.size)..].flat_map(order => order))
-  prove is_permutation(cargo_of(stacks, quay), cargo)
-  proof permutation_distinct(cargo_of(stacks, quay), cargo, container => container.code)
-  Plan(voyage, stacks, quay)
+  evicted.append(orders[min(ratings.size, orders.size)..].flat_map(order => order))
+  prove is_permutation(cargo_of(stacks, quay + evicted), cargo)
+  proof permutation_distinct(cargo_of(stacks, quay + evicted), cargo, container => container.code)
+  Refit { plan: Plan(voyage, stacks, quay + evicted), evicted }
 }

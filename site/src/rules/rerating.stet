@@ -1,7 +1,7 @@
 // Changes the bay's stacks and their limits, under a plan that already has cargo.
 import ./history { later_cargo_makes_no_history }
 import ./plan { Plan, Voyage, has_same_cargo, has_same_past, max_stacks }
-import ./refit { has_ratings, restacked }
+import ./refit { Refit, has_ratings, restacked }
 import ./stack { Breach, Limit, Rating, aboard, can_carry, find_fault, fits }
 
 // What can't change, since that would alter a call that's closed.
@@ -36,19 +36,22 @@ fn check_ratings(plan: Plan, ratings: [Rating], tolerance: Limit) {
 }
 
 // Stacks are added and removed on the starboard side.
-pub fn with_ratings(plan: Plan, ratings: [Rating], tolerance: Limit) -> Plan {
+pub fn with_ratings(plan: Plan, ratings: [Rating], tolerance: Limit) -> Refit {
   claim succeeds == (1 <= ratings.size <= max_stacks and suits_past(plan, ratings, tolerance))
   claim if succeeds {
-    has_ratings(result.stacks, ratings) and result.voyage == (Voyage { ..plan.voyage, tolerance })
+    has_ratings(result.plan.stacks, ratings)
+      and result.plan.voyage == (Voyage { ..plan.voyage, tolerance })
   }
 
-  claim if succeeds { has_same_cargo(result, plan) and has_same_past(result, plan) }
+  claim if succeeds {
+    has_same_cargo(result.plan, plan) and has_same_past(result.plan, plan)
+  }
 
   // A stack that keeps its new limits is left as it was.
   claim if succeeds {
     every at in 0..min(ratings.size, plan.stacks.size) {
       if fits(ratings[at], plan.stacks[at].order) {
-        result.stacks[at].order == plan.stacks[at].order
+        result.plan.stacks[at].order == plan.stacks[at].order
       }
     }
   }
@@ -57,9 +60,9 @@ pub fn with_ratings(plan: Plan, ratings: [Rating], tolerance: Limit) -> Plan {
   orders = plan.stacks.map(stack => stack.order)
   proof flat_map_same(orders, order => order, plan.stacks, stack => stack.order)
   refitted = restacked(Voyage { ..plan.voyage, tolerance }, ratings, orders, plan.quay, :new_limits)
-  prove has_same_past(refitted, plan) by {
+  prove has_same_past(refitted.plan, plan) by {
     if plan.is_under_way() {
-      later_cargo_makes_no_history(refitted.stacks, plan.stacks, plan.voyage.closed_calls)
+      later_cargo_makes_no_history(refitted.plan.stacks, plan.stacks, plan.voyage.closed_calls)
     }
   }
 

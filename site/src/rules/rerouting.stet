@@ -2,7 +2,7 @@
 import ./container { Container, PortIndex, Tonnes }
 import ./history { open_calls_make_no_history }
 import ./plan { Plan, Port, Voyage, cargo_of, has_same_past }
-import ./refit { has_ratings, restacked }
+import ./refit { Refit, has_ratings, restacked }
 import ./stack { Stack }
 
 // `was` is the code that the call had on the old route, unless it has just been added.
@@ -46,20 +46,20 @@ spec fn keeps_codes(cargo: [Container], ports: [Port], calls: [Call]) -> Bool {
   }
 }
 
-pub fn with_route(plan: Plan, name: Str, calls: [Call]) -> Plan {
+pub fn with_route(plan: Plan, name: Str, calls: [Call]) -> Refit {
   spec codes_before = plan.voyage.ports.map(port => some(Text(port.code)))
   spec codes_after = calls.map(call => some(call.was else Text(call.port.code)))
   claim if succeeds {
-    result.voyage.name == name
-      and result.voyage.ports == calls.map(call => call.port)
-      and result.voyage.tolerance == plan.voyage.tolerance
-      and has_ratings(result.stacks, plan.stacks.map(stack => stack.rating))
+    result.plan.voyage.name == name
+      and result.plan.voyage.ports == calls.map(call => call.port)
+      and result.plan.voyage.tolerance == plan.voyage.tolerance
+      and has_ratings(result.plan.stacks, plan.stacks.map(stack => stack.rating))
   }
 
   // Every container is still there, and still goes between the same two ports.
   claim if succeeds {
     is_permutation(
-      cargo_of(result.stacks, result.quay).map(it => trip(it, codes_after)),
+      cargo_of(result.plan.stacks, result.plan.quay).map(it => trip(it, codes_after)),
       cargo_of(plan.stacks, plan.quay).map(it => trip(it, codes_before)),
     )
   }
@@ -71,7 +71,7 @@ pub fn with_route(plan: Plan, name: Str, calls: [Call]) -> Plan {
 
   // The closed calls still come first, in the same order, and the ship left them as it did.
   claim if succeeds {
-    has_same_past(result, plan)
+    has_same_past(result.plan, plan)
       and codes_after[..plan.voyage.closed_calls] == codes_before[..plan.voyage.closed_calls]
   }
 
@@ -97,7 +97,9 @@ pub fn with_route(plan: Plan, name: Str, calls: [Call]) -> Plan {
   earlier = Map.of(plan.cargo(), it => (Text(it.code), it))
   refitted =
     restacked(voyage, plan.stacks.map(stack => stack.rating), orders, quay, :new_trips(earlier))
-  proof open_calls_make_no_history(refitted.stacks, orders, plan.stacks, plan.voyage.closed_calls)
+  proof open_calls_make_no_history(
+    refitted.plan.stacks, orders, plan.stacks, plan.voyage.closed_calls,
+  )
   refitted
 }
 

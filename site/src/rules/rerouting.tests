@@ -8,7 +8,7 @@ fn calls_at(plan: Plan, ports: [Int]) -> List<Call> {
 
 test "saving the route as it is changes nothing" (bookings: List<Booking>) {
   plan = dealt_plan(bookings)
-  expect with_route(plan, plan.voyage.name, calls_at(plan, [0, 1, 2, 3, 4])) == plan
+  expect with_route(plan, plan.voyage.name, calls_at(plan, [0, 1, 2, 3, 4])).plan == plan
 }
 
 test "a route is refused only if it strands a container" (
@@ -30,7 +30,7 @@ test "a route is refused only if it strands a container" (
 
 test "containers that a new order of calls puts aboard together still keep the limit" {
   plan = plan_of([[dry("A", 0, 1), dry("B", 2, 3)]], rating: Rating { ..roomy, limit: 15.0 })
-  expect layout(with_route(plan, "", calls_at(plan, [0, 2, 1, 3]))) == "A | quay: B"
+  expect layout(with_route(plan, "", calls_at(plan, [0, 2, 1, 3])).plan) == "A | quay: B"
 }
 
 type Letter = Int where 0 <= it <= 6
@@ -50,7 +50,7 @@ test "however the rows are retyped, cargo keeps a code that's still on the route
     calls[row].port.code = "ABCDEFG"[letter..letter + 1].repeat(3)
   }
 
-  after = with_route(plan, "", calls) catch _ { copy plan }
+  after = with_route(plan, "", calls).plan catch _ { copy plan }
   for container in plan.cargo() {
     for end, code in trip_of(plan, container.code) {
       is_on_route = after.voyage.ports.any(port => port.code == code)
@@ -64,7 +64,7 @@ test "any ports can be removed and added again" (bookings: List<Booking>, again:
   var calls = calls_at(plan, [0, 1, 2, 3, 4])
   for row in again { calls[row].was = none }
 
-  expect with_route(plan, plan.voyage.name, calls) == plan
+  expect with_route(plan, plan.voyage.name, calls).plan == plan
 }
 
 test "ports that have no cargo can trade their codes" {

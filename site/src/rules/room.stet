@@ -33,19 +33,19 @@ fn Alteration.brings_together(self, order: [Container]) -> Bool {
   order.any(a => order.any(b => a.meets(b) and not @had_met(a, b)))
 }
 
-// Builds a stack again from the bottom. Any later cargo that would break a limit goes to the quay.
-// The shipped containers have to fit by themselves.
+// Builds a stack again from the bottom. Any later cargo that would break a limit is evicted. The
+// shipped containers have to fit by themselves.
 pub fn refilled(
   rating: Rating,
   order: [Container],
   change: Alteration,
-  edit quay: List<Container>,
+  edit evicted: List<Container>,
 ) -> Stack {
   claim result.rating == rating
-  claim is_permutation(result.order + quay, order + old quay)
+  claim is_permutation(result.order + evicted, order + old evicted)
   claim has_same_shipped(result.order, order, change.closed_calls)
-  claim every gone in quay {
-    (old quay).has(gone) or not gone.is_shipped(change.closed_calls)
+  claim every gone in evicted {
+    (old evicted).has(gone) or not gone.is_shipped(change.closed_calls)
   }
 
   claim if fits(rating, order) and change.keeps_order() { result.order == order }
@@ -54,9 +54,9 @@ pub fn refilled(
 
   var kept = List<Container>()
   for at, container in order {
-    invariant is_permutation(kept + quay, order[..at] + old quay)
-    invariant every gone in quay {
-      (old quay).has(gone) or not gone.is_shipped(change.closed_calls)
+    invariant is_permutation(kept + evicted, order[..at] + old evicted)
+    invariant every gone in evicted {
+      (old evicted).has(gone) or not gone.is_shipped(change.closed_calls)
     }
 
     invariant has_same_shipped(kept, order[..at], change.closed_calls)
@@ -66,7 +66,7 @@ pub fn refilled(
     if container.is_shipped(change.closed_calls) or arranged(rating, trial, change) is not none {
       kept.push(container)
     } else {
-      quay.push(container)
+      evicted.push(container)
     }
   }
 

@@ -12,19 +12,19 @@ const one_socket = Rating { ..unpowered, sockets: 1 }
 
 test "later cargo goes on top of a container that stays aboard longer, whichever was stowed first" {
   (a, c) = (dry("A", 0, 1), dry("C", 1, 2))
-  expect layout(redirected(left_hamburg(each([a, c], [c, a])), a, dry("A", 0, 3))) == "A C"
+  expect layout(redirected(left_hamburg(each([a, c], [c, a])), a, dry("A", 0, 3)).plan) == "A C"
 }
 
 test "a later reefer goes beneath it instead, and not to the quay" {
   (a, r) = (dry("A", 0, 1), reefer("R", 1, 2))
   plan = left_hamburg(each([a, r], [r, a]), rating: one_socket)
-  expect layout(redirected(plan, a, dry("A", 0, 3))) == "R A"
+  expect layout(redirected(plan, a, dry("A", 0, 3)).plan) == "R A"
 }
 
 test "a reefer isn't moved beneath a container that it was stowed on" {
   plan =
     left_hamburg([dry("A", 0, 2), reefer("R", 1, 2)], rating: Rating { ..unpowered, sockets: 2 })
-  expect layout(with_ratings(plan, [one_socket], 30.0)) == "A | quay: R"
+  expect layout(with_ratings(plan, [one_socket], 30.0).plan) == "A | quay: R"
 }
 
 test "later cargo with a new destination stays if it can go above a reefer, but only under way" {
@@ -61,7 +61,7 @@ fn changes_to(plan: Plan) -> List<Plan> {
       sent = Container { ..it, to }
       changed.push(
         if plan.is_shipped(it) {
-          redirected(plan, it, sent) catch _ { continue }
+          redirected(plan, it, sent).plan catch _ { continue }
         } else {
           corrected(plan, it.code, sent).plan
         }
@@ -72,7 +72,7 @@ fn changes_to(plan: Plan) -> List<Plan> {
   for (a, b) in [(1, 2), (1, 3), (2, 3), (2, 4), (3, 4)] {
     var calls = plan.voyage.ports.map(port => Call { port, was: port.code })
     calls.swap(a, b)
-    changed.push(with_route(plan, "", calls) catch _ { continue })
+    changed.push(with_route(plan, "", calls).plan catch _ { continue })
   }
 
   now = plan.stacks[0].rating
@@ -81,7 +81,7 @@ fn changes_to(plan: Plan) -> List<Plan> {
     Rating { ..now, tiers: 2 },
     Rating { ..now, sockets: 1 },
   ] {
-    changed.push(with_ratings(plan, [rating], plan.voyage.tolerance) catch _ { continue })
+    changed.push(with_ratings(plan, [rating], plan.voyage.tolerance).plan catch _ { continue })
   }
 
   changed

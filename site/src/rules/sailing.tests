@@ -76,12 +76,12 @@ fn edited(plan: Plan, kind: Edit, edit dice: random.Rng) -> Plan {
     :weights => reweighing.reweighed(plan, Map.of([it], box => (Text(box.code), Weight(30.0)))).plan
     :move_call => {
       calls.swap(port, port + 1)
-      rerouting.with_route(plan, "", calls)
+      rerouting.with_route(plan, "", calls).plan
     }
     :add_call => {
       added = Call { port: Port { code: "X{calls.size}", name: "New" }, was: none }
       if calls.size < 8 { calls.insert(port, added) }
-      rerouting.with_route(plan, "", calls)
+      rerouting.with_route(plan, "", calls).plan
     }
     :limits => {
       var ratings = plan.stacks.map(other => other.rating)
@@ -91,13 +91,13 @@ fn edited(plan: Plan, kind: Edit, edit dice: random.Rng) -> Plan {
         sockets: 0,
       }
 
-      rerating.with_ratings(plan, ratings, plan.voyage.tolerance)
+      rerating.with_ratings(plan, ratings, plan.voyage.tolerance).plan
     }
   }
 }
 
 fn amended(plan: Plan, original: Container, container: Container) -> Plan {
-  if plan.is_shipped(original) { return refit.redirected(plan, original, container) }
+  if plan.is_shipped(original) { return refit.redirected(plan, original, container).plan }
   manifest.corrected(plan, original.code, container).plan
 }
 

@@ -7,6 +7,7 @@ import ../rules/crane_sheet { sheet_for }
 import ../rules/marks { find_marks }
 import ../rules/plan { Plan }
 import ../rules/plan_file { PlanFile }
+import ../rules/refit { Refit }
 import ../rules/sample { sample_plan }
 import ../wording
 
@@ -43,15 +44,13 @@ pub fn change(next: Plan) {
   @store.set(PlanFile.of(next))
 }
 
-// A change to the ship, its route or a destination, which may have put some cargo ashore.
-pub fn refit(next: Plan) {
-  waiting = Set.of(@plan.quay.map(container => container.code))
-  evicted = next.quay.filter(container => not waiting.has(container.code))
-  change(next)
-  if evicted.is_empty() { return }
+// A change to the stacks, the route or a container, which may have put some cargo ashore.
+pub fn apply_refit(done: Refit) {
+  change(done.plan)
+  if done.evicted.is_empty() { return }
 
-  duration = if next.is_under_way() { 15s } else { 5s }
-  toasts.show(wording.evicted(next, evicted), kind: :warning, duration: duration)
+  duration = if done.breach is not none { 10s } else if done.plan.is_under_way() { 15s } else { 5s }
+  toasts.show(wording.evicted(done), kind: :warning, duration: duration)
 }
 
 pub fn undo_change() {

@@ -19,7 +19,7 @@ fn wide_plan(number_length: Int, code_length: Int) -> Plan {
   with_route(plan, "", plan.voyage.ports.map(port => Call {
     port: Port { ..port, code: port.code[..1].pad_start(code_length, fill: 'M') },
     was: port.code,
-  }))
+  })).plan
 }
 
 test "nothing on a card is cut off, however long the numbers and the ports' codes are" {

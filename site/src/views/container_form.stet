@@ -21,7 +21,7 @@ pub view ContainerForm(original: Container?, on.close) {
   fn refuse(reason: Str) { @problem = reason }
 
   fn redirect(shipped: Container, container: Container) {
-    document.refit(refit.redirected(document.plan, shipped, container) catch error {
+    document.apply_refit(refit.redirected(document.plan, shipped, container) catch error {
       return refuse(match error {
         refit.MustReopen(found) => wording.must_reopen(document.plan, shipped, found.call)
         plan.Flaw(found) => wording.flaw(document.ports, found)
@@ -58,11 +58,8 @@ pub view ContainerForm(original: Container?, on.close) {
       })
     }
 
-    document.change(correction.plan)
-    if correction.evicted is some((stack, breach)) {
-      reason = wording.breach(document.ports, stack, document.plan.stacks[stack].rating, breach)
-      toasts.show("{number} went back to the quay. {reason}", kind: :warning, duration: 10s)
-    } else if original is none {
+    document.apply_refit(correction)
+    if original is none {
       toasts.show("{number} is on the quay at {document.ports[@from].name}.", kind: :success)
     }
 

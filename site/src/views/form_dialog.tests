@@ -35,10 +35,11 @@ fn open_form(tab: BrowserTab, form: Form) {
 fn edited(plan: Plan, change: Edit) -> Plan {
   calls = plan.voyage.ports.map(port => Call { port, was: port.code })
   match change {
-    :limit => rerating.with_ratings(plan, [Rating { ..roomy, limit: 50.0 }], plan.voyage.tolerance)
-    :tolerance => rerating.with_ratings(plan, [roomy], 5.0)
-    :name => rerouting.with_route(plan, "Renamed", calls)
-    :ports => rerouting.with_route(plan, plan.voyage.name, calls[1..])
+    :limit =>
+      rerating.with_ratings(plan, [Rating { ..roomy, limit: 50.0 }], plan.voyage.tolerance).plan
+    :tolerance => rerating.with_ratings(plan, [roomy], 5.0).plan
+    :name => rerouting.with_route(plan, "Renamed", calls).plan
+    :ports => rerouting.with_route(plan, plan.voyage.name, calls[1..]).plan
     :weight => manifest.corrected(plan, "A", dry("A", 1, 2, weight: 30.0)).plan
     :removal => manifest.removed(plan, "A")
     :place => manifest.all_ashore(plan)

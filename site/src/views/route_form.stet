@@ -74,7 +74,7 @@ pub view RouteForm(on.close) {
       })
     }
 
-    document.refit(rerouted)
+    document.apply_refit(rerouted)
     on.close()
   }
 

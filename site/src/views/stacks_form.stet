@@ -36,7 +36,7 @@ pub view StacksForm(on.close) {
     }
 
     allowed = @tolerance else return refuse("Say how much heavier one side may be.")
-    document.refit(rerating.with_ratings(document.plan, ratings, allowed) catch error {
+    document.apply_refit(rerating.with_ratings(document.plan, ratings, allowed) catch error {
       return refuse(match error {
         rerating.Settled(found) => wording.settled(document.ports, found)
         plan.Flaw(found) => wording.flaw(document.ports, found)
