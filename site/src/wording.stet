@@ -118,11 +118,11 @@ pub fn unusable(found: Unusable) -> Text {
 pub fn reweighed(before: Plan, done: Reweighing, skipped: Size) -> Text {
   var text =
     "Weights: {done.changed} changed, {done.already_right} already right and {skipped} skipped."
-  if not done.evicted.is_empty() {
-    text += " {first_numbers(done.evicted)} went back to the quay, so that no stack is overweight."
+  if not done.refit.evicted.is_empty() {
+    text += " {first_numbers(done.refit.evicted)} went back to the quay, so that no stack is overweight."
   }
 
-  text + effect_on_balance(before, done.plan)
+  text + effect_on_balance(before, done.refit.plan)
 }
 
 pub fn evicted(done: Refit) -> Text {

@@ -106,17 +106,29 @@ proof fn amended_in_bay(
   }
 }
 
+// The stack has all of the order that couldn't be evicted, and is that order if it fits.
+spec fn is_refilled(stack: Stack, order: [Container], change: Alteration) -> Bool {
+  has_same_shipped(stack.order, order, change.closed_calls)
+    and order.all(it => change.may_evict(it) or stack.order.has(it))
+    and if fits(stack.rating, order) and change.keeps_order() { stack.order == order }
+}
+
+spec fn all_fit(ratings: [Rating], orders: [List<Container>]) -> Bool {
+  ratings.size == orders.size and every at, order in orders { fits(ratings[at], order) }
+}
+
 // There may be more ratings than orders, or fewer.
 pub fn restacked(
   voyage: Voyage,
   ratings: [Rating],
   orders: [List<Container>],
   quay: [Container],
-  take cause: Cause,
+  cause: Cause,
 ) -> Refit {
   proved require can_wait(quay, voyage)
     and (voyage.closed_calls == 0 or ratings.size == orders.size)
   spec cargo = orders.flat_map(order => order) + quay
+  spec change = Alteration { cause, closed_calls: voyage.closed_calls }
   claim succeeds
     == (1 <= ratings.size <= max_stacks
       and voyage.ports.all_distinct(port => port.code)
@@ -133,40 +145,31 @@ pub fn restacked(
   claim if succeeds { result.plan.quay == quay + result.evicted }
   claim if succeeds {
     every at in 0..min(ratings.size, orders.size) {
-      if fits(ratings[at], orders[at])
-          and (voyage.closed_calls == 0 or old cause is not :new_trips(_)) {
-        result.plan.stacks[at].order == orders[at]
-      }
+      is_refilled(result.plan.stacks[at], orders[at], change)
     }
   }
 
-  claim if succeeds {
-    every at in 0..min(ratings.size, orders.size) {
-      has_same_shipped(result.plan.stacks[at].order, orders[at], voyage.closed_calls)
-    }
+  claim if succeeds and change.keeps_order() and all_fit(ratings, orders) {
+    result.evicted.is_empty()
   }
 
-  change = Alteration { cause, closed_calls: voyage.closed_calls }
+  alteration = Alteration { cause, closed_calls: voyage.closed_calls }
   var stacks = List<Stack>(), evicted = List<Container>()
   for at, rating in ratings {
     invariant has_ratings(stacks, ratings[..at]) and can_wait(evicted, voyage)
     invariant every done in 0..min(at, orders.size) {
-      has_same_shipped(stacks[done].order, orders[done], voyage.closed_calls)
+      is_refilled(stacks[done], orders[done], change)
     }
 
     invariant is_permutation(
       cargo_of(stacks, evicted),
       orders[..min(at, orders.size)].flat_map(order => order),
     )
-    invariant every done in 0..min(at, orders.size) {
-      if fits(ratings[done], orders[done]) and change.keeps_order() {
-        stacks[done].order == orders[done]
-      }
-    }
+    invariant if change.keeps_order() and all_fit(ratings, orders) { evicted.is_empty() }
 
     stacks.push(
       if at < orders.size {
-        refilled(rating, orders[at], change, edit evicted)
+        refilled(rating, orders[at], alteration, edit evicted)
       } else {
         Stack.empty(rating)
       }

@@ -1,4 +1,4 @@
-// Makes room in one stack, after a change to its limits or to its cargo's trips.
+// Makes room in one stack, after a change to its limits, or to its cargo's trips or weights.
 //
 // A stack's order also ranks containers that are never aboard together. Nothing shows that, so
 // when a change under way brings two together, it mustn't decide which is lower, or who can stay.
@@ -11,12 +11,22 @@ pub type Cause =
   | new_limits
   // `earlier` has each container that was altered, as it was before, by the code that it has now.
   | new_trips(earlier: Map<Text, Container>)
+  // `heavier` has the codes of the containers that weigh more than they did.
+  | new_weights(heavier: Set<Text>)
 
 // A change to a stack, made once the ship had sailed from `closed_calls` calls.
 pub data Alteration { cause: Cause, closed_calls: Int }
 
 // Nothing is ranked afresh before the ship has sailed, or if no trip has changed.
 pub fn Alteration.keeps_order(self) -> Bool { @closed_calls == 0 or @cause is not :new_trips(_) }
+
+// Only later cargo ever makes room, and for new weights, only what got heavier.
+pub fn Alteration.may_evict(self, container: Container) -> Bool {
+  not container.is_shipped(@closed_calls) and match @cause {
+    :new_limits | :new_trips(_) => true
+    :new_weights(heavier) => heavier.has(container.code)
+  }
+}
 
 // Whether the two were aboard together before the change.
 fn Alteration.had_met(self, a: Container, b: Container) -> Bool {
@@ -33,8 +43,8 @@ fn Alteration.brings_together(self, order: [Container]) -> Bool {
   order.any(a => order.any(b => a.meets(b) and not @had_met(a, b)))
 }
 
-// Builds a stack again from the bottom. Any later cargo that would break a limit is evicted. The
-// shipped containers have to fit by themselves.
+// Builds a stack again from the bottom. A container that may be evicted stays if that leaves room
+// for all those that may not, which have to fit by themselves.
 pub fn refilled(
   rating: Rating,
   order: [Container],
@@ -48,7 +58,10 @@ pub fn refilled(
     (old evicted).has(gone) or not gone.is_shipped(change.closed_calls)
   }
 
-  claim if fits(rating, order) and change.keeps_order() { result.order == order }
+  claim order.all(it => change.may_evict(it) or result.order.has(it))
+  claim if fits(rating, order) and change.keeps_order() {
+    result.order == order and evicted == old evicted
+  }
 
   if arranged(rating, order, change) is some(whole) { return whole }
 
@@ -60,18 +73,17 @@ pub fn refilled(
     }
 
     invariant has_same_shipped(kept, order[..at], change.closed_calls)
+    invariant order[..at].all(it => change.may_evict(it) or kept.has(it))
 
-    trial =
-      copy kept + [container] + order[at + 1..].filter(it => it.is_shipped(change.closed_calls))
-    if container.is_shipped(change.closed_calls) or arranged(rating, trial, change) is not none {
-      kept.push(container)
-    } else {
+    trial = copy kept + [container] + order[at + 1..].filter(it => not change.may_evict(it))
+    if change.may_evict(container) and arranged(rating, trial, change) is none {
       evicted.push(container)
+    } else {
+      kept.push(container)
     }
   }
 
-  arranged(rating, kept, change)
-    else panic("each container that was kept left room for the shipped ones")
+  arranged(rating, kept, change) else panic("each container that was kept left room for the rest")
 }
 
 // A stack of all these containers, if they can keep its limits.

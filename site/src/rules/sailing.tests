@@ -73,7 +73,8 @@ fn edited(plan: Plan, kind: Edit, edit dice: random.Rng) -> Plan {
     :remove => manifest.removed(plan, it.code)
     :destination => amended(plan, it, Container { ..it, to: max(it.from, port) + 1 })
     :weight => amended(plan, it, Container { ..it, weight: 30.0, from: min(it.from, port) })
-    :weights => reweighing.reweighed(plan, Map.of([it], box => (Text(box.code), Weight(30.0)))).plan
+    :weights =>
+      reweighing.reweighed(plan, Map.of([it], box => (Text(box.code), Weight(30.0)))).refit.plan
     :move_call => {
       calls.swap(port, port + 1)
       rerouting.with_route(plan, "", calls).plan

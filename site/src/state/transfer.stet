@@ -75,10 +75,10 @@ pub action update_weights(file: File) {
   }
 
   notice = wording.reweighed(document.plan, done, listed.skipped)
-  document.change(done.plan)
+  document.change(done.refit.plan)
   toasts.show(
     notice,
-    kind: if done.evicted.is_empty() { :success } else { :warning },
+    kind: if done.refit.evicted.is_empty() { :success } else { :warning },
     duration: 15s,
   )
 }
