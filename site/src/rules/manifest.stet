@@ -1,21 +1,19 @@
-// Adds, corrects and removes containers.
+// Adds and removes containers, and sees that none is booked twice.
 import ./container { Container, all_but, identity }
 import ./history { later_cargo_makes_no_history }
 import ./placing { send_to_quay }
 import ./plan {
-  Flaw, Plan, Spot, Voyage, can_wait, cargo_of, code_is_only_at, has_same_limits, has_same_past,
-  is_bookable, is_rearrangement, plus,
+  Flaw, Plan, Voyage, can_wait, cargo_of, has_same_limits, has_same_past, is_bookable,
+  is_rearrangement,
 }
-import ./refit { Refit }
-import ./room { Alteration, arranged }
-import ./stack { Stack, fits, inserted }
+import ./stack { Stack }
 
 spec fn times_booked(cargo: [Container], number: Text) -> Int {
   cargo.count(container => identity(container.code) == number)
 }
 
 // No container is booked twice, however it's spelled, unless it was booked that often before.
-spec fn books_none_again(after: [Container], before: [Container]) -> Bool {
+pub spec fn books_none_again(after: [Container], before: [Container]) -> Bool {
   opaque
   every number: Text {
     times_booked(after, number) <= max(times_booked(before, number), 1)
@@ -103,100 +101,53 @@ proof fn gone_from_bay(after: [Stack], before: [Stack], code: Str) {
   }
 }
 
-spec fn with_correction(order: [Container], code: Str, container: Container) -> [Container] {
-  order.map(it => if it.code == code { container } else { it })
-}
-
-// Whether `number` spells that of the container `code` in this cargo.
-fn is_own_number(cargo: [Container], code: Str, number: Str) -> Bool {
-  cargo.any(it => it.code == code and identity(it.code) == identity(number))
-}
-
-// A container weighs what it weighs, so a correction isn't refused for breaking a stack's limit.
-// The container keeps its place if it can, and otherwise goes back to the quay.
-pub fn corrected(plan: Plan, code: Str, container: Container) -> Refit {
+// Takes later cargo out of the plan, and books it again with new details. It then waits on the
+// quay. It may be given another spelling of its own number.
+pub fn rebooked(plan: Plan, original: Container, container: Container) -> Plan {
+  proved require cargo_of(plan.stacks, plan.quay).has(original) and not plan.is_shipped(original)
   spec before = cargo_of(plan.stacks, plan.quay)
-  spec others = all_but(before, code)
-  spec cargo = others + [container]
+  claim succeeds == can_rebook(plan, original, container)
   claim if succeeds {
-    books_none_again(cargo_of(result.plan.stacks, result.plan.quay), before)
-  } by {
-    correcting_books_none_again(
-      cargo_of(result.plan.stacks, result.plan.quay),
-      before,
-      code,
-      container,
-    )
+    has_same_limits(result, plan) and has_same_past(result, plan)
   }
 
-  claim succeeds
-    == (is_bookable(cargo, plan.voyage)
-      and not plan.has_shipped(code)
-      and not plan.is_shipped(container)
-      and (is_own_number(before, code, container.code) or are_new([container], others)))
   claim if succeeds {
-    has_same_limits(result.plan, plan)
-      and has_same_past(result.plan, plan)
-      and is_permutation(cargo_of(result.plan.stacks, result.plan.quay), cargo)
+    result.quay == all_but(plan.quay, original.code) + [container]
+      and cargo_of(result.stacks, result.quay) == all_but(before, original.code) + [container]
   }
 
   claim if succeeds {
     every at, stack in plan.stacks {
-      amended = with_correction(stack.order, code, container)
-      order = result.plan.stacks[at].order
-      if fits(stack.rating, amended) {
-        order == amended
-      } else {
-        order == all_but(stack.order, code)
-          or (plan.is_under_way() and is_permutation(order, amended))
-      }
+      result.stacks[at].order == all_but(stack.order, original.code)
     }
   }
 
-  rest = removed(plan, code)
-  if not is_own_number(plan.cargo(), code, container.code) {
+  rest = removed(plan, original.code) catch _ {
+    prove false  // This is never reached.
+    panic("later cargo can always be removed")
+  }
+
+  if identity(container.code) != identity(original.code) {
     refuse_repeats([container], rest.cargo())
   }
 
-  waiting = Plan(rest.voyage, rest.stacks, rest.quay + [container])
-  spot = plan.spot_of(code) else return Refit { plan: waiting }
-  prove every at, stack in plan.stacks {
-    with_correction(stack.order, code, container)
-      == plus(waiting.stacks[at].order, at, spot, container)
-  } by {
-    code_is_only_at(plan, spot, at)
-  }
-
-  stowed = waiting.stowed(waiting.quay.size - 1, spot) catch breach {
-    if squeezed_in(waiting, waiting.quay.size - 1, spot, plan.at(spot)) is some(kept) {
-      return Refit { plan: kept }
-    }
-
-    return Refit { plan: waiting, evicted: [container], breach: (spot.stack, breach) }
-  }
-
-  Refit { plan: stowed }
+  Plan(rest.voyage, rest.stacks, rest.quay + [container])
 }
 
-// Under way, a new trip doesn't cost a container its stack if another order would take it, among
-// cargo that it hadn't met.
-fn squeezed_in(plan: Plan, waiting: Size, spot: Spot, original: Container) -> Plan? {
-  proved require waiting < plan.quay.size and spot.stack < plan.stacks.size
-  spec amended = plus(plan.stacks[spot.stack].order, spot.stack, spot, plan.quay[waiting])
-  claim if result is some(kept) {
-    plan.is_under_way()
-      and is_rearrangement(kept, plan)
-      and is_permutation(kept.stacks[spot.stack].order, amended)
-      and every at, stack in plan.stacks { at == spot.stack or kept.stacks[at] == stack }
-  }
+// Its number is its own or a new one, its ports are on the route, and it loads at an open call.
+pub spec fn can_rebook(plan: Plan, original: Container, container: Container) -> Bool {
+  others = all_but(cargo_of(plan.stacks, plan.quay), original.code)
+  is_bookable(others + [container], plan.voyage)
+    and not plan.is_shipped(container)
+    and has_free_number(container, original, others)
+}
 
-  if not plan.is_under_way() { return none }
-
-  (stack, container) = (plan.stacks[spot.stack], plan.quay[waiting])
-  earlier = Map.of([original], it => (Text(container.code), it))
-  change = Alteration { cause: :new_trips(earlier), closed_calls: plan.voyage.closed_calls }
-  fuller = try arranged(stack.rating, inserted(stack.order, spot.at, container), change)
-  plan.stowed_as(waiting, spot.stack, fuller.order) catch _ { panic("that order keeps the limits") }
+pub spec fn has_free_number(
+  container: Container,
+  original: Container,
+  others: [Container],
+) -> Bool {
+  identity(container.code) == identity(original.code) or are_new([container], others)
 }
 
 proof fn booked_once(containers: [Container], cargo: [Container], number: Text) {
@@ -219,14 +170,17 @@ proof fn adding_books_none_again(containers: [Container], cargo: [Container]) {
   }
 }
 
-proof fn correcting_books_none_again(
+pub proof fn correcting_books_none_again(
   after: [Container],
   before: [Container],
-  code: Str,
+  original: Container,
   container: Container,
 ) {
-  require is_permutation(after, all_but(before, code) + [container])
-  require is_own_number(before, code, container.code) or are_new([container], all_but(before, code))
+  spec code = original.code
+
+  require before.has(original) and is_permutation(after, all_but(before, code) + [container])
+  require has_free_number(container, original, all_but(before, code))
+
   claim books_none_again(after, before)
 
   prove every number: Text {

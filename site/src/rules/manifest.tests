@@ -1,26 +1,10 @@
-import ./fixtures { dry, layout, plan_of, roomy }
-import ./plan { Flaw }
-import ./stack { Rating }
+import ./fixtures { dry, layout, plan_of }
 
-test "a corrected container keeps its place for as long as the stack can take it" {
-  plan = plan_of([[dry("A", 0, 2), dry("B", 0, 1)]], rating: Rating { ..roomy, limit: 25.0 })
-  expect layout(corrected(plan, "A", dry("Z", 0, 2, weight: 15.0)).plan) == "Z B"
-  expect layout(corrected(plan, "A", dry("A", 0, 2, weight: 15.1)).plan) == "B | quay: A"
-  expect corrected(plan, "A", dry("B", 0, 2)) fails Flaw.repeated_container("B")
-  expect layout(removed(plan, "A")) == "B"
+test "a removed container's stack keeps the rest" {
+  expect layout(removed(plan_of([[dry("A", 0, 2), dry("B", 0, 1)]]), "A")) == "B"
 }
 
 test "a new container whose number is all hyphens isn't taken for a respelling" {
   plan = plan_of([[dry("-", 0, 1)]])
-  expect corrected(plan, "", dry("--", 0, 1)) fails Flaw.repeated_container("-")
-}
-
-test "one of a saved pair can be corrected or respelled, but no third can join them" {
-  plan = plan_of([[dry("K 1", 0, 1)], [dry("K1", 0, 1), dry("M", 0, 1)]])
-  expect layout(corrected(plan, "K1", dry("K1", 0, 2)).plan) == "K 1 | K1 M"
-  expect layout(corrected(plan, "K1", dry("K-1", 0, 1)).plan) == "K 1 | K-1 M"
-  expect corrected(plan, "K1", dry("K 1", 0, 1)) fails Flaw.repeated_container("K 1")
-  expect corrected(plan, "M", dry("K-1", 0, 1)) fails Flaw.repeated_container("K 1")
-  expect added(plan, [dry("K-1", 0, 1)]) fails Flaw.repeated_container("K 1")
-  expect layout(added(plan, [dry("N", 0, 1)])) == "K 1 | K1 M | quay: N"
+  expect added(plan, [dry("--", 0, 1)]) fails Flaw.repeated_container("-")
 }

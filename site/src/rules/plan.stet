@@ -274,22 +274,18 @@ pub fn Plan.stowed(self, waiting: Size, spot: Spot) -> Plan {
   @rearranged(stacks, quay)
 }
 
-// Stows a container from the quay by giving a stack a new order, which has it in.
-pub fn Plan.stowed_as(self, waiting: Size, stack: Size, order: [Container]) -> Plan {
+// Stows a container from the quay by replacing a stack with `fuller`, which has it in.
+pub fn Plan.stowed_as(self, waiting: Size, stack: Size, take fuller: Stack) -> Plan {
   proved require waiting < @quay.size and stack < @stacks.size
-  proved require is_permutation(order, @stacks[stack].order + [@quay[waiting]])
-  proved require has_same_shipped(order, @stacks[stack].order, @voyage.closed_calls)
-  claim if succeeds {
-    is_rearrangement(result, self) and result.stacks[stack].order == order
-  }
-
-  claim if succeeds {
-    every at in 0..@stacks.size { at == stack or result.stacks[at] == @stacks[at] }
-  }
+  proved require fuller.rating == @stacks[stack].rating
+  proved require is_permutation(fuller.order, @stacks[stack].order + [@quay[waiting]])
+  proved require has_same_shipped(fuller.order, @stacks[stack].order, @voyage.closed_calls)
+  claim is_rearrangement(result, self) and result.stacks[stack] == fuller
+  claim every at in 0..@stacks.size { at == stack or result.stacks[at] == @stacks[at] }
 
   var stacks = @stacks, quay = @quay
   _ = quay.remove(waiting)
-  set_order(edit stacks, stack, order)
+  set_stack(edit stacks, stack, fuller)
   proof later_cargo_makes_no_history(stacks, @stacks, @voyage.closed_calls)
   @rearranged(stacks, quay)
 }
@@ -372,24 +368,23 @@ pub fn Plan.reordered(self, stack: Size, order: [Container]) -> Plan {
   @rearranged(stacks, @quay)
 }
 
-// The last claim says that the bay loses just the old order, and gains just the new one.
 fn set_order(edit stacks: List<Stack>, at: Size, order: [Container]) {
-  claim stacks.size == old stacks.size
-  claim every other in 0..stacks.size { other == at or stacks[other] == (old stacks)[other] }
   claim succeeds == fits((old stacks)[at].rating, order)
-  claim if succeeds {
-    stacks[at].rating == (old stacks)[at].rating and stacks[at].order == order
-  }
 
-  claim if succeeds {
-    every container: Container {
-      cargo_of(stacks, (old stacks)[at].order).count_of(container)
-        == cargo_of(old stacks, order).count_of(container)
-    }
+  set_stack(edit stacks, at, Stack(stacks[at].rating, order))
+}
+
+// The last claim says that the bay loses just the old order, and gains just the new one.
+fn set_stack(edit stacks: List<Stack>, at: Size, take stack: Stack) {
+  claim stacks.size == old stacks.size and stacks[at] == stack
+  claim every other in 0..stacks.size { other == at or stacks[other] == (old stacks)[other] }
+  claim every container: Container {
+    cargo_of(stacks, (old stacks)[at].order).count_of(container)
+      == cargo_of(old stacks, stack.order).count_of(container)
   }
 
   proof orders_around(stacks, at)
-  stacks[at] = Stack(stacks[at].rating, order)
+  stacks[at] = stack
   proof orders_around(stacks, at)
   prove stacks[..at] == (old stacks)[..at] and stacks[at + 1..] == (old stacks)[at + 1..]
 }

@@ -1,10 +1,8 @@
 // Fits a plan's cargo into its stacks again, after a change that may have left them too little
 // room. Later cargo that no longer fits goes back to the quay.
-import ./container { Container, PortIndex }
-import ./history { has_same_shipped, open_calls_make_no_history }
-import ./plan {
-  Plan, Voyage, cargo_of, can_wait, has_same_limits, has_same_past, is_bookable, max_stacks,
-}
+import ./container { Container }
+import ./history { has_same_shipped }
+import ./plan { Plan, Voyage, cargo_of, can_wait, is_bookable, max_stacks }
 import ./room { Alteration, Cause, refilled }
 import ./stack { Breach, Rating, Stack, fits }
 
@@ -14,96 +12,6 @@ pub data Refit { plan: Plan, evicted: List<Container> = [], breach: (Size, Breac
 
 pub spec fn has_ratings(stacks: [Stack], ratings: [Rating]) -> Bool {
   stacks.size == ratings.size and every at, stack in stacks { stack.rating == ratings[at] }
-}
-
-// The correction would alter this call, which is closed.
-pub data MustReopen { call: PortIndex }
-
-fn is_same_but_for_destination(a: Container, b: Container) -> Bool {
-  (a.code, a.weight, a.from, a.is_reefer) == (b.code, b.weight, b.from, b.is_reefer)
-}
-
-// Corrects a shipped container. It keeps its place, and only its destination can change.
-pub fn redirected(plan: Plan, original: Container, container: Container) -> Refit {
-  require plan.is_shipped(original) and plan.cargo().has(original)
-  claim succeeds
-    == (container == original
-      or (is_same_but_for_destination(original, container)
-        and original.to >= plan.voyage.closed_calls
-        and plan.voyage.closed_calls <= container.to < plan.voyage.ports.size))
-  claim if succeeds {
-    has_same_limits(result.plan, plan) and has_same_past(result.plan, plan)
-  }
-
-  claim if succeeds {
-    is_permutation(
-      cargo_of(result.plan.stacks, result.plan.quay),
-      amended(cargo_of(plan.stacks, plan.quay), original, container),
-    )
-  }
-
-  if container == original { return Refit { plan } }
-
-  call = if is_same_but_for_destination(original, container) {
-    min(original.to, container.to)
-  } else {
-    min(original.from, container.from)
-  }
-
-  if plan.is_closed(call) { fail MustReopen { call } }
-
-  orders =
-    plan.stacks.map(stack => stack.order.map(it => if it == original { container } else { it }))
-  earlier = Map.of([original], it => (Text(it.code), it))
-  proof only_one_amended(plan, orders, original, container)
-  sent = restacked(
-    plan.voyage,
-    plan.stacks.map(stack => stack.rating),
-    orders,
-    plan.quay,
-    :new_trips(earlier),
-  )
-  proof open_calls_make_no_history(sent.plan.stacks, orders, plan.stacks, plan.voyage.closed_calls)
-  sent
-}
-
-spec fn amended(cargo: [Container], original: Container, container: Container) -> [Container] {
-  cargo.map(it => if it == original { container } else { it })
-}
-
-proof fn only_one_amended(
-  plan: Plan,
-  orders: [List<Container>],
-  original: Container,
-  container: Container,
-) {
-  require plan.is_shipped(original)
-    and cargo_of(plan.stacks, plan.quay).has(original)
-    and container.code == original.code
-  require orders.size == plan.stacks.size
-  require every at, stack in plan.stacks { orders[at] == amended(stack.order, original, container) }
-
-  spec cargo = orders.flat_map(order => order) + plan.quay
-  claim cargo == amended(cargo_of(plan.stacks, plan.quay), original, container)
-  claim is_bookable(cargo, plan.voyage) == (container.to < plan.voyage.ports.size)
-
-  amended_in_bay(orders, plan.stacks, original, container)
-}
-
-proof fn amended_in_bay(
-  orders: [List<Container>],
-  stacks: [Stack],
-  original: Container,
-  container: Container,
-) {
-  require orders.size == stacks.size
-  require every at, stack in stacks { orders[at] == amended(stack.order, original, container) }
-  claim orders.flat_map(order => order)
-    == amended(stacks.flat_map(stack => stack.order), original, container)
-
-  if stacks.size > 0 {
-    amended_in_bay(orders[..orders.size - 1], stacks[..stacks.size - 1], original, container)
-  }
 }
 
 // The stack has all of the order that couldn't be evicted, and is that order if it fits.

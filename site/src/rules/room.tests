@@ -1,9 +1,9 @@
 import random
 import ./container { PortIndex }
+import ./correcting { MustReopen, corrected }
 import ./fixtures { dry, layout, left_hamburg, plan_of, reefer, under_way, unpowered }
-import ./manifest { corrected }
+import ./manifest
 import ./plan { Plan, Spot }
-import ./refit { redirected }
 import ./rerating { with_ratings }
 import ./rerouting { Call, with_route }
 import ./stack { inserted }
@@ -12,13 +12,13 @@ const one_socket = Rating { ..unpowered, sockets: 1 }
 
 test "later cargo goes on top of a container that stays aboard longer, whichever was stowed first" {
   (a, c) = (dry("A", 0, 1), dry("C", 1, 2))
-  expect layout(redirected(left_hamburg(each([a, c], [c, a])), a, dry("A", 0, 3)).plan) == "A C"
+  expect layout(corrected(left_hamburg(each([a, c], [c, a])), "A", dry("A", 0, 3)).plan) == "A C"
 }
 
 test "a later reefer goes beneath it instead, and not to the quay" {
   (a, r) = (dry("A", 0, 1), reefer("R", 1, 2))
   plan = left_hamburg(each([a, r], [r, a]), rating: one_socket)
-  expect layout(redirected(plan, a, dry("A", 0, 3)).plan) == "R A"
+  expect layout(corrected(plan, "A", dry("A", 0, 3)).plan) == "R A"
 }
 
 test "a reefer isn't moved beneath a container that it was stowed on" {
@@ -58,14 +58,8 @@ fn changes_to(plan: Plan) -> List<Plan> {
   var changed = List<Plan>()
   for it in plan.cargo() {
     for to in it.from + 1..5 {
-      sent = Container { ..it, to }
-      changed.push(
-        if plan.is_shipped(it) {
-          redirected(plan, it, sent).plan catch _ { continue }
-        } else {
-          corrected(plan, it.code, sent).plan
-        }
-      )
+      done = corrected(plan, it.code, Container { ..it, to }) catch MustReopen(_) { continue }
+      changed.push(done.plan)
     }
   }
 

@@ -1,12 +1,12 @@
 import random
 import ./container { Container, Tonnes, Weight }
+import ./correcting { corrected }
 import ./crane_sheet { sheet_for }
 import ./fixtures { dry, plan_of, under_way, well_filled }
 import ./manifest
 import ./placing { Slot, place, send_to_quay }
 import ./plan { Port }
 import ./progress { Progress }
-import ./refit
 import ./rerating
 import ./rerouting { Call }
 import ./reweighing
@@ -71,8 +71,9 @@ fn edited(plan: Plan, kind: Edit, edit dice: random.Rng) -> Plan {
     :all_ashore => manifest.all_ashore(plan)
     :add => manifest.added(plan, [dry("N{dice.below(99)}", port, plan.leg_count())])
     :remove => manifest.removed(plan, it.code)
-    :destination => amended(plan, it, Container { ..it, to: max(it.from, port) + 1 })
-    :weight => amended(plan, it, Container { ..it, weight: 30.0, from: min(it.from, port) })
+    :destination => corrected(plan, it.code, Container { ..it, to: max(it.from, port) + 1 }).plan
+    :weight =>
+      corrected(plan, it.code, Container { ..it, weight: 30.0, from: min(it.from, port) }).plan
     :weights =>
       reweighing.reweighed(plan, Map.of([it], box => (Text(box.code), Weight(30.0)))).refit.plan
     :move_call => {
@@ -95,11 +96,6 @@ fn edited(plan: Plan, kind: Edit, edit dice: random.Rng) -> Plan {
       rerating.with_ratings(plan, ratings, plan.voyage.tolerance).plan
     }
   }
-}
-
-fn amended(plan: Plan, original: Container, container: Container) -> Plan {
-  if plan.is_shipped(original) { return refit.redirected(plan, original, container).plan }
-  manifest.corrected(plan, original.code, container).plan
 }
 
 // For each closed call, the bay as it sailed and each line of its sheet.

@@ -1,7 +1,7 @@
 import test_tabs { BrowserTab, css, open_tab }
+import ../rules/correcting { corrected }
 import ../rules/fixtures { dry, layout, left_hamburg, short_plan, unpowered }
 import ../rules/plan { Plan }
-import ../rules/refit
 import ../rules/sailing
 import ../rules/stack { Rating }
 import ../steps {
@@ -229,8 +229,7 @@ test "a shipped container with a new destination keeps its place, and later carg
 
 test "a shipped container can't be sent to a closed call, and the calls to reopen are named" {
   set_time_limit(120s)
-  a = dry("A", 0, 1, weight: 25.0)
-  sent = refit.redirected(tight_stack(), a, Container { ..a, to: 3 }).plan
+  sent = corrected(tight_stack(), "A", dry("A", 0, 3, weight: 25.0)).plan
   tab = open_plan(sailing.sailed(manifest.removed(sent, "C")))
   tab.click("Cargo")
   correct(tab, "B", "Destination", "Rotterdam")

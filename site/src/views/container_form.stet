@@ -2,9 +2,9 @@
 import unicode
 import widgets/toasts
 import ../rules/container { Code, Container, PortIndex, Weight }
+import ../rules/correcting
 import ../rules/manifest
 import ../rules/plan
-import ../rules/refit
 import ../state/document
 import ../wording
 import ./form_dialog { FormDialog }
@@ -20,10 +20,20 @@ pub view ContainerForm(original: Container?, on.close) {
 
   fn refuse(reason: Str) { @problem = reason }
 
-  fn redirect(shipped: Container, container: Container) {
-    document.apply_refit(refit.redirected(document.plan, shipped, container) catch error {
+  fn add(container: Container) {
+    document.change(manifest.added(document.plan, [container]) catch flaw {
+      return refuse(wording.flaw(document.ports, flaw))
+    })
+
+    port = document.ports[container.from].name
+    toasts.show("{container.code} is on the quay at {port}.", kind: :success)
+    on.close()
+  }
+
+  fn correct(was: Container, container: Container) {
+    document.apply_refit(correcting.corrected(document.plan, was.code, container) catch error {
       return refuse(match error {
-        refit.MustReopen(found) => wording.must_reopen(document.plan, shipped, found.call)
+        correcting.MustReopen(found) => wording.must_reopen(document.plan, was, found.call)
         plan.Flaw(found) => wording.flaw(document.ports, found)
       })
     })
@@ -47,29 +57,13 @@ pub view ContainerForm(original: Container?, on.close) {
       is_reefer: @is_reefer,
     }
 
-    if original is some(shipped) and document.plan.is_shipped(shipped) {
-      return redirect(shipped, container)
-    }
-
-    correction = manifest.corrected(document.plan, original?.code else "", container) catch error {
-      return refuse(match error {
-        plan.Flaw(found) => wording.flaw(document.ports, found)
-        plan.Shipped(found) => wording.shipped(document.ports, found.container)
-      })
-    }
-
-    document.apply_refit(correction)
-    if original is none {
-      toasts.show("{number} is on the quay at {document.ports[@from].name}.", kind: :success)
-    }
-
-    on.close()
+    if original is some(was) { correct(was, container) } else { add(container) }
   }
 
   title: Text = if original is some(it) { "Edit {it.code}" } else { "New container" }
 
   // The fields hold the ports' positions, so they depend on the route too.
-  source = (document.plan.container(original?.code else ""), document.ports)
+  source = (if original is some(it) { document.plan.container(it.code) } else { none }, document.ports)
 
   <FormDialog
     title={title}

@@ -1,4 +1,5 @@
 import test_tabs { BrowserTab, css, open_tab }
+import ../rules/correcting { corrected }
 import ../rules/fixtures { dry, plan_of, roomy }
 import ../rules/manifest
 import ../rules/plan { Plan }
@@ -40,7 +41,7 @@ fn edited(plan: Plan, change: Edit) -> Plan {
     :tolerance => rerating.with_ratings(plan, [roomy], 5.0).plan
     :name => rerouting.with_route(plan, "Renamed", calls).plan
     :ports => rerouting.with_route(plan, plan.voyage.name, calls[1..]).plan
-    :weight => manifest.corrected(plan, "A", dry("A", 1, 2, weight: 30.0)).plan
+    :weight => corrected(plan, "A", dry("A", 1, 2, weight: 30.0)).plan
     :removal => manifest.removed(plan, "A")
     :place => manifest.all_ashore(plan)
   }
