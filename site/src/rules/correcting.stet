@@ -2,7 +2,9 @@
 import ./container { Container, PortIndex, all_but }
 import ./history { open_calls_make_no_history }
 import ./manifest { books_none_again, can_rebook, correcting_books_none_again, rebooked }
-import ./plan { Plan, cargo_of, code_is_only_at, has_same_limits, has_same_past, is_bookable, plus }
+import ./plan {
+  Plan, cargo_of, code_is_only_at, has_same_limits, has_same_past, is_bookable, order_if_put_in,
+}
 import ./refit { Refit, restacked }
 import ./room { Alteration, Cause, arranged }
 import ./stack { Stack, fits, inserted }
@@ -106,7 +108,7 @@ fn restowed(plan: Plan, original: Container, container: Container) -> Refit {
   spot = plan.spot_of(original.code) else return Refit { plan: waiting }
   prove every at, stack in plan.stacks {
     with_correction(stack.order, original.code, container)
-      == plus(waiting.stacks[at].order, at, spot, container)
+      == order_if_put_in(waiting.stacks[at].order, at, spot, container)
   } by {
     code_is_only_at(plan, spot, at)
   }
@@ -123,7 +125,7 @@ fn restowed(plan: Plan, original: Container, container: Container) -> Refit {
       else return Refit { plan: waiting, evicted: [container], breach: (spot.stack, breach) }
   }
 
-  Refit { plan: waiting.stowed_as(waiting.quay.size - 1, spot.stack, fuller) }
+  Refit { plan: waiting.with_fuller_stack(waiting.quay.size - 1, spot.stack, fuller) }
 }
 
 fn is_same_but_for_destination(a: Container, b: Container) -> Bool {

@@ -89,7 +89,7 @@ pub fn dealt_plan(bookings: [Booking]) -> Plan {
   var plan =
     plan_of([[], [], []], quay: cargo, rating: Rating { limit: 60.0, tiers: 4, sockets: 2 })
   for waiting in reverse 0..cargo.size {
-    plan = plan.stowed(waiting, Spot { stack: waiting % 3, at: 0 }) catch _ { continue }
+    plan = plan.stowed_at(waiting, Spot { stack: waiting % 3, at: 0 }) catch _ { continue }
   }
 
   plan

@@ -81,7 +81,11 @@ pub fn place(plan: Plan, code: Str, slot: Slot) -> Plan {
 
   if best_parting(lifted.stacks[slot.stack], lifted.quay[waiting], slot.leg, slot.tier)
       is some(best) {
-    return land(lifted.reordered(slot.stack, best.below + best.above), waiting, slot) catch _ {
+    return land(
+      lifted.with_hidden_order(slot.stack, best.below + best.above),
+      waiting,
+      slot,
+    ) catch _ {
       panic("the best parting keeps the limits")
     }
   }
@@ -120,7 +124,7 @@ fn land(plan: Plan, waiting: Size, slot: Slot) -> Plan {
       )
     }
 
-    return plan.stowed(waiting, Spot { stack: slot.stack, at }) catch breach {
+    return plan.stowed_at(waiting, Spot { stack: slot.stack, at }) catch breach {
       if first_breach is none { first_breach = breach }
       continue
     }

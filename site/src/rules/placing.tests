@@ -85,6 +85,6 @@ test "a drop does as well as it could in any bay that looks the same" (bookings:
     }
 
     waiting = plan.quay.find(held) else panic("it hasn't been stowed yet")
-    plan = plan.stowed(waiting, Spot { stack: 0, at: 0 }) catch _ { continue }
+    plan = plan.stowed_at(waiting, Spot { stack: 0, at: 0 }) catch _ { continue }
   }
 }

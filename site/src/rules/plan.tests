@@ -10,7 +10,7 @@ test "containers move and swap, within a stack and between stacks" {
   expect layout(plan.swapped(spot(0, 0), spot(1, 0))) == "C B | A | quay: D"
   expect layout(plan.swapped(spot(0, 0), spot(0, 1))) == "B A | C | quay: D"
   expect layout(plan.unstowed(spot(0, 0))) == "B | C | quay: D A"
-  expect layout(plan.stowed(0, spot(1, 0))) == "A B | D C"
+  expect layout(plan.stowed_at(0, spot(1, 0))) == "A B | D C"
 }
 
 test "a swap is refused if either stack would break a limit" {

@@ -47,7 +47,7 @@ fn crowded(edit dice: random.Rng) -> Plan {
     )
     waiting = manifest.added(plan, [Container { ..box, is_reefer: dice.below(3) == 0 }])
     spot = Spot { stack: 0, at: dice.below(plan.stacks[0].order.size + 1) }
-    plan = waiting.stowed(0, spot) catch _ { continue }
+    plan = waiting.stowed_at(0, spot) catch _ { continue }
   }
 
   under_way(plan, 1 + dice.below(2))

@@ -46,7 +46,7 @@ fn stow_one(plan: Plan, container: Container) -> Plan? {
 
   waiting = try plan.quay.find(container)
   for spot in ranked_spots(plan, container) {
-    return plan.stowed(waiting, spot) catch _ { continue }
+    return plan.stowed_at(waiting, spot) catch _ { continue }
   }
 
   none

@@ -30,7 +30,7 @@ test "what's left on the quay fits nowhere, as the page says" (bookings: List<Bo
   for waiting in 0..plan.quay.size {
     for stack, candidate in plan.stacks {
       for at in 0..=candidate.order.size {
-        _ = plan.stowed(waiting, Spot { stack, at }) catch _ { continue }
+        _ = plan.stowed_at(waiting, Spot { stack, at }) catch _ { continue }
         places += 1
       }
     }

@@ -8,11 +8,14 @@ pub fn Plan.refuse_if_shipped(self, spot: Spot) {
   if @is_shipped(@at(spot)) { fail Shipped { container: @at(spot) } }
 }
 
+// Takes a container back to the end of the quay.
 pub fn Plan.unstowed(self, spot: Spot) -> Plan {
   proved require @has(spot) and not @is_shipped(@at(spot))
   claim is_rearrangement(result, self)
   claim result.quay == @quay + [@at(spot)]
-  claim every at, stack in @stacks { result.stacks[at].order == less(stack.order, at, spot) }
+  claim every at, stack in @stacks {
+    result.stacks[at].order == order_if_taken_out(stack.order, at, spot)
+  }
 
   var stacks = copy @stacks, order = @stacks[spot.stack].order
   container = order.remove(spot.at)
@@ -31,11 +34,12 @@ pub fn Plan.unstowed(self, spot: Spot) -> Plan {
   @rearranged(stacks, quay)
 }
 
-// `waiting` is the container's position on the quay.
-pub fn Plan.stowed(self, waiting: Size, spot: Spot) -> Plan {
+// Stows a container at a spot, and leaves the rest of that stack in its order. `waiting` is the
+// container's position on the quay.
+pub fn Plan.stowed_at(self, waiting: Size, spot: Spot) -> Plan {
   claim succeeds == fits(
     @stacks[spot.stack].rating,
-    plus(@stacks[spot.stack].order, spot.stack, spot, @quay[waiting]),
+    order_if_put_in(@stacks[spot.stack].order, spot.stack, spot, @quay[waiting]),
   )
   claim if succeeds {
     is_rearrangement(result, self) and result.quay == @quay.without(waiting)
@@ -43,7 +47,7 @@ pub fn Plan.stowed(self, waiting: Size, spot: Spot) -> Plan {
 
   claim if succeeds {
     every at, stack in @stacks {
-      result.stacks[at].order == plus(stack.order, at, spot, @quay[waiting])
+      result.stacks[at].order == order_if_put_in(stack.order, at, spot, @quay[waiting])
     }
   }
 
@@ -54,8 +58,9 @@ pub fn Plan.stowed(self, waiting: Size, spot: Spot) -> Plan {
   @rearranged(stacks, quay)
 }
 
-// Stows a container from the quay by replacing a stack with `fuller`, which has it in.
-pub fn Plan.stowed_as(self, waiting: Size, stack: Size, take fuller: Stack) -> Plan {
+// Stows a container from the quay by replacing a stack with `fuller`, which has it in, and may rank
+// the rest of the later cargo differently.
+pub fn Plan.with_fuller_stack(self, waiting: Size, stack: Size, take fuller: Stack) -> Plan {
   proved require waiting < @quay.size and stack < @stacks.size
   proved require fuller.rating == @stacks[stack].rating
   proved require is_permutation(fuller.order, @stacks[stack].order + [@quay[waiting]])
@@ -82,7 +87,7 @@ pub fn Plan.moved(self, from: Spot, to: Spot) -> Plan {
       and every at, stack in @stacks { fits(stack.rating, @order_if_moved(at, from, to)) })
 
   @refuse_if_shipped(from)
-  @unstowed(from).stowed(@quay.size, to)
+  @unstowed(from).stowed_at(@quay.size, to)
 }
 
 pub fn Plan.swapped(self, a: Spot, b: Spot) -> Plan {
@@ -130,7 +135,8 @@ fn Plan.swapped_across(self, a: Spot, b: Spot) -> Plan {
   @rearranged(stacks, @quay)
 }
 
-pub fn Plan.reordered(self, stack: Size, order: [Container]) -> Plan {
+// Ranks afresh containers that are never aboard together, so the bay looks the same on every leg.
+pub fn Plan.with_hidden_order(self, stack: Size, order: [Container]) -> Plan {
   require stack < @stacks.size
   proved require looks_same(order, @stacks[stack].order)
   claim is_rearrangement(result, self) and result.quay == @quay

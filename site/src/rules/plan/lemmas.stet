@@ -20,7 +20,7 @@ pub proof fn codes_differ(plan: Plan, stack: Int, at: Int) {
 pub proof fn code_is_only_at(plan: Plan, spot: Spot, stack: Int) {
   require plan.has(spot) and 0 <= stack < plan.stacks.size
   claim all_but(plan.stacks[stack].order, plan.at(spot).code)
-    == less(plan.stacks[stack].order, stack, spot)
+    == order_if_taken_out(plan.stacks[stack].order, stack, spot)
 
   orders_around(plan.stacks, spot.stack)
   if stack != spot.stack {

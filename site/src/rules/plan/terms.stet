@@ -51,16 +51,26 @@ pub spec fn Plan.has(self, spot: Spot) -> Bool {
 }
 
 // These three say what an edit at `spot` makes of the order of stack number `stack`.
-pub spec fn less(order: [Container], stack: Int, spot: Spot) -> [Container] {
+pub spec fn order_if_taken_out(order: [Container], stack: Int, spot: Spot) -> [Container] {
   if stack == spot.stack and spot.at < order.size { order.without(spot.at) } else { order }
 }
 
-pub spec fn plus(order: [Container], stack: Int, spot: Spot, container: Container) -> [Container] {
+pub spec fn order_if_put_in(
+  order: [Container],
+  stack: Int,
+  spot: Spot,
+  container: Container,
+) -> [Container] {
   if stack != spot.stack or spot.at > order.size { return order }
   order[..spot.at] + [container] + order[spot.at..]
 }
 
-spec fn replaced(order: [Container], stack: Int, spot: Spot, container: Container) -> [Container] {
+spec fn order_if_replaced(
+  order: [Container],
+  stack: Int,
+  spot: Spot,
+  container: Container,
+) -> [Container] {
   if stack != spot.stack or spot.at >= order.size { return order }
   order.with_item_at(spot.at, container)
 }
@@ -68,11 +78,11 @@ spec fn replaced(order: [Container], stack: Int, spot: Spot, container: Containe
 pub spec fn Plan.order_if_moved(self, stack: Int, from: Spot, to: Spot) -> [Container] {
   require 0 <= stack < @stacks.size and @has(from)
 
-  plus(less(@stacks[stack].order, stack, from), stack, to, @at(from))
+  order_if_put_in(order_if_taken_out(@stacks[stack].order, stack, from), stack, to, @at(from))
 }
 
 pub spec fn Plan.order_if_swapped(self, stack: Int, a: Spot, b: Spot) -> [Container] {
   require 0 <= stack < @stacks.size and @has(a) and @has(b)
 
-  replaced(replaced(@stacks[stack].order, stack, a, @at(b)), stack, b, @at(a))
+  order_if_replaced(order_if_replaced(@stacks[stack].order, stack, a, @at(b)), stack, b, @at(a))
 }
