@@ -1,21 +1,18 @@
 // The sentences in which the page explains what the rules have found.
 import ./rules/advice { Suggestion }
 import ./rules/balance as weighing { Balance, balances }
-import ./rules/cargo_csv { BadLine }
 import ./rules/container { Container }
 import ./rules/crane { Lift }
+import ./rules/csv_file { LineFault, Unusable }
 import ./rules/plan { Flaw, Plan, Port, Spot, max_stacks }
 import ./rules/refit { Refit }
 import ./rules/rerating { Settled }
 import ./rules/reweighing { Reweighing }
 import ./rules/stack { Breach, Rating }
 import ./rules/summary { is_ideal }
-import ./rules/weights_csv { Unusable }
 
 // A notice that names many more containers runs off the screen.
 const max_named = 10
-
-pub const not_text = "That isn't a UTF-8 text file."
 
 pub fn extra_lifts(count: Int) -> Text {
   if count == 0 { "No extra lifts" } else { count.with_noun("extra lift", "extra lifts") }
@@ -102,16 +99,28 @@ pub fn already_sailed(plan: Plan, cargo: [Container]) -> Text {
   "{clash}{if cargo.size > 1 { " for each" } else { "" }}. {how_to_correct(plan, earliest)}"
 }
 
-pub fn not_csv(line: Size) -> Text { "Line {line} can't be read as CSV." }
-
-pub fn bad_line(bad: BadLine) -> Text { "On line {bad.line}, {bad.reason}." }
-
 pub fn unusable(found: Unusable) -> Text {
   match found {
+    :not_text => "That isn't a UTF-8 text file."
+    :not_csv(line) => "Line {line} can't be read as CSV."
+    :no_containers => "That file lists no containers."
     :no_column(name) => "There's no column “{name}”."
     :repeated_column(name) => "There's more than one column “{name}”."
+    :bad_line(line, fault) => "On line {line}, {line_fault(fault)}."
     :two_weights(number, first, second) =>
       "On lines {first} and {second}, {number} has different weights."
+  }
+}
+
+fn line_fault(found: LineFault) -> Text {
+  match found {
+    :no_column(name) => "there's no column “{name}”"
+    :cell_count => "there isn't one cell for each column"
+    :bad_number => "the container needs a number of up to 14 characters"
+    :bad_weight(cell) => "“{cell}” isn't a weight from 0.1 to 99.9 tonnes"
+    :unknown_port(cell) => "no port on the route has the code “{cell}”"
+    :ports_out_of_order => "the destination has to come after the loading port"
+    :bad_reefer => "the reefer column has to say yes or no"
   }
 }
 

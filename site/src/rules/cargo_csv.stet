@@ -1,12 +1,11 @@
 // The cargo list as a spreadsheet has it.
 import csv
 import unicode
-import ./container { Code, Container, PortIndex, Tonnes, Weight }
+import ./container { Code, Container, PortIndex }
+import ./csv_file { Unusable, cell_text, column_name, weight_on }
 import ./plan { Port }
 
 pub const columns: List<Text> = ["container", "tonnes", "from", "to", "reefer"]
-
-pub data BadLine { line: Int, reason: Text }
 
 pub fn write(ports: [Port], cargo: [Container]) -> Text {
   var writer = csv.Writer.for_people(',', [:words, :general, :words, :words])
@@ -21,6 +20,10 @@ pub fn write(ports: [Port], cargo: [Container]) -> Text {
 }
 
 pub fn parse(ports: [Port], text: Str) -> List<Container> {
+  parse_rows(ports, text) catch csv.ParseError(bad) { fail Unusable.not_csv(bad.line) }
+}
+
+fn parse_rows(ports: [Port], text: Str) -> List<Container> {
   separator = csv.guess_separator(text)
   repaired = csv.repair(text, separator)
   var reader = csv.named_reader(repaired, separator), cargo = List<Container>()
@@ -28,7 +31,7 @@ pub fn parse(ports: [Port], text: Str) -> List<Container> {
   while reader.next() {
     line = reader.line
     cells = columns.map(name => {
-      cell = reader.get(name) else fail BadLine { line, reason: "there's no column “{name}”" }
+      cell = reader.get(name) else fail Unusable.bad_line(line, :no_column(name))
       cell_text(cell)
     })
 
@@ -38,44 +41,22 @@ pub fn parse(ports: [Port], text: Str) -> List<Container> {
   cargo
 }
 
-pub fn column_name(heading: Str) -> Text { heading.trim().lower_ascii() }
-
-pub fn cell_text(cell: Str) -> Text { csv.unescape_formula(unicode.trim(cell)) }
-
-fn parse_row(ports: [Port], cells: [Text], line: Int) -> Container {
+fn parse_row(ports: [Port], cells: [Text], line: Size) -> Container {
   [number, tonnes, loading, destination, reefer] =
     cells else panic("there's a cell for each column")
-  code = Code.of(unicode.upper(number))
-    else fail BadLine { line, reason: "the container needs a number of up to 14 characters" }
+  code = Code.of(unicode.upper(number)) else fail Unusable.bad_line(line, :bad_number)
   weight = weight_on(line, tonnes)
   (from, to) = (find_port(ports, loading, line), find_port(ports, destination, line))
-  if from >= to {
-    fail BadLine { line, reason: "the destination has to come after the loading port" }
-  }
+  if from >= to { fail Unusable.bad_line(line, :ports_out_of_order) }
 
-  is_reefer = needs_power(reefer.lower_ascii())
-    else fail BadLine { line, reason: "the reefer column has to say yes or no" }
+  is_reefer = needs_power(reefer.lower_ascii()) else fail Unusable.bad_line(line, :bad_reefer)
 
   Container { code, weight, from, to, is_reefer }
 }
 
-pub fn weight_on(line: Int, cell: Str) -> Weight {
-  parse_weight(cell)
-    else fail BadLine { line, reason: "“{cell}” isn't a weight from 0.1 to 99.9 tonnes" }
-}
-
-// A spreadsheet's formula can leave many places. These are the most that any weight has room for.
-type ExactTonnes = Decimal(16)
-
-// A finer weight is rounded up, so that no stack seems lighter than it is.
-fn parse_weight(cell: Str) -> Weight? {
-  exact = try ExactTonnes.read(cell.replace(",", "."))
-  Weight.of(try Tonnes.from_decimal(exact, :up))
-}
-
-fn find_port(ports: [Port], cell: Str, line: Int) -> PortIndex {
+fn find_port(ports: [Port], cell: Str, line: Size) -> PortIndex {
   at = ports.find_where(port => port.code == unicode.upper(cell))
-    else fail BadLine { line, reason: "no port on the route has the code “{cell}”" }
+    else fail Unusable.bad_line(line, :unknown_port(cell))
   PortIndex(at)
 }
 

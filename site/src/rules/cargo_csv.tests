@@ -10,18 +10,6 @@ test "a European spreadsheet is read, and its weights are rounded up" {
   expect parse(voyage().ports, text) == [dry("X 1", 0, 2, weight: 12.5)]
 }
 
-test parse_weight {
-  "12.4000"            => 12.4
-  "12.4001"            => 12.5
-  "12.47379018"        => 12.5
-  "12.399999999999999" => 12.4
-  "0.0001"             => 0.1
-  "99.9"               => 99.9
-  "99.9001"            => none
-  "0"                  => none
-  "-0.05"              => none
-}
-
 test "a bad row is reported by its line" {
   row = each(
     ",5,AAA,BBB,no",
@@ -31,11 +19,14 @@ test "a bad row is reported by its line" {
     "B,5,AAA,BBB,cold",
   )
   text = "container,tonnes,from,to,reefer\nA,5,AAA,BBB,no\n{row}\n"
-  expect parse(voyage().ports, text) fails BadLine { line: 3, .. }
+  expect parse(voyage().ports, text) fails Unusable.bad_line(3, _)
 }
 
 test "a list with no reefer column isn't taken to be all dry" {
-  expect parse(voyage().ports, "container,tonnes,from,to\nA,5,AAA,BBB\n") fails BadLine { .. }
+  expect parse(voyage().ports, "container,tonnes,from,to\nA,5,AAA,BBB\n") fails Unusable.bad_line(
+    2,
+    :no_column("reefer"),
+  )
 }
 
 test "an export keeps a spreadsheet from changing a number or a letter" {

@@ -1,20 +1,19 @@
 // The terminal's list of weights, which is for the whole ship.
 import csv
-import ./cargo_csv { BadLine, cell_text, column_name, weight_on }
 import ./container { Container, Weight, identity }
+import ./csv_file { Unusable, cell_text, column_name, weight_on }
 import ./reweighing { Weights }
 
 // `skipped` counts the lines for containers that aren't in the cargo.
 pub data WeightList { weights: Weights, skipped: Size }
 
-pub type Unusable =
-  | no_column(Text)
-  | repeated_column(Text)
-  | two_weights(number: Text, first_line: Size, second_line: Size)
+pub fn parse(cargo: [Container], text: Str) -> WeightList {
+  parse_rows(cargo, text) catch csv.ParseError(bad) { fail Unusable.not_csv(bad.line) }
+}
 
 // Unlike an import, it finds its own columns, so that neither the other columns' names nor the
 // shape of another bay's line can have the file refused.
-pub fn parse(cargo: [Container], text: Str) -> WeightList {
+fn parse_rows(cargo: [Container], text: Str) -> WeightList {
   separator = csv.guess_separator(text)
   repaired = csv.repair(text, separator)
   var reader = csv.reader(repaired, separator)
@@ -35,9 +34,7 @@ pub fn parse(cargo: [Container], text: Str) -> WeightList {
       continue
     }
 
-    if is_ragged {
-      fail BadLine { line, reason: "there isn't one cell for each column" }
-    }
+    if is_ragged { fail Unusable.bad_line(line, :cell_count) }
 
     (number, weight) = (identity(cells[number_at]), weight_on(line, cells[tonnes_at]))
     first_line = first_lines.get_or_insert(number, line)

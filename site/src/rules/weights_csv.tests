@@ -34,11 +34,11 @@ test "a line for another container is skipped, whatever its weight says" {
 
 test "a booked container with no usable weight is reported by its line" {
   bad = each("B,heavy", "B,0", "B,100", "B,99.91", "B,-5", "B,", "B", "B,12,5")
-  expect read_lines(["A 1,5", "", bad]) fails BadLine { line: 4, .. }
+  expect read_lines(["A 1,5", "", bad]) fails Unusable.bad_line(4, _)
 }
 
 test "a booked container isn't skipped because a stray comma moved its number" {
-  expect read_text("tonnes,container\n5,A 1\n12,5,B\n") fails BadLine { line: 3, .. }
+  expect read_text("tonnes,container\n5,A 1\n12,5,B\n") fails Unusable.bad_line(3, _)
 }
 
 test "a container can be listed again only with the same weight, after rounding" {

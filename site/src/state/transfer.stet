@@ -1,13 +1,12 @@
 // Brings files in and sends them out.
 import browser
-import csv
 import json
 import widgets/toasts
-import ../rules/cargo_csv { BadLine }
+import ../rules/cargo_csv
 import ../rules/manifest
 import ../rules/plan_file { PlanFile }
 import ../rules/reweighing
-import ../rules/weights_csv { Unusable }
+import ../rules/weights_csv
 import ../wording
 import ./document
 import ./timeline
@@ -36,15 +35,12 @@ pub fn export_cargo() {
 pub action import_cargo(file: File) {
   queue if running
 
-  text = await Files.read_text(file) else return refuse_import(wording.not_text)
-  cargo = cargo_csv.parse(document.ports, text) catch error {
-    return refuse_import(match error {
-      BadLine(bad) => wording.bad_line(bad)
-      csv.ParseError(bad) => wording.not_csv(bad.line)
-    })
+  text = await Files.read_text(file) else return refuse_import(wording.unusable(:not_text))
+  cargo = cargo_csv.parse(document.ports, text) catch found {
+    return refuse_import(wording.unusable(found))
   }
 
-  if cargo.is_empty() { return refuse_import("That file lists no containers.") }
+  if cargo.is_empty() { return refuse_import(wording.unusable(:no_containers)) }
   loaded = manifest.added(document.plan, cargo) catch flaw {
     return refuse_import(wording.flaw(document.ports, flaw))
   }
@@ -61,13 +57,9 @@ fn refuse_import(reason: Str) {
 pub action update_weights(file: File) {
   queue if running
 
-  text = await Files.read_text(file) else return refuse_weights(wording.not_text)
-  listed = weights_csv.parse(document.plan.cargo(), text) catch error {
-    return refuse_weights(match error {
-      BadLine(bad) => wording.bad_line(bad)
-      Unusable(found) => wording.unusable(found)
-      csv.ParseError(bad) => wording.not_csv(bad.line)
-    })
+  text = await Files.read_text(file) else return refuse_weights(wording.unusable(:not_text))
+  listed = weights_csv.parse(document.plan.cargo(), text) catch found {
+    return refuse_weights(wording.unusable(found))
   }
 
   done = reweighing.reweighed(document.plan, listed.weights) catch refused {
