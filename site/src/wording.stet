@@ -25,14 +25,14 @@ pub fn balance(sides: Balance) -> Text {
   "{sides.difference()} t heavy to {sides.heavy_side().name}, {verdict} the {sides.tolerance} t allowed"
 }
 
-pub fn lean(sides: Balance) -> Text {
+pub fn difference_and_side(sides: Balance) -> Text {
   if sides.heavy_side() is :center { return "Level" }
   "{sides.difference()} t to {sides.heavy_side().name}"
 }
 
 // `at` counts a call's lifts from 0.
 pub fn overbalance(sides: Balance, at: Size) -> Text {
-  reached = "{lean(sides)} at lift {at + 1}"
+  reached = "{difference_and_side(sides)} at lift {at + 1}"
   "Out of balance: the difference reaches {reached}, with {sides.tolerance} t allowed."
 }
 

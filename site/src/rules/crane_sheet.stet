@@ -39,20 +39,20 @@ pub fn sheet_for(plan: Plan, port: PortIndex) -> CraneSheet {
   }
 
   // The usual order is kept if it stays within what's allowed, and no other goes further out.
-  spec by_tiers = weighed(plan, port, tier_by_tier(plan.stacks, port))
+  spec by_tiers = with_balances(plan, port, tier_by_tier(plan.stacks, port))
   claim if by_tiers.balances.all(it => it.is_within_tolerance()) { result == by_tiers }
   claim every balance in result.balances {
     by_tiers.balances.any(it => balance.difference() <= it.difference())
   }
 
-  usual = weighed(plan, port, tier_by_tier(plan.stacks, port))
+  usual = with_balances(plan, port, tier_by_tier(plan.stacks, port))
   worst = usual.lift_to_warn_of() else return usual
   to_beat = usual.balances[worst].difference()
   arrival = balance_of(weights_on_arrival(plan, port), plan.voyage.tolerance)
   proposed = most_level(usual.lifts, plan.stacks.size, arrival, to_beat) else return usual
   if not is_reordering(proposed, usual.lifts, plan.stacks.size) { return usual }
 
-  leveled = weighed(plan, port, proposed)
+  leveled = with_balances(plan, port, proposed)
   if leveled.balances.all(it => it.difference() < to_beat) { leveled } else { usual }
 }
 
@@ -72,7 +72,8 @@ fn weights_on_arrival(plan: Plan, port: PortIndex) -> List<Tonnes> {
   plan.stacks.map(stack => total_weight(stack.pile(port - 1)))
 }
 
-fn weighed(plan: Plan, port: PortIndex, lifts: [Lift]) -> CraneSheet {
+// These lifts, with the balance after each.
+fn with_balances(plan: Plan, port: PortIndex, lifts: [Lift]) -> CraneSheet {
   claim result.lifts == lifts
   claim every at, balance in result.balances {
     is_balance_after(balance, plan, port, lifts[..at + 1])

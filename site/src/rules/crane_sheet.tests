@@ -65,7 +65,7 @@ fn expect_best_order(plan: Plan, port: PortIndex) {
 
   by_tiers =
     sheet.lifts.sorted_by(it => (if it.kind.is_off { -1 - it.tier } else { it.tier }, it.stack))
-  if greatest(weighed(plan, port, by_tiers)) <= allowed { expect sheet.lifts == by_tiers }
+  if greatest(with_balances(plan, port, by_tiers)) <= allowed { expect sheet.lifts == by_tiers }
 }
 
 type FewStacks = Int where 1 <= it <= 5

@@ -15,16 +15,17 @@ table most_dead_ends(lift_count: Size) -> Size {
   else   => 10_000
 }
 
-// A lean is how much heavier the starboard side is, and a lift's shift is what it adds to that.
+// A lift's shift is what it adds to the starboard side's weight, against the port side's.
 // A state's number goes up by a stack's stride with each of that stack's lifts.
 data Queue { lifts: List<Lift>, shifts: List<Tonnes>, stride: Int, done: Size = 0 }
 
-// `turns` has the stack of each lift that's been made, and `patience` limits the dead ends.
+// `to_starboard` is how much heavier that side is. `turns` has the stack of each lift that's been
+// made, and `patience` limits the dead ends.
 type Search {
   queues: List<Queue>,
   tolerance: Tonnes,
   patience: Size,
-  lean: Tonnes,
+  to_starboard: Tonnes,
   state: Int = 0,
   turns: List<Size> = [],
   dead_ends: Set<Int> = Set(),
@@ -43,11 +44,11 @@ pub fn most_level(
     queues: queues_of(sides, stack_count),
     tolerance: arrival.tolerance,
     patience: most_dead_ends(sides.size),
-    lean: arrival.starboard - arrival.port,
+    to_starboard: arrival.starboard - arrival.port,
   }
 
   // Every order ends as the ship sails, so none can do better than that.
-  sailing = search.lean + search.queues.sum(queue => queue.shifts.sum())
+  sailing = search.to_starboard + search.queues.sum(queue => queue.shifts.sum())
   good_enough = max(arrival.tolerance, sailing.abs())
 
   var best: List<Lift>? = none, ceiling = to_beat
@@ -55,7 +56,7 @@ pub fn most_level(
     var order = List<Lift>()
     ceiling = 0.0
     for _ in sides {
-      ceiling = max(ceiling, search.lean.abs())
+      ceiling = max(ceiling, search.to_starboard.abs())
       order.push(search.undo_lift())
     }
 
@@ -102,7 +103,7 @@ fn Search.next_stack(self, ceiling: Tonnes) -> Size? {
   var best: Size? = none, least = ceiling, most_left = 0
   for stack, queue in @queues {
     shift = queue.shifts.get(queue.done) else continue
-    reached = max((@lean + shift).abs(), @tolerance)
+    reached = max((@to_starboard + shift).abs(), @tolerance)
     left = queue.shifts.size - queue.done
     is_better = reached < least or (reached == least and left > most_left)
     if reached >= ceiling or not is_better or @dead_ends.has(@state + queue.stride) { continue }
@@ -114,7 +115,7 @@ fn Search.next_stack(self, ceiling: Tonnes) -> Size? {
 
 fn Search.make_lift(edit self, stack: Size) {
   edit queue = @queues[stack]
-  @lean += queue.shifts[queue.done]
+  @to_starboard += queue.shifts[queue.done]
   @state += queue.stride
   queue.done += 1
   @turns.push(stack)
@@ -125,6 +126,6 @@ fn Search.undo_lift(edit self) -> Lift {
   edit queue = @queues[stack]
   queue.done -= 1
   @state -= queue.stride
-  @lean -= queue.shifts[queue.done]
+  @to_starboard -= queue.shifts[queue.done]
   queue.lifts[queue.done]
 }

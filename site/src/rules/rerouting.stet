@@ -5,11 +5,12 @@ import ./plan { Plan, Port, Voyage, cargo_of, has_same_past }
 import ./refit { Refit, has_ratings, restacked }
 import ./stack { Stack }
 
-// `was` is the code that the call had on the old route, unless it has just been added.
-pub data Call { port: Port, was: Text? }
+// A call on the new route. `was` is the code that it had on the old one, unless it has just been
+// added.
+pub data RouteRow { port: Port, was: Text? }
 
 // A port that's removed and added again is known by its code.
-fn Call.old_code(self) -> Text { @was else @port.code }
+fn RouteRow.old_code(self) -> Text { @was else @port.code }
 
 // This call is closed, and the new route doesn't have it in the same place.
 pub data Displaced { call: PortIndex }
@@ -34,24 +35,24 @@ spec fn trip(container: Container, old_codes: [Text?]) -> Trip {
   }
 }
 
-spec fn keeps_code(port: Port, calls: [Call]) -> Bool {
-  if calls.first_where(call => call.was == port.code) is some(successor) {
-    successor.port.code == port.code or calls.all(call => call.port.code != port.code)
+spec fn keeps_code(port: Port, rows: [RouteRow]) -> Bool {
+  if rows.first_where(row => row.was == port.code) is some(successor) {
+    successor.port.code == port.code or rows.all(row => row.port.code != port.code)
   }
 }
 
-spec fn keeps_codes(cargo: [Container], ports: [Port], calls: [Call]) -> Bool {
+spec fn keeps_codes(cargo: [Container], ports: [Port], rows: [RouteRow]) -> Bool {
   every at, port in ports {
-    if cargo.any(it => it.from == at or it.to == at) { keeps_code(port, calls) }
+    if cargo.any(it => it.from == at or it.to == at) { keeps_code(port, rows) }
   }
 }
 
-pub fn with_route(plan: Plan, name: Str, calls: [Call]) -> Refit {
+pub fn with_route(plan: Plan, name: Str, rows: [RouteRow]) -> Refit {
   spec codes_before = plan.voyage.ports.map(port => some(Text(port.code)))
-  spec codes_after = calls.map(call => some(call.was else Text(call.port.code)))
+  spec codes_after = rows.map(row => some(row.was else Text(row.port.code)))
   claim if succeeds {
     result.plan.voyage.name == name
-      and result.plan.voyage.ports == calls.map(call => call.port)
+      and result.plan.voyage.ports == rows.map(row => row.port)
       and result.plan.voyage.tolerance == plan.voyage.tolerance
       and has_ratings(result.plan.stacks, plan.stacks.map(stack => stack.rating))
   }
@@ -66,7 +67,7 @@ pub fn with_route(plan: Plan, name: Str, calls: [Call]) -> Refit {
 
   // No cargo passes to another code while its own is still on the route.
   claim if succeeds {
-    keeps_codes(cargo_of(plan.stacks, plan.quay), plan.voyage.ports, calls)
+    keeps_codes(cargo_of(plan.stacks, plan.quay), plan.voyage.ports, rows)
   }
 
   // The closed calls still come first, in the same order, and the ship left them as it did.
@@ -76,12 +77,12 @@ pub fn with_route(plan: Plan, name: Str, calls: [Call]) -> Refit {
   }
 
   for at in 0..plan.voyage.closed_calls {
-    if not is_in_place(plan.voyage.ports[at], at, calls) { fail Displaced { call: at } }
+    if not is_in_place(plan.voyage.ports[at], at, rows) { fail Displaced { call: at } }
   }
 
-  if ambiguous_code(plan, calls) is some(code) { fail Ambiguous { code } }
+  if ambiguous_code(plan, rows) is some(code) { fail Ambiguous { code } }
 
-  positions = plan.voyage.ports.map(port => calls.find_where(call => call.old_code() == port.code))
+  positions = plan.voyage.ports.map(port => rows.find_where(row => row.old_code() == port.code))
   prove every at, position in positions {
     if position is some(moved) {
       min(moved, plan.voyage.closed_calls) == min(at, plan.voyage.closed_calls)
@@ -90,7 +91,7 @@ pub fn with_route(plan: Plan, name: Str, calls: [Call]) -> Refit {
 
   orders = plan.stacks.map(stack => stack.order.map(container => rerouted(container, positions)))
   quay = plan.quay.map(container => rerouted(container, positions))
-  voyage = Voyage { ..plan.voyage, name, ports: calls.map(call => call.port) }
+  voyage = Voyage { ..plan.voyage, name, ports: rows.map(row => row.port) }
   prove quay.map(it => trip(it, codes_after)) == plan.quay.map(it => trip(it, codes_before))
   proof same_trips(orders, codes_after, plan.stacks, codes_before)
 
@@ -104,29 +105,29 @@ pub fn with_route(plan: Plan, name: Str, calls: [Call]) -> Refit {
 }
 
 // A new row that takes the call's code doesn't stand in for it while its own row is still there.
-fn is_in_place(port: Port, at: Size, calls: [Call]) -> Bool {
-  calls.get(at)?.old_code() == port.code and not calls[at + 1..].any(call => call.was == port.code)
+fn is_in_place(port: Port, at: Size, rows: [RouteRow]) -> Bool {
+  rows.get(at)?.old_code() == port.code and not rows[at + 1..].any(row => row.was == port.code)
 }
 
-fn ambiguous_code(plan: Plan, calls: [Call]) -> Text? {
+fn ambiguous_code(plan: Plan, rows: [RouteRow]) -> Text? {
   claim if result is none {
-    keeps_codes(cargo_of(plan.stacks, plan.quay), plan.voyage.ports, calls)
+    keeps_codes(cargo_of(plan.stacks, plan.quay), plan.voyage.ports, rows)
   }
 
   cargo = plan.cargo()
   for at, port in plan.voyage.ports {
     has_cargo = cargo.any(it => it.from == at or it.to == at)
-    if has_cargo and is_ambiguous(port, calls) { return port.code }
+    if has_cargo and is_ambiguous(port, rows) { return port.code }
   }
 
   none
 }
 
-fn is_ambiguous(port: Port, calls: [Call]) -> Bool {
-  claim result or keeps_code(port, calls)
+fn is_ambiguous(port: Port, rows: [RouteRow]) -> Bool {
+  claim result or keeps_code(port, rows)
 
-  calls.any(call => call.was == port.code and call.port.code != port.code)
-    and calls.any(call => call.port.code == port.code)
+  rows.any(row => row.was == port.code and row.port.code != port.code)
+    and rows.any(row => row.port.code == port.code)
 }
 
 proof fn same_trips(orders: [List<Container>], after: [Text?], stacks: [Stack], before: [Text?]) {

@@ -2,8 +2,8 @@ import ./fixtures { Booking, FewPorts, dealt_plan, dry, layout, plan_of, roomy, 
 import ./plan { Flaw }
 import ./stack { Rating }
 
-fn calls_at(plan: Plan, ports: [Int]) -> List<Call> {
-  ports.map(at => Call { port: plan.voyage.ports[at], was: plan.voyage.ports[at].code })
+fn calls_at(plan: Plan, ports: [Int]) -> List<RouteRow> {
+  ports.map(at => RouteRow { port: plan.voyage.ports[at], was: plan.voyage.ports[at].code })
 }
 
 test "saving the route as it is changes nothing" (bookings: List<Booking>) {

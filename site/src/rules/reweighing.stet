@@ -13,7 +13,7 @@ pub data Reweighing { refit: Refit, changed: Size, already_right: Size }
 // These shipped containers would get new weights, which would alter the calls that are closed.
 pub data AlreadySailed { cargo: List<Container> }
 
-fn weighed(container: Container, weights: Weights) -> Container {
+fn with_new_weight(container: Container, weights: Weights) -> Container {
   claim (result.code, result.from, result.to, result.is_reefer)
     == (container.code, container.from, container.to, container.is_reefer)
   claim if weights.get(container.code) is some(weight) {
@@ -26,13 +26,13 @@ fn weighed(container: Container, weights: Weights) -> Container {
 }
 
 fn is_changed(container: Container, weights: Weights) -> Bool {
-  claim result == (weighed(container, weights) != container)
+  claim result == (with_new_weight(container, weights) != container)
 
   weights.get(container.code) is some(weight) and weight != container.weight
 }
 
 fn is_confirmed(container: Container, weights: Weights) -> Bool {
-  claim result == (weights.has(container.code) and weighed(container, weights) == container)
+  claim result == (weights.has(container.code) and with_new_weight(container, weights) == container)
 
   weights.get(container.code) == container.weight
 }
@@ -40,18 +40,20 @@ fn is_confirmed(container: Container, weights: Weights) -> Bool {
 fn is_heavier(container: Container, weights: Weights) -> Bool {
   claim result == (weights.get(container.code) is some(weight) and weight > container.weight)
 
-  weighed(container, weights).weight > container.weight
+  with_new_weight(container, weights).weight > container.weight
 }
 
-spec fn all_weighed(cargo: [Container], weights: Weights) -> [Container] {
-  cargo.map(it => weighed(it, weights))
+spec fn with_new_weights(cargo: [Container], weights: Weights) -> [Container] {
+  cargo.map(it => with_new_weight(it, weights))
 }
 
 // A stack that can take its new weights is as it was. One that can't loses only what got heavier.
 spec fn keeps_places(after: Stack, before: Stack, weights: Weights) -> Bool {
-  order = all_weighed(before.order, weights)
+  order = with_new_weights(before.order, weights)
   (if fits(before.rating, order) { after.order == order })
-    and before.order.all(it => is_heavier(it, weights) or after.order.has(weighed(it, weights)))
+    and before.order.all(
+      it => is_heavier(it, weights) or after.order.has(with_new_weight(it, weights))
+    )
 }
 
 // As with a correction by hand, a weight isn't refused for breaking a stack's limit.
@@ -65,12 +67,12 @@ pub fn reweighed(plan: Plan, weights: Weights) -> Reweighing {
   claim if succeeds {
     is_permutation(
       cargo_of(result.refit.plan.stacks, result.refit.plan.quay),
-      all_weighed(cargo, weights),
+      with_new_weights(cargo, weights),
     )
   }
 
   claim if succeeds {
-    result.refit.plan.quay == all_weighed(plan.quay, weights) + result.refit.evicted
+    result.refit.plan.quay == with_new_weights(plan.quay, weights) + result.refit.evicted
       and every at, stack in plan.stacks {
         keeps_places(result.refit.plan.stacks[at], stack, weights)
       }
@@ -89,8 +91,8 @@ pub fn reweighed(plan: Plan, weights: Weights) -> Reweighing {
   heavier =
     Set.of(before.filter_map(it => if is_heavier(it, weights) { Text(it.code) } else { none }))
   ratings = plan.stacks.map(stack => stack.rating)
-  orders = plan.stacks.map(stack => stack.order.map(it => weighed(it, weights)))
-  quay = plan.quay.map(it => weighed(it, weights))
+  orders = plan.stacks.map(stack => stack.order.map(it => with_new_weight(it, weights)))
+  quay = plan.quay.map(it => with_new_weight(it, weights))
   done = restacked(plan.voyage, ratings, orders, quay, :new_weights(heavier)) catch _ {
     prove false  // This is never reached.
     panic("weights can't make a plan flawed")

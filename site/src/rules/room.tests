@@ -5,7 +5,7 @@ import ./fixtures { dry, layout, left_hamburg, plan_of, reefer, under_way, unpow
 import ./manifest
 import ./plan { Plan, Spot }
 import ./rerating { with_ratings }
-import ./rerouting { Call, with_route }
+import ./rerouting { RouteRow, with_route }
 import ./stack { inserted }
 
 const one_socket = Rating { ..unpowered, sockets: 1 }
@@ -64,7 +64,7 @@ fn changes_to(plan: Plan) -> List<Plan> {
   }
 
   for (a, b) in [(1, 2), (1, 3), (2, 3), (2, 4), (3, 4)] {
-    var calls = plan.voyage.ports.map(port => Call { port, was: port.code })
+    var calls = plan.voyage.ports.map(port => RouteRow { port, was: port.code })
     calls.swap(a, b)
     changed.push(with_route(plan, "", calls).plan catch _ { continue })
   }

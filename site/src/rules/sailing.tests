@@ -8,7 +8,7 @@ import ./placing { Slot, place, send_to_quay }
 import ./plan { Port }
 import ./progress { Progress }
 import ./rerating
-import ./rerouting { Call }
+import ./rerouting { RouteRow }
 import ./reweighing
 import ./sample { sample_plan }
 import ./stack { Rating }
@@ -53,7 +53,7 @@ fn edited(plan: Plan, kind: Edit, edit dice: random.Rng) -> Plan {
   cargo = plan.cargo()
   it = cargo.get(dice.below(max(cargo.size, 1))) else return plan
   (port, stack) = (dice.below(plan.leg_count()), dice.below(plan.stacks.size))
-  var calls = plan.voyage.ports.map(call => Call { port: call, was: call.code })
+  var calls = plan.voyage.ports.map(call => RouteRow { port: call, was: call.code })
   match kind {
     :drop => {
       leg = it.from + dice.below(it.to - it.from)
@@ -81,7 +81,7 @@ fn edited(plan: Plan, kind: Edit, edit dice: random.Rng) -> Plan {
       rerouting.with_route(plan, "", calls).plan
     }
     :add_call => {
-      added = Call { port: Port { code: "X{calls.size}", name: "New" }, was: none }
+      added = RouteRow { port: Port { code: "X{calls.size}", name: "New" }, was: none }
       if calls.size < 8 { calls.insert(port, added) }
       rerouting.with_route(plan, "", calls).plan
     }

@@ -60,17 +60,17 @@ fn ranked_spots(plan: Plan, container: Container) -> List<Spot> {
     if not has_room(candidate, container) { continue }
 
     before = count_rehandles(candidate.order)
-    lean = worst_lean(legs, container, side_of(stack, plan.stacks.size))
+    difference = worst_difference(legs, container, side_of(stack, plan.stacks.size))
     for at in reverse 0..candidate.order.size + 1 {
       added = count_rehandles(inserted(candidate.order, at, container)) - before
-      ranked.push(((added, lean), Spot { stack, at }))
+      ranked.push(((added, difference), Spot { stack, at }))
     }
   }
 
   ranked.sorted_by(entry => entry.0).map(entry => entry.1)
 }
 
-fn worst_lean(legs: [Balance], container: Container, side: balance.Side) -> Int {
+fn worst_difference(legs: [Balance], container: Container, side: balance.Side) -> Int {
   var worst = 0
   for leg in legs[container.from..container.to] {
     var loaded = copy leg

@@ -1,7 +1,7 @@
 import test_tabs { css }
 import ../rules/fixtures { plan_of, reefer, under_way }
 import ../rules/plan { Plan, Port }
-import ../rules/rerouting { Call, with_route }
+import ../rules/rerouting { RouteRow, with_route }
 import ../steps { open_plan, save_elsewhere }
 
 with test_tabs
@@ -16,7 +16,7 @@ test "a reefer's card shows all of a standard container number" {
 fn wide_plan(number_length: Int, code_length: Int) -> Plan {
   cargo = [1, 2, 3, 4].map(to => reefer("{to}".pad_start(number_length, fill: 'M'), 0, to))
   plan = plan_of([cargo[..3].list(), [], [], []], quay: cargo[3..].list())
-  with_route(plan, "", plan.voyage.ports.map(port => Call {
+  with_route(plan, "", plan.voyage.ports.map(port => RouteRow {
     port: Port { ..port, code: port.code[..1].pad_start(code_length, fill: 'M') },
     was: port.code,
   })).plan

@@ -4,7 +4,7 @@ import ../rules/fixtures { dry, plan_of, roomy }
 import ../rules/manifest
 import ../rules/plan { Plan }
 import ../rules/rerating
-import ../rules/rerouting { Call }
+import ../rules/rerouting { RouteRow }
 import ../rules/stack { Rating }
 import ../steps { open_plan, save_elsewhere, saved_plan }
 
@@ -34,7 +34,7 @@ fn open_form(tab: BrowserTab, form: Form) {
 }
 
 fn edited(plan: Plan, change: Edit) -> Plan {
-  calls = plan.voyage.ports.map(port => Call { port, was: port.code })
+  calls = plan.voyage.ports.map(port => RouteRow { port, was: port.code })
   match change {
     :limit =>
       rerating.with_ratings(plan, [Rating { ..roomy, limit: 50.0 }], plan.voyage.tolerance).plan

@@ -20,7 +20,7 @@ pub view Hull() {
   </div>
 
   // The board has to stay level, so it's the sea that tilts, and it rises on the heavy side.
-  <div class="sea" style.rotate="{lean(@balance) * -1.2}deg"></div>
+  <div class="sea" style.rotate="{needle_offset(@balance) * -1.2}deg"></div>
 }
 
 view WeightGauge(number: Int, weight: Tonnes, limit: Tonnes) {
@@ -37,7 +37,9 @@ view BalanceGauge(balance: Balance) {
   <div class="balance" class.listing={not balance.is_within_tolerance()}>
     <span class="side-weight">"Port side " <b>"{balance.port} t"</b></span>
     <div class="level">
-      <div class="tube"><div class="needle" style.left="{50.0 + lean(balance) * 50.0}%"></div></div>
+      <div class="tube">
+        <div class="needle" style.left="{50.0 + needle_offset(balance) * 50.0}%"></div>
+      </div>
       <span class="verdict">{wording.balance(balance)}</span>
     </div>
     <span class="side-weight">"Starboard " <b>"{balance.starboard} t"</b></span>
@@ -45,7 +47,7 @@ view BalanceGauge(balance: Balance) {
 }
 
 // From -1, far to port, to 1. The tolerance is reached halfway.
-fn lean(balance: Balance) -> F64 {
+fn needle_offset(balance: Balance) -> F64 {
   difference = F64((balance.starboard - balance.port).units)
   (difference / F64(max(2 * balance.tolerance.units, 1))).clamp(-1.0, 1.0)
 }

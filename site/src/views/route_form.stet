@@ -5,17 +5,20 @@ import unicode
 import extra/sortable
 import ../rules/container { max_ports }
 import ../rules/plan { Port, PortCode }
-import ../rules/rerouting { Call }
+import ../rules/rerouting { RouteRow }
 import ../state/document
 import ../wording
 import ./form_dialog { FormDialog }
 
 data Entry { key id: Int, code: Text = "", name: Text = "", was: Text? = none }
 
-fn Entry.call(self) -> Call? {
+fn Entry.row(self) -> RouteRow? {
   name = unicode.trim(@name)
   if name.is_empty() { return none }
-  Call { port: Port { code: try PortCode.of(unicode.upper(unicode.trim(@code))), name }, was: @was }
+  RouteRow {
+    port: Port { code: try PortCode.of(unicode.upper(unicode.trim(@code))), name },
+    was: @was,
+  }
 }
 
 fn Entry.label(self) -> Text {
@@ -60,12 +63,12 @@ pub view RouteForm(on.close) {
 
   fn save() {
     if @held_at_click is some(move) { move_port(move) }
-    calls = @entries.filter_map(entry => entry.call())
-    if calls.size < @entries.size {
+    rows = @entries.filter_map(entry => entry.row())
+    if rows.size < @entries.size {
       return refuse("Give every port a name, and a code of up to 5 letters.")
     }
 
-    rerouted = rerouting.with_route(document.plan, unicode.trim(@name), calls) catch error {
+    rerouted = rerouting.with_route(document.plan, unicode.trim(@name), rows) catch error {
       return refuse(match error {
         rerouting.Displaced(found) => wording.displaced(document.ports[found.call])
         rerouting.Stranded(found) => wording.stranded(document.ports, found.container)

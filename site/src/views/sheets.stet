@@ -19,7 +19,7 @@ data Row {
   tier: Int,
   weight: Tonnes,
   to: Text,
-  lean: Text,
+  difference: Text,
   is_over: Bool,
   note: Text,
 }
@@ -98,7 +98,7 @@ view LiftTable(sheet: CraneSheet, label: Str) {
     column("tier", "Tier", sortable: false),
     column("weight", "Tonnes", sortable: false),
     column("to", "For", sortable: false),
-    column("lean", "Difference after", sortable: false),
+    column("difference", "Difference after", sortable: false),
     column("note", "Note", sortable: false, cell_class: "wrap"),
   ]
   live rows =
@@ -117,8 +117,8 @@ view LiftTable(sheet: CraneSheet, label: Str) {
       match field {
         "kind" => <span class.hazard={row.kind is :lift_off | :put_back}>{row.kind.label}</span>
         "code" => <b>{row.code}</b>
-        "lean" => {
-          {row.lean}
+        "difference" => {
+          {row.difference}
           if row.is_over { " " <strong class="over">"OVER"</strong> }
         }
         else => "{@table.cell_text(row, field)}"
@@ -136,7 +136,7 @@ fn row_for(at: Size, lift: Lift, after: Balance) -> Row {
     tier: lift.tier + 1,
     weight: lift.container.weight,
     to: document.port_code(lift.container.to),
-    lean: wording.lean(after),
+    difference: wording.difference_and_side(after),
     is_over: not after.is_within_tolerance(),
     note: note(lift.kind, lift.container.is_reefer),
   }

@@ -97,20 +97,20 @@ test "a sheet's figures, marks and warning follow from the lifts that it prints"
       if cells[3] == "3" { to_starboard += gained }
 
       difference = to_starboard.abs()
-      lean = "{difference} t to {if to_starboard < 0.0 { "port" } else { "starboard" }}"
+      phrase = "{difference} t to {if to_starboard < 0.0 { "port" } else { "starboard" }}"
       expect cells[7]
         == if difference == 0.0 {
           "Level"
         } else if difference > 20.0 {
-          "{lean} OVER"
+          "{phrase} OVER"
         } else {
-          lean
+          phrase
         }
 
       if difference > greatest {
         greatest = difference
         warnings = [
-          "Out of balance: the difference reaches {lean} at lift {number}, with 20.0 t allowed.",
+          "Out of balance: the difference reaches {phrase} at lift {number}, with 20.0 t allowed.",
         ]
       }
     }
