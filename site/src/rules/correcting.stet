@@ -1,5 +1,5 @@
 // Corrects a container's details. What can be corrected depends on whether it has been shipped.
-import ./container { Container, PortIndex, all_but }
+import ./container { Container, PortIndex, all_but, all_but_one }
 import ./history { open_calls_make_no_history }
 import ./manifest { books_none_again, can_rebook, correcting_books_none_again, rebooked }
 import ./plan {
@@ -47,6 +47,7 @@ pub fn corrected(plan: Plan, code: Str, container: Container) -> Refit {
   }
 
   original = plan.container(code) else panic("no container has this code")
+  prove if plan.is_shipped(original) { plan.has_shipped(code) }
   done = if plan.is_shipped(original) {
     redirected(plan, original, container)
   } else {
@@ -151,10 +152,11 @@ fn redirected(plan: Plan, original: Container, container: Container) -> Refit {
   claim if succeeds {
     is_permutation(
       cargo_of(result.plan.stacks, result.plan.quay),
-      with_correction(cargo_of(plan.stacks, plan.quay), original.code, container),
+      all_but(cargo_of(plan.stacks, plan.quay), original.code) + [container],
     )
   }
 
+  proof corrects_just_one(cargo_of(plan.stacks, plan.quay), original, container)
   if container == original { return Refit { plan } }
 
   call = if is_same_but_for_destination(original, container) {
@@ -165,12 +167,9 @@ fn redirected(plan: Plan, original: Container, container: Container) -> Refit {
 
   if plan.is_closed(call) { fail MustReopen { call } }
 
-  orders = plan.stacks.map(stack => stack.order.map(it => if it.code == original.code {
-    container
-  } else {
-    it
-  }))
-
+  code = original.code
+  orders =
+    plan.stacks.map(stack => stack.order.map(it => if it.code == code { container } else { it }))
   proof only_one_corrected(plan, orders, original, container)
   sent = restacked(
     plan.voyage,
@@ -181,6 +180,20 @@ fn redirected(plan: Plan, original: Container, container: Container) -> Refit {
   )
   proof open_calls_make_no_history(sent.plan.stacks, orders, plan.stacks, plan.voyage.closed_calls)
   sent
+}
+
+proof fn corrects_just_one(cargo: [Container], original: Container, container: Container) {
+  require cargo.has(original) and cargo.all_distinct(it => it.code)
+  claim is_permutation(
+    with_correction(cargo, original.code, container),
+    all_but(cargo, original.code) + [container],
+  )
+  claim with_correction(cargo, original.code, original) == cargo
+
+  if cargo.find(original) is some(at) {
+    all_but_one(cargo, at)
+    prove with_correction(cargo, original.code, container) == cargo.with_item_at(at, container)
+  }
 }
 
 proof fn only_one_corrected(

@@ -15,7 +15,7 @@ pub spec fn has_ratings(stacks: [Stack], ratings: [Rating]) -> Bool {
 }
 
 // The stack has all of the order that couldn't be evicted, and is that order if it fits.
-spec fn is_refilled(stack: Stack, order: [Container], change: Alteration) -> Bool {
+pub spec fn is_refilled(stack: Stack, order: [Container], change: Alteration) -> Bool {
   has_same_shipped(stack.order, order, change.closed_calls)
     and order.all(it => change.may_evict(it) or stack.order.has(it))
     and if fits(stack.rating, order) and change.keeps_order() { stack.order == order }

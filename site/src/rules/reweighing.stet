@@ -1,8 +1,9 @@
 // Gives many containers new weights at once.
 import ./container { Container, Weight }
-import ./history { later_cargo_makes_no_history }
+import ./history { has_same_shipped, later_cargo_makes_no_history }
 import ./plan { Plan, Voyage, cargo_of, has_same_limits, has_same_past }
-import ./refit { Refit, restacked }
+import ./refit { Refit, is_refilled, restacked }
+import ./room { Alteration, Cause }
 import ./stack { Stack, fits }
 
 // Each is under its container's number, as the plan spells it.
@@ -88,20 +89,82 @@ pub fn reweighed(plan: Plan, weights: Weights) -> Reweighing {
   refuse_shipped(plan, weights)
 
   before = plan.cargo()
-  heavier =
-    Set.of(before.filter_map(it => if is_heavier(it, weights) { Text(it.code) } else { none }))
+  cause = Cause.new_weights(heavier_codes(before, weights))
   ratings = plan.stacks.map(stack => stack.rating)
   orders = plan.stacks.map(stack => stack.order.map(it => with_new_weight(it, weights)))
   quay = plan.quay.map(it => with_new_weight(it, weights))
-  done = restacked(plan.voyage, ratings, orders, quay, :new_weights(heavier)) catch _ {
+  proof new_weights_in_bay(orders, plan.stacks, weights)
+  prove orders.flat_map(order => order) + quay == with_new_weights(cargo, weights)
+  done = restacked(plan.voyage, ratings, orders, quay, cause) catch _ {
     prove false  // This is never reached.
     panic("weights can't make a plan flawed")
+  }
+
+  prove every at, stack in plan.stacks {
+    keeps_places(done.plan.stacks[at], stack, weights)
+      and has_same_shipped(done.plan.stacks[at].order, stack.order, plan.voyage.closed_calls)
+  } by {
+    refilling_keeps_places(done.plan.stacks[at], stack, weights, cause, plan.voyage)
+  }
+
+  prove if changes_none(cargo, weights) { done.plan == plan } by {
+    if changes_none(cargo, weights) {
+      prove quay == plan.quay
+      prove every at, stack in plan.stacks { orders[at] == stack.order } by {
+        prove changes_none(stack.order, weights)
+      }
+
+      prove done.evicted.is_empty()
+      prove every at, stack in plan.stacks { done.plan.stacks[at] == stack }
+    }
   }
 
   proof later_cargo_makes_no_history(done.plan.stacks, plan.stacks, plan.voyage.closed_calls)
   changed = before.count(it => is_changed(it, weights))
   already_right = before.count(it => is_confirmed(it, weights))
   Reweighing { refit: done, changed, already_right }
+}
+
+fn heavier_codes(cargo: [Container], weights: Weights) -> Set<Text> {
+  proved require cargo.all_distinct(it => it.code)
+  claim cargo.all(it => result.has(it.code) == is_heavier(it, weights))
+
+  var codes = Set<Text>()
+  for container in cargo {
+    if is_heavier(container, weights) { codes.add(container.code) }
+  }
+
+  codes
+}
+
+proof fn new_weights_in_bay(orders: [List<Container>], stacks: [Stack], weights: Weights) {
+  require orders.size == stacks.size
+  require every at, stack in stacks { orders[at] == with_new_weights(stack.order, weights) }
+  claim orders.flat_map(order => order)
+    == with_new_weights(stacks.flat_map(stack => stack.order), weights)
+
+  if stacks.size > 0 {
+    new_weights_in_bay(orders[..orders.size - 1], stacks[..stacks.size - 1], weights)
+  }
+}
+
+proof fn refilling_keeps_places(
+  after: Stack,
+  before: Stack,
+  weights: Weights,
+  cause: Cause,
+  voyage: Voyage,
+) {
+  spec change = Alteration { cause, closed_calls: voyage.closed_calls }
+
+  require after.rating == before.rating
+  require is_refilled(after, with_new_weights(before.order, weights), change)
+  require cause is :new_weights(heavier)
+    and before.order.all(it => heavier.has(it.code) == is_heavier(it, weights))
+  require spares_shipped(before.order, weights, voyage)
+
+  claim keeps_places(after, before, weights)
+  claim has_same_shipped(after.order, before.order, voyage.closed_calls)
 }
 
 spec fn changes_none(cargo: [Container], weights: Weights) -> Bool {

@@ -63,7 +63,8 @@ pub view ContainerForm(original: Container?, on.close) {
   title: Text = if original is some(it) { "Edit {it.code}" } else { "New container" }
 
   // The fields hold the ports' positions, so they depend on the route too.
-  source = (if original is some(it) { document.plan.container(it.code) } else { none }, document.ports)
+  source =
+    (if original is some(it) { document.plan.container(it.code) } else { none }, document.ports)
 
   <FormDialog
     title={title}
