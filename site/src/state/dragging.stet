@@ -11,6 +11,9 @@ import ./timeline
 
 pub type Outcome = allowed(Plan) | refused(Text)
 
+// The keys can step the voyage on while a card is held, to a point where it has no slot to go in.
+type Mistimed = partway | not_aboard
+
 // What's loaded at this port, and also what should be aboard by now, so that a card which is put on
 // the quay stays in sight. The furthest bound come first, since they're the ones to stow first.
 pub live quay = document.plan.quay
@@ -39,28 +42,27 @@ fn held_in(move: sortable.Move<Text>) -> Container {
 
 fn outcome(move: sortable.Move<Text>) -> Outcome {
   stack = move.to.list
-  attempt(move) catch error {
-    :refused(match error {
+  :allowed(dropped(move) catch error {
+    return :refused(match error {
+      Mistimed(:partway) => "The crane is partway through this call."
+      Mistimed(:not_aboard) => "{move.id} isn't aboard at this point."
       Breach(found) =>
         wording.breach(document.ports, stack, document.plan.stacks[stack].rating, found)
       Shipped(found) => wording.shipped(document.ports, found.container)
     })
-  }
+  })
 }
 
-fn attempt(move: sortable.Move<Text>) -> Outcome {
+// The plan with this move made.
+fn dropped(move: sortable.Move<Text>) -> Plan {
   stack = move.to.list
-  if stack == @quay_column { return :allowed(send_to_quay(document.plan, move.id)) }
-
-  // The keys can step the voyage on while a card is held.
-  if timeline.stage is :working(_) { return :refused("The crane is partway through this call.") }
-  if not held_in(move).is_aboard(timeline.leg) {
-    return :refused("{move.id} isn't aboard at this point.")
-  }
+  if stack == @quay_column { return send_to_quay(document.plan, move.id) }
+  if timeline.stage is :working(_) { fail Mistimed.partway }
+  if not held_in(move).is_aboard(timeline.leg) { fail Mistimed.not_aboard }
 
   others = timeline.piles[stack].count(it => it.code != move.id)
   slot = Slot { leg: PortIndex(timeline.leg), stack, tier: others - move.to.index }
-  :allowed(place(document.plan, move.id, slot))
+  place(document.plan, move.id, slot)
 }
 
 fn drop(move: sortable.Move<Text>) {
