@@ -7,6 +7,7 @@ import ../rules/plan { Plan, Shipped }
 import ../rules/stack { Breach }
 import ../wording
 import ./document
+import ./holding
 import ./timeline
 
 pub type Outcome = allowed(Plan) | refused(Text)
@@ -25,10 +26,11 @@ pub live quay_column = document.plan.stacks.size
 live columns = timeline.piles.map(pile => pile.reversed()) + [@quay]
 
 pub live board = sortable.board(@columns, code_of, code_of, on.move: drop(value))
+live hold = holding.steady_hold(@board)
 
 // What would happen if the card that's held were dropped now. A shipped one is refused at once.
 pub live preview: Outcome? = if @board.planned is some(move)
-    and (move.from != move.to or document.plan.is_shipped(held_in(move))) {
+    and (move.from != move.to or document.plan.is_shipped(container_of(move.id))) {
   outcome(move)
 } else {
   none
@@ -36,8 +38,8 @@ pub live preview: Outcome? = if @board.planned is some(move)
 
 fn code_of(container: Container) -> Text { container.code }
 
-fn held_in(move: sortable.Move<Text>) -> Container {
-  document.plan.container(move.id) else panic("every card is in the plan")
+fn container_of(code: Str) -> Container {
+  document.plan.container(code) else panic("every card is in the plan")
 }
 
 fn outcome(move: sortable.Move<Text>) -> Outcome {
@@ -58,7 +60,7 @@ fn dropped(move: sortable.Move<Text>) -> Plan {
   stack = move.to.list
   if stack == @quay_column { return send_to_quay(document.plan, move.id) }
   if timeline.stage is :working(_) { fail Mistimed.partway }
-  if not held_in(move).is_aboard(timeline.leg) { fail Mistimed.not_aboard }
+  if not container_of(move.id).is_aboard(timeline.leg) { fail Mistimed.not_aboard }
 
   others = timeline.piles[stack].count(it => it.code != move.id)
   slot = Slot { leg: PortIndex(timeline.leg), stack, tier: others - move.to.index }
@@ -72,31 +74,9 @@ fn drop(move: sortable.Move<Text>) {
   }
 }
 
-var last_planned: sortable.Move<Text>? = none
+// A card can only be placed in a bay that it's aboard, so picking one up brings up such a bay.
+task show_the_held_card {
+  restart on @hold.id
 
-task follow_the_held_card {
-  restart on @board.planned
-
-  if lift_again.running { return }
-  previous = replace(edit @last_planned, @board.planned)
-  move = @board.planned else return
-  if previous is some(before) and before.id == move.id {
-    // The board counts a gap's place from the top of its column, so the gap slips off an unmoved
-    // card when others come or go above it. A drag's gap follows the pointer instead.
-    has_slipped = before.from == before.to and move.from != before.from
-    if has_slipped and not @board.is_pressed { lift_again(move.id) }
-  } else {
-    // A card can only be placed in a bay that it's aboard, so lifting one brings up such a bay.
-    timeline.show_aboard(held_in(move))
-  }
-}
-
-// The board has no call that puts a card back, but a click outside its columns does that.
-action lift_again(code: Text) {
-  skip if running
-
-  Window.click_match(".harbor", 0)
-  await until @board.planned is none
-  await next_draw()
-  @board.lift_by_handle(code)
+  if @hold.id is some(code) { timeline.show_aboard(container_of(code)) }
 }
