@@ -21,7 +21,7 @@ pub live quay = document.plan.quay
   .filter(it => it.from == timeline.port or it.is_aboard(timeline.leg))
   .sorted_by(it => (-it.to, -it.weight.units))
 
-// A column lists its stack from the top down, and the quay comes after the last stack.
+// A column lists its stack "from the top" (holding.stet), and the quay comes after the last stack.
 pub live quay_column = document.plan.stacks.size
 live columns = timeline.piles.map(pile => pile.reversed()) + [@quay]
 

@@ -24,15 +24,6 @@
 .column { position: relative; margin: 0 var(--stack-gap) }
 .slots, .column :global(.pile) { position: absolute; inset: 0; display: flex; flex-direction: column; justify-content: flex-end; gap: var(--box-gap) }
 
-/* A click on a bare part of a list sends the held card to its end, which is a stack's bottom. So
-   each card also takes the clicks just above it, and the top one takes those on the empty slots. */
-.column :global(.choosing > li:not(.lifted))::before { content: ""; position: absolute; inset: auto 0 100%; height: var(--box-gap) }
-.column :global(.choosing > :nth-child(1 of .sortable-row):not(.lifted))::before { height: calc(var(--tiers) * var(--tier-height) + var(--headroom)) }
-
-/* If the top card is the one that's held, such a click misses the list, which puts it back. */
-.column :global(.choosing:has(> .lifted:nth-child(1 of .sortable-row))) { pointer-events: none }
-.column :global(.choosing > li) { pointer-events: auto }
-
 .slot {
   position: relative;
   display: grid;

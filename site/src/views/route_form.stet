@@ -1,5 +1,4 @@
 // The dialog that names the voyage and puts its ports in order.
-import browser
 import icons { Icon }
 import unicode
 import extra/sortable
@@ -7,6 +6,7 @@ import ../rules/container { max_ports }
 import ../rules/plan { Port, PortCode }
 import ../rules/rerouting { RouteRow }
 import ../state/document
+import ../state/holding
 import ../wording
 import ./form_dialog { FormDialog }
 
@@ -39,17 +39,11 @@ pub view RouteForm(on.close) {
   var entries = entries_for(document.ports)
   var next_id = max_ports
   var problem: Text? = none
-  var held_at_click: sortable.Move<Int>? = none
 
   live lists: List<List<Entry>> = [@entries]
   live board =
     sortable.board(@lists, entry => entry.id, entry => entry.label(), on.move: move_port(value))
-
-  // A click outside the list puts a held port back before the form hears of it, so this listens
-  // ahead of the list. The browser clicks Save for a key that submits the form, too.
-  task note_the_held_port {
-    window.on_click(_ => @held_at_click = @board.planned, capture: true)
-  }
+  live last_click = holding.click_watch(@board)
 
   fn move_port(move: sortable.Move<Int>) { move.apply(edit @entries, entry => entry.id) }
 
@@ -62,7 +56,8 @@ pub view RouteForm(on.close) {
   }
 
   fn save() {
-    if @held_at_click is some(move) { move_port(move) }
+    // The browser clicks Save for a key that submits the form, too.
+    if @last_click.held is some(move) { move_port(move) }
     rows = @entries.filter_map(entry => entry.row())
     if rows.size < @entries.size {
       return refuse("Give every port a name, and a code of up to 5 letters.")
