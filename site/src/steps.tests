@@ -1,6 +1,6 @@
 // What the page tests do and read, in a planner's words.
 import json
-import test_tabs { BoundingBox, BrowserTab, css, open_blank_tab, open_tab, wait }
+import test_tabs { BrowserTab, css, open_blank_tab, open_tab, wait }
 import ./rules/plan { Plan }
 import ./rules/plan_file { PlanFile }
 
@@ -45,6 +45,9 @@ pub fn go_to_port(tab: BrowserTab, number: Int) { tab.click(css("#port-{number}"
 
 pub fn quay(tab: BrowserTab) -> List<Text> { tab.texts(css("#quay .pile .code")) }
 
+// Rows slide to their places and the page scrolls smoothly, so neither can be measured until then.
+pub fn wait_for_slide() { wait(300ms) }
+
 // Picks a card up, and steers it with arrow keys such as "left left down".
 pub fn carry(tab: BrowserTab, code: Str, keys: Str) {
   tab.press_in("Move {code}", "space")
@@ -54,46 +57,6 @@ pub fn carry(tab: BrowserTab, code: Str, keys: Str) {
 pub fn move_card(tab: BrowserTab, code: Str, keys: Str) {
   carry(tab, code, keys)
   tab.press("space")
-}
-
-pub type Way = click | tap | drag
-
-pub fn slot(tab: BrowserTab, stack: Int, tier: Int) -> BoundingBox {
-  tab.bounding_boxes(css("#stack-{stack} .slot")).reversed()[tier - 1]
-}
-
-// A point in a stack's column, which is `rise` pixels above the middle of a slot.
-pub fn slot_point(tab: BrowserTab, stack: Int, tier: Int, rise: F64 = 0.0) -> (F64, F64) {
-  box = slot(tab, stack, tier)
-  top = box.y - tab.bounding_box(css("#stack-{stack}")).y
-  (box.width / 2.0, top + box.height / 2.0 - rise)
-}
-
-pub fn pick_up(tab: BrowserTab, way: Way, code: Str) {
-  match way {
-    :click => tab.click("Move {code}")
-    :tap => tab.tap("Move {code}")
-    :drag => {
-      tab.point_at("Move {code}", 30.0, 30.0)
-      tab.pointer_down()
-      tab.point_at("Move {code}", 38.0, 30.0)
-    }
-  }
-
-  // The cards slide to their places.
-  wait(300ms)
-}
-
-pub fn put_in_slot(tab: BrowserTab, way: Way, stack: Int, tier: Int, rise: F64 = 0.0) {
-  (x, y) = slot_point(tab, stack, tier, rise: rise)
-  if way is :tap {
-    tab.finger_down(css("#stack-{stack}"), x, y)
-    return tab.finger_up()
-  }
-
-  tab.point_at(css("#stack-{stack}"), x, y)
-  if way is :click { tab.pointer_down() }
-  tab.pointer_up()
 }
 
 pub fn extra_lifts(tab: BrowserTab) -> Text { tab.texts(css(".score strong")).join(" ") }

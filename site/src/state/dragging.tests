@@ -1,10 +1,9 @@
-import test_tabs { BrowserTab, css, open_blank_tab, open_tab, wait }
+import test_tabs { css, open_tab, wait }
 import ../rules/fixtures { dry, layout, plan_of, short_plan, under_way }
-import ../rules/plan { Plan }
+import ../rules/plan
 import ../rules/sample { sample_plan }
 import ../steps {
-  carry, extra_lifts, go_to_port, move_card, open_plan, open_window, pile, save_elsewhere,
-  saved_plan,
+  carry, go_to_port, move_card, open_plan, open_window, pile, save_elsewhere, saved_plan,
 }
 
 with test_tabs
@@ -100,31 +99,6 @@ test "a held card can't be dropped into a bay that it isn't aboard" {
   expect tab.is_visible("Not moved. {reason}") and tab.is_disabled("Undo")
 }
 
-test "a click picks a card up for the arrow keys, as the legend says" {
-  tab = open_tab("/")
-  tab.click("Move KTWU 6280")
-  tab.press("down")
-  tab.press("enter")
-  expect pile(tab, 6) == "6023 6280 6154"
-}
-
-test "a finger moves a card, unless its touch is canceled" {
-  is_canceled = each(false, true)
-  tab = open_blank_tab()
-  tab.add_touch_screen()
-  tab.resize(390, 900)
-  tab.visit("/")
-  tab.finger_down("Move KTWU 1253", 10.0, 8.0)
-  wait(600ms)
-  for y in [380.0, 400.0, 410.0] {
-    tab.finger_move(css("#stack-1"), 90.0, y)
-    wait(50ms)
-  }
-
-  if is_canceled { tab.cancel_touch() } else { tab.finger_up() }
-  expect pile(tab, 1) == if is_canceled { "1042 1187 1253" } else { "1253 1042 1187" }
-}
-
 test "a drop that upsets the balance is warned of, and allowed" {
   tab = open_plan(plan_of([[dry("A", 0, 2, weight: 10.1)], [dry("B", 0, 1)]]))
   carry(tab, "B", "left")
@@ -189,101 +163,4 @@ test "later cargo can be dropped beneath a shipped container, which then blocks"
   tab.click("Departure")
   move_card(tab, "B", "down")
   expect pile(tab, 1) == "B A" and tab.texts(css(".blocking .code")) == ["A"]
-}
-
-test "a card that's clicked partway through a call, and put straight down, stays" {
-  set_time_limit(120s)
-  tab = open_tab("/")
-  tab.resize(1440, 900)
-  for _ in 0..9 { tab.click("Next lift") }
-
-  tab.click("Move KTWU 2291")
-  expect tab.texts(css(".drop-verdict")) == ["Choose a place for KTWU 2291. Escape puts it down."]
-  if each(true, false) { tab.click("Move KTWU 2291") } else { tab.press("enter") }
-  expect tab.is_visible("Leaving Rotterdam") and pile(tab, 2) == "2075 2291 2364 2409"
-  expect tab.count(css(".lifted")) == 0 and extra_lifts(tab) == "9" and tab.is_disabled("Undo")
-}
-
-test "Space twice, partway through a call, leaves a card beneath what's still to be loaded" {
-  set_time_limit(120s)
-  tab = open_tab("/")
-  for _ in 0..12 { tab.click("Next lift") }
-
-  move_card(tab, "KTWU 4205", "")
-  expect pile(tab, 4) == "4084 4205 4426" and tab.is_disabled("Undo")
-}
-
-// At the second port, Covers and Blocks are lifted off and put back a tier lower.
-fn every_kind_of_lift() -> Plan {
-  order = [
-    dry("Stays", 0, 2), dry("Leaves", 0, 1), dry("Blocks", 0, 2), dry("Covers", 0, 2),
-    dry("Joins", 1, 2),
-  ]
-  plan_of([order, []], quay: [dry("Missed", 0, 1), dry("Waits", 1, 2)])
-}
-
-type Touch = space | click | nudge | rest
-
-// Picks a card up and puts it down, with the pointer in the same place for both.
-fn touch(tab: BrowserTab, how: Touch, code: Str) {
-  column = css(if steps.quay(tab).has(code) { "#quay" } else { "#stack-1" })
-  card = tab.bounding_box(css(".pile [data-code='{code}']"))
-  y = card.y - tab.bounding_box(column).y + 30.0
-  match how {
-    :space => move_card(tab, code, "")
-    :click => for _ in 0..2 {
-      tab.point_at(column, 40.0, y)
-      tab.pointer_down()
-      tab.pointer_up()
-      wait(300ms)
-    }
-    :nudge => {
-      tab.point_at(column, 40.0, y)
-      tab.pointer_down()
-      tab.point_at(column, 48.0, y)
-      tab.pointer_up()
-    }
-    :rest => {
-      tab.finger_down(column, 40.0, y)
-      wait(600ms)
-      expect tab.count(css(".lifted")) == 1
-      tab.finger_up()
-    }
-  }
-}
-
-test "any card that's picked up and put down unmoved changes nothing, at any point in a call" {
-  set_time_limit(180s)
-  how = each(Touch.space, Touch.click, Touch.nudge, Touch.rest)
-  tab = open_window(1440, 900, is_touch: how is :rest)
-  save_elsewhere(tab, every_kind_of_lift())
-  for point in ["Arrival"] + List.filled_by(6, at => "Lift {at + 1}") + ["Departure"] {
-    tab.click(point)
-    for code in tab.texts(css(".pile .code")) {
-      tab.click(point)
-      wait(300ms)
-      touch(tab, how, code)
-      expect tab.count(css(".lifted, .toast")) == 0 and tab.is_disabled("Undo")
-    }
-  }
-}
-
-test "a held card that hasn't been moved keeps its place while the bay changes round it" {
-  set_time_limit(180s)
-  tab = open_plan(plan_of([[dry("A", 0, 2), dry("B", 1, 2), dry("C", 1, 2)], [dry("D", 0, 2)]]))
-  go_to_port(tab, 2)
-  move_card(tab, "D", "left up")
-  expect pile(tab, 1) == "A D"
-
-  // These step the voyage on, step it back, and undo that move.
-  carry(tab, "A", "")
-  keys = each("l l l l l", "l j", "ctrl+z")
-  for key in keys.words() {
-    tab.press(key)
-    expect tab.texts(css(".drop-verdict")) == ["Choose a place for A. Escape puts it down."]
-  }
-
-  before = saved_plan(tab)
-  tab.press("space")
-  expect saved_plan(tab) == before and tab.count(css(".lifted, .toast")) == 0
 }

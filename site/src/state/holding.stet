@@ -1,4 +1,5 @@
-// Makes up for four things that extra/sortable does. Each workaround quotes those that it rests on.
+// Makes up for four things that extra/sortable does. Each workaround quotes those that it rests on,
+// and is tried by holding.tests or route_form.tests.
 //
 // - "From the top": a list counts its places downward, and a stack fills upward. So dragging.stet
 //   lists each stack in reverse, and `steady_hold` mends the gap, by way of an outside click.

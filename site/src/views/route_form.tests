@@ -1,9 +1,9 @@
-import test_tabs { BrowserTab, css, open_tab, wait }
+import test_tabs { BrowserTab, css, open_tab }
 import ../rules/fixtures { dry, layout, left_hamburg, plan_of, unpowered }
 import ../rules/plan { Plan }
 import ../rules/sample { sample_plan }
 import ../rules/stack { Rating }
-import ../steps { extra_lifts, go_to_port, move_card, open_plan, saved_plan }
+import ../steps { extra_lifts, go_to_port, move_card, open_plan, saved_plan, wait_for_slide }
 
 with test_tabs
 
@@ -148,7 +148,7 @@ test "Save refuses a held port's place as it would any other" {
 
 // The ports' names from the top of the dialog down, as they're drawn.
 fn shown_order(tab: BrowserTab) -> List<Text> {
-  wait(300ms)
+  wait_for_slide()
   fields = List.filled_by(tab.count(css(".port-fields")), at => "Name of port {at + 1}")
   fields.sorted_by(field => tab.bounding_box(field).y).map(field => tab.value(field))
 }
