@@ -11,6 +11,13 @@ pub fn open_plan(plan: Plan) -> BrowserTab {
   tab
 }
 
+// The sample, at its cargo list.
+pub fn open_cargo() -> BrowserTab {
+  tab = open_tab("/")
+  tab.click("Cargo")
+  tab
+}
+
 // The sample, in a window of this size.
 pub fn open_window(width: Int, height: Int, is_touch: Bool = false) -> BrowserTab {
   tab = open_blank_tab()
@@ -59,7 +66,9 @@ pub fn move_card(tab: BrowserTab, code: Str, keys: Str) {
   tab.press("space")
 }
 
-pub fn extra_lifts(tab: BrowserTab) -> Text { tab.texts(css(".score strong")).join(" ") }
+pub fn extra_lifts(tab: BrowserTab) -> Int {
+  tab.texts(css(".score strong")).join(" ").to_int() else panic("the summary has one number")
+}
 
 pub fn notices(tab: BrowserTab) -> List<Text> { tab.texts(css(".toast")) }
 
@@ -73,4 +82,20 @@ pub fn search_for(tab: BrowserTab, code: Str) {
 pub fn listing(tab: BrowserTab, code: Str) -> Text {
   search_for(tab, code)
   tab.texts(css("tbody td:is(:nth-child(1), :nth-child(2), :nth-child(6))")).join(" ")
+}
+
+// The cells of one line of a crane sheet, as they're printed.
+pub data SheetLine {
+  lift: Text, move: Text, code: Text, stack: Text, tier: Text, tonnes: Text, to: Text,
+  difference: Text, note: Text,
+}
+
+// The sheet for a call, counted from 1. The crane sheets have to be on the screen.
+pub fn sheet(tab: BrowserTab, call: Int) -> List<SheetLine> {
+  // A sheet with no lifts has a row that says so, in which nothing is bold.
+  tab.texts(css("#sheet-{call} tbody tr:has(b) td")).chunks(9).map(cells => {
+    [lift, move, code, stack, tier, tonnes, to, difference, note] =
+      cells else panic("a line has nine cells")
+    SheetLine { lift, move, code, stack, tier, tonnes, to, difference, note }
+  })
 }

@@ -2,17 +2,13 @@ import test_tabs { BrowserTab, css, open_tab, wait }
 import ../rules/fixtures { dry, layout, plan_of, reefer, roomy, short_voyage, unpowered }
 import ../rules/plan { Plan }
 import ../rules/stack { Rating, Stack }
-import ../steps { move_card, open_plan, save_elsewhere, saved_plan }
+import ../steps { extra_lifts, move_card, open_plan, save_elsewhere, saved_plan }
 
 with test_tabs
 
-fn score(tab: BrowserTab) -> Int {
-  tab.texts(css(".score strong"))[0].to_int() else panic("it's a number")
-}
-
 test "the summary covers the whole voyage" {
   tab = open_tab("/")
-  expect score(tab) == 9
+  expect extra_lifts(tab) == 9
   expect tab.texts(css(".checks li")) == [
     "Stack 1 comes nearest its limit, with 17.5 t to spare.",
     "Out of balance leaving Rotterdam, Le Havre.",
@@ -27,10 +23,10 @@ test "the summary covers the whole voyage" {
 test "each suggestion saves what it says" {
   tab = open_tab("/")
   for _ in 0..3 {
-    before = score(tab)
+    before = extra_lifts(tab)
     promised = tab.texts(css(".gain"))[0]
     tab.click("Apply suggestion 1")
-    expect promised.starts_with("Saves {before - score(tab)} extra lift")
+    expect promised.starts_with("Saves {before - extra_lifts(tab)} extra lift")
   }
 }
 
@@ -95,10 +91,10 @@ test "however a suggestion goes, nothing is picked out when it comes back" {
 test "a search clears the sample, and is one step to undo" {
   tab = open_tab("/")
   tab.click("Search for a better plan")
-  expect score(tab) == 0 and tab.is_visible("In balance on every leg.")
+  expect extra_lifts(tab) == 0 and tab.is_visible("In balance on every leg.")
   expect tab.is_visible("Nothing is in the way at any port, and the ship is in balance.")
   tab.click("Undo")
-  expect score(tab) == 9 and tab.is_disabled("Undo")
+  expect extra_lifts(tab) == 9 and tab.is_disabled("Undo")
 }
 
 test "the quay is stowed by one press" {
@@ -176,12 +172,12 @@ test "suggestions for an older plan aren't offered while the new one is searched
   set_time_limit(120s)
   tab = open_plan(crowded_plan())
   wait(1s)
-  expect score(tab) == 30
+  expect extra_lifts(tab) == 30
   tab.click("Apply suggestion 1")
   expect tab.is_visible("Looking for swaps…") and tab.count(css(".gain")) == 0
   wait(1s)
   tab.click("Apply suggestion 1")
-  expect score(tab) == 24
+  expect extra_lifts(tab) == 24
 
   // This changes the plan in the middle of its search.
   tab.click("Undo")
@@ -190,5 +186,5 @@ test "suggestions for an older plan aren't offered while the new one is searched
   wait(1s)
   expect tab.count(css(".gain")) == 3
   tab.click("Apply suggestion 1")
-  expect score(tab) == 27
+  expect extra_lifts(tab) == 27
 }

@@ -60,10 +60,9 @@ test "Escape puts a card back" {
 test "a stack settles when its bottom card goes to the quay" {
   tab = open_tab("/")
   carry(tab, "KTWU 6023", "right")
-  expect tab.is_visible(
-    "It won't sail until it's given a place again. Out of balance leaving Hamburg. "
-      + "Further out of balance leaving Rotterdam, Le Havre."
-  )
+  verdict = "It won't sail until it's given a place again. Out of balance leaving Hamburg. "
+    + "Further out of balance leaving Rotterdam, Le Havre."
+  expect tab.is_visible(verdict) and tab.texts(css(".drop-verdict")) == [verdict]
   tab.press("space")
   expect pile(tab, 6) == "6154 6280"
   expect steps.quay(tab) == ["KTWU 7061", "KTWU 6023", "ICEU 7114", "KTWU 7246"]
@@ -114,15 +113,6 @@ test "a drop that takes a leg further out of balance is warned of, and allowed" 
   expect tab.is_visible("No change in extra lifts. Further out of balance leaving Hamburg.")
   tab.press("space")
   expect layout(saved_plan(tab)) == "A B C | "
-}
-
-test "a drop on the quay says what it does to the balance" {
-  tab = open_tab("/")
-  carry(tab, "KTWU 6023", "right")
-  expect tab.has_text(
-    css(".drop-verdict"),
-    "Out of balance leaving Hamburg. Further out of balance leaving Rotterdam, Le Havre.",
-  )
 }
 
 test "a held card doesn't undo what another tab does meanwhile" {

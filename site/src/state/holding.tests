@@ -117,7 +117,7 @@ test "a card from the quay lands in the empty slot that's chosen" {
   pick_up(tab, way, "KTWU 7061")
   put_in_slot(tab, way, 1, 4)
   expect tab.is_visible("Leaving Rotterdam") and pile(tab, 1) == "1042 1187 1253 7061"
-  expect extra_lifts(tab) == "11" and tab.texts(css("#port-2 .rehandles")) == ["4 extra lifts"]
+  expect extra_lifts(tab) == 11 and tab.texts(css("#port-2 .rehandles")) == ["4 extra lifts"]
 
   tab.click("Undo")
   expect quay(tab).has("KTWU 7061") and tab.is_disabled("Undo")
@@ -128,7 +128,7 @@ test "a click on any empty slot above a reefer leaves it its power" {
   tab = open_window(1440, 900)
   pick_up(tab, :click, "KTWU 3382")
   put_in_slot(tab, :click, 5, each(4, 5))
-  expect pile(tab, 5) == "5067 5192 5218 3382" and extra_lifts(tab) == "9"
+  expect pile(tab, 5) == "5067 5192 5218 3382" and extra_lifts(tab) == 9
 }
 
 test "a reefer that's clicked into an empty slot with no power is refused" {
@@ -224,7 +224,7 @@ test "the bay stays in sight when a card is tapped from the quay into a wider st
 test "a click on a card in the held one's own stack gives it that card's tier" {
   set_time_limit(120s)
   (held, tier, stack, lifts) =
-    each(("KTWU 2364", 2, "2075 2364 2148 2291", "9"), ("KTWU 2148", 4, "2075 2291 2364 2148", "7"))
+    each(("KTWU 2364", 2, "2075 2364 2148 2291", 9), ("KTWU 2148", 4, "2075 2291 2364 2148", 7))
   tab = open_window(1440, 900)
   pick_up(tab, :click, held)
   put_in_slot(tab, :click, 2, tier)
@@ -242,7 +242,7 @@ test "a card that's clicked partway through a call, and put straight down, stays
   expect tab.texts(css(".drop-verdict")) == ["Choose a place for KTWU 2291. Escape puts it down."]
   if each(true, false) { tab.click("Move KTWU 2291") } else { tab.press("enter") }
   expect tab.is_visible("Leaving Rotterdam") and pile(tab, 2) == "2075 2291 2364 2409"
-  expect tab.count(css(".lifted")) == 0 and extra_lifts(tab) == "9" and tab.is_disabled("Undo")
+  expect tab.count(css(".lifted")) == 0 and extra_lifts(tab) == 9 and tab.is_disabled("Undo")
 }
 
 test "Space twice, partway through a call, leaves a card beneath what's still to be loaded" {

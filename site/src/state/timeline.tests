@@ -89,7 +89,7 @@ test "K pauses, L only steps on the bay plan, and the keys undo and redo a sugge
 
   tab.click("Apply suggestion 1")
   tab.press("ctrl+z")
-  expect extra_lifts(tab) == "9"
+  expect extra_lifts(tab) == 9
   tab.press("ctrl+shift+z")
-  expect extra_lifts(tab) == "6"
+  expect extra_lifts(tab) == 6
 }

@@ -2,14 +2,14 @@ import test_tabs { BrowserTab, css, open_tab }
 import ../rules/fixtures { codes, dry, left_hamburg, short_plan, under_way }
 import ../rules/sample { sample_plan }
 import ../steps {
-  choose_file, extra_lifts, listing, move_card, open_plan, open_window, pile, quay, saved_plan,
+  choose_file, extra_lifts, listing, move_card, open_cargo, open_plan, open_window, pile, quay,
+  saved_plan, sheet,
 }
 
 with test_tabs
 
 test "a cargo list is imported once, and not a second time" {
-  tab = open_tab("/")
-  tab.click("Cargo")
+  tab = open_cargo()
   list = "container,tonnes,from,to,reefer\nNEW 1,30,RTM,LIS,no\n"
   choose_file(tab, ".import", list)
   expect tab.is_visible("Added 1 container to the quay.")
@@ -23,8 +23,7 @@ test "a cargo list is imported once, and not a second time" {
 }
 
 test "an import can't book a container again under another spelling" {
-  tab = open_tab("/")
-  tab.click("Cargo")
+  tab = open_cargo()
   (second, named) = each(("ktwu-1042", "KTWU 1042"), ("MSKU7", "MSKU 7"))
   list = "container,tonnes,from,to,reefer\nMSKU 7,30,RTM,LIS,no\n{second},30,RTM,LIS,no\n"
   choose_file(tab, ".import", list)
@@ -71,12 +70,6 @@ test "an import adds nothing if one of its containers loads at a closed call" {
   expect tab.is_disabled("Undo")
 }
 
-fn open_cargo() -> BrowserTab {
-  tab = open_tab("/")
-  tab.click("Cargo")
-  tab
-}
-
 fn give_weights(tab: BrowserTab, lines: [Str], heading: Str = "container,tonnes") {
   choose_file(tab, ".weights", "{heading}\n{lines.join("\n")}\n")
 }
@@ -91,8 +84,7 @@ test "containers take the terminal's weights where they are, and one Undo takes 
   expect saved_plan(tab).cargo().size == 34 and saved_plan(tab).rehandles() == 9
 
   tab.click("Crane sheets")
-  expect tab.texts(css("#sheet-1 tbody tr"))
-    .any(it => it.contains("KTWU 1042") and it.contains("23.4"))
+  expect sheet(tab, 1).any(it => it.code == "KTWU 1042" and it.tonnes == "23.4")
   tab.click("Bay plan")
   expect pile(tab, 1) == "1042 1187 1253" and tab.texts(css(".gauge .load"))[0] == "53.9 of 70.0 t"
   tab.click("Undo")
@@ -199,7 +191,7 @@ test "of three that got heavier, the lowest two stay" {
   give_weights(tab, ["KTWU 1042,32", "KTWU 1187,28", "KTWU 1253,19"])
   expect codes(saved_plan(tab).quay[3..]) == "KTWU 1253"
   tab.click("Bay plan")
-  expect pile(tab, 1) == "1042 1187" and extra_lifts(tab) == "8"
+  expect pile(tab, 1) == "1042 1187" and extra_lifts(tab) == 8
 }
 
 test "an import that's refused says why, and leaves nothing to undo" {

@@ -1,21 +1,15 @@
-import test_tabs { BrowserTab, css, open_tab }
+import test_tabs { BrowserTab, css }
 import ../rules/correcting { corrected }
 import ../rules/fixtures { dry, layout, left_hamburg, short_plan, unpowered }
 import ../rules/plan { Plan }
 import ../rules/sailing
 import ../rules/stack { Rating }
 import ../steps {
-  extra_lifts, listing, move_card, notices, open_plan, open_window, pile, quay, saved_plan,
-  search_for,
+  extra_lifts, listing, move_card, notices, open_cargo, open_plan, open_window, pile, quay,
+  saved_plan, search_for, sheet,
 }
 
 with test_tabs
-
-fn open_cargo() -> BrowserTab {
-  tab = open_tab("/")
-  tab.click("Cargo")
-  tab
-}
 
 test "a row has a container's particulars, its place and where it blocks" {
   tab = open_cargo()
@@ -151,12 +145,6 @@ test "a saved pair is warned of until one is removed or renumbered" {
   expect tab.count(css(".repeat")) == 0
 }
 
-// Such as "Load A 1", with the tier.
-fn lifts_at(tab: BrowserTab, call: Int) -> List<Text> {
-  cells = tab.texts(css("#sheet-{call} td:is(:nth-child(2), :nth-child(3), :nth-child(5))"))
-  cells.chunks(3).map(row => row.join(" "))
-}
-
 test "a late booking can't load at a closed call, and may be stowed beneath what's shipped" {
   set_time_limit(120s)
   rating = Rating { ..unpowered, sockets: 1 }
@@ -178,8 +166,9 @@ test "a late booking can't load at a closed call, and may be stowed beneath what
   tab.click("Stow the rest for me")
   expect pile(tab, 1) == "R A" and saved_plan(tab).rehandles_to_come() == 1
   tab.click("Crane sheets")
-  expect lifts_at(tab, 1) == ["Load A 1"]
-  expect lifts_at(tab, 2) == ["Lift off A 1", "Load R 1", "Put back A 2"]
+  lifts = [1, 2].map(call => sheet(tab, call).map(it => "{it.move} {it.code} {it.tier}"))
+  expect lifts[0] == ["Load A 1"]
+  expect lifts[1] == ["Lift off A 1", "Load R 1", "Put back A 2"]
 }
 
 test "later cargo can't be corrected to load at a closed call" {
@@ -291,7 +280,7 @@ test "two shipped containers are sent further, and the second leaves no room for
   tab.click("Bay plan")
   tab.click("Departure")
   expect tab.is_visible("Leaving Rotterdam") and pile(tab, 3) == "3011 3126 3230 3382 3457"
-  expect extra_lifts(tab) == "11"
+  expect extra_lifts(tab) == 11
 }
 
 test "a tap anywhere on a pencil edits its container, and one on the bin removes it" {

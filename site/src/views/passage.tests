@@ -1,18 +1,11 @@
 import test_tabs { BrowserTab, css, open_tab, wait }
 import ../rules/fixtures { dry, left_hamburg, under_way }
 import ../rules/sample { sample_plan }
-import ../steps { choose_file, go_to_port, open_plan, saved_plan, search_for }
+import ../steps { choose_file, go_to_port, open_plan, saved_plan, search_for, sheet }
 
 with test_tabs
 
 fn buttons(tab: BrowserTab) -> List<Text> { tab.texts(css(".passage button")) }
-
-fn hamburg_sheet(tab: BrowserTab) -> List<Text> {
-  tab.click("Crane sheets")
-  lines = tab.texts(css("#sheet-1 tbody tr"))
-  tab.click("Bay plan")
-  lines
-}
 
 test "once the sample has sailed from Hamburg, suggestions leave its cargo alone" {
   tab = open_tab("/")
@@ -35,12 +28,15 @@ test "once the sample has sailed from Hamburg, suggestions leave its cargo alone
 test "a search saves lifts to come, and leaves a closed call's sheet as it was" {
   set_time_limit(180s)
   tab = open_tab("/")
-  before = hamburg_sheet(tab)
+  tab.click("Crane sheets")
+  before = sheet(tab, 1)
+  tab.click("Bay plan")
   tab.click("Sailed from Hamburg")
   tab.click("Search for a better plan")
   wait(1s)
   expect saved_plan(tab).rehandles_to_come() <= 7
-  expect before.size == 21 and hamburg_sheet(tab) == before
+  tab.click("Crane sheets")
+  expect before.size == 21 and sheet(tab, 1) == before
 }
 
 test "a call can't close while its cargo waits on the quay" {

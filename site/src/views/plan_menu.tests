@@ -1,7 +1,7 @@
 import test_tabs { css, open_tab }
 import ../rules/fixtures { under_way }
 import ../rules/sample { sample_plan }
-import ../steps { move_card, open_plan, pile, quay, saved_plan }
+import ../steps { move_card, open_plan, pile, quay, saved_plan, sheet }
 
 with test_tabs
 
@@ -32,7 +32,7 @@ test "every screen has something to say when there's no cargo" {
   tab.click("Plan")
   tab.click("Load the sample voyage")
   tab.click("Replace")
-  expect tab.count(css("#sheet-1 td b")) == 21
+  expect sheet(tab, 1).size == 21
 }
 
 test "under way, only later cargo goes to the quay, and removing all the cargo reopens each call" {

@@ -123,7 +123,7 @@ test "Save takes a port that's still held in the place where it's shown" {
   tab.click("Save")
   expect tab.texts(css(".route .name"))
     == ["Hamburg", "Antwerp", "Rotterdam", "Le Havre", "Bilbao", "Lisbon"]
-  expect layout(saved_plan(tab)) == layout(sample_plan()) and extra_lifts(tab) == "9"
+  expect layout(saved_plan(tab)) == layout(sample_plan()) and extra_lifts(tab) == 9
   expect trips(saved_plan(tab)) == trips(sample_plan())
 }
 

@@ -1,7 +1,7 @@
 import random
 import test_tabs { BrowserTab, css, open_tab }
 import ../rules/fixtures { Booking, dealt_plan, dry, plan_of, reefer, short_plan }
-import ../steps { go_to_port, open_plan }
+import ../steps { go_to_port, open_plan, sheet }
 
 with test_tabs
 
@@ -13,27 +13,28 @@ test "a sheet lists every lift of its call, in order" {
 
   tab.type("Calls to print", "Le Havre")
   expect tab.texts(css(".workload")) == ["17 lifts: 8 to discharge, 3 in the way, 3 to load."]
-  cells = tab.texts(css(".sheet td:nth-child(-n+7)"))
-  expect cells.chunks(7).map(row => row.join(" ")) == [
-    "1 Discharge KTWU 3598 3 4 12.5 LEH",
-    "2 Lift off KTWU 1253 1 3 12.0 BIO",
-    "3 Discharge KTWU 1187 1 2 18.5 LEH",
-    "4 Discharge KTWU 4426 4 3 15.0 LEH",
-    "5 Discharge KTWU 2409 2 4 8.5 LEH",
-    "6 Lift off KTWU 4205 4 2 20.0 LIS",
-    "7 Discharge KTWU 2364 2 3 14.0 LEH",
-    "8 Discharge KTWU 6280 6 2 10.5 LEH",
-    "9 Load KTWU 6335 6 2 18.0 LIS",
-    "10 Discharge ICEU 4084 4 1 25.0 LEH",
-    "11 Put back KTWU 4205 4 1 20.0 LIS",
-    "12 Lift off KTWU 5343 5 3 16.5 LIS",
-    "13 Load KTWU 4550 4 2 13.0 BIO",
-    "14 Discharge KTWU 5192 5 2 19.5 LEH",
-    "15 Put back KTWU 5343 5 2 16.5 LIS",
-    "16 Put back KTWU 1253 1 2 12.0 BIO",
-    "17 Load KTWU 1316 1 3 9.0 BIO",
-  ]
-  expect tab.texts(css(".sheet tbody tr:nth-child(10) td:last-child")) == ["Unplug"]
+  lines = sheet(tab, 3)
+  expect lines.map(it => [it.lift, it.move, it.code, it.stack, it.tier, it.tonnes, it.to].join(" "))
+    == [
+      "1 Discharge KTWU 3598 3 4 12.5 LEH",
+      "2 Lift off KTWU 1253 1 3 12.0 BIO",
+      "3 Discharge KTWU 1187 1 2 18.5 LEH",
+      "4 Discharge KTWU 4426 4 3 15.0 LEH",
+      "5 Discharge KTWU 2409 2 4 8.5 LEH",
+      "6 Lift off KTWU 4205 4 2 20.0 LIS",
+      "7 Discharge KTWU 2364 2 3 14.0 LEH",
+      "8 Discharge KTWU 6280 6 2 10.5 LEH",
+      "9 Load KTWU 6335 6 2 18.0 LIS",
+      "10 Discharge ICEU 4084 4 1 25.0 LEH",
+      "11 Put back KTWU 4205 4 1 20.0 LIS",
+      "12 Lift off KTWU 5343 5 3 16.5 LIS",
+      "13 Load KTWU 4550 4 2 13.0 BIO",
+      "14 Discharge KTWU 5192 5 2 19.5 LEH",
+      "15 Put back KTWU 5343 5 2 16.5 LIS",
+      "16 Put back KTWU 1253 1 2 12.0 BIO",
+      "17 Load KTWU 1316 1 3 9.0 BIO",
+    ]
+  expect lines[9].note == "Unplug"
   expect tab.is_visible("On sailing: 39.0 t heavy to port, over the 30.0 t allowed.")
 }
 
@@ -53,14 +54,14 @@ test "the longest possible call is listed in full" {
   )
   tab = open_plan(plan_of(orders))
   tab.click("Crane sheets")
-  expect tab.count(css("#sheet-2 td b")) == 160
+  expect sheet(tab, 2).size == 160
   expect tab.has_text(css("#sheet-4"), "The crane has nothing to do here.")
 }
 
 test "a reefer that's in the way is unplugged and plugged in again" {
   tab = open_plan(plan_of([[dry("A", 0, 1), reefer("R", 0, 2)]]))
   tab.click("Crane sheets")
-  notes = tab.texts(css("#sheet-2 td:last-child")).filter(text => not text.is_empty())
+  notes = sheet(tab, 2).map(it => it.note).filter(text => not text.is_empty())
   expect notes == ["Unplug, keep by the crane", "Plug in"]
 }
 
@@ -89,16 +90,15 @@ test "a sheet's figures, marks and warning follow from the lifts that it prints"
   var to_starboard: Tonnes = 0.0
   for call in 1..=5 {
     var greatest: Tonnes = 20.0, warnings = List<Text>()
-    for number in 1..=tab.count(css("#sheet-{call} td b")) {
-      cells = tab.texts(css("#sheet-{call} tbody tr:nth-child({number}) td"))
-      weight = Tonnes.read(cells[5]) else panic("it's a weight")
-      gained = if cells[1] is "Load" | "Put back" { weight } else { -weight }
-      if cells[3] == "1" { to_starboard -= gained }
-      if cells[3] == "3" { to_starboard += gained }
+    for at, line in sheet(tab, call) {
+      weight = Tonnes.read(line.tonnes) else panic("it's a weight")
+      gained = if line.move is "Load" | "Put back" { weight } else { -weight }
+      if line.stack == "1" { to_starboard -= gained }
+      if line.stack == "3" { to_starboard += gained }
 
       difference = to_starboard.abs()
       phrase = "{difference} t to {if to_starboard < 0.0 { "port" } else { "starboard" }}"
-      expect cells[7]
+      expect line.difference
         == if difference == 0.0 {
           "Level"
         } else if difference > 20.0 {
@@ -110,7 +110,7 @@ test "a sheet's figures, marks and warning follow from the lifts that it prints"
       if difference > greatest {
         greatest = difference
         warnings = [
-          "Out of balance: the difference reaches {phrase} at lift {number}, with 20.0 t allowed.",
+          "Out of balance: the difference reaches {phrase} at lift {at + 1}, with 20.0 t allowed.",
         ]
       }
     }
@@ -119,9 +119,8 @@ test "a sheet's figures, marks and warning follow from the lifts that it prints"
   }
 }
 
-// Each line's move and container, and the difference after it.
-fn lines(tab: BrowserTab, call: Int) -> List<Text> {
-  tab.texts(css("#sheet-{call} td")).chunks(9).map(cells => "{cells[1]} {cells[2]}: {cells[7]}")
+fn differences(tab: BrowserTab, call: Int) -> List<Text> {
+  sheet(tab, call).map(it => "{it.move} {it.code}: {it.difference}")
 }
 
 test "the crane fills one stack before it clears another, on the sheet and in Play" {
@@ -140,7 +139,7 @@ test "the crane fills one stack before it clears another, on the sheet and in Pl
   }
 
   tab.click("Crane sheets")
-  expect lines(tab, 2) == [
+  expect differences(tab, 2) == [
     "Discharge A: 25.0 t to starboard",
     "Load C: Level",
     "Discharge B: 25.0 t to starboard",
@@ -153,7 +152,7 @@ test "the usual order is kept if it reaches just the allowed difference" {
   orders = ["A", "B", "C", "D"].map(code => List.filled(1, dry(code, 0, 1, weight: 15.0)))
   tab = open_plan(short_plan(orders))
   tab.click("Crane sheets")
-  expect lines(tab, 1) == [
+  expect differences(tab, 1) == [
     "Load A: 15.0 t to port",
     "Load B: 30.0 t to port",
     "Load C: 15.0 t to port",
@@ -174,8 +173,8 @@ test "a call that has to go over goes least far, and is warned of though no leg 
 
   tab.click("Crane sheets")
   tab.set_printing(true)
-  expect lines(tab, 1) == ["Load B: 20.0 t to starboard OVER", "Load A: 5.0 t to port"]
-  expect lines(tab, 2) == ["Discharge A: 20.0 t to starboard OVER", "Discharge B: Level"]
+  expect differences(tab, 1) == ["Load B: 20.0 t to starboard OVER", "Load A: 5.0 t to port"]
+  expect differences(tab, 2) == ["Discharge A: 20.0 t to starboard OVER", "Discharge B: Level"]
   warning =
     "Out of balance: the difference reaches 20.0 t to starboard at lift 1, with 10.0 t allowed."
   expect [1, 2, 3].map(call => tab.texts(css("#sheet-{call} .overbalance")))

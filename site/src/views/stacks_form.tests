@@ -26,7 +26,7 @@ test "a light container stays under a lower limit, though a heavier one beneath 
   tab.click("Save")
   expect tab.is_visible("2 containers no longer fitted, and went back to the quay.")
   expect codes(saved_plan(tab).quay[3..]) == "KTWU 1187 KTWU 1316"
-  expect pile(tab, 1) == "1042 1253" and extra_lifts(tab) == "8"
+  expect pile(tab, 1) == "1042 1253" and extra_lifts(tab) == 8
 }
 
 test "limits that are blank or make no sense aren't saved" {
