@@ -1,5 +1,5 @@
 import test_tabs { BrowserTab, css, open_tab }
-import ./rules/fixtures { dry, plan_of, under_way }
+import ./rules/fixtures { dry, roomy_plan, under_way }
 import ./rules/sample { sample_plan }
 import ./steps { go_to_port, open_plan, open_window, pile }
 
@@ -59,7 +59,7 @@ test "the ends of the route show the bay with cargo in it" {
 }
 
 test "a card that blocks at three ports names the next, and counts the others" {
-  tab = open_plan(plan_of([[dry("A", 0, 3), dry("B", 1, 2), dry("Top", 0, 4)]]))
+  tab = open_plan(roomy_plan([[dry("A", 0, 3), dry("B", 1, 2), dry("Top", 0, 4)]]))
   tab.click("Departure")
   expect tab.texts(css(".flag")) == ["Blocks BBB +2", "Loads beneath"]
   go_to_port(tab, 3)

@@ -86,8 +86,15 @@ pub fn listing(tab: BrowserTab, code: Str) -> Text {
 
 // The cells of one line of a crane sheet, as they're printed.
 pub data SheetLine {
-  lift: Text, move: Text, code: Text, stack: Text, tier: Text, tonnes: Text, to: Text,
-  difference: Text, note: Text,
+  lift: Text,
+  move: Text,
+  code: Text,
+  stack: Text,
+  tier: Text,
+  tonnes: Text,
+  to: Text,
+  difference: Text,
+  note: Text,
 }
 
 // The sheet for a call, counted from 1. The crane sheets have to be on the screen.

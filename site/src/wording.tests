@@ -1,5 +1,5 @@
 import ./rules/container { Tonnes }
-import ./rules/fixtures { Booking, dealt_plan, dry, left_hamburg, plan_of, reefer }
+import ./rules/fixtures { Booking, dealt_plan, dry, left_hamburg, reefer, roomy_plan }
 import ./rules/manifest
 import ./rules/stowing { stow_all }
 
@@ -45,7 +45,7 @@ fn numbered(count: Size) -> List<Container> { List.filled_by(count, at => dry("C
 
 test "a refusal to sail names ten containers, and counts any more" {
   (count, ending) = each((10, ""), (11, " and 1 more"), (80, " and 70 more"))
-  plan = plan_of([[]], quay: [dry("LATER", 1, 2)] + numbered(count))
+  plan = roomy_plan([[]], quay: [dry("LATER", 1, 2)] + numbered(count))
   ten = "C1, C2, C3, C4, C5, C6, C7, C8, C9, C10"
   expect cannot_sail(plan, :missed_ship(plan.quay[1]))
     == "The ship can't sail from Port A yet. Stow or remove {ten}{ending}."

@@ -1,4 +1,6 @@
-import ./fixtures { Booking, FewPorts, dealt_plan, dry, layout, plan_of, reefer, roomy, under_way }
+import ./fixtures {
+  Booking, FewPorts, dealt_plan, dry, layout, rated_plan, reefer, roomy, roomy_plan, under_way,
+}
 import ./stack { Rating }
 
 fn suggestions(plan: Plan) -> List<Suggestion> {
@@ -6,23 +8,23 @@ fn suggestions(plan: Plan) -> List<Suggestion> {
 }
 
 test "a blocker is swapped with what it covers, and that's offered once" {
-  found = suggestions(plan_of([[dry("A", 0, 1), dry("B", 0, 2)]]))
+  found = suggestions(roomy_plan([[dry("A", 0, 1), dry("B", 0, 2)]]))
   expect found.map(it => "{layout(it.plan)} saves {it.saved}") == ["B A saves 1"]
 }
 
 test "a lift isn't saved by unplugging a reefer" {
   rating = Rating { ..roomy, sockets: 1 }
-  expect suggestions(plan_of([[reefer("R", 0, 1), dry("B", 0, 2)]], rating: rating)).is_empty()
+  expect suggestions(rated_plan([[reefer("R", 0, 1), dry("B", 0, 2)]], rating)).is_empty()
 }
 
 test "a lift isn't saved by putting the ship out of balance" {
-  plan = plan_of([[], [dry("A", 0, 1), dry("B", 0, 2, weight: 20.1)], []])
+  plan = roomy_plan([[], [dry("A", 0, 1), dry("B", 0, 2, weight: 20.1)], []])
   expect judge(plan, :move(Spot { stack: 1, at: 1 }, Spot { stack: 0, at: 0 })) is none
   expect judge(plan, :move(Spot { stack: 1, at: 0 }, Spot { stack: 0, at: 0 })) is not none
 }
 
 test "a change that only mends the balance is offered too" {
-  found = suggestions(plan_of([[dry("A", 0, 1, weight: 15.0), dry("B", 0, 1)], []]))
+  found = suggestions(roomy_plan([[dry("A", 0, 1, weight: 15.0), dry("B", 0, 1)], []]))
   expect found[0].saved == 0 and found[0].eased == 5.0
 }
 
@@ -63,11 +65,11 @@ test "under way, the first suggestion is the best change to later cargo" (
 }
 
 test "a shipped blocker is freed by moving the later cargo that's beneath it" {
-  found = suggestions(under_way(plan_of([[dry("Later", 1, 2), dry("Shipped", 0, 3)]]), 1))
+  found = suggestions(under_way(roomy_plan([[dry("Later", 1, 2), dry("Shipped", 0, 3)]]), 1))
   expect found.map(it => "{layout(it.plan)} saves {it.saved}") == ["Shipped Later saves 2"]
 }
 
 test "a container isn't swapped with one in its stack that it's never aboard with" {
-  plan = plan_of([[dry("Last", 3, 4), dry("Two", 0, 2), dry("One", 0, 1), dry("Far", 0, 3)]])
+  plan = roomy_plan([[dry("Last", 3, 4), dry("Two", 0, 2), dry("One", 0, 1), dry("Far", 0, 3)]])
   expect suggestions(plan)[0].change == :move(Spot { stack: 0, at: 3 }, Spot { stack: 0, at: 1 })
 }

@@ -1,7 +1,7 @@
-import ./fixtures { dry, plan_of }
+import ./fixtures { dry, roomy_plan }
 
 test "each leg has its own balance, and the middle stack isn't in it" {
-  plan = plan_of([
+  plan = roomy_plan([
     [dry("A", 0, 1, weight: 30.0)],
     [dry("B", 0, 4, weight: 25.0)],
     [dry("C", 0, 3), dry("D", 1, 2, weight: 10.5)],

@@ -3,6 +3,7 @@ import random
 import ./balance { balance_of }
 import ./container { Container, PortIndex, Tonnes, Weight, total_weight }
 import ./plan { Plan, Port, Spot, Voyage }
+import ./rerouting { RouteRow }
 import ./stack { Limit, Rating, Stack, Tiers, aboard }
 
 pub const roomy = Rating { limit: 999.0, tiers: 8, sockets: 8 }
@@ -43,12 +44,14 @@ pub fn voyage() -> Voyage {
   Voyage { name: "Test", ports, tolerance: 20.0 }
 }
 
-pub fn plan_of(
-  orders: [List<Container>],
-  quay: List<Container> = [],
-  rating: Rating = roomy,
-) -> Plan {
+// Five ports with 20 t allowed, and stacks that each have this rating.
+pub fn rated_plan(orders: [List<Container>], rating: Rating, quay: List<Container> = []) -> Plan {
   Plan(voyage(), orders.map(order => Stack(rating, order)), quay)
+}
+
+// The same, with stacks that take almost anything.
+pub fn roomy_plan(orders: [List<Container>], quay: List<Container> = []) -> Plan {
+  rated_plan(orders, roomy, quay: quay)
 }
 
 pub fn short_voyage(tolerance: Limit = 30.0) -> Voyage {
@@ -61,7 +64,8 @@ pub fn short_voyage(tolerance: Limit = 30.0) -> Voyage {
   Voyage { name: "Test", ports, tolerance }
 }
 
-pub fn short_plan(orders: [List<Container>], tolerance: Limit = 30.0) -> Plan {
+// Three ports with 30 t allowed, and stacks that take 150 t in five tiers but no reefer.
+pub fn short_unpowered_plan(orders: [List<Container>], tolerance: Limit = 30.0) -> Plan {
   Plan(short_voyage(tolerance), orders.map(order => Stack(unpowered, order)), [])
 }
 
@@ -77,6 +81,11 @@ pub fn under_way(plan: Plan, closed_calls: Int) -> Plan {
   Plan(voyage, plan.stacks, plan.quay.filter(it => it.from >= closed_calls))
 }
 
+// The route as its dialog opens with it.
+pub fn route_rows(plan: Plan) -> List<RouteRow> {
+  plan.voyage.ports.map(port => RouteRow { port, was: port.code })
+}
+
 // Such as "A B | C | quay: D".
 pub fn layout(plan: Plan) -> Text {
   parts = plan.stacks.map(stack => codes(stack.order))
@@ -86,8 +95,7 @@ pub fn layout(plan: Plan) -> Text {
 // Deals the cargo out to three tight stacks, and leaves on the quay whatever they refuse.
 pub fn dealt_plan(bookings: [Booking]) -> Plan {
   cargo = cargo_from("C", bookings[..min(bookings.size, 16)])
-  var plan =
-    plan_of([[], [], []], quay: cargo, rating: Rating { limit: 60.0, tiers: 4, sockets: 2 })
+  var plan = rated_plan([[], [], []], Rating { limit: 60.0, tiers: 4, sockets: 2 }, quay: cargo)
   for waiting in reverse 0..cargo.size {
     plan = plan.stowed_at(waiting, Spot { stack: waiting % 3, at: 0 }) catch _ { continue }
   }

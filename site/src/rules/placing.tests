@@ -1,21 +1,23 @@
-import ./fixtures { Booking, cargo_from, dealt_plan, dry, layout, plan_of, reefer, roomy }
+import ./fixtures {
+  Booking, cargo_from, dealt_plan, dry, layout, rated_plan, reefer, roomy, roomy_plan,
+}
 import ./stack { Rating, Stack }
 
 test "a dropped container goes above or below unseen cargo, whichever costs less" {
   slot = Slot { leg: 0, stack: 0, tier: 0 }
-  plan = plan_of([[dry("Later", 1, 2)]], quay: [dry("Long", 0, 3)])
+  plan = roomy_plan([[dry("Later", 1, 2)]], quay: [dry("Long", 0, 3)])
   expect layout(place(plan, "Long", slot)) == "Long Later"
 }
 
 test "a costlier order is used if the cheap one would unplug a reefer" {
   rating = Rating { ..roomy, sockets: 1 }
-  plan = plan_of([[reefer("Later", 1, 2)]], quay: [dry("Long", 0, 3)], rating: rating)
+  plan = rated_plan([[reefer("Later", 1, 2)]], rating, quay: [dry("Long", 0, 3)])
   expect layout(place(plan, "Long", Slot { leg: 0, stack: 0, tier: 0 })) == "Later Long"
 }
 
 test "a drop is refused for a leg that isn't on show" {
   rating = Rating { ..roomy, limit: 15.0 }
-  plan = plan_of([[dry("Later", 2, 3)]], quay: [dry("Long", 0, 3)], rating: rating)
+  plan = rated_plan([[dry("Later", 2, 3)]], rating, quay: [dry("Long", 0, 3)])
   expect place(plan, "Long", Slot { leg: 0, stack: 0, tier: 0 }) fails Breach { leg: 2, .. }
 }
 
@@ -34,12 +36,12 @@ test "a container lands in the slot that it was dropped in" (bookings: List<Book
 // Early is never aboard with the others, so nothing shows that it comes after them in the order.
 test "a reefer can go in an empty powered slot, though later cargo was stowed first" {
   order = [dry("P", 1, 2), dry("Q", 1, 2), dry("Early", 0, 1)]
-  plan = plan_of([order], quay: [reefer("R", 0, 2)], rating: Rating { ..roomy, sockets: 2 })
+  plan = rated_plan([order], Rating { ..roomy, sockets: 2 }, quay: [reefer("R", 0, 2)])
   expect place(plan, "R", Slot { leg: 0, stack: 0, tier: 1 }) succeeds
 }
 
 test "cargo that was stowed first isn't loaded beneath a container for no reason" {
-  plan = plan_of([[dry("Late", 2, 3), dry("Early", 0, 1)]], quay: [dry("Long", 0, 3)])
+  plan = roomy_plan([[dry("Late", 2, 3), dry("Early", 0, 1)]], quay: [dry("Long", 0, 3)])
   expect place(plan, "Long", Slot { leg: 0, stack: 0, tier: 1 }).rehandles_at(2) == 0
 }
 
@@ -74,7 +76,7 @@ fn lifts_if_placed(plan: Plan, code: Str, slot: Slot) -> Int? {
 
 test "a drop does as well as it could in any bay that looks the same" (bookings: [Booking; 7]) {
   cargo = cargo_from("C", bookings)
-  var plan = plan_of([[]], quay: cargo, rating: Rating { limit: 80.0, tiers: 4, sockets: 2 })
+  var plan = rated_plan([[]], Rating { limit: 80.0, tiers: 4, sockets: 2 }, quay: cargo)
   for held in cargo {
     for leg in held.from..held.to {
       for tier in 0..=plan.stacks[0].pile(leg).size {

@@ -1,7 +1,7 @@
 // The claims say that these steps do no harm. The tests show that they do some good.
-import ./fixtures { dry, layout, plan_of }
+import ./fixtures { dry, layout, roomy_plan }
 
-fn upside_down() -> Plan { plan_of([[dry("Near", 0, 1), dry("Far", 0, 2)]]) }
+fn upside_down() -> Plan { roomy_plan([[dry("Near", 0, 1), dry("Far", 0, 2)]]) }
 
 test "a swap that's found from both of its containers is kept once" {
   var findings = Findings(upside_down())

@@ -1,14 +1,15 @@
-import ./fixtures { Booking, FewPorts, dealt_plan, dry, layout, plan_of, roomy, under_way }
+import ./fixtures {
+  Booking, FewPorts, dealt_plan, dry, layout, rated_plan, roomy, roomy_plan, route_rows, under_way,
+}
 import ./plan { Flaw }
 import ./stack { Rating }
 
-fn calls_at(plan: Plan, ports: [Int]) -> List<RouteRow> {
-  ports.map(at => RouteRow { port: plan.voyage.ports[at], was: plan.voyage.ports[at].code })
-}
+// A route that calls at these of the plan's ports.
+fn rows_at(plan: Plan, ports: [Int]) -> List<RouteRow> { ports.map(at => route_rows(plan)[at]) }
 
 test "saving the route as it is changes nothing" (bookings: List<Booking>) {
   plan = dealt_plan(bookings)
-  expect with_route(plan, plan.voyage.name, calls_at(plan, [0, 1, 2, 3, 4])).plan == plan
+  expect with_route(plan, plan.voyage.name, route_rows(plan)).plan == plan
 }
 
 test "a route is refused only if it strands a container" (
@@ -22,15 +23,15 @@ test "a route is refused only if it strands a container" (
   if position is some(at) { route.insert(at, moved) }
 
   if plan.cargo().all(it => route.find(it.from) is some(at) and route[at..].has(it.to)) {
-    expect with_route(plan, "", calls_at(plan, route)) succeeds
+    expect with_route(plan, "", rows_at(plan, route)) succeeds
   } else {
-    expect with_route(plan, "", calls_at(plan, route)) fails Stranded { .. }
+    expect with_route(plan, "", rows_at(plan, route)) fails Stranded { .. }
   }
 }
 
 test "containers that a new order of calls puts aboard together still keep the limit" {
-  plan = plan_of([[dry("A", 0, 1), dry("B", 2, 3)]], rating: Rating { ..roomy, limit: 15.0 })
-  expect layout(with_route(plan, "", calls_at(plan, [0, 2, 1, 3])).plan) == "A | quay: B"
+  plan = rated_plan([[dry("A", 0, 1), dry("B", 2, 3)]], Rating { ..roomy, limit: 15.0 })
+  expect layout(with_route(plan, "", rows_at(plan, [0, 2, 1, 3])).plan) == "A | quay: B"
 }
 
 type Letter = Int where 0 <= it <= 6
@@ -45,12 +46,12 @@ test "however the rows are retyped, cargo keeps a code that's still on the route
   retyped: [(FewPorts, Letter); 2],
 ) {
   plan = dealt_plan(bookings)
-  var calls = calls_at(plan, [0, 1, 2, 3, 4])
+  var rows = route_rows(plan)
   for (row, letter) in retyped {
-    calls[row].port.code = "ABCDEFG"[letter..letter + 1].repeat(3)
+    rows[row].port.code = "ABCDEFG"[letter..letter + 1].repeat(3)
   }
 
-  after = with_route(plan, "", calls).plan catch _ { copy plan }
+  after = with_route(plan, "", rows).plan catch _ { copy plan }
   for container in plan.cargo() {
     for end, code in trip_of(plan, container.code) {
       is_on_route = after.voyage.ports.any(port => port.code == code)
@@ -61,32 +62,32 @@ test "however the rows are retyped, cargo keeps a code that's still on the route
 
 test "any ports can be removed and added again" (bookings: List<Booking>, again: List<FewPorts>) {
   plan = dealt_plan(bookings)
-  var calls = calls_at(plan, [0, 1, 2, 3, 4])
-  for row in again { calls[row].was = none }
+  var rows = route_rows(plan)
+  for row in again { rows[row].was = none }
 
-  expect with_route(plan, plan.voyage.name, calls).plan == plan
+  expect with_route(plan, plan.voyage.name, rows).plan == plan
 }
 
 test "ports that have no cargo can trade their codes" {
-  plan = plan_of([[dry("A", 0, 4)]])
-  var calls = calls_at(plan, [0, 1, 2, 3, 4])
-  (calls[1].port, calls[2].port) = (plan.voyage.ports[2], plan.voyage.ports[1])
-  expect with_route(plan, "", calls) succeeds
+  plan = roomy_plan([[dry("A", 0, 4)]])
+  var rows = route_rows(plan)
+  (rows[1].port, rows[2].port) = (plan.voyage.ports[2], plan.voyage.ports[1])
+  expect with_route(plan, "", rows) succeeds
 }
 
 test "closed calls stay first and in order, and one call stays open" {
-  plan = under_way(plan_of([[]]), 2)
-  expect with_route(plan, "", calls_at(plan, [0, 1, 4, 2])) succeeds
-  expect with_route(plan, "", calls_at(plan, [1, 0, 2])) fails Displaced { call: 0 }
-  expect with_route(plan, "", calls_at(plan, [0, 2, 1])) fails Displaced { call: 1 }
-  expect with_route(plan, "", calls_at(plan, [0, 2, 3])) fails Displaced { call: 1 }
-  expect with_route(plan, "", calls_at(plan, [0, 1])) fails Flaw.no_open_call
+  plan = under_way(roomy_plan([[]]), 2)
+  expect with_route(plan, "", rows_at(plan, [0, 1, 4, 2])) succeeds
+  expect with_route(plan, "", rows_at(plan, [1, 0, 2])) fails Displaced { call: 0 }
+  expect with_route(plan, "", rows_at(plan, [0, 2, 1])) fails Displaced { call: 1 }
+  expect with_route(plan, "", rows_at(plan, [0, 2, 3])) fails Displaced { call: 1 }
+  expect with_route(plan, "", rows_at(plan, [0, 1])) fails Flaw.no_open_call
 }
 
 test "a new call can't get in front of a closed one by taking its code" {
-  plan = under_way(plan_of([[]]), 1)
-  var calls = calls_at(plan, [0, 0, 1])
-  calls[0].was = none
-  calls[1].port.code = "NEW"
-  expect with_route(plan, "", calls) fails Displaced { call: 0 }
+  plan = under_way(roomy_plan([[]]), 1)
+  var rows = rows_at(plan, [0, 0, 1])
+  rows[0].was = none
+  rows[1].port.code = "NEW"
+  expect with_route(plan, "", rows) fails Displaced { call: 0 }
 }

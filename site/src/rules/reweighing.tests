@@ -1,7 +1,8 @@
 import random
 import ./container { Tonnes }
 import ./fixtures {
-  Booking, codes, dealt_plan, dry, layout, left_hamburg, plan_of, under_way, unpowered,
+  Booking, codes, dealt_plan, dry, layout, left_hamburg, rated_plan, roomy_plan, under_way,
+  unpowered,
 }
 import ./stack { Rating }
 
@@ -11,11 +12,11 @@ fn weights_of(listed: [(Str, Weight)]) -> Weights { Map.of(listed, it => (Text(i
 
 // It weighs 40 t.
 fn three_high() -> Plan {
-  plan_of([[dry("A", 0, 1), dry("B", 0, 1), dry("C", 0, 1, weight: 20.0)]], rating: fifty_tonnes)
+  rated_plan([[dry("A", 0, 1), dry("B", 0, 1), dry("C", 0, 1, weight: 20.0)]], fifty_tonnes)
 }
 
 test "listed containers take their weights where they are, and the rest keep theirs" {
-  plan = plan_of([[dry("A", 0, 1), dry("B", 0, 1), dry("C", 0, 1)]], quay: [dry("D", 1, 2)])
+  plan = roomy_plan([[dry("A", 0, 1), dry("B", 0, 1), dry("C", 0, 1)]], quay: [dry("D", 1, 2)])
   done = reweighed(plan, weights_of([("A", 12.0), ("C", 10.0), ("D", 9.0)]))
   expect layout(done.refit.plan) == "A B C | quay: D"
   expect done.refit.plan.cargo().map(it => "{it.weight}") == ["12.0", "10.0", "10.0", "9.0"]

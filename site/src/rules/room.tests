@@ -1,11 +1,13 @@
 import random
 import ./container { PortIndex }
 import ./correcting { MustReopen, corrected }
-import ./fixtures { dry, layout, left_hamburg, plan_of, reefer, under_way, unpowered }
+import ./fixtures {
+  dry, layout, left_hamburg, rated_plan, reefer, route_rows, under_way, unpowered,
+}
 import ./manifest
 import ./plan { Plan, Spot }
 import ./rerating { with_ratings }
-import ./rerouting { RouteRow, with_route }
+import ./rerouting { with_route }
 import ./stack { inserted }
 
 const one_socket = Rating { ..unpowered, sockets: 1 }
@@ -35,7 +37,7 @@ test "later cargo with a new destination stays if it can go above a reefer, but 
 
 // One crowded stack, whose order is as likely to hide one ranking as another.
 fn crowded(edit dice: random.Rng) -> Plan {
-  var plan = plan_of([[]], rating: Rating { limit: 60.0, tiers: 4, sockets: 1 + dice.below(2) })
+  var plan = rated_plan([[]], Rating { limit: 60.0, tiers: 4, sockets: 1 + dice.below(2) })
   for number in 0..6 {
     from = dice.below(4)
     to = min(from + 1 + dice.below(2), 4)
@@ -64,9 +66,9 @@ fn changes_to(plan: Plan) -> List<Plan> {
   }
 
   for (a, b) in [(1, 2), (1, 3), (2, 3), (2, 4), (3, 4)] {
-    var calls = plan.voyage.ports.map(port => RouteRow { port, was: port.code })
-    calls.swap(a, b)
-    changed.push(with_route(plan, "", calls).plan catch _ { continue })
+    var rows = route_rows(plan)
+    rows.swap(a, b)
+    changed.push(with_route(plan, "", rows).plan catch _ { continue })
   }
 
   now = plan.stacks[0].rating

@@ -2,7 +2,7 @@ import random
 import ./container { Container, Tonnes, Weight }
 import ./correcting { corrected }
 import ./crane_sheet { sheet_for }
-import ./fixtures { dry, plan_of, under_way, well_filled }
+import ./fixtures { dry, roomy_plan, route_rows, under_way, well_filled }
 import ./manifest
 import ./placing { Slot, place, send_to_quay }
 import ./plan { Port }
@@ -15,14 +15,14 @@ import ./stack { Rating }
 import ./stowing { stow_all }
 
 test "calls close in order and reopen in reverse, and the last stays open" {
-  plan = plan_of([[dry("A", 0, 4)]])
+  plan = roomy_plan([[dry("A", 0, 4)]])
   expect reopened(sailed(sailed(plan))) == sailed(plan) and reopened(sailed(plan)) == plan
   expect sailed(under_way(plan, 4)) fails Flaw.no_open_call
 }
 
 test "only cargo that waits at the call itself keeps it open" {
   waiting = dry("B", 1, 2)
-  plan = sailed(plan_of([[]], quay: [waiting]))
+  plan = sailed(roomy_plan([[]], quay: [waiting]))
   expect sailed(plan) fails Flaw.missed_ship(waiting)
 }
 
@@ -53,7 +53,7 @@ fn edited(plan: Plan, kind: Edit, edit dice: random.Rng) -> Plan {
   cargo = plan.cargo()
   it = cargo.get(dice.below(max(cargo.size, 1))) else return plan
   (port, stack) = (dice.below(plan.leg_count()), dice.below(plan.stacks.size))
-  var calls = plan.voyage.ports.map(call => RouteRow { port: call, was: call.code })
+  var rows = route_rows(plan)
   match kind {
     :drop => {
       leg = it.from + dice.below(it.to - it.from)
@@ -77,13 +77,13 @@ fn edited(plan: Plan, kind: Edit, edit dice: random.Rng) -> Plan {
     :weights =>
       reweighing.reweighed(plan, Map.of([it], box => (Text(box.code), Weight(30.0)))).refit.plan
     :move_call => {
-      calls.swap(port, port + 1)
-      rerouting.with_route(plan, "", calls).plan
+      rows.swap(port, port + 1)
+      rerouting.with_route(plan, "", rows).plan
     }
     :add_call => {
-      added = RouteRow { port: Port { code: "X{calls.size}", name: "New" }, was: none }
-      if calls.size < 8 { calls.insert(port, added) }
-      rerouting.with_route(plan, "", calls).plan
+      added = RouteRow { port: Port { code: "X{rows.size}", name: "New" }, was: none }
+      if rows.size < 8 { rows.insert(port, added) }
+      rerouting.with_route(plan, "", rows).plan
     }
     :limits => {
       var ratings = plan.stacks.map(other => other.rating)

@@ -1,19 +1,19 @@
-import ./fixtures { Booking, dealt_plan, dry, layout, plan_of, reefer, roomy }
+import ./fixtures { Booking, dealt_plan, dry, layout, rated_plan, reefer, roomy, roomy_plan }
 import ./stack { Rating }
 
 test "the furthest bound goes at the bottom" {
-  plan = plan_of([[]], quay: [dry("Near", 0, 1), dry("Far", 0, 4), dry("Middle", 0, 2)])
+  plan = roomy_plan([[]], quay: [dry("Near", 0, 1), dry("Far", 0, 4), dry("Middle", 0, 2)])
   expect layout(stow_all(plan)) == "Far Middle Near"
 }
 
 test "the weight is spread over both sides" {
   quay = [dry("A", 0, 1), dry("B", 0, 1), dry("Heavy", 0, 1, weight: 20.0)]
-  expect layout(stow_all(plan_of([[], []], quay: quay))) == "Heavy | A B"
+  expect layout(stow_all(roomy_plan([[], []], quay: quay))) == "Heavy | A B"
 }
 
 test "a reefer gets the only socket, and a second one stays on the quay" {
   quay = [dry("A", 0, 1), reefer("R", 0, 2), reefer("S", 1, 2)]
-  plan = plan_of([[]], quay: quay, rating: Rating { ..roomy, sockets: 1 })
+  plan = rated_plan([[]], Rating { ..roomy, sockets: 1 }, quay: quay)
   expect layout(stow_all(plan)) == "R A | quay: S"
 }
 

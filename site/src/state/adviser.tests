@@ -1,5 +1,7 @@
 import test_tabs { BrowserTab, css, open_tab, wait }
-import ../rules/fixtures { dry, layout, plan_of, reefer, roomy, short_voyage, unpowered }
+import ../rules/fixtures {
+  dry, layout, rated_plan, reefer, roomy, roomy_plan, short_voyage, unpowered,
+}
 import ../rules/plan { Plan }
 import ../rules/stack { Rating, Stack }
 import ../steps { extra_lifts, move_card, open_plan, save_elsewhere, saved_plan }
@@ -43,10 +45,10 @@ test "a suggestion's words describe what applying it does" {
   set_time_limit(120s)
   (near, far) = (dry("Near", 0, 1), dry("Far", 0, 4))
   (two, three) = (dry("Two", 0, 2), dry("Three", 0, 3))
-  expect first_offer(plan_of([[near, far]])) == ("Near Far", "Far Near")
-  expect first_offer(plan_of([[near, three, two]])) == ("Near above Two", "Three Two Near")
-  expect first_offer(plan_of([[three, two, far]])) == ("Far below Three", "Far Three Two")
-  expect first_offer(plan_of([[two, dry("Late", 1, 3)], []])) == ("Two to stack 2", "Late | Two")
+  expect first_offer(roomy_plan([[near, far]])) == ("Near Far", "Far Near")
+  expect first_offer(roomy_plan([[near, three, two]])) == ("Near above Two", "Three Two Near")
+  expect first_offer(roomy_plan([[three, two, far]])) == ("Far below Three", "Far Three Two")
+  expect first_offer(roomy_plan([[two, dry("Late", 1, 3)], []])) == ("Two to stack 2", "Late | Two")
 }
 
 test "pointing at a suggestion picks out its containers" {
@@ -59,7 +61,7 @@ test "pointing at a suggestion picks out its containers" {
 }
 
 test "the board doesn't stay faded for a suggestion that has gone" {
-  tab = open_plan(plan_of([[dry("Far", 0, 2), dry("Near", 0, 1)]]))
+  tab = open_plan(roomy_plan([[dry("Far", 0, 2), dry("Near", 0, 1)]]))
   move_card(tab, "Near", "down")
   tab.focus("Apply suggestion 1")
   tab.press("ctrl+z")
@@ -72,14 +74,14 @@ type Ending = applied | changed_elsewhere | screen_left
 test "however a suggestion goes, nothing is picked out when it comes back" {
   set_time_limit(180s)
   (is_by_mouse, ending) = (each(false, true), each(Ending.all))
-  blocked = plan_of([[dry("Near", 0, 1), dry("Far", 0, 2)]])
+  blocked = roomy_plan([[dry("Near", 0, 1), dry("Far", 0, 2)]])
   tab = open_plan(blocked)
   if is_by_mouse { tab.hover("Apply suggestion 1") } else { tab.focus("Apply suggestion 1") }
   expect tab.count(css(".highlighted")) == 2
 
   match ending {
     :applied => tab.press_in("Apply suggestion 1", "enter")
-    :changed_elsewhere => save_elsewhere(tab, plan_of([[]]))
+    :changed_elsewhere => save_elsewhere(tab, roomy_plan([[]]))
     :screen_left => tab.press_in("Cargo", "enter")
   }
 
@@ -118,7 +120,7 @@ test "stowing that leaves some cargo ashore gives its effect, and what's left" {
 // Swapping A and B saves a lift. They both have to stay above the reefer, so a search never gets
 // down to none, and makes all of its attempts.
 fn stubborn_plan(limit: stack.Limit = 999.0) -> Plan {
-  plan_of([[reefer("R", 0, 1), dry("A", 0, 2), dry("B", 0, 3), dry("C", 0, 1)]], rating: Rating {
+  rated_plan([[reefer("R", 0, 1), dry("A", 0, 2), dry("B", 0, 3), dry("C", 0, 1)]], Rating {
     ..roomy,
     limit,
     sockets: 1,
@@ -162,7 +164,7 @@ test "a search doesn't bring back a limit that another tab lowers while it runs"
 
 // More containers are worth trying than one slice takes. Each stack's top one blocks at 3 ports.
 fn crowded_plan() -> Plan {
-  plan_of(List.filled_by(10, stack => List.filled_by(14, at => {
+  roomy_plan(List.filled_by(10, stack => List.filled_by(14, at => {
     code = "S{stack} {at}"
     if at == 13 { dry(code, 0, 4) } else { dry(code, at % 4, at % 4 + 1) }
   })))

@@ -1,6 +1,6 @@
 import json
 import test_tabs { TabStorageArea, open_tab }
-import ../rules/fixtures { dry, plan_of }
+import ../rules/fixtures { dry, roomy_plan }
 import ../steps { move_card, pile }
 
 with test_tabs
@@ -36,7 +36,7 @@ test "a damaged save is reported" {
 
 test "a plan that an earlier version saved is opened, and can be changed" {
   tab = open_tab("/")
-  older = plan_of([[dry("A", 0, 1), dry("B", 0, 1)]])
+  older = roomy_plan([[dry("A", 0, 1), dry("B", 0, 1)]])
   tab.store(:local, "stowage", json.encode(PlanFile.of(older)))
   tab.reload()
   expect pile(tab, 1) == "A B"

@@ -1,6 +1,5 @@
 import test_tabs { css, open_tab, wait }
-import ../rules/fixtures { dry, layout, plan_of, short_plan, under_way }
-import ../rules/plan
+import ../rules/fixtures { dry, layout, roomy_plan, short_unpowered_plan, under_way }
 import ../rules/sample { sample_plan }
 import ../steps {
   carry, go_to_port, move_card, open_plan, open_window, pile, save_elsewhere, saved_plan,
@@ -99,7 +98,7 @@ test "a held card can't be dropped into a bay that it isn't aboard" {
 }
 
 test "a drop that upsets the balance is warned of, and allowed" {
-  tab = open_plan(plan_of([[dry("A", 0, 2, weight: 10.1)], [dry("B", 0, 1)]]))
+  tab = open_plan(roomy_plan([[dry("A", 0, 2, weight: 10.1)], [dry("B", 0, 1)]]))
   carry(tab, "B", "left")
   expect tab.is_visible("No change in extra lifts. Out of balance leaving Port A.")
   tab.press("space")
@@ -108,7 +107,7 @@ test "a drop that upsets the balance is warned of, and allowed" {
 
 test "a drop that takes a leg further out of balance is warned of, and allowed" {
   heavy = ["A", "B"].map(code => dry(code, 0, 1, weight: 25.0))
-  tab = open_plan(short_plan([heavy, [dry("C", 0, 1)]]))
+  tab = open_plan(short_unpowered_plan([heavy, [dry("C", 0, 1)]]))
   carry(tab, "C", "left")
   expect tab.is_visible("No change in extra lifts. Further out of balance leaving Hamburg.")
   tab.press("space")
@@ -118,14 +117,14 @@ test "a drop that takes a leg further out of balance is warned of, and allowed" 
 test "a held card doesn't undo what another tab does meanwhile" {
   set_time_limit(120s)
   (a, b, held) = (dry("A", 0, 1), dry("B", 0, 1), dry("Held", 0, 1))
-  tab = open_plan(plan_of([[held], [a, b]]))
+  tab = open_plan(roomy_plan([[held], [a, b]]))
   carry(tab, "Held", "right down down")
 
   (changed, expected) = each(
-    (plan_of([[held], []]), " | Held"),
-    (plan_of([[], [a, b]]), " | A B"),
-    (plan_of([[dry("Held", 1, 2)], [a, b]]), "Held | A B"),
-    (plan_of([[held]]), " | quay: Held"),
+    (roomy_plan([[held], []]), " | Held"),
+    (roomy_plan([[], [a, b]]), " | A B"),
+    (roomy_plan([[dry("Held", 1, 2)], [a, b]]), "Held | A B"),
+    (roomy_plan([[held]]), " | quay: Held"),
   )
   save_elsewhere(tab, changed)
   tab.press("space")
@@ -148,7 +147,7 @@ test "a shipped container can't be moved, put on the quay or removed, and its po
 }
 
 test "later cargo can be dropped beneath a shipped container, which then blocks" {
-  tab = open_plan(under_way(short_plan([[dry("A", 0, 2), dry("B", 1, 2)]]), 1))
+  tab = open_plan(under_way(short_unpowered_plan([[dry("A", 0, 2), dry("B", 1, 2)]]), 1))
   go_to_port(tab, 2)
   tab.click("Departure")
   move_card(tab, "B", "down")

@@ -1,7 +1,7 @@
 // Picking a card up, holding it and putting it down, in each way that a planner can. What a drop
 // then does to the plan is in dragging.tests.
 import test_tabs { BoundingBox, BrowserTab, css, open_tab, wait }
-import ../rules/fixtures { dry, plan_of, unpowered }
+import ../rules/fixtures { dry, rated_plan, roomy_plan, unpowered }
 import ../rules/plan { Plan }
 import ../rules/stack { Rating }
 import ../steps {
@@ -150,7 +150,7 @@ fn open_small_bay(way: Way) -> BrowserTab {
 
   rating = Rating { ..unpowered, limit: 50.0 }
   tab = open_window(1440, 900, is_touch: way.is_touch)
-  save_elsewhere(tab, plan_of(orders, quay: [dry("Q", 0, 1)], rating: rating))
+  save_elsewhere(tab, rated_plan(orders, rating, quay: [dry("Q", 0, 1)]))
   tab.reload()
   tab
 }
@@ -260,7 +260,7 @@ fn every_kind_of_lift() -> Plan {
     dry("Stays", 0, 2), dry("Leaves", 0, 1), dry("Blocks", 0, 2), dry("Covers", 0, 2),
     dry("Joins", 1, 2),
   ]
-  plan_of([order, []], quay: [dry("Missed", 0, 1), dry("Waits", 1, 2)])
+  roomy_plan([order, []], quay: [dry("Missed", 0, 1), dry("Waits", 1, 2)])
 }
 
 test "any card that's picked up and put down unmoved changes nothing, at any point in a call" {
@@ -283,7 +283,7 @@ test "any card that's picked up and put down unmoved changes nothing, at any poi
 
 test "a held card that hasn't been moved keeps its place while the bay changes round it" {
   set_time_limit(180s)
-  tab = open_plan(plan_of([[dry("A", 0, 2), dry("B", 1, 2), dry("C", 1, 2)], [dry("D", 0, 2)]]))
+  tab = open_plan(roomy_plan([[dry("A", 0, 2), dry("B", 1, 2), dry("C", 1, 2)], [dry("D", 0, 2)]]))
   go_to_port(tab, 2)
   move_card(tab, "D", "left up")
   expect pile(tab, 1) == "A D"

@@ -1,5 +1,5 @@
 import test_tabs { BrowserTab, css, open_tab }
-import ../rules/fixtures { codes, dry, left_hamburg, short_plan, under_way }
+import ../rules/fixtures { codes, dry, left_hamburg, short_unpowered_plan, under_way }
 import ../rules/sample { sample_plan }
 import ../steps {
   choose_file, extra_lifts, listing, move_card, open_cargo, open_plan, open_window, pile, quay,
@@ -52,7 +52,7 @@ test "a plan file that has containers twice opens with them all, and a warning f
   right = ["KTWU1042", "M-7", "M8"].map(code => dry(code, 0, 1))
   tab = open_tab("/")
   tab.click("Plan")
-  choose_file(tab, ".choices", json.encode(PlanFile.of(short_plan([left, right]))))
+  choose_file(tab, ".choices", json.encode(PlanFile.of(short_unpowered_plan([left, right]))))
   expect pile(tab, 1) == "1042 7 m7" and pile(tab, 2) == "KTWU1042 M-7 M8"
   expect tab.texts(css(".repeat")) == [
     "KTWU 1042 and KTWU1042 are one container. Remove or renumber one of them.",

@@ -1,13 +1,13 @@
 import test_tabs { css }
-import ../rules/fixtures { plan_of, reefer, under_way }
-import ../rules/plan { Plan, Port }
-import ../rules/rerouting { RouteRow, with_route }
+import ../rules/fixtures { reefer, roomy_plan, route_rows, under_way }
+import ../rules/plan { Plan }
+import ../rules/rerouting { with_route }
 import ../steps { open_plan, save_elsewhere }
 
 with test_tabs
 
 test "a reefer's card shows all of a standard container number" {
-  tab = open_plan(plan_of([[reefer("MSWU1234567", 0, 1)], [], [], [], [], [], [], [], [], []]))
+  tab = open_plan(roomy_plan([[reefer("MSWU1234567", 0, 1)], [], [], [], [], [], [], [], [], []]))
   tab.resize(1366, 800)
   expect not tab.overflows_horizontally(css(".code"))
 }
@@ -15,11 +15,13 @@ test "a reefer's card shows all of a standard container number" {
 // The top card blocks at two ports, which is the most that it names. M is about the widest letter.
 fn wide_plan(number_length: Int, code_length: Int) -> Plan {
   cargo = [1, 2, 3, 4].map(to => reefer("{to}".pad_start(number_length, fill: 'M'), 0, to))
-  plan = plan_of([cargo[..3].list(), [], [], []], quay: cargo[3..].list())
-  with_route(plan, "", plan.voyage.ports.map(port => RouteRow {
-    port: Port { ..port, code: port.code[..1].pad_start(code_length, fill: 'M') },
-    was: port.code,
-  })).plan
+  plan = roomy_plan([cargo[..3].list(), [], [], []], quay: cargo[3..].list())
+  var rows = route_rows(plan)
+  for edit row in rows {
+    row.port.code = row.port.code[..1].pad_start(code_length, fill: 'M')
+  }
+
+  with_route(plan, "", rows).plan
 }
 
 test "nothing on a card is cut off, however long the numbers and the ports' codes are" {

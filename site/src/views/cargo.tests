@@ -1,6 +1,6 @@
 import test_tabs { BrowserTab, css }
 import ../rules/correcting { corrected }
-import ../rules/fixtures { dry, layout, left_hamburg, short_plan, unpowered }
+import ../rules/fixtures { dry, layout, left_hamburg, short_unpowered_plan, unpowered }
 import ../rules/plan { Plan }
 import ../rules/sailing
 import ../rules/stack { Rating }
@@ -110,7 +110,7 @@ test "a container can be respelled, and an extra zero makes another number" {
 const pair_warning = "KTWU 1042 and KTWU1042 are one container. Remove or renumber one of them."
 
 fn open_pair(second: Str = "KTWU1042") -> BrowserTab {
-  open_plan(short_plan([[dry("KTWU 1042", 0, 1)], [dry(second, 0, 1)]]))
+  open_plan(short_unpowered_plan([[dry("KTWU 1042", 0, 1)], [dry(second, 0, 1)]]))
 }
 
 test "a plan that was saved with one container twice can be worked on, but can't take a third" {

@@ -1,10 +1,10 @@
 import test_tabs { BrowserTab, css, open_tab }
 import ../rules/correcting { corrected }
-import ../rules/fixtures { dry, plan_of, roomy }
+import ../rules/fixtures { dry, roomy, roomy_plan, route_rows }
 import ../rules/manifest
 import ../rules/plan { Plan }
 import ../rules/rerating
-import ../rules/rerouting { RouteRow }
+import ../rules/rerouting
 import ../rules/stack { Rating }
 import ../steps { open_plan, save_elsewhere, saved_plan }
 
@@ -34,13 +34,13 @@ fn open_form(tab: BrowserTab, form: Form) {
 }
 
 fn edited(plan: Plan, change: Edit) -> Plan {
-  calls = plan.voyage.ports.map(port => RouteRow { port, was: port.code })
+  rows = route_rows(plan)
   match change {
     :limit =>
       rerating.with_ratings(plan, [Rating { ..roomy, limit: 50.0 }], plan.voyage.tolerance).plan
     :tolerance => rerating.with_ratings(plan, [roomy], 5.0).plan
-    :name => rerouting.with_route(plan, "Renamed", calls).plan
-    :ports => rerouting.with_route(plan, plan.voyage.name, calls[1..]).plan
+    :name => rerouting.with_route(plan, "Renamed", rows).plan
+    :ports => rerouting.with_route(plan, plan.voyage.name, rows[1..]).plan
     :weight => corrected(plan, "A", dry("A", 1, 2, weight: 30.0)).plan
     :removal => manifest.removed(plan, "A")
     :place => manifest.all_ashore(plan)
@@ -57,7 +57,7 @@ table shows(form: Form, change: Edit) -> Bool {
 test "no dialog undoes any edit in another tab, and one is refused only if it's out of date" {
   set_time_limit(180s)
   form = each(Form.all)
-  plan = plan_of([[dry("A", 1, 2)]])
+  plan = roomy_plan([[dry("A", 1, 2)]])
   tab = open_plan(plan)
   tab.click("Cargo")
   for change in Edit.all {

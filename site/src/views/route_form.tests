@@ -1,5 +1,5 @@
 import test_tabs { BrowserTab, css, open_tab }
-import ../rules/fixtures { dry, layout, left_hamburg, plan_of, unpowered }
+import ../rules/fixtures { dry, layout, left_hamburg, roomy_plan, unpowered }
 import ../rules/plan { Plan }
 import ../rules/sample { sample_plan }
 import ../rules/stack { Rating }
@@ -158,7 +158,7 @@ type Saving = click | tap | enter
 test "a route is saved in the order that's shown, whatever was last done to it" {
   set_time_limit(180s)
   saving = each(Saving.click, Saving.tap, Saving.enter)
-  tab = open_plan(plan_of([[]]))
+  tab = open_plan(roomy_plan([[]]))
 
   // A capital is a click on that port's handle, and "name" is one on the ship's name.
   for script in [

@@ -1,6 +1,6 @@
 import random
 import test_tabs { BrowserTab, css, open_tab }
-import ../rules/fixtures { Booking, dealt_plan, dry, plan_of, reefer, short_plan }
+import ../rules/fixtures { Booking, dealt_plan, dry, reefer, roomy_plan, short_unpowered_plan }
 import ../steps { go_to_port, open_plan, sheet }
 
 with test_tabs
@@ -52,14 +52,14 @@ test "the longest possible call is listed in full" {
     max_stacks,
     stack => List.filled_by(2 * max_tiers, at => dry("S{stack} {at}", at % 2, at % 2 + 1)),
   )
-  tab = open_plan(plan_of(orders))
+  tab = open_plan(roomy_plan(orders))
   tab.click("Crane sheets")
   expect sheet(tab, 2).size == 160
   expect tab.has_text(css("#sheet-4"), "The crane has nothing to do here.")
 }
 
 test "a reefer that's in the way is unplugged and plugged in again" {
-  tab = open_plan(plan_of([[dry("A", 0, 1), reefer("R", 0, 2)]]))
+  tab = open_plan(roomy_plan([[dry("A", 0, 1), reefer("R", 0, 2)]]))
   tab.click("Crane sheets")
   notes = sheet(tab, 2).map(it => it.note).filter(text => not text.is_empty())
   expect notes == ["Unplug, keep by the crane", "Plug in"]
@@ -67,7 +67,10 @@ test "a reefer that's in the way is unplugged and plugged in again" {
 
 test "a sheet that takes the ship past the allowed difference says so" {
   tab = open_plan(
-    short_plan([[dry("A", 0, 1, weight: 25.0)], [dry("B", 0, 1, weight: 25.0)]], tolerance: 10.0)
+    short_unpowered_plan(
+      [[dry("A", 0, 1, weight: 25.0)], [dry("B", 0, 1, weight: 25.0)]],
+      tolerance: 10.0,
+    )
   )
   tab.click("Crane sheets")
   expect tab.texts(css("#sheet-1 header + .overbalance"))
@@ -125,7 +128,7 @@ fn differences(tab: BrowserTab, call: Int) -> List<Text> {
 
 test "the crane fills one stack before it clears another, on the sheet and in Play" {
   set_time_limit(120s)
-  tab = open_plan(short_plan([
+  tab = open_plan(short_unpowered_plan([
     [dry("A", 0, 1, weight: 25.0), dry("C", 1, 2, weight: 25.0)],
     [dry("B", 0, 1, weight: 25.0), dry("D", 1, 2, weight: 25.0)],
     [dry("E", 0, 2, weight: 25.0)],
@@ -150,7 +153,7 @@ test "the crane fills one stack before it clears another, on the sheet and in Pl
 
 test "the usual order is kept if it reaches just the allowed difference" {
   orders = ["A", "B", "C", "D"].map(code => List.filled(1, dry(code, 0, 1, weight: 15.0)))
-  tab = open_plan(short_plan(orders))
+  tab = open_plan(short_unpowered_plan(orders))
   tab.click("Crane sheets")
   expect differences(tab, 1) == [
     "Load A: 15.0 t to port",
@@ -164,7 +167,10 @@ test "the usual order is kept if it reaches just the allowed difference" {
 test "a call that has to go over goes least far, and is warned of though no leg is out" {
   set_time_limit(120s)
   tab = open_plan(
-    short_plan([[dry("A", 0, 1, weight: 25.0)], [dry("B", 0, 1, weight: 20.0)]], tolerance: 10.0)
+    short_unpowered_plan(
+      [[dry("A", 0, 1, weight: 25.0)], [dry("B", 0, 1, weight: 20.0)]],
+      tolerance: 10.0,
+    )
   )
   expect tab.is_visible("In balance on every leg.")
   expect tab.is_visible("Out of balance during the lifts at Hamburg, Rotterdam.")
@@ -182,7 +188,7 @@ test "a call that has to go over goes least far, and is warned of though no leg 
 }
 
 test "a call isn't warned of for how the ship arrives, or if it has no lifts" {
-  tab = open_plan(short_plan([[dry("A", 0, 2, weight: 40.0)], []]))
+  tab = open_plan(short_unpowered_plan([[dry("A", 0, 2, weight: 40.0)], []]))
   tab.click("Crane sheets")
   expect [1, 2, 3].map(call => tab.count(css("#sheet-{call} .overbalance"))) == [1, 0, 0]
 }
