@@ -22,6 +22,20 @@ test "a bad row is reported by its line" {
   expect parse(voyage().ports, text) fails Unusable.bad_line(3, _)
 }
 
+test "the reefer column can say yes or no in several ways, and an empty cell means dry" {
+  cells = ["Yes", "y", "TRUE", "1", "no", "N", "false", "0", ""]
+  text = "container|tonnes|from|to|reefer|seal\n" + cells.map(it => "A|5|AAA|BBB|{it}|X").join("\n")
+  expect parse(voyage().ports, text).map(it => it.is_reefer)
+    == [true, true, true, true, false, false, false, false, false]
+}
+
+test "a list isn't CSV if it repeats a name, or a line has a stray quote or the wrong cells" {
+  heading = "container,tonnes,from,to,reefer,height"
+  expect parse(voyage().ports, "{heading},Height\nA,5,AAA,BBB,no,8,8") fails Unusable.not_csv(1)
+  row = each("A,5,AAA,BBB,no,9'6\"", "A,5,AAA,BBB,no", "A,5,5,AAA,BBB,no,8")
+  expect parse(voyage().ports, "{heading}\n{row}") fails Unusable.not_csv(2)
+}
+
 test "a list with no reefer column isn't taken to be all dry" {
   expect parse(voyage().ports, "container,tonnes,from,to\nA,5,AAA,BBB\n") fails Unusable.bad_line(
     2,

@@ -14,7 +14,7 @@ with test_tabs
 // A finger has to rest on a card to lift it, since one that moves at once is scrolling.
 const time_to_lift = 600ms
 
-table Way    | is_touch: Bool {
+pub table Way    | is_touch: Bool {
   keys       | false
   click      | false
   drag       | false
@@ -22,7 +22,7 @@ table Way    | is_touch: Bool {
   long_press | true
 }
 
-fn pick_up(tab: BrowserTab, way: Way, code: Str) {
+pub fn pick_up(tab: BrowserTab, way: Way, code: Str) {
   match way {
     :keys => carry(tab, code, "")
     :click => {
@@ -67,13 +67,13 @@ fn slot(tab: BrowserTab, stack: Int, tier: Int) -> BoundingBox {
 }
 
 // A point in a stack's column, which is `rise` pixels above the middle of a slot.
-fn slot_point(tab: BrowserTab, stack: Int, tier: Int, rise: F64 = 0.0) -> (F64, F64) {
+pub fn slot_point(tab: BrowserTab, stack: Int, tier: Int, rise: F64 = 0.0) -> (F64, F64) {
   box = slot(tab, stack, tier)
   top = box.y - tab.bounding_box(css("#stack-{stack}")).y
   (box.width / 2.0, top + box.height / 2.0 - rise)
 }
 
-fn put_in_slot(tab: BrowserTab, way: Way, stack: Int, tier: Int, rise: F64 = 0.0) {
+pub fn put_in_slot(tab: BrowserTab, way: Way, stack: Int, tier: Int, rise: F64 = 0.0) {
   require way is :click | :drag | :tap
 
   wait_for_slide()
