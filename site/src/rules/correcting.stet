@@ -1,9 +1,10 @@
 // Corrects a container's details. What can be corrected depends on whether it has been shipped.
 import ./container { Container, PortIndex, all_but, all_but_one }
-import ./history { open_calls_make_no_history }
+import ./history { differ_later, open_calls_make_no_history }
 import ./manifest { books_none_again, can_rebook, correcting_books_none_again, rebooked }
 import ./plan {
-  Plan, cargo_of, code_is_only_at, has_same_limits, has_same_past, is_bookable, order_if_put_in,
+  Plan, cargo_of, code_is_only_at, has_its_code_alone, has_same_limits, has_same_past, is_bookable,
+  order_if_put_in,
 }
 import ./refit { Refit, restacked }
 import ./room { Alteration, Cause, arranged }
@@ -178,6 +179,12 @@ fn redirected(plan: Plan, original: Container, container: Container) -> Refit {
     plan.quay,
     new_trip(original, container),
   )
+  prove every at, stack in plan.stacks {
+    differ_later(orders[at], stack.order, plan.voyage.closed_calls)
+  } by {
+    has_its_code_alone(plan, original, at)
+  }
+
   proof open_calls_make_no_history(sent.plan.stacks, orders, plan.stacks, plan.voyage.closed_calls)
   sent
 }

@@ -14,12 +14,12 @@ with test_tabs
 // A finger has to rest on a card to lift it, since one that moves at once is scrolling.
 const time_to_lift = 600ms
 
-pub table Way    | is_touch: Bool {
-  keys       | false
-  click      | false
-  drag       | false
-  tap        | true
-  long_press | true
+pub table Way | is_touch: Bool {
+  keys        | false
+  click       | false
+  drag        | false
+  tap         | true
+  long_press  | true
 }
 
 pub fn pick_up(tab: BrowserTab, way: Way, code: Str) {
