@@ -1,5 +1,5 @@
 // Corrects a container's details. What can be corrected depends on whether it has been shipped.
-import ./container { Container, PortIndex, all_but, all_but_one }
+import ./container { Container, PortIndex, all_but }
 import ./history { differ_later, open_calls_make_no_history }
 import ./manifest { books_none_again, can_rebook, correcting_books_none_again, rebooked }
 import ./plan {
@@ -198,7 +198,6 @@ proof fn corrects_just_one(cargo: [Container], original: Container, container: C
   claim with_correction(cargo, original.code, original) == cargo
 
   if cargo.find(original) is some(at) {
-    all_but_one(cargo, at)
     prove with_correction(cargo, original.code, container) == cargo.with_item_at(at, container)
   }
 }

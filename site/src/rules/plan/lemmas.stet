@@ -32,10 +32,6 @@ pub proof fn code_is_only_at(plan: Plan, spot: Spot, stack: Int) {
 pub proof fn has_its_code_alone(plan: Plan, container: Container, stack: Int) {
   require cargo_of(plan.stacks, plan.quay).has(container) and 0 <= stack < plan.stacks.size
   claim plan.stacks[stack].order.all(it => it.code != container.code or it == container)
-
-  prove cargo_of(plan.stacks, plan.quay).all(it => it.code != container.code or it == container)
-
-  orders_around(plan.stacks, stack)
 }
 
 proof fn orders_around(stacks: [Stack], at: Int) {
