@@ -18,7 +18,9 @@ pub type Cause =
 pub data Alteration { cause: Cause, closed_calls: Int }
 
 // Nothing is ranked afresh before the ship has sailed, or if no trip has changed.
-pub fn Alteration.keeps_order(self) -> Bool { @closed_calls == 0 or @cause is not :new_trips(_) }
+pub spec fn Alteration.keeps_order(self) -> Bool {
+  @closed_calls == 0 or @cause is not :new_trips(_)
+}
 
 // Only later cargo ever makes room, and for new weights, only what got heavier.
 pub fn Alteration.may_evict(self, container: Container) -> Bool {
@@ -40,7 +42,9 @@ fn Alteration.ranks(self, a: Container, b: Container) -> Bool {
 }
 
 fn Alteration.brings_together(self, order: [Container]) -> Bool {
-  order.any(a => order.any(b => a.meets(b) and not @had_met(a, b)))
+  claim if @cause is not :new_trips(_) { not result }
+
+  @cause is :new_trips(_) and order.any(a => order.any(b => a.meets(b) and not @had_met(a, b)))
 }
 
 // Builds a stack again from the bottom. A container that may be evicted stays if that leaves room
@@ -98,7 +102,7 @@ pub fn arranged(rating: Rating, order: [Container], change: Alteration) -> Stack
     if fits(rating, order) { result?.order == order } else { result is none }
   }
 
-  is_unsettled = not change.keeps_order() and change.brings_together(order)
+  is_unsettled = change.closed_calls > 0 and change.brings_together(order)
   Stack(rating, if is_unsettled { try reranked(rating, order, change) } else { order }) catch _ {
     return none
   }
